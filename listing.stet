@@ -1,0 +1,86 @@
+// The consumers as the user lists them, and the order in which they get their turn.
+
+// Predictions are worked out in floats, which hold every whole number of this size exactly.
+pub const max_load = 1_000_000_000_000_000
+
+// An amount in any one unit, such as watts or requests a second.
+pub type Load = Int where 0 <= it <= max_load
+
+pub data Consumer {
+  name: Text,
+  // Consumers of one kind are taken to surge alike, in proportion to their normal loads.
+  kind: Text,
+  normal: Load,
+  // Priority 1 goes before priority 2.
+  priority: Int = 1,
+  // The names of the consumers that have to be running before this one starts.
+  needs: List<Text> = [],
+  // How long it had already been off when the outage began.
+  already_off: Duration where it >= 0s = 0s,
+}
+
+pub type ListError =
+  | listed_twice(Text)
+  | unknown_prerequisite(Text, Text)
+  // Each of these needs the next, and the last needs the first.
+  | cycle(List<Text>)
+
+ListError is Shown {
+  fn text(self) -> Text {
+    match self {
+      :listed_twice(name) => "{name} is listed twice"
+      :unknown_prerequisite(name, need) => "{name} needs {need}, which isn't listed"
+      :cycle(names) => "these prerequisites form a cycle: {names.join(", ")}"
+    }
+  }
+}
+
+// Maps each consumer's name to its position in the list.
+pub fn positions_by_name(consumers: [Consumer]) -> Map<Text, Size> {
+  var positions = Map<Text, Size>()
+  for at, consumer in consumers {
+    if positions.has(consumer.name) { fail ListError.listed_twice(consumer.name) }
+    positions[consumer.name] = at
+  }
+
+  positions
+}
+
+type Mark = unseen | on_path | placed
+type Visit { at: Size, needs_done: Size = 0 }
+
+// Sorts by priority, and moves each prerequisite ahead of the first consumer that needs it. Among
+// equals the largest goes first, since its surge is the hardest to fit in once the others are on.
+pub fn in_start_order(consumers: [Consumer]) -> List<Consumer> {
+  ranked = consumers.sorted_by(consumer => (consumer.priority, -consumer.normal))
+  positions = positions_by_name(ranked)
+  var marks = List.filled(ranked.size, Mark.unseen), ordered = List<Consumer>()
+  for first in 0..ranked.size {
+    if marks[first] is :placed { continue }
+
+    // The path is kept in a list, so that a long chain of prerequisites can't overflow the stack.
+    var path: List<Visit> = [Visit { at: first }]
+    while path.pop() is some(visit) {
+      consumer = ranked[visit.at]
+      need = consumer.needs.get(visit.needs_done) else {
+        marks[visit.at] = :placed
+        ordered.push(consumer)
+        continue
+      }
+
+      marks[visit.at] = :on_path
+      path.push(Visit { at: visit.at, needs_done: visit.needs_done + 1 })
+      next = positions.get(need) else fail ListError.unknown_prerequisite(consumer.name, need)
+      match marks[next] {
+        :unseen => path.push(Visit { at: next })
+        :placed => {}
+        :on_path => {
+          start = path.find_where(step => step.at == next) else panic("it's marked as on the path")
+          fail ListError.cycle(path[start..].map(step => ranked[step.at].name))
+        }
+      }
+    }
+  }
+
+  ordered
+}
