@@ -1,0 +1,145 @@
+// The state of each consumer, and the only code that changes it. Consumers are known here by their
+// positions in the start order, and every prediction is given as a whole number.
+
+import ./listing { Consumer, Load, positions_by_name }
+
+// A consumer that's on has the number of its wave. The waves that are on are numbered from 1.
+pub type State = waiting | starting(Size) | running(Size)
+
+// Returns 0 for a consumer that's off.
+pub fn State.wave(self) -> Size {
+  match self {
+    :starting(wave) | :running(wave) => wave
+    :waiting => 0
+  }
+}
+
+pub fn State.is_on(self) -> Bool { self is :starting(_) | :running(_) }
+
+pub data Member { normal: Load, needs: List<Size>, state: State = :waiting }
+
+pub type Roster { pub readonly members: List<Member>, pub readonly wave_count: Size = 0 }
+  claim every member in @members {
+    every need in member.needs { need < @members.size }
+  }
+
+  claim every member in @members {
+    member.state.wave() <= @wave_count and member.state.is_on() == (member.state.wave() > 0)
+  }
+
+  // Whoever is on has all its prerequisites running, and they came on in earlier waves.
+  claim every member in @members {
+    if member.state.is_on() {
+      every need in member.needs {
+        @members[need].state is :running(wave) and wave < member.state.wave()
+      }
+    }
+  }
+
+// Takes a list that's already in start order.
+pub fn Roster.new(consumers: [Consumer]) -> Roster {
+  positions = positions_by_name(consumers)
+  var members = List<Member>()
+  for at, consumer in consumers {
+    invariant members.size == at
+    invariant every member in members {
+      member.state is :waiting and every need in member.needs { need < consumers.size }
+    }
+
+    var needs = List<Size>()
+    for name in consumer.needs {
+      invariant every need in needs { need < consumers.size }
+
+      need = positions.get(name) else panic("the list has been checked")
+      needs.push(need)
+    }
+
+    members.push(Member { normal: consumer.normal, needs })
+  }
+
+  Roster { members }
+}
+
+// Whether a consumer is waiting, and all of its prerequisites are running.
+pub fn Roster.is_ready(self, at: Size) -> Bool {
+  at < @members.size
+    and @members[at].state is :waiting
+    and @members[at].needs.all(need => @members[need].state is :running(_))
+}
+
+// The sum of the normal loads of the consumers that are on.
+pub fn Roster.normal_load(self) -> Int {
+  @members.sum(member => if member.state.is_on() { member.normal } else { 0 })
+}
+
+// The headroom that there is now, and the most that waiting is likely to make of it.
+pub data Room { now: Int, eventual: Int }
+
+pub data Start { at: Size, peak: Size }
+
+// Picks the next wave, which is empty if nothing should start yet.
+pub fn Roster.choose(self, room: Room, peak_of: pure fn(Size) -> Size) -> List<Start> {
+  claim result.is_empty() or result.sum(start => start.peak) <= room.now
+  claim every start in result { @is_ready(start.at) and start.peak == peak_of(start.at) }
+  claim every i in 0..result.size {
+    every j in 0..i { result[j].at < result[i].at }
+  }
+
+  var starts = List<Start>(), taken = 0, is_passed_over = List.filled(@members.size, false)
+  for at, member in @members {
+    invariant starts.sum(start => start.peak) <= taken and taken >= 0
+    invariant starts.is_empty() or starts.sum(start => start.peak) <= room.now
+
+    if member.state.is_on() { continue }
+    peak = peak_of(at)
+    if peak > room.eventual or member.needs.any(need => is_passed_over[need]) {
+      is_passed_over[at] = true
+      continue
+    }
+
+    // Half of the room is kept back in case the predictions are wrong, unless one consumer needs
+    // it. Nobody gets ahead of a consumer that only has to wait for surges to fade.
+    allowance = if starts.is_empty() { room.now } else { room.now / 2 }
+    if taken + peak > allowance { break }
+
+    // One that's waiting for a prerequisite has its room kept for it.
+    taken += peak
+    if @is_ready(at) { starts.push(Start { at, peak }) }
+  }
+
+  starts
+}
+
+// Starts a new wave.
+pub fn Roster.release(edit self, starts: [Start]) {
+  proved require every start in starts { @is_ready(start.at) }
+  claim @wave_count == old @wave_count + 1 and @members.size == old @members.size
+  claim every at, member in old @members {
+    @members[at]
+      == if starts.any(start => start.at == at) {
+        Member { ..member, state: :starting(@wave_count) }
+      } else {
+        member
+      }
+  }
+
+  @wave_count += 1
+  for start in starts { @members[start.at].state = :starting(@wave_count) }
+}
+
+// Counts everything that was starting as running.
+pub fn Roster.settle(edit self) {
+  claim @wave_count == old @wave_count and @members.size == old @members.size
+  claim every at, member in old @members {
+    @members[at]
+      == if member.state is :starting(wave) {
+        Member { ..member, state: :running(wave) }
+      } else {
+        member
+      }
+  }
+
+  for edit member in @members {
+    if member.state is :starting(wave) { member.state = :running(wave) }
+  }
+}

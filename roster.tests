@@ -1,0 +1,47 @@
+// Each row is a normal load and the prerequisites' positions.
+fn roster_of(rows: [(Load, List<Size>)]) -> Roster {
+  Roster { members: rows.map(((normal, needs)) => Member { normal, needs }) }
+}
+
+// Releases the next wave, where each peak is twice the normal load, and returns who's in it.
+fn Roster.next_wave(edit self, now: Int, eventual: Int = 1000) -> List<Int> {
+  starts = @choose(Room { now, eventual }, at => @members[at].normal * 2)
+  if not starts.is_empty() { @release(starts) }
+  starts.map(start => Int(start.at))
+}
+
+test "prerequisites are found by name" {
+  roster = Roster([
+    Consumer { name: "pump", kind: "motor", normal: 5 },
+    Consumer { name: "boiler", kind: "heater", normal: 7, needs: ["pump"] },
+  ])
+
+  expect roster.members == roster_of([(5, []), (7, [0])]).members
+}
+
+test "a wave takes half of the room, unless one consumer needs more" {
+  var roster = roster_of([(10, []), (10, []), (10, []), (10, [])])
+  expect roster.next_wave(19) == []
+  expect roster.next_wave(20) == [0]
+  expect roster.next_wave(119) == [1, 2]
+  expect roster.normal_load() == 30
+}
+
+test "a consumer waits until its prerequisite is running, and its room is kept" {
+  var roster = roster_of([(5, []), (20, [0]), (5, []), (5, [])])
+  expect roster.next_wave(120) == [0, 2]
+  expect not roster.is_ready(1)
+  roster.settle()
+  expect roster.next_wave(100) == [1, 3]
+  expect roster.members.map(m => m.state) == [:running(1), :starting(2), :running(1), :starting(2)]
+}
+
+test "a small consumer doesn't get ahead of one that will fit later" {
+  var roster = roster_of([(50, []), (1, [])])
+  expect roster.next_wave(99, eventual: 100) == []
+}
+
+test "one that will never fit is passed over, with all that need it" {
+  var roster = roster_of([(50, []), (40, [0]), (40, [1]), (1, [])])
+  expect roster.next_wave(10, eventual: 99) == [3]
+}
