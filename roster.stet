@@ -143,3 +143,53 @@ pub fn Roster.settle(edit self) {
     if member.state is :starting(wave) { member.state = :running(wave) }
   }
 }
+
+// Returns how many of the oldest waves can stay on, if the others have to free `excess`.
+pub fn Roster.waves_to_keep(self, excess: Int, load_of: pure fn(Size) -> Size) -> Size {
+  claim result <= @wave_count
+  claim if excess > 0 and @wave_count > 0 { result < @wave_count }
+
+  var wave_loads = List.filled(@wave_count + 1, i128(0))
+  for at, member in @members {
+    if member.state.is_on() { wave_loads[member.state.wave()] += load_of(at) }
+  }
+
+  var kept = @wave_count, freed: i128 = 0
+  while kept > 0 and freed < excess {
+    freed += wave_loads[kept]
+    kept -= 1
+  }
+
+  kept
+}
+
+// Lists whoever came on after the first `kept` waves, the most recent first.
+pub fn Roster.newest_first(self, kept: Size) -> List<Size> {
+  claim every at in result { at < @members.size and @members[at].state.wave() > kept }
+  claim every at, member in @members { member.state.wave() <= kept or result.has(at) }
+  claim every i in 1..result.size {
+    @members[result[i - 1]].state.wave() >= @members[result[i]].state.wave()
+  }
+
+  var newer = List<Size>()
+  for at, member in reverse @members {
+    if member.state.wave() > kept { newer.push(at) }
+  }
+
+  newer.sorted_by(at => -@members[at].state.wave())
+}
+
+// Puts whoever came on after the first `kept` waves back to waiting.
+pub fn Roster.undo(edit self, kept: Size) {
+  claim @wave_count == kept and @members.size == old @members.size
+  claim every at, member in old @members {
+    @members[at]
+      == if member.state.wave() > kept { Member { ..member, state: :waiting } } else { member }
+  }
+
+  for edit member in @members {
+    if member.state.wave() > kept { member.state = :waiting }
+  }
+
+  @wave_count = kept
+}

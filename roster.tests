@@ -45,3 +45,29 @@ test "one that will never fit is passed over, with all that need it" {
   var roster = roster_of([(50, []), (40, [0]), (40, [1]), (1, [])])
   expect roster.next_wave(10, eventual: 99) == [3]
 }
+
+// The waves are [0], [1, 2] and [3], with normal loads of 40, 30 and 5.
+fn three_waves() -> Roster {
+  var roster = roster_of([(40, []), (20, [0]), (10, [0]), (5, [1])])
+  for room in [80, 120, 10] {
+    _ = roster.next_wave(room)
+    roster.settle()
+  }
+
+  roster
+}
+
+test "only as many waves are undone as it takes to free the excess" {
+  roster = three_waves()
+  (excess, kept) = each((0, 3), (1, 2), (5, 2), (6, 1), (35, 1), (36, 0), (1000, 0))
+  expect roster.waves_to_keep(excess, at => roster.members[at].normal) == kept
+}
+
+test "undone consumers are listed newest first, and wait for another turn" {
+  var roster = three_waves()
+  expect roster.newest_first(0) == [3, 2, 1, 0]
+  expect roster.newest_first(1) == [3, 2, 1]
+  roster.undo(1)
+  expect roster.members.map(m => m.state) == [:running(1), :waiting, :waiting, :waiting]
+  expect roster.next_wave(1000) == [1, 2]
+}
