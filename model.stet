@@ -1,0 +1,76 @@
+// Follows every consumer's backlog through its starts and stops, for one curve per kind. An undone
+// consumer keeps the backlog that it hadn't worked off, so its next surge isn't underestimated.
+
+import ./listing { Load }
+import ./surge { Backlog, Curve, ExtraLoad }
+
+// A consumer as it is when the outage begins. `kind` is a position in the list of curves.
+pub data Profile { kind: Size, normal: Load, already_off: Duration }
+
+// The backlog is as of `since`.
+type Unit { kind: Size, normal: F64, is_on: Bool, since: Duration, backlog: Backlog }
+
+// The backlogs of a kind's consumers that are on. They fade at one rate, so a total is enough.
+type Pool { since: Duration, backlog: Backlog }
+
+pub type Model {
+  pub readonly curves: List<Curve>,
+  pub readonly normal_load: F64,
+  units: List<Unit>,
+  pools: List<Pool>,
+}
+
+pub fn Model.new(profiles: [Profile], take curves: List<Curve>) -> Model {
+  units = profiles.map(profile => Unit {
+    kind: profile.kind,
+    normal: F64(profile.normal),
+    is_on: false,
+    since: -profile.already_off,
+    backlog: Backlog.empty(),
+  })
+
+  pools = List.filled(curves.size, Pool { since: 0s, backlog: Backlog.empty() })
+  Model { curves, normal_load: 0.0, units, pools }
+}
+
+fn Model.backlog(self, at: Size, now: Duration) -> Backlog {
+  unit = @units[at]
+  if unit.is_on {
+    unit.backlog.after_time_on(now - unit.since, @curves[unit.kind])
+  } else {
+    unit.backlog.after_time_off(now - unit.since, unit.normal, @curves[unit.kind])
+  }
+}
+
+fn Model.pooled(self, kind: Size, now: Duration) -> Backlog {
+  @pools[kind].backlog.after_time_on(now - @pools[kind].since, @curves[kind])
+}
+
+// Turns a consumer on if it's off, and off if it's on.
+pub fn Model.switch(edit self, at: Size, now: Duration) {
+  unit = @units[at]
+  backlog = @backlog(at, now)
+  sign = if unit.is_on { -1.0 } else { 1.0 }
+  var pooled = @pooled(unit.kind, now)
+  pooled.add(backlog, sign)
+  @pools[unit.kind] = Pool { since: now, backlog: pooled }
+  @normal_load += sign * unit.normal
+  @units[at] = Unit { ..unit, is_on: not unit.is_on, since: now, backlog }
+}
+
+// What a consumer draws above its normal load, or would draw if it started now.
+pub fn Model.surge_of(self, at: Size, now: Duration) -> ExtraLoad {
+  @backlog(at, now).extra_load(@curves[@units[at].kind])
+}
+
+// What's left of the surges of one kind.
+pub fn Model.fading_of(self, kind: Size, now: Duration) -> ExtraLoad {
+  @pooled(kind, now).extra_load(@curves[kind])
+}
+
+// What's left of all the surges.
+pub fn Model.fading(self, now: Duration) -> F64 {
+  var total = 0.0
+  for kind in 0..@curves.size { total += @fading_of(kind, now).amount }
+  total
+}

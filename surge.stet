@@ -1,0 +1,65 @@
+// How a kind of consumer surges. While it's off, it builds up a backlog, such as heat lost or cache
+// entries expired. Once it's on, it draws extra load in proportion to the backlog that's left.
+
+// After a first start, a consumer draws
+//   normal * (1 + extra * (1 - e^(-time off / buildup)) * e^(-time on / fade)).
+pub data Surge {
+  // The surge after a very long time off, as a multiple of the normal load. With 2, the peak is
+  // three times the normal load.
+  extra: F64,
+  // The time on in which a surge loses 63% of its size.
+  fade: Duration,
+  // The time off in which a surge reaches 63% of its full size.
+  buildup: Duration,
+}
+
+// A number for each of a Surge's three parameters, in the order of its fields.
+pub type Triple = [F64; 3]
+
+// A Surge in the form that's used for arithmetic, with its times in seconds.
+pub data Curve { extra: F64, fade: F64, buildup: F64 }
+
+pub fn Surge.curve(self) -> Curve {
+  Curve { extra: @extra, fade: @fade.float_seconds(), buildup: @buildup.float_seconds() }
+}
+
+// An extra load, and its derivatives by the logarithms of the curve's parameters.
+pub data ExtraLoad { amount: F64, slopes: Triple }
+
+// A backlog, measured by the normal load that it belongs to, so that one kind's backlogs add up.
+// It carries its derivatives by the logarithms of the two times.
+pub type Backlog { level: F64 = 0.0, by_fade: F64 = 0.0, by_buildup: F64 = 0.0 }
+
+pub fn Backlog.empty() -> Backlog { Backlog {} }
+
+pub fn Backlog.after_time_off(self, time: Duration, normal: F64, curve: Curve) -> Backlog {
+  periods = time.float_seconds() / curve.buildup
+  kept = (-periods).exp()
+  gap = normal - @level
+  Backlog {
+    level: @level - gap * (-periods).expm1(),
+    by_fade: @by_fade * kept,
+    by_buildup: (@by_buildup - gap * periods) * kept,
+  }
+}
+
+pub fn Backlog.after_time_on(self, time: Duration, curve: Curve) -> Backlog {
+  periods = time.float_seconds() / curve.fade
+  kept = (-periods).exp()
+  Backlog {
+    level: @level * kept,
+    by_fade: (@by_fade + @level * periods) * kept,
+    by_buildup: @by_buildup * kept,
+  }
+}
+
+pub fn Backlog.add(edit self, other: Backlog, times: F64) {
+  @level += other.level * times
+  @by_fade += other.by_fade * times
+  @by_buildup += other.by_buildup * times
+}
+
+pub fn Backlog.extra_load(self, curve: Curve) -> ExtraLoad {
+  amount = @level * curve.extra
+  ExtraLoad { amount, slopes: [amount, @by_fade * curve.extra, @by_buildup * curve.extra] }
+}
