@@ -58,6 +58,8 @@ pub fn Model.switch(edit self, at: Size, now: Duration) {
   @units[at] = Unit { ..unit, is_on: not unit.is_on, since: now, backlog }
 }
 
+pub fn Model.kind_of(self, at: Size) -> Size { @units[at].kind }
+
 // What a consumer draws above its normal load, or would draw if it started now.
 pub fn Model.surge_of(self, at: Size, now: Duration) -> ExtraLoad {
   @backlog(at, now).extra_load(@curves[@units[at].kind])

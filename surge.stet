@@ -1,16 +1,28 @@
 // How a kind of consumer surges. While it's off, it builds up a backlog, such as heat lost or cache
 // entries expired. Once it's on, it draws extra load in proportion to the backlog that's left.
 
-// After a first start, a consumer draws
+// These limits keep the arithmetic well inside a float's range.
+pub const max_factor = 1e6
+pub type Multiple = F64 where 0.0 < it <= max_factor
+pub type Doubt = F64 where 1.0 <= it <= max_factor
+pub type Period = Duration where it > 0s
+
+// What's believed about a kind. After a first start, a consumer draws
 //   normal * (1 + extra * (1 - e^(-time off / buildup)) * e^(-time on / fade)).
+// The defaults are for a kind that nothing is known about.
 pub data Surge {
   // The surge after a very long time off, as a multiple of the normal load. With 2, the peak is
   // three times the normal load.
-  extra: F64,
+  extra: Multiple = 2.0,
   // The time on in which a surge loses 63% of its size.
-  fade: Duration,
+  fade: Period = 5m,
   // The time off in which a surge reaches 63% of its full size.
-  buildup: Duration,
+  buildup: Period = 1h,
+  // With a doubt of 3, the truth is very likely (95%) between a third of the value and three times
+  // it. With a doubt of 1, the value is certain, and is never revised.
+  extra_doubt: Doubt = 3.0,
+  fade_doubt: Doubt = 10.0,
+  buildup_doubt: Doubt = 10.0,
 }
 
 // A number for each of a Surge's three parameters, in the order of its fields.
@@ -21,6 +33,11 @@ pub data Curve { extra: F64, fade: F64, buildup: F64 }
 
 pub fn Surge.curve(self) -> Curve {
   Curve { extra: @extra, fade: @fade.float_seconds(), buildup: @buildup.float_seconds() }
+}
+
+// The standard deviations of the parameters' logarithms.
+pub fn Surge.deviations(self) -> Triple {
+  [@extra_doubt.ln() / 2.0, @fade_doubt.ln() / 2.0, @buildup_doubt.ln() / 2.0]
 }
 
 // An extra load, and its derivatives by the logarithms of the curve's parameters.

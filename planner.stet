@@ -1,0 +1,59 @@
+// Works out the headroom, and fits the next wave into it.
+
+import ./forecast { Forecast, Predicted }
+import ./listing { Load }
+import ./roster { Room, Roster, Start }
+
+// What's known at one moment, apart from the listed consumers.
+pub data Outlook {
+  now: Duration,
+  // The limit, less the user's reserve.
+  ceiling: Int where it.abs() <= 1 << 50,
+  measured: Predicted,
+  // The load that the listed consumers don't account for, and the least that it's been lately.
+  other: Predicted,
+  lowest_other: Predicted,
+}
+
+// `peak` is the predicted total once the wave has started.
+pub data Plan { starts: List<Start>, peak: Int }
+
+// The room that a consumer needs if it starts now.
+pub fn room_for(roster: Roster, forecast: Forecast, at: Size, now: Duration) -> Size {
+  claim result >= roster.members[at].normal
+
+  forecast.peak(at, roster.members[at].normal, now)
+}
+
+// The room that's left once every surge has faded.
+fn eventual_room(roster: Roster, outlook: Outlook) -> Int {
+  outlook.ceiling - outlook.lowest_other - roster.normal_load()
+}
+
+pub fn plan_wave(roster: Roster, forecast: Forecast, outlook: Outlook) -> Plan {
+  spec added = result.starts.sum(start => start.peak)
+
+  claim result.starts.is_empty() or result.peak <= outlook.ceiling
+  claim result.peak >= outlook.measured + added
+  claim result.peak >= outlook.other + roster.normal_load() + forecast.fading(outlook.now) + added
+  claim every start in result.starts {
+    roster.is_ready(start.at) and start.peak == room_for(roster, forecast, start.at, outlook.now)
+  }
+
+  claim every i in 0..result.starts.size {
+    every j in 0..i { result.starts[j].at < result.starts[i].at }
+  }
+
+  // A reading that's too low makes no room, and neither does a prediction that's too low.
+  base = max(outlook.measured, outlook.other + roster.normal_load() + forecast.fading(outlook.now))
+  room = Room { now: outlook.ceiling - base, eventual: eventual_room(roster, outlook) }
+  starts = roster.choose(room, at => room_for(roster, forecast, at, outlook.now))
+  Plan { peak: base + starts.sum(start => start.peak), starts }
+}
+
+// Whether waiting for the surges to fade would let anyone start.
+pub fn is_worth_waiting(roster: Roster, forecast: Forecast, outlook: Outlook) -> Bool {
+  eventual = eventual_room(roster, outlook)
+  room = Room { now: eventual, eventual }
+  not roster.choose(room, at => room_for(roster, forecast, at, outlook.now)).is_empty()
+}
