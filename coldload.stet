@@ -1,9 +1,195 @@
-// Restarts waiting consumers in waves after an outage.
+// Restarts waiting consumers in waves after an outage. List the consumers, report the measured
+// total every few seconds, and do what each report advises.
+//
+// Every time is a Duration since the outage began, so a change of the wall clock can't upset it.
 
 pub module
 
+import ./forecast { Forecast, Predicted, independent, predicted }
 import ./listing
+import ./model { Model, Profile }
+import ./planner { Outlook, is_worth_waiting, plan_wave }
+import ./roster { Roster }
+import ./surge
 
 pub type Load = listing.Load
 pub type Consumer = listing.Consumer
 pub type ListError = listing.ListError
+pub type Surge = surge.Surge
+pub type Multiple = surge.Multiple
+pub type Period = surge.Period
+pub type Doubt = surge.Doubt
+
+pub data Settings {
+  // A total above this is an overload.
+  limit: Load,
+  // Room under the limit that no wave may use.
+  reserve: Load = 0,
+  // How long a start or a stop takes to show fully in the total. A consumer counts as running this
+  // long after its wave.
+  settle: Period = 10s,
+  // How long to wait out a rise in unlisted load, before passing over a consumer that it blocks.
+  patience: Duration where it >= 0s = 5m,
+  // A first guess at each kind. A kind that's left out gets `Surge {}`.
+  guesses: Map<Text, Surge> = Map(),
+}
+
+pub type State = waiting | starting | running
+
+// The consumers to start now, and the most that the total is predicted to reach when they do.
+pub data Wave { names: List<Text>, peak: Load }
+
+pub type Advice =
+  | start(Wave)
+  // There's an overload. Stop these consumers, in this order. They go back to waiting.
+  | undo(List<Text>)
+  // There's an overload, and nothing is left to undo.
+  | overloaded
+  | wait
+  // As things stand, nobody who's left would fit even if every surge had faded.
+  | stuck
+  // Everyone is running.
+  | finished
+
+pub data OutOfOrder { time: Duration, latest: Duration }
+
+OutOfOrder is Shown {
+  fn text(self) -> Text { "the report for {@time} is earlier than {@latest}" }
+}
+
+// The load that the listed consumers didn't account for at some time.
+type OtherLoad { time: Duration, amount: Predicted }
+
+pub type Recovery {
+  settings: Settings,
+  // These are in start order, as the roster's members are.
+  names: List<Text>,
+  positions: Map<Text, Size>,
+  roster: Roster,
+  forecast: Forecast,
+  now: Duration = 0s,
+  // When the latest start or stop will have shown in the total.
+  settles_at: Duration = 0s,
+  // The load that's been undone, and may not have left the total until then.
+  leaving: Predicted = 0,
+  // The first of these is the lowest within the patience, and the last is the latest.
+  other_loads: List<OtherLoad> = [],
+}
+
+// Begins with every consumer waiting.
+pub fn Recovery.new(consumers: [Consumer], take settings: Settings) -> Recovery fails ListError {
+  ordered = listing.in_start_order(consumers)
+  var kinds = Map<Text, Size>(), profiles = List<Profile>()
+  for consumer in ordered {
+    next_kind = kinds.size
+    kind = kinds.get_or_insert(consumer.kind, next_kind)
+    profiles.push(Profile { kind, normal: consumer.normal, already_off: consumer.already_off })
+  }
+
+  // A misspelled kind would otherwise get the default guess, which may be far too low.
+  for kind, _ in settings.guesses {
+    if not kinds.has(kind) { fail ListError.unused_guess(kind) }
+  }
+
+  guesses = kinds.map((kind, _) => settings.guesses.get(kind) else Surge {})
+  Recovery {
+    settings,
+    names: ordered.map(consumer => consumer.name),
+    positions: listing.positions_by_name(ordered),
+    roster: Roster(ordered),
+    forecast: Forecast {
+      model: Model(profiles, guesses.map(surge.curve_of)),
+      spreads: guesses.map(guess => independent(surge.deviations_of(guess))),
+    },
+  }
+}
+
+// Takes the total that was measured at `time`, and says what to do. From then on, the advice is
+// taken to have been followed.
+pub fn Recovery.report(edit self, time: Duration, total: Load) -> Advice fails OutOfOrder {
+  if time < @now { fail OutOfOrder { time, latest: @now } }
+  @now = time
+  if time >= @settles_at {
+    @roster.settle()
+    @leaving = 0
+    expected = @forecast.model.normal_load + @forecast.model.fading(time)
+    @note_other_load(predicted(F64(total) - expected))
+  }
+
+  if total > @settings.limit { return @relieve(total) }
+  if time < @settles_at { return :wait }
+  @release_wave(total)
+}
+
+// The consumers that are on, by wave, in the order that an overload would undo them.
+pub fn Recovery.undo_order(self) -> List<List<Text>> {
+  var waves = List<List<Text>>(), previous = 0
+  for at in @roster.newest_first(0) {
+    wave = @roster.members[at].state.wave()
+    if wave != previous { waves.push([]) }
+    waves[waves.size - 1].push(@names[at])
+    previous = wave
+  }
+
+  waves
+}
+
+// Returns none for a name that wasn't listed.
+pub fn Recovery.state(self, name: Str) -> State? {
+  match @roster.members[try @positions.get(name)].state {
+    :waiting => :waiting
+    :starting(_) => :starting
+    :running(_) => :running
+  }
+}
+
+fn Recovery.note_other_load(edit self, amount: Predicted) {
+  earliest = @now - @settings.patience
+  @other_loads.retain(other => other.time >= earliest and other.amount < amount)
+  @other_loads.push(OtherLoad { time: @now, amount })
+}
+
+fn Recovery.outlook(self, measured: Load) -> Outlook {
+  Outlook {
+    now: @now,
+    ceiling: @settings.limit - @settings.reserve,
+    measured,
+    other: @other_loads.last()?.amount else 0,
+    lowest_other: @other_loads.first()?.amount else 0,
+  }
+}
+
+fn Recovery.release_wave(edit self, total: Load) -> Advice {
+  if @roster.members.all(member => member.state.is_on()) { return :finished }
+
+  outlook = @outlook(total)
+  plan = plan_wave(@roster, @forecast, outlook)
+  if plan.starts.is_empty() {
+    return if is_worth_waiting(@roster, @forecast, outlook) { :wait } else { :stuck }
+  }
+
+  @roster.release(plan.starts)
+  for start in plan.starts { @forecast.model.switch(start.at, @now) }
+  @settles_at = @now + @settings.settle
+  :start(Wave { names: plan.starts.map(start => @names[start.at]), peak: plan.peak })
+}
+
+fn Recovery.relieve(edit self, total: Load) -> Advice {
+  // Without this, a slow meter would undo another wave at each report.
+  excess = total - @leaving - @settings.limit
+  if excess <= 0 { return :wait }
+
+  loads = List.filled_by(@names.size, at => @forecast.load(at, @roster.members[at].normal, @now))
+  kept = @roster.waves_to_keep(excess, at => loads[at])
+  undone = @roster.newest_first(kept)
+  if undone.is_empty() { return :overloaded }
+
+  @roster.undo(kept)
+  for at in undone {
+    @leaving = min(@leaving + loads[at], total)
+    @forecast.model.switch(at, @now)
+  }
+
+  @settles_at = @now + @settings.settle
+  :undo(undone.map(at => @names[at]))
+}

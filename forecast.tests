@@ -1,11 +1,11 @@
 import ./model { Profile }
-import ./surge { Surge }
+import ./surge { Surge, curve_of, deviations_of }
 
 const certain = Surge { extra_doubt: 1.0, fade_doubt: 1.0, buildup_doubt: 1.0 }
 
 fn forecast_for(guess: Surge, normal: Load = 1001) -> Forecast {
-  model = Model([Profile { kind: 0, normal, already_off: 0s }], [guess.curve()])
-  Forecast { model, spreads: [independent(guess.deviations())] }
+  model = Model([Profile { kind: 0, normal, already_off: 0s }], [curve_of(guess)])
+  Forecast { model, spreads: [independent(deviations_of(guess))] }
 }
 
 test "a known surge gets a tenth more room than it's expected to need" {

@@ -24,6 +24,8 @@ pub type ListError =
   | unknown_prerequisite(Text, Text)
   // Each of these needs the next, and the last needs the first.
   | cycle(List<Text>)
+  // There's a guess for this kind, but no consumer of it.
+  | unused_guess(Text)
 
 ListError is Shown {
   fn text(self) -> Text {
@@ -31,6 +33,7 @@ ListError is Shown {
       :listed_twice(name) => "{name} is listed twice"
       :unknown_prerequisite(name, need) => "{name} needs {need}, which isn't listed"
       :cycle(names) => "these prerequisites form a cycle: {names.join(", ")}"
+      :unused_guess(kind) => "there's a guess for the kind {kind}, which no consumer has"
     }
   }
 }

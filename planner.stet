@@ -1,7 +1,7 @@
 // Works out the headroom, and fits the next wave into it.
 
 import ./forecast { Forecast, Predicted }
-import ./listing { Load }
+import ./listing { max_load }
 import ./roster { Room, Roster, Start }
 
 // What's known at one moment, apart from the listed consumers.
@@ -18,11 +18,18 @@ pub data Outlook {
 // `peak` is the predicted total once the wave has started.
 pub data Plan { starts: List<Start>, peak: Int }
 
-// The room that a consumer needs if it starts now.
+// The room that a consumer needs if it starts now. Being undone once may be bad luck. After that it
+// needs twice as much each time, so one that draws far more than it's listed for stops being tried.
 pub fn room_for(roster: Roster, forecast: Forecast, at: Size, now: Duration) -> Size {
   claim result >= roster.members[at].normal
 
-  forecast.peak(at, roster.members[at].normal, now)
+  member = roster.members[at]
+  var room = forecast.peak(at, member.normal, now)
+  for _ in 1..member.times_undone {
+    if room <= max_load { room = max(room * 2, 1) }
+  }
+
+  room
 }
 
 // The room that's left once every surge has faded.

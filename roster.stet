@@ -16,7 +16,7 @@ pub fn State.wave(self) -> Size {
 
 pub fn State.is_on(self) -> Bool { self is :starting(_) | :running(_) }
 
-pub data Member { normal: Load, needs: List<Size>, state: State = :waiting }
+pub data Member { normal: Load, needs: List<Size>, state: State = :waiting, times_undone: Size = 0 }
 
 pub type Roster { pub readonly members: List<Member>, pub readonly wave_count: Size = 0 }
   claim every member in @members {
@@ -184,11 +184,18 @@ pub fn Roster.undo(edit self, kept: Size) {
   claim @wave_count == kept and @members.size == old @members.size
   claim every at, member in old @members {
     @members[at]
-      == if member.state.wave() > kept { Member { ..member, state: :waiting } } else { member }
+      == if member.state.wave() > kept {
+        Member { ..member, state: :waiting, times_undone: member.times_undone + 1 }
+      } else {
+        member
+      }
   }
 
   for edit member in @members {
-    if member.state.wave() > kept { member.state = :waiting }
+    if member.state.wave() > kept {
+      member.state = :waiting
+      member.times_undone += 1
+    }
   }
 
   @wave_count = kept

@@ -31,13 +31,17 @@ pub type Triple = [F64; 3]
 // A Surge in the form that's used for arithmetic, with its times in seconds.
 pub data Curve { extra: F64, fade: F64, buildup: F64 }
 
-pub fn Surge.curve(self) -> Curve {
-  Curve { extra: @extra, fade: @fade.float_seconds(), buildup: @buildup.float_seconds() }
+pub fn curve_of(surge: Surge) -> Curve {
+  Curve {
+    extra: surge.extra,
+    fade: surge.fade.float_seconds(),
+    buildup: surge.buildup.float_seconds(),
+  }
 }
 
 // The standard deviations of the parameters' logarithms.
-pub fn Surge.deviations(self) -> Triple {
-  [@extra_doubt.ln() / 2.0, @fade_doubt.ln() / 2.0, @buildup_doubt.ln() / 2.0]
+pub fn deviations_of(surge: Surge) -> Triple {
+  [surge.extra_doubt.ln() / 2.0, surge.fade_doubt.ln() / 2.0, surge.buildup_doubt.ln() / 2.0]
 }
 
 // An extra load, and its derivatives by the logarithms of the curve's parameters.

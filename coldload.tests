@@ -1,0 +1,131 @@
+// A kind whose surge is known for certain. Its peak is three times its normal load.
+const known = Surge {
+  extra: 2.0,
+  fade: 10m,
+  buildup: 1s,
+  extra_doubt: 1.0,
+  fade_doubt: 1.0,
+  buildup_doubt: 1.0,
+}
+
+// A heater draws 303 at first, and is given room for 324.
+fn heater(name: Str, needs: List<Text> = [], normal: Load = 101) -> Consumer {
+  Consumer { name, kind: "heater", normal, needs }
+}
+
+fn recovery_of(consumers: [Consumer], limit: Load, reserve: Load = 0) -> Recovery {
+  Recovery(consumers, Settings { limit, reserve, guesses: Map.of_pairs([("heater", known)]) })
+}
+
+fn starts(names: List<Text>, peak: Load) -> Advice { :start(Wave { names, peak }) }
+
+test "an empty list is finished at once" {
+  var recovery = Recovery([], Settings { limit: 0 })
+  expect recovery.report(0s, 0) == :finished
+  expect recovery.state("a") is none
+}
+
+test "a guess for a kind that nobody has is refused" {
+  expect recovery_of([Consumer { name: "a", kind: "heaters", normal: 1 }], 9) fails :unused_guess(
+    "heater"
+  )
+}
+
+test "a consumer starts once its prerequisite has settled" {
+  var recovery = recovery_of([heater("boiler", ["pump"]), heater("pump")], 10_000)
+  expect recovery.report(1h, 50) == starts(["pump"], 374)
+  expect recovery.report(1h + 9s, 350) == :wait
+  expect recovery.state("pump") == :starting and recovery.state("boiler") == :waiting
+  expect recovery.report(1h + 10s, 350) == starts(["boiler"], 674)
+  expect recovery.state("pump") == :running and recovery.state("boiler") == :starting
+  expect recovery.report(1h + 20s, 646) == :finished
+}
+
+test "the next wave waits for the last surge to fade, even if the meter reads zero" {
+  var recovery = recovery_of([heater("a"), heater("b")], 500)
+  expect recovery.report(1h, 0) == starts(["a"], 324)
+  expect recovery.report(1h + 1m, 0) == :wait
+  expect recovery.report(1h + 9m, 183) == :wait
+  expect recovery.report(1h + 10m, 175) == starts(["b"], 499)
+}
+
+test "the reserve is kept free" {
+  var recovery = recovery_of([heater("a")], 500, reserve: 177)
+  expect recovery.report(1h, 0) == :stuck
+}
+
+test "a passing rise in other load doesn't cost a consumer its turn, but a lasting one does" {
+  var recovery = recovery_of([heater("a"), heater("b", ["a"]), heater("small", normal: 1)], 640)
+  expect recovery.report(1h, 0) == starts(["a"], 324)
+  expect recovery.report(1h + 10s, 330) == :wait
+  for minute in 1..=5 { expect recovery.report(1h + minute * 1m, 600) == :wait }
+
+  expect recovery.report(1h + 6m, 600) == starts(["small"], 604)
+  expect recovery.report(1h + 7m, 600) == :stuck
+}
+
+test "a report from the past is refused" {
+  var recovery = recovery_of([heater("a")], 500)
+  expect recovery.report(-1s, 0) fails OutOfOrder { .. }
+  _ = recovery.report(1h, 0)
+  expect recovery.report(59m, 0) fails OutOfOrder { time: 59m, latest: 1h }
+  expect recovery.report(1h, 0) == :wait
+}
+
+// The waves are [a], [b, c] and [d], and their surges have faded, which leaves a total of 404.
+fn three_waves() -> Recovery {
+  var recovery =
+    recovery_of([heater("a"), heater("b", ["a"]), heater("c", ["a"]), heater("d", ["b"])], 2000)
+  for hour, total in [0, 101, 303, 404] { _ = recovery.report((hour + 1) * 10h, total) }
+  recovery
+}
+
+test "overload undoes the most recent waves, and no more than it has to" {
+  var recovery = three_waves()
+  expect recovery.undo_order() == [["d"], ["c", "b"], ["a"]]
+  (total, advice): (Load, Advice) = each(
+    (2000, :finished),
+    (2001, :undo(["d"])),
+    (2101, :undo(["d"])),
+    (2102, :undo(["d", "c", "b"])),
+    (9000, :undo(["d", "c", "b", "a"])),
+  )
+
+  expect recovery.report(50h, total) == advice
+}
+
+test "a wave that's still starting is undone at once, and gets another turn" {
+  var recovery = recovery_of([heater("a")], 1000)
+  _ = recovery.report(1h, 0)
+  expect recovery.report(1h + 1s, 1001) == :undo(["a"])
+  expect recovery.state("a") == :waiting and recovery.undo_order().is_empty()
+  expect recovery.report(1h + 10s, 0) == :wait
+  expect recovery.report(1h + 11s, 0) is :start(_)
+}
+
+test "an undo is given time to show, unless it can't be enough" {
+  var recovery = three_waves()
+  expect recovery.report(50h, 2050) == :undo(["d"])
+  expect recovery.report(50h + 5s, 2101) == :wait
+  (time, total) = each((6s, 2102), (10s, 2001))
+  expect recovery.report(50h + time, total) == :undo(["c", "b"])
+}
+
+test "an overload with nothing to undo is reported" {
+  var recovery = recovery_of([heater("a")], 1000)
+  expect recovery.report(1h, 1001) == :overloaded
+}
+
+test "a consumer that overloads the supply every time is given up on" {
+  // The first asks for 324, 324 and 648. The second asks for 0, 0, and then 1, 2, 4 and so on
+  // to 512.
+  (normal, expected_tries) = each((101, 3), (0, 12))
+  var recovery = recovery_of([heater("faulty", normal: normal)], 1000), time = 1h, tries = 0
+  while recovery.report(time, 0) is :start(_) and tries < 100 {
+    expect recovery.report(time + 1s, 5000) == :undo(["faulty"])
+    time += 1m
+    tries += 1
+  }
+
+  expect tries == expected_tries and recovery.report(time, 0) == :stuck
+}
