@@ -1,0 +1,136 @@
+// Finds the curves that best explain the readings, starting from the user's guesses.
+//
+// It's a least-squares fit by Gauss-Newton steps, where the guesses count as evidence too. What's
+// fitted is the change from each reading to the next, so load that isn't listed drops out. The
+// equations are solved with a row for each reading, so the work only grows linearly with the kinds.
+
+import ./forecast { Forecast, Spread }
+import ./history { History, Replay }
+import ./matrix { Covariance, Vector, Whitener, dot }
+import ./surge { Curve, Surge, curve_of, deviations_of }
+
+// A change in the total is trusted to within this share of its size. That allows for differences
+// among consumers, and keeps a jump in unlisted load from counting for much.
+const relative_error = 0.1
+
+// How far unlisted load is taken to wander between readings, as a share of the meter's noise.
+const drift = 0.5
+
+const max_steps = 12
+const max_halvings = 6
+const negligible_gain = 0.01
+
+// `offsets` has three entries for each kind. Each is how many standard deviations the logarithm of
+// a parameter is from its guess. `expected` has the listed consumers' load at each reading.
+pub data Fit { offsets: Vector, forecast: Forecast, expected: Vector }
+
+type Problem {
+  history: read History,
+  guesses: [Surge],
+  deviations: Vector,
+  // The covariances of the changes' errors, and their factor.
+  errors: Covariance,
+  whitener: Whitener,
+}
+
+// `misses` has the part of each change that the offsets don't explain.
+type Candidate { offsets: Vector, replay: Replay, misses: Vector, cost: F64 }
+
+// Searches from `start`. `noise` is the standard deviation of one reading, and has to be positive.
+pub fn fit(history: History, guesses: [Surge], start: [F64], noise: F64) -> Fit {
+  deviations = guesses.flat_map(guess => copy deviations_of(guess)[..])
+  errors = errors_of(history, history.replay(guesses.map(curve_of)), noise)
+  problem = Problem { history, guesses, deviations, whitener: errors.whitener(), errors }
+  var best = problem.candidate(copy start)
+  var linear = problem.linearize(best)
+  for _ in 0..max_steps {
+    better = problem.step(best, linear.target) else break
+    gain = best.cost - better.cost
+    best = better
+    linear = problem.linearize(best)
+    if gain < negligible_gain { break }
+  }
+
+  forecast = Forecast { model: best.replay.model, spreads: linear.spreads }
+  Fit { offsets: best.offsets, forecast, expected: best.replay.expected }
+}
+
+fn changes(values: [F64]) -> Vector {
+  List.filled_by(max(values.size - 1, 0), i => values[i + 1] - values[i])
+}
+
+// A reading's noise is in the changes on both sides of it, with opposite signs.
+fn errors_of(history: History, replay: Replay, noise: F64) -> Covariance {
+  measured = changes(history.readings.map(reading => reading.total))
+  switched = changes(replay.normal_loads)
+  variances = List.filled_by(measured.size, i => {
+    (relative_error * measured[i].hypot(switched[i])).powi(2)
+      + (2.0 + drift * drift) * noise * noise
+  })
+
+  Covariance.banded(variances, -noise * noise)
+}
+
+fn Problem.candidate(self, take offsets: Vector) -> Candidate {
+  factors = List.filled_by(offsets.size, i => (offsets[i] * @deviations[i]).exp())
+  replay = @history.replay(List.filled_by(@guesses.size, kind => {
+    guess = curve_of(@guesses[kind])
+    Curve {
+      extra: guess.extra * factors[kind * 3],
+      fade: guess.fade * factors[kind * 3 + 1],
+      buildup: guess.buildup * factors[kind * 3 + 2],
+    }
+  }))
+
+  readings = @history.readings
+  misses = changes(List.filled_by(readings.size, i => readings[i].total - replay.expected[i]))
+  white = @whitener.apply(misses)
+  Candidate { cost: dot(white, white) + dot(offsets, offsets), offsets, replay, misses }
+}
+
+// The best offsets and their spreads, if the model were linear around some candidate.
+type Linear { target: Vector, spreads: List<Spread> }
+
+fn Problem.linearize(self, around: Candidate) -> Linear {
+  var covariance = copy @errors, unexplained = copy around.misses, effects = List<Vector>()
+  for i, slopes in around.replay.slopes {
+    effect = changes(slopes).map(slope => slope * @deviations[i])
+    covariance.add_cause(effect)
+    for row, amount in effect { unexplained[row] += amount * around.offsets[i] }
+    effects.push(effect)
+  }
+
+  whitener = covariance.whitener()
+  evidence = whitener.apply(unexplained)
+  white = effects.map(effect => whitener.apply(effect))
+  spreads = List.filled_by(@guesses.size, kind => {
+    var spread: Spread = [[0.0; 3]; 3]
+    for i in 0..3 {
+      for j in 0..3 {
+        (a, b) = (kind * 3 + i, kind * 3 + j)
+        explained = dot(white[a], white[b])
+        left = if i == j { max(1.0 - explained, 0.0) } else { -explained }
+        spread[i][j] = left * @deviations[a] * @deviations[b]
+      }
+    }
+
+    spread
+  })
+
+  Linear { target: white.map(effect => dot(effect, evidence)), spreads }
+}
+
+// Moves toward the target, changing no parameter by more than a factor of e, and by less if that
+// overshoots. Returns none if it finds nothing better. A cost that isn't a number is never better.
+fn Problem.step(self, from: Candidate, target: [F64]) -> Candidate? {
+  moves = List.filled_by(target.size, i => target[i] - from.offsets[i])
+  var share = 1.0
+  for i, move in moves { share = min(share, 1.0 / (move * @deviations[i]).abs()) }
+  for _ in 0..max_halvings {
+    next = @candidate(List.filled_by(moves.size, i => from.offsets[i] + moves[i] * share))
+    if next.cost < from.cost { return next }
+    share /= 2.0
+  }
+
+  none
+}

@@ -1,0 +1,60 @@
+// What has happened so far, kept so that it can be replayed for any set of curves.
+
+import ./matrix { Vector }
+import ./model { Model, Profile }
+import ./surge { Curve }
+
+type Switch { at: Size, time: Duration }
+
+// A measured total, taken after the first `switch_count` switches.
+pub data Reading { time: Duration, total: F64, switch_count: Size }
+
+pub type History { profiles: List<Profile>, switches: List<Switch>, pub readings: List<Reading> }
+
+pub fn History.new(take profiles: List<Profile>) -> History {
+  History { profiles, switches: [], readings: [] }
+}
+
+pub fn History.switch_count(self) -> Size { @switches.size }
+
+pub fn History.add_switch(edit self, at: Size, time: Duration) {
+  @switches.push(Switch { at, time })
+}
+
+pub fn History.add_reading(edit self, time: Duration, total: F64) {
+  @readings.push(Reading { time, total, switch_count: @switches.size })
+}
+
+// What some curves make of a history. Each Vector has an entry for each reading.
+pub data Replay {
+  // The model after the last switch.
+  model: Model,
+  normal_loads: Vector,
+  // The normal loads and the surges together.
+  expected: Vector,
+  // The derivatives of `expected`, three for each kind.
+  slopes: List<Vector>,
+}
+
+pub fn History.replay(self, take curves: List<Curve>) -> Replay {
+  var slopes = List.filled(curves.size * 3, List<F64>())
+  var model = Model(@profiles, curves), done = 0
+  var normal_loads = List<F64>(), expected = List<F64>()
+  for reading in @readings {
+    for switch in @switches[done..reading.switch_count] { model.switch(switch.at, switch.time) }
+    done = reading.switch_count
+
+    var total = model.normal_load
+    for kind in 0..model.curves.size {
+      fading = model.fading_of(kind, reading.time)
+      total += fading.amount
+      for i, slope in fading.slopes { slopes[kind * 3 + i].push(slope) }
+    }
+
+    normal_loads.push(model.normal_load)
+    expected.push(total)
+  }
+
+  for switch in @switches[done..] { model.switch(switch.at, switch.time) }
+  Replay { model, normal_loads, expected, slopes }
+}
