@@ -5,9 +5,10 @@
 
 pub module
 
-import ./forecast { Forecast, Predicted, independent, predicted }
+import ./forecast { Predicted }
+import ./learner { Learner }
 import ./listing
-import ./model { Model, Profile }
+import ./model { Profile }
 import ./planner { Outlook, is_worth_waiting, plan_wave }
 import ./roster { Roster }
 import ./surge
@@ -66,12 +67,14 @@ pub type Recovery {
   names: List<Text>,
   positions: Map<Text, Size>,
   roster: Roster,
-  forecast: Forecast,
+  // These are in the order that the learner numbers them.
+  kinds: List<Text>,
+  learner: Learner,
   now: Duration = 0s,
   // When the latest start or stop will have shown in the total.
   settles_at: Duration = 0s,
   // The load that's been undone, and may not have left the total until then.
-  leaving: Predicted = 0,
+  leaving: Load? = none,
   // The first of these is the lowest within the patience, and the last is the latest.
   other_loads: List<OtherLoad> = [],
 }
@@ -97,10 +100,8 @@ pub fn Recovery.new(consumers: [Consumer], take settings: Settings) -> Recovery 
     names: ordered.map(consumer => consumer.name),
     positions: listing.positions_by_name(ordered),
     roster: Roster(ordered),
-    forecast: Forecast {
-      model: Model(profiles, guesses.map(surge.curve_of)),
-      spreads: guesses.map(guess => independent(surge.deviations_of(guess))),
-    },
+    kinds: kinds.keys(),
+    learner: Learner(profiles, guesses),
   }
 }
 
@@ -109,13 +110,7 @@ pub fn Recovery.new(consumers: [Consumer], take settings: Settings) -> Recovery 
 pub fn Recovery.report(edit self, time: Duration, total: Load) -> Advice fails OutOfOrder {
   if time < @now { fail OutOfOrder { time, latest: @now } }
   @now = time
-  if time >= @settles_at {
-    @roster.settle()
-    @leaving = 0
-    expected = @forecast.model.normal_load + @forecast.model.fading(time)
-    @note_other_load(predicted(F64(total) - expected))
-  }
-
+  @observe(total)
   if total > @settings.limit { return @relieve(total) }
   if time < @settles_at { return :wait }
   @release_wave(total)
@@ -143,6 +138,26 @@ pub fn Recovery.state(self, name: Str) -> State? {
   }
 }
 
+// What's now believed about each kind. It can be given as the guesses for the next outage.
+pub fn Recovery.learned(self) -> Map<Text, Surge> {
+  Map.of_pairs(List.filled_by(@kinds.size, kind => (@kinds[kind], @learner.belief(kind))))
+}
+
+fn Recovery.observe(edit self, total: Load) {
+  if @now >= @settles_at {
+    @roster.settle()
+    @leaving = none
+    @learner.record(@now, total, is_starting: false)
+    @learner.refit()
+    @note_other_load(@learner.other_load)
+  } else if @leaving is none {
+    @learner.record(@now, total, is_starting: true)
+
+    // How much to undo depends on what the wave is really drawing.
+    if total > @settings.limit { @learner.refit() }
+  }
+}
+
 fn Recovery.note_other_load(edit self, amount: Predicted) {
   earliest = @now - @settings.patience
   @other_loads.retain(other => other.time >= earliest and other.amount < amount)
@@ -163,31 +178,32 @@ fn Recovery.release_wave(edit self, total: Load) -> Advice {
   if @roster.members.all(member => member.state.is_on()) { return :finished }
 
   outlook = @outlook(total)
-  plan = plan_wave(@roster, @forecast, outlook)
+  plan = plan_wave(@roster, @learner.forecast, outlook)
   if plan.starts.is_empty() {
-    return if is_worth_waiting(@roster, @forecast, outlook) { :wait } else { :stuck }
+    return if is_worth_waiting(@roster, @learner.forecast, outlook) { :wait } else { :stuck }
   }
 
   @roster.release(plan.starts)
-  for start in plan.starts { @forecast.model.switch(start.at, @now) }
+  for start in plan.starts { @learner.switch(start.at, @now) }
   @settles_at = @now + @settings.settle
   :start(Wave { names: plan.starts.map(start => @names[start.at]), peak: plan.peak })
 }
 
 fn Recovery.relieve(edit self, total: Load) -> Advice {
   // Without this, a slow meter would undo another wave at each report.
-  excess = total - @leaving - @settings.limit
+  excess = total - (@leaving else 0) - @settings.limit
   if excess <= 0 { return :wait }
 
-  loads = List.filled_by(@names.size, at => @forecast.load(at, @roster.members[at].normal, @now))
+  loads =
+    List.filled_by(@names.size, at => @learner.forecast.load(at, @roster.members[at].normal, @now))
   kept = @roster.waves_to_keep(excess, at => loads[at])
   undone = @roster.newest_first(kept)
   if undone.is_empty() { return :overloaded }
 
   @roster.undo(kept)
   for at in undone {
-    @leaving = min(@leaving + loads[at], total)
-    @forecast.model.switch(at, @now)
+    @leaving = min((@leaving else 0) + loads[at], total)
+    @learner.switch(at, @now)
   }
 
   @settles_at = @now + @settings.settle

@@ -55,13 +55,17 @@ test "the reserve is kept free" {
 }
 
 test "a passing rise in other load doesn't cost a consumer its turn, but a lasting one does" {
-  var recovery = recovery_of([heater("a"), heater("b", ["a"]), heater("small", normal: 1)], 640)
+  var recovery = recovery_of([heater("a"), heater("b", ["a"]), heater("small", normal: 1)], 620)
   expect recovery.report(1h, 0) == starts(["a"], 324)
-  expect recovery.report(1h + 10s, 330) == :wait
-  for minute in 1..=5 { expect recovery.report(1h + minute * 1m, 600) == :wait }
+  expect recovery.report(1h + 10s, 300) == :wait
 
-  expect recovery.report(1h + 6m, 600) == starts(["small"], 604)
-  expect recovery.report(1h + 7m, 600) == :stuck
+  // These are 300 more than a draws, minute by minute.
+  for minute, total in [584, 566, 551, 536, 524] {
+    expect recovery.report(1h + (minute + 1) * 1m, total) == :wait
+  }
+
+  expect recovery.report(1h + 6m, 512) is :start(wave) and wave.names == ["small"]
+  expect recovery.report(1h + 7m, 504) == :stuck
 }
 
 test "a report from the past is refused" {
@@ -99,8 +103,10 @@ test "a wave that's still starting is undone at once, and gets another turn" {
   _ = recovery.report(1h, 0)
   expect recovery.report(1h + 1s, 1001) == :undo(["a"])
   expect recovery.state("a") == :waiting and recovery.undo_order().is_empty()
-  expect recovery.report(1h + 10s, 0) == :wait
-  expect recovery.report(1h + 11s, 0) is :start(_)
+
+  // The undo settles after 10 seconds, and the spike is allowed for until the third reading since.
+  for second in 10..13 { expect recovery.report(1h + second * 1s, 0) == :wait }
+  expect recovery.report(1h + 13s, 0) is :start(_)
 }
 
 test "an undo is given time to show, unless it can't be enough" {
@@ -123,9 +129,28 @@ test "a consumer that overloads the supply every time is given up on" {
   var recovery = recovery_of([heater("faulty", normal: normal)], 1000), time = 1h, tries = 0
   while recovery.report(time, 0) is :start(_) and tries < 100 {
     expect recovery.report(time + 1s, 5000) == :undo(["faulty"])
+    for _ in 0..2 {
+      time += 1m
+      expect recovery.report(time, 0) is :wait | :stuck
+    }
+
     time += 1m
     tries += 1
   }
 
   expect tries == expected_tries and recovery.report(time, 0) == :stuck
+}
+
+test "a small surge makes room for more, and a large one for fewer" {
+  heaters = List.filled_by(100, i => heater("{i}", normal: 100))
+  var recovery = Recovery(heaters, Settings { limit: 20_000 })
+  :start(first) = recovery.report(100h, 0) else panic("nothing started")
+  expect first.names.size == 13
+
+  (total, extra) = each((1950, 0.5), (7800, 5.0))
+  :start(second) = recovery.report(100h + 10s, total) else panic("nothing started")
+  expect if extra < 1.0 { second.names.size > 2 * 13 } else { second.names.size < 13 }
+  learned = recovery.learned().get("heater") else panic("it's listed")
+  expect learned.extra / learned.extra_doubt < extra < learned.extra * learned.extra_doubt
+  expect learned.extra_doubt < 2.0
 }

@@ -11,11 +11,6 @@ const variation = 1.1
 // The covariances of the logarithms of a kind's three parameters.
 pub type Spread = [Triple; 3]
 
-pub fn independent(deviations: Triple) -> Spread {
-  [extra, fade, buildup] = deviations
-  [[extra * extra, 0.0, 0.0], [0.0, fade * fade, 0.0], [0.0, 0.0, buildup * buildup]]
-}
-
 // A predicted load. Whatever is too large to be a Load counts as one more than any limit.
 pub type Predicted = Int where 0 <= it <= max_load + 1
 

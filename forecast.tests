@@ -5,7 +5,9 @@ const certain = Surge { extra_doubt: 1.0, fade_doubt: 1.0, buildup_doubt: 1.0 }
 
 fn forecast_for(guess: Surge, normal: Load = 1001) -> Forecast {
   model = Model([Profile { kind: 0, normal, already_off: 0s }], [curve_of(guess)])
-  Forecast { model, spreads: [independent(deviations_of(guess))] }
+  var spread: Spread = [[0.0; 3]; 3]
+  for i, deviation in deviations_of(guess) { spread[i][i] = deviation * deviation }
+  Forecast { model, spreads: [spread] }
 }
 
 test "a known surge gets a tenth more room than it's expected to need" {

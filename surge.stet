@@ -1,6 +1,8 @@
 // How a kind of consumer surges. While it's off, it builds up a backlog, such as heat lost or cache
 // entries expired. Once it's on, it draws extra load in proportion to the backlog that's left.
 
+import arrays
+
 // These limits keep the arithmetic well inside a float's range.
 pub const max_factor = 1e6
 pub type Multiple = F64 where 0.0 < it <= max_factor
@@ -43,6 +45,22 @@ pub fn curve_of(surge: Surge) -> Curve {
 pub fn deviations_of(surge: Surge) -> Triple {
   [surge.extra_doubt.ln() / 2.0, surge.fade_doubt.ln() / 2.0, surge.buildup_doubt.ln() / 2.0]
 }
+
+// The inverse of `curve_of` and `deviations_of`. A value outside a Surge's limits becomes the
+// nearest one inside them, so that the result can always serve as a guess.
+pub fn belief_of(curve: Curve, deviations: Triple) -> Surge {
+  doubts = arrays.map(deviations, deviation => (2.0 * deviation).exp().clamp(1.0, max_factor))
+  Surge {
+    extra: curve.extra.clamp(F64.smallest_normal(), max_factor),
+    fade: period_of(curve.fade),
+    buildup: period_of(curve.buildup),
+    extra_doubt: doubts[0],
+    fade_doubt: doubts[1],
+    buildup_doubt: doubts[2],
+  }
+}
+
+fn period_of(seconds: F64) -> Period { (seconds * 1e6).round().to_int_clamped(1) * 1us }
 
 // An extra load, and its derivatives by the logarithms of the curve's parameters.
 pub data ExtraLoad { amount: F64, slopes: Triple }

@@ -1,0 +1,108 @@
+// Chooses which readings to learn from, and keeps the forecast fitted to them.
+
+import ./fit { fit }
+import ./forecast { Forecast, Predicted, predicted }
+import ./history { History }
+import ./listing { Load }
+import ./matrix { Vector }
+import ./model { Profile }
+import ./surge { Surge, belief_of }
+
+// Readings are thinned to this many, so that a report costs no more as the recovery goes on.
+const max_readings = 96
+
+// The latest readings are never thinned, since they show the meter's noise.
+const recent_readings = 16
+
+// No reading is trusted to better than this share of the highest one.
+const least_noise = 0.002
+
+pub type Learner {
+  guesses: List<Surge>,
+  history: History,
+  offsets: Vector,
+  // The standard deviation of a reading.
+  noise: F64 = 0.0,
+  // Whether the latest reading is only the highest so far of a wave that's still starting.
+  is_provisional: Bool = false,
+  pub readonly forecast: Forecast,
+  // The most that unlisted load and noise are likely to add to the total.
+  pub readonly other_load: Predicted = 0,
+}
+
+pub fn Learner.new(take profiles: List<Profile>, take guesses: List<Surge>) -> Learner {
+  history = History(profiles)
+  first = fit(history, guesses, List.filled(guesses.size * 3, 0.0), 1.0)
+  Learner { guesses, history, offsets: first.offsets, forecast: first.forecast }
+}
+
+// Turns a consumer on if it's off, and off if it's on.
+pub fn Learner.switch(edit self, at: Size, time: Duration) {
+  @history.add_switch(at, time)
+  @forecast.model.switch(at, time)
+  @is_provisional = false
+}
+
+// Keeps a reading for the next fit. While a wave is starting, its load may not have shown yet, so
+// only the highest reading is kept.
+pub fn Learner.record(edit self, time: Duration, total: Load, is_starting: Bool) {
+  // A meter that has dropped out would otherwise teach that there's no surge.
+  if F64(total) < @forecast.model.normal_load / 2.0 { return }
+
+  if @is_provisional and @history.readings.last() is some(highest) {
+    if F64(total) > highest.total { _ = @history.readings.pop() } else if is_starting { return }
+  }
+
+  @history.add_reading(time, F64(total))
+  @is_provisional = is_starting
+}
+
+pub fn Learner.refit(edit self) {
+  totals = @history.readings.map(reading => reading.total)
+  highest = totals.max() else return
+
+  // Readings are whole numbers, so they're never better than half a unit.
+  found = fit(@history, @guesses, @offsets, max(@noise, max(highest * least_noise, 0.5)))
+  @offsets = found.offsets
+  @forecast = found.forecast
+
+  // Using the last three keeps one low reading from making room.
+  unexplained = List.filled_by(totals.size, i => totals[i] - found.expected[i])
+  lately = unexplained.last_items(3).max() else panic("there's a reading")
+  @noise = noise_of(unexplained.last_items(recent_readings))
+  @other_load = predicted(max(lately, 0.0) + 3.0 * @noise)
+  @thin(found.expected)
+}
+
+pub fn Learner.belief(self, kind: Size) -> Surge {
+  spread = @forecast.spreads[kind]
+  belief_of(@forecast.model.curves[kind], [
+    spread[0][0].sqrt(),
+    spread[1][1].sqrt(),
+    spread[2][2].sqrt(),
+  ])
+}
+
+// For normal noise, the median change between two readings is 0.954 standard deviations. A median
+// isn't thrown by a few real jumps, and the lower one isn't by a spike among the first readings.
+fn noise_of(values: [F64]) -> F64 {
+  if values.size < 4 { return 0.0 }
+  jumps =
+    List.filled_by(values.size - 1, i => (values[i + 1] - values[i]).abs()).sorted_by(jump => jump)
+  jumps[(jumps.size - 2) / 2] / 0.954
+}
+
+// Drops the old readings around which the least was expected to happen. Going by the readings
+// themselves would keep the noisiest.
+fn Learner.thin(edit self, take expected: Vector) {
+  while expected.size > max_readings {
+    // The first reading stays, so entry i is about reading i + 1.
+    activity = List.filled_by(expected.size - recent_readings - 1, i => {
+      (expected[i + 1] - expected[i]).abs() + (expected[i + 2] - expected[i + 1]).abs()
+    })
+
+    flattest = 1 + (activity.find_min_by(amount => amount) else panic("there are old readings"))
+    _ = expected.remove(flattest)
+    _ = @history.readings.remove(flattest)
+  }
+}

@@ -1,0 +1,49 @@
+import random
+
+// One consumer of 1,000 has just started, after a long time off.
+fn just_started() -> Learner {
+  var learner = Learner([Profile { kind: 0, normal: 1000, already_off: 1000h }], [Surge {}])
+  learner.record(0s, 200, false)
+  learner.switch(0, 0s)
+  learner
+}
+
+fn Learner.totals(self) -> List<F64> { @history.readings.map(reading => reading.total) }
+
+test "only the highest reading of a starting wave is kept" {
+  var learner = just_started()
+  for second, total in [600, 5000, 4000] { learner.record((second + 1) * 1s, total, true) }
+  expect learner.totals() == [200.0, 5000.0]
+  learner.record(10s, 3000, false)
+  learner.record(20s, 3100, false)
+  expect learner.totals() == [200.0, 5000.0, 3000.0, 3100.0]
+}
+
+test "a wave that was still rising is learned from its settled reading" {
+  var learner = just_started()
+  learner.record(5s, 2000, true)
+  learner.record(10s, 4000, false)
+  expect learner.totals() == [200.0, 4000.0]
+}
+
+test "a meter that drops out teaches nothing" {
+  var learner = just_started()
+  learner.record(10s, 0, false)
+  learner.refit()
+  expect learner.belief(0).extra == 2.0
+}
+
+test "a long, noisy run is thinned without losing the surge" {
+  var learner = just_started(), rng = random.new(1)
+  for step in 1..=400 {
+    surge = 5000.0 * (-F64(step) / 12.0).exp()
+    learner.record(step * 10s, predicted(1200.0 + surge + 10.0 * rng.normal()), false)
+    learner.refit()
+  }
+
+  belief = learner.belief(0)
+  expect learner.totals().size == max_readings
+  expect 4.7 < belief.extra < 5.3 and belief.extra_doubt < 1.2
+  expect 110s < belief.fade < 130s
+  expect 210 <= learner.other_load <= 270
+}
