@@ -1,0 +1,105 @@
+// Whole recoveries of a simulated plant, judged by what the plant really draws.
+
+import coldload { Advice, Consumer, Load, Recovery, Settings, Surge }
+import ../demo/plant { Plant, Truth }
+
+const heater = Truth { normal: 1000.0, extra: 3.0, fade: 8m, buildup: 90m, ramp: 4s }
+const client = Truth { normal: 300.0, extra: 5.0, fade: 40s, buildup: 30s }
+
+// Its normal load is 49,000 in all, and starting everything at once would more than treble that.
+fn town(outage: Duration, seed: Int = 1, noise: F64 = 100.0) -> Plant {
+  var plant = Plant(10_000.0, noise, seed)
+  for i in 0..30 {
+    plant.add(Consumer { name: "h{i}", kind: "heater", normal: 1000, priority: i % 3 }, heater, 0.1)
+    plant.add(
+      Consumer { name: "c{i}", kind: "client", normal: 300, needs: ["h{i / 3}"] },
+      client,
+      0.1,
+    )
+  }
+
+  plant.advance(outage)
+  plant
+}
+
+data Outcome { took: Duration, highest: F64, undos: Int }
+
+fn leave_alone(edit _plant: Plant) {}
+
+// Reports every five seconds until everyone is running, and watches the true total every second.
+fn run(
+  edit recovery: Recovery,
+  edit plant: Plant,
+  disturb: fn(edit Plant) = leave_alone,
+) -> Outcome {
+  began = plant.now
+  var highest = 0.0, undos = 0
+  loop {
+    disturb(edit plant)
+    advice = recovery.report(plant.now, plant.read_meter())
+    plant.follow(advice)
+    if advice is :undo(_) { undos += 1 }
+    if advice is :finished { break }
+    for _ in 0..5 {
+      highest = max(highest, plant.true_total())
+      plant.advance(1s)
+    }
+
+    expect plant.now - began < 3h
+  }
+
+  expect plant.listed.all(consumer => plant.is_on(consumer.name))
+  Outcome { took: plant.now - began, highest, undos }
+}
+
+test "a town comes back without an overload, though nothing was known of its surges" {
+  var plant = town(each(2m, 1h, 12h), seed: each(1, 2))
+  var recovery = Recovery(plant.listed, Settings { limit: 60_000 })
+  outcome = run(edit recovery, edit plant)
+  expect outcome.highest <= 60_000.0 and outcome.undos == 0 and outcome.took < 45m
+}
+
+fn first_wave_size(take recovery: Recovery, plant: Plant) -> Size {
+  :start(wave) = recovery.report(plant.now, 10_000) else panic("nothing started")
+  wave.names.size
+}
+
+test "what was learned is near the truth, and lets the next recovery begin with a larger wave" {
+  var plant = town(1h), first = Recovery(plant.listed, Settings { limit: 60_000 })
+  unlearned_size = first_wave_size(first, plant)
+  _ = run(edit first, edit plant)
+  learned = first.learned().get("heater") else panic("it's listed")
+  surge_after_an_hour = learned.extra * (1.0 - (-3600.0 / learned.buildup.float_seconds()).exp())
+  expect 1.25 < surge_after_an_hour < 1.7  // The truth is 1.46.
+  expect 6m < learned.fade < 11m
+
+  plant = town(1h)
+  var second = Recovery(plant.listed, Settings { limit: 60_000, guesses: first.learned() })
+  expect first_wave_size(second, plant) > unlearned_size
+  expect run(edit second, edit plant).highest <= 60_000.0
+}
+
+test "a guess that's far too low causes one overload, and is then corrected" {
+  var plant = town(12h)
+  low = Surge { extra: 0.2, extra_doubt: 2.0 }
+  guesses: Map<Text, Surge> = Map.of_pairs([("heater", low), ("client", low)])
+  var recovery = Recovery(plant.listed, Settings { limit: 60_000, guesses })
+  expect run(edit recovery, edit plant).undos == 1
+}
+
+test "a burst of unlisted load is relieved, and the recovery goes on" {
+  var plant = town(1h), recovery = Recovery(plant.listed, Settings { limit: 60_000 })
+  begins = 1h + each(3m, 3m + 5s, 6m)
+  outcome = run(edit recovery, edit plant, (edit town) => {
+    town.other_load = if begins <= town.now < begins + 2m { 30_000.0 } else { 10_000.0 }
+    if town.now == begins + 30s { expect town.true_total() <= 60_000.0 }
+  })
+
+  expect 1 <= outcome.undos <= 3 and outcome.took < 45m
+}
+
+test "a noisy meter is given room" {
+  var plant = town(1h, noise: 1000.0), recovery = Recovery(plant.listed, Settings { limit: 60_000 })
+  outcome = run(edit recovery, edit plant)
+  expect outcome.highest <= 60_000.0 and outcome.undos == 0
+}
