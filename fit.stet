@@ -41,18 +41,56 @@ pub fn fit(history: History, guesses: [Surge], start: [F64], noise: F64) -> Fit 
   deviations = guesses.flat_map(guess => copy deviations_of(guess)[..])
   errors = errors_of(history, history.replay(guesses.map(curve_of)), noise)
   problem = Problem { history, guesses, deviations, whitener: errors.whitener(), errors }
-  var best = problem.candidate(copy start)
-  var linear = problem.linearize(best)
+  var best = problem.descend(copy start)
+  if problem.restart_from(best.candidate) is some(offsets) {
+    other = problem.descend(offsets)
+    if other.candidate.cost < best.candidate.cost { best = other }
+  }
+
+  Candidate { offsets, replay, .. } = take best.candidate
+  Fit {
+    offsets,
+    forecast: Forecast { model: replay.model, spreads: best.spreads },
+    expected: replay.expected,
+  }
+}
+
+type Minimum { candidate: Candidate, spreads: List<Spread> }
+
+fn Problem.descend(self, take start: Vector) -> Minimum {
+  var best = @candidate(start)
+  var linear = @linearize(best)
   for _ in 0..max_steps {
-    better = problem.step(best, linear.target) else break
+    better = @step(best, linear.target) else break
     gain = best.cost - better.cost
     best = better
-    linear = problem.linearize(best)
+    linear = @linearize(best)
     if gain < negligible_gain { break }
   }
 
-  forecast = Forecast { model: best.replay.model, spreads: linear.spreads }
-  Fit { offsets: best.offsets, forecast, expected: best.replay.expected }
+  Minimum { candidate: best, spreads: linear.spreads }
+}
+
+// A search can't leave a time that's far too short, since the backlog is then full, or the surge is
+// over, whatever small change it tries. So the first reading after each wave gets a second search,
+// with such times raised to where they matter. Returns none if there's nothing new to try.
+fn Problem.restart_from(self, found: Candidate) -> Vector? {
+  [.., before, after] = @history.readings else return none
+  if after.switch_count == before.switch_count { return none }
+
+  time_on = (after.time - @history.readings[0].time).float_seconds()
+  time_off = before.time.float_seconds()
+  var offsets = copy found.offsets
+  for kind, curve in found.replay.model.curves {
+    for (at, ratio) in [
+      (kind * 3 + 1, time_on / curve.fade),
+      (kind * 3 + 2, time_off / curve.buildup),
+    ] {
+      if ratio > 3.0 and @deviations[at] > 0.0 { offsets[at] += ratio.ln() / @deviations[at] }
+    }
+  }
+
+  if offsets == found.offsets { none } else { offsets }
 }
 
 fn changes(values: [F64]) -> Vector {

@@ -64,3 +64,12 @@ test "what's certain isn't revised" {
   forecast = fitted(history_of([heater], 12, _ => 0.0), [Surge { fade: 14m, fade_doubt: 1.0 }])
   expect forecast.model.curves[0].fade == 840.0
 }
+
+test "a guess that hides the growth or the fading is still corrected" {
+  guess = each(Surge { buildup: 1m }, Surge { fade: 500ms, fade_doubt: 100.0 })
+  var history = history_of([heater], 12, _ => 0.0)
+
+  // This ends it at the first reading after the last wave.
+  history.readings.truncate(history.readings.size - 4)
+  expect is_close(fitted(history, [guess]).model.curves[0], heater)
+}
