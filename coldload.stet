@@ -10,6 +10,7 @@ import ./learner { Learner }
 import ./listing
 import ./model { Profile }
 import ./planner { Outlook, is_worth_waiting, plan_wave }
+import ./rehearsal { rehearse }
 import ./roster { Roster }
 import ./surge
 
@@ -51,6 +52,9 @@ pub type Advice =
   | stuck
   // Everyone is running.
   | finished
+
+// By `finish`, everyone should be running except those in `left_out`, who aren't expected to fit.
+pub data Estimate { finish: Duration, left_out: List<Text> }
 
 pub data OutOfOrder { time: Duration, latest: Duration }
 
@@ -114,6 +118,19 @@ pub fn Recovery.report(edit self, time: Duration, total: Load) -> Advice fails O
   if total > @settings.limit { return @relieve(total) }
   if time < @settles_at { return :wait }
   @release_wave(total)
+}
+
+// Plays the rest of the recovery forward from the latest report, with what's been learned so far.
+// It supposes that there's a report for each settling time, and that nothing else changes.
+pub fn Recovery.estimate(self) -> Estimate {
+  from = Outlook { ..@outlook(0), now: max(@now, @settles_at) }
+  ending = rehearse(@roster, @learner.forecast, from, @settings.settle)
+  var left_out = List<Text>()
+  for at, member in ending.roster.members {
+    if not member.state.is_on() { left_out.push(@names[at]) }
+  }
+
+  Estimate { finish: ending.finish, left_out }
 }
 
 // The consumers that are on, by wave, in the order that an overload would undo them.

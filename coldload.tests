@@ -154,3 +154,30 @@ test "a small surge makes room for more, and a large one for fewer" {
   expect learned.extra / learned.extra_doubt < extra < learned.extra * learned.extra_doubt
   expect learned.extra_doubt < 2.0
 }
+
+test "the estimate allows for prerequisites and for fading, and changes nothing" {
+  var chain = recovery_of([heater("a"), heater("b", ["a"]), heater("c", ["b"])], 10_000)
+  _ = chain.report(1h, 0)
+  expect chain.estimate() == Estimate { finish: 1h + 30s, left_out: [] }
+  expect chain.state("a") == :starting and chain.state("b") == :waiting
+
+  // The second fits once the first's surge is down to 75, which takes 591 seconds.
+  var tight = recovery_of([heater("a"), heater("b")], 500)
+  _ = tight.report(1h, 0)
+  expect 601s <= tight.estimate().finish - 1h <= 640s
+}
+
+test "the estimate names those who won't fit" {
+  var recovery =
+    recovery_of([heater("a"), heater("huge", normal: 400), heater("b", ["huge"])], 1000)
+  _ = recovery.report(1h, 0)
+  expect recovery.estimate() == Estimate { finish: 1h + 10s, left_out: ["huge", "b"] }
+}
+
+test "the estimate ends even if a surge never does" {
+  endless = Surge { ..known, fade: 300_000_000h }
+  settings = Settings { limit: 430, guesses: Map.of_pairs([("heater", endless)]) }
+  var recovery = Recovery([heater("a"), heater("b")], settings)
+  _ = recovery.report(1h, 0)
+  expect recovery.estimate().left_out == ["b"]
+}

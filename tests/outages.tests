@@ -103,3 +103,18 @@ test "a noisy meter is given room" {
   outcome = run(edit recovery, edit plant)
   expect outcome.highest <= 60_000.0 and outcome.undos == 0
 }
+
+test "a few minutes in, the estimate is within a quarter of the time that it really takes" {
+  outage = each(10m, 1h, 12h)
+  var plant = town(outage, seed: each(1, 2))
+  var recovery = Recovery(plant.listed, Settings { limit: 60_000 })
+  while plant.now < outage + 3m {
+    plant.follow(recovery.report(plant.now, plant.read_meter()))
+    plant.advance(5s)
+  }
+
+  estimate = recovery.estimate()
+  _ = run(edit recovery, edit plant)
+  expect estimate.left_out.is_empty()
+  expect (estimate.finish - plant.now).abs() < (plant.now - outage) / 4
+}

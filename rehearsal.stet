@@ -1,0 +1,39 @@
+// Estimates the finish by running the planner ahead, on copies of the roster and the forecast.
+
+import ./forecast { Forecast }
+import ./planner { Outlook, is_worth_waiting, plan_wave }
+import ./roster { Roster }
+
+// `finish` is when the last wave that can start will be running, and `roster` is as it ends up.
+pub data Rehearsal { finish: Duration, roster: Roster }
+
+// Begins at `from.now`, when everything that's on has to have settled. Unlisted load is taken to
+// stay as it is.
+pub fn rehearse(
+  take roster: Roster,
+  take forecast: Forecast,
+  from: Outlook,
+  settle: Duration,
+) -> Rehearsal {
+  var now = from.now, finish = from.now
+  loop {
+    roster.settle()
+    outlook = Outlook { ..from, now, measured: 0, lowest_other: from.other }
+    starts = plan_wave(roster, forecast, outlook).starts
+    if not starts.is_empty() {
+      roster.release(starts)
+      for start in starts { forecast.model.switch(start.at, now) }
+      now += settle
+      finish = now
+      continue
+    }
+
+    // The steps grow with the wait, so that a slow fade takes few of them. They only fail to move
+    // at the end of a Duration's range.
+    later = now + max(settle, (now - finish) / 16)
+    if later == now or not is_worth_waiting(roster, forecast, outlook) { break }
+    now = later
+  }
+
+  Rehearsal { finish, roster }
+}
