@@ -36,7 +36,7 @@ pub data Settings {
   guesses: Map<Text, Surge> = Map(),
 }
 
-pub type State = waiting | starting | running
+pub type State = waiting | starting | running | held
 
 // The consumers to start now, and the most that the total is predicted to reach when they do.
 pub data Wave { names: List<Text>, peak: Load }
@@ -50,16 +50,22 @@ pub type Advice =
   | wait
   // As things stand, nobody who's left would fit even if every surge had faded.
   | stuck
-  // Everyone is running.
+  // Everyone is running, apart from those who are held.
   | finished
 
-// By `finish`, everyone should be running except those in `left_out`, who aren't expected to fit.
+// By `finish`, everyone should be running except those in `left_out`, who are held or won't fit.
 pub data Estimate { finish: Duration, left_out: List<Text> }
 
 pub data OutOfOrder { time: Duration, latest: Duration }
 
 OutOfOrder is Shown {
   fn text(self) -> Text { "the report for {@time} is earlier than {@latest}" }
+}
+
+pub data UnknownConsumer { name: Text }
+
+UnknownConsumer is Shown {
+  fn text(self) -> Text { "{@name} isn't listed" }
 }
 
 // The load that the listed consumers didn't account for at some time.
@@ -152,12 +158,39 @@ pub fn Recovery.state(self, name: Str) -> State? {
     :waiting => :waiting
     :starting(_) => :starting
     :running(_) => :running
+    :held => :held
   }
 }
 
 // What's now believed about each kind. It can be given as the guesses for the next outage.
 pub fn Recovery.learned(self) -> Map<Text, Surge> {
   Map.of_pairs(List.filled_by(@kinds.size, kind => (@kinds[kind], @learner.belief(kind))))
+}
+
+// Changes the limit, as when more supply comes back. It applies from the next report.
+pub fn Recovery.set_limit(edit self, limit: Load) { @settings.limit = limit }
+
+// Says that a consumer is off and has to stay off, as when it has failed to start. Returns the
+// consumers that depend on it and are on. Stop those, in that order. They go back to waiting.
+pub fn Recovery.hold(edit self, name: Str) -> List<Text> fails UnknownConsumer {
+  held = @positions.get(name) else fail UnknownConsumer { name }
+  was_on = @roster.members[held].state.is_on()
+  dependents = @roster.hold(held)
+  if was_on {
+    @learner.drop_provisional()
+    for at in dependents + [held] { @learner.switch(at, @now) }
+
+    // No overload is put down to this load, since a consumer that failed may never have drawn it.
+    @leaving = @leaving else 0
+    @settles_at = @now + @settings.settle
+  }
+
+  dependents.map(at => @names[at])
+}
+
+// Gives a fresh turn to a consumer that's held, or that's been undone too often to fit.
+pub fn Recovery.retry(edit self, name: Str) fails UnknownConsumer {
+  @roster.retry(@positions.get(name) else fail UnknownConsumer { name })
 }
 
 fn Recovery.observe(edit self, total: Load) {
@@ -192,7 +225,7 @@ fn Recovery.outlook(self, measured: Load) -> Outlook {
 }
 
 fn Recovery.release_wave(edit self, total: Load) -> Advice {
-  if @roster.members.all(member => member.state.is_on()) { return :finished }
+  if @roster.members.all(member => member.state is not :waiting) { return :finished }
 
   outlook = @outlook(total)
   plan = plan_wave(@roster, @learner.forecast, outlook)

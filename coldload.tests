@@ -139,6 +139,8 @@ test "a consumer that overloads the supply every time is given up on" {
   }
 
   expect tries == expected_tries and recovery.report(time, 0) == :stuck
+  recovery.retry("faulty")
+  expect recovery.report(time, 0) is :start(_)
 }
 
 test "a small surge makes room for more, and a large one for fewer" {
@@ -180,4 +182,38 @@ test "the estimate ends even if a surge never does" {
   var recovery = Recovery([heater("a"), heater("b")], settings)
   _ = recovery.report(1h, 0)
   expect recovery.estimate().left_out == ["b"]
+}
+
+test "nothing starts on a prerequisite that failed, until it's tried again" {
+  var recovery = recovery_of([heater("pump"), heater("boiler", ["pump"])], 1000)
+  _ = recovery.report(1h, 0)
+  _ = recovery.report(1h + 1s, 60)
+  expect recovery.hold("pump").is_empty() and recovery.state("pump") == :held
+  expect recovery.report(1h + 1m, 0) == :stuck
+  expect recovery.estimate().left_out == ["pump", "boiler"]
+  recovery.retry("pump")
+  expect recovery.report(1h + 2m, 0) == starts(["pump"], 324)
+}
+
+test "holding a running consumer stops those that depend on it" {
+  var recovery = three_waves()
+  expect recovery.hold("a") == ["d", "c", "b"]
+  expect recovery.hold("a").is_empty() and recovery.undo_order().is_empty()
+  expect recovery.hold("z") fails UnknownConsumer { name: "z" }
+  expect recovery.retry("z") fails UnknownConsumer { name: "z" }
+}
+
+test "the recovery finishes without a consumer that's held" {
+  var recovery = three_waves()
+  _ = recovery.hold("d")
+  expect recovery.report(50h, 303) == :finished
+}
+
+test "a new limit applies from the next report" {
+  var recovery = recovery_of([heater("a")], 300)
+  expect recovery.report(1h, 0) == :stuck
+  recovery.set_limit(324)
+  expect recovery.report(1h, 0) == starts(["a"], 324)
+  recovery.set_limit(200)
+  expect recovery.report(2h, 201) == :undo(["a"])
 }

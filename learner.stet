@@ -57,6 +57,12 @@ pub fn Learner.record(edit self, time: Duration, total: Load, is_starting: Bool)
   @is_provisional = is_starting
 }
 
+// Drops the reading of a wave that's been cut into before it was seen in full.
+pub fn Learner.drop_provisional(edit self) {
+  if @is_provisional { _ = @history.readings.pop() }
+  @is_provisional = false
+}
+
 pub fn Learner.refit(edit self) {
   totals = @history.readings.map(reading => reading.total)
   highest = totals.max() else return

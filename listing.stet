@@ -40,10 +40,6 @@ ListError is Shown {
 
 // Maps each consumer's name to its position in the list.
 pub fn positions_by_name(consumers: [Consumer]) -> Map<Text, Size> {
-  claim if succeeds {
-    every _, at in result { at < consumers.size }
-  }
-
   var positions = Map<Text, Size>()
   for at, consumer in consumers {
     if positions.has(consumer.name) { fail ListError.listed_twice(consumer.name) }

@@ -4,13 +4,13 @@
 import ./listing { Consumer, Load, positions_by_name }
 
 // A consumer that's on has the number of its wave. The waves that are on are numbered from 1.
-pub type State = waiting | starting(Size) | running(Size)
+pub type State = waiting | starting(Size) | running(Size) | held
 
 // Returns 0 for a consumer that's off.
 pub fn State.wave(self) -> Size {
   match self {
     :starting(wave) | :running(wave) => wave
-    :waiting => 0
+    :waiting | :held => 0
   }
 }
 
@@ -19,8 +19,8 @@ pub fn State.is_on(self) -> Bool { self is :starting(_) | :running(_) }
 pub data Member { normal: Load, needs: List<Size>, state: State = :waiting, times_undone: Size = 0 }
 
 pub type Roster { pub readonly members: List<Member>, pub readonly wave_count: Size = 0 }
-  claim every member in @members {
-    every need in member.needs { need < @members.size }
+  claim every at, member in @members {
+    every need in member.needs { need < at }
   }
 
   claim every member in @members {
@@ -42,15 +42,16 @@ pub fn Roster.new(consumers: [Consumer]) -> Roster {
   var members = List<Member>()
   for at, consumer in consumers {
     invariant members.size == at
-    invariant every member in members {
-      member.state is :waiting and every need in member.needs { need < consumers.size }
+    invariant every i, member in members {
+      member.state is :waiting and every need in member.needs { need < i }
     }
 
     var needs = List<Size>()
     for name in consumer.needs {
-      invariant every need in needs { need < consumers.size }
+      invariant every need in needs { need < at }
 
       need = positions.get(name) else panic("the list has been checked")
+      if need >= at { panic("the list is in start order") }
       needs.push(need)
     }
 
@@ -92,7 +93,9 @@ pub fn Roster.choose(self, room: Room, peak_of: pure fn(Size) -> Size) -> List<S
 
     if member.state.is_on() { continue }
     peak = peak_of(at)
-    if peak > room.eventual or member.needs.any(need => is_passed_over[need]) {
+    if member.state is :held
+        or peak > room.eventual
+        or member.needs.any(need => is_passed_over[need]) {
       is_passed_over[at] = true
       continue
     }
@@ -199,4 +202,50 @@ pub fn Roster.undo(edit self, kept: Size) {
   }
 
   @wave_count = kept
+}
+
+// Takes a consumer out of the recovery. Whoever is on and depends on it goes back to waiting, and
+// those are returned, each before its own prerequisites.
+pub fn Roster.hold(edit self, held: Size) -> List<Size> {
+  claim @members.size == old @members.size and @members[held].state is :held
+  claim every at in result { at < @members.size and (old @members)[at].state.is_on() }
+  claim every at, member in old @members {
+    at == held
+      or @members[at] == if result.has(at) { Member { ..member, state: :waiting } } else { member }
+  }
+
+  var stopped = List<Size>()
+  @members[held].state = :held
+  for at in held + 1..@members.size {
+    invariant @members.size == old @members.size
+    invariant @members[held] == Member { ..(old @members)[held], state: :held }
+    invariant every i in stopped { held < i < at and (old @members)[i].state.is_on() }
+    invariant every i, before in old @members {
+      i == held
+        or @members[i] == if stopped.has(i) { Member { ..before, state: :waiting } } else { before }
+    }
+
+    invariant every i in 0..at {
+      if @members[i].state.is_on() {
+        every need in @members[i].needs { @members[need].state.is_on() }
+      }
+    }
+
+    member = @members[at]
+    if member.state.is_on() and member.needs.any(need => not @members[need].state.is_on()) {
+      @members[at].state = :waiting
+      stopped.push(at)
+    }
+  }
+
+  stopped.reversed()
+}
+
+// Lets a consumer that was held, or undone too often, wait for a turn like any other.
+pub fn Roster.retry(edit self, at: Size) {
+  claim @members.size == old @members.size
+
+  edit member = @members[at]
+  member.times_undone = 0
+  if member.state is :held { member.state = :waiting }
 }

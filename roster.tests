@@ -71,3 +71,13 @@ test "undone consumers are listed newest first, and wait for another turn" {
   expect roster.members.map(m => m.state) == [:running(1), :waiting, :waiting, :waiting]
   expect roster.next_wave(1000) == [1, 2]
 }
+
+test "holding a consumer stops all that depend on it, and lets none of them start" {
+  var roster = three_waves()
+  expect roster.hold(1) == [3]
+  expect roster.members.map(m => m.state) == [:running(1), :held, :running(2), :waiting]
+  expect roster.next_wave(1000) == []
+  expect roster.hold(0) == [2]
+  roster.retry(0)
+  expect roster.next_wave(1000) == [0]
+}
