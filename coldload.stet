@@ -188,7 +188,7 @@ pub fn Recovery.hold(edit self, name: Str) -> List<Text> fails UnknownConsumer {
   dependents.map(at => @names[at])
 }
 
-// Gives a fresh turn to a consumer that's held, or that's been undone too often to fit.
+// Gives a fresh turn to a consumer that's held, or that's been blamed for too many overloads.
 pub fn Recovery.retry(edit self, name: Str) fails UnknownConsumer {
   @roster.retry(@positions.get(name) else fail UnknownConsumer { name })
 }

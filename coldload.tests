@@ -217,3 +217,10 @@ test "a new limit applies from the next report" {
   recovery.set_limit(200)
   expect recovery.report(2h, 201) == :undo(["a"])
 }
+
+test "only the wave that came just before an overload is blamed for it" {
+  var recovery = three_waves()
+  expect recovery.report(50h, 2102) == :undo(["d", "c", "b"])
+  expect recovery.report(51h, 2001) == :undo(["a"])
+  expect recovery.roster.members.map(member => member.times_blamed) == [0, 0, 0, 1]
+}

@@ -18,14 +18,15 @@ pub data Outlook {
 // `peak` is the predicted total once the wave has started.
 pub data Plan { starts: List<Start>, peak: Int }
 
-// The room that a consumer needs if it starts now. Being undone once may be bad luck. After that it
-// needs twice as much each time, so one that draws far more than it's listed for stops being tried.
+// The room that a consumer needs if it starts now. Being blamed for one overload may be bad luck.
+// After that it needs twice as much each time, so one that draws far more than it's listed for
+// stops being tried.
 pub fn room_for(roster: Roster, forecast: Forecast, at: Size, now: Duration) -> Size {
   claim result >= roster.members[at].normal
 
   member = roster.members[at]
   var room = forecast.peak(at, member.normal, now)
-  for _ in 1..member.times_undone {
+  for _ in 1..member.times_blamed {
     if room <= max_load { room = max(room * 2, 1) }
   }
 

@@ -16,9 +16,14 @@ pub fn State.wave(self) -> Size {
 
 pub fn State.is_on(self) -> Bool { self is :starting(_) | :running(_) }
 
-pub data Member { normal: Load, needs: List<Size>, state: State = :waiting, times_undone: Size = 0 }
+pub data Member { normal: Load, needs: List<Size>, state: State = :waiting, times_blamed: Size = 0 }
 
-pub type Roster { pub readonly members: List<Member>, pub readonly wave_count: Size = 0 }
+pub type Roster {
+  pub readonly members: List<Member>,
+  pub readonly wave_count: Size = 0,
+  // The wave that an overload would be blamed on. It's 0 if none has started since the last undo.
+  suspect: Size = 0,
+}
   claim every at, member in @members {
     every need in member.needs { need < at }
   }
@@ -127,6 +132,7 @@ pub fn Roster.release(edit self, starts: [Start]) {
   }
 
   @wave_count += 1
+  @suspect = @wave_count
   for start in starts { @members[start.at].state = :starting(@wave_count) }
 }
 
@@ -188,7 +194,7 @@ pub fn Roster.undo(edit self, kept: Size) {
   claim every at, member in old @members {
     @members[at]
       == if member.state.wave() > kept {
-        Member { ..member, state: :waiting, times_undone: member.times_undone + 1 }
+        Member { ..member, state: :waiting, times_blamed: @members[at].times_blamed }
       } else {
         member
       }
@@ -196,12 +202,13 @@ pub fn Roster.undo(edit self, kept: Size) {
 
   for edit member in @members {
     if member.state.wave() > kept {
+      if member.state.wave() == @suspect { member.times_blamed += 1 }
       member.state = :waiting
-      member.times_undone += 1
     }
   }
 
   @wave_count = kept
+  @suspect = 0
 }
 
 // Takes a consumer out of the recovery. Whoever is on and depends on it goes back to waiting, and
@@ -241,11 +248,11 @@ pub fn Roster.hold(edit self, held: Size) -> List<Size> {
   stopped.reversed()
 }
 
-// Lets a consumer that was held, or undone too often, wait for a turn like any other.
+// Lets a consumer that was held, or blamed too often, wait for a turn like any other.
 pub fn Roster.retry(edit self, at: Size) {
   claim @members.size == old @members.size
 
   edit member = @members[at]
-  member.times_undone = 0
+  member.times_blamed = 0
   if member.state is :held { member.state = :waiting }
 }
