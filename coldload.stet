@@ -88,6 +88,7 @@ pub type Recovery {
   // The first of these is the lowest within the patience, and the last is the latest.
   other_loads: List<OtherLoad> = [],
 }
+  claim @names.size == @roster.members.size
 
 // Begins with every consumer waiting.
 pub fn Recovery.new(consumers: [Consumer], take settings: Settings) -> Recovery fails ListError {
@@ -118,6 +119,28 @@ pub fn Recovery.new(consumers: [Consumer], take settings: Settings) -> Recovery 
 // Takes the total that was measured at `time`, and says what to do. From then on, the advice is
 // taken to have been followed.
 pub fn Recovery.report(edit self, time: Duration, total: Load) -> Advice fails OutOfOrder {
+  claim fails == (time < old @now)
+  claim if fails { identical(self, old self) }
+  claim identical(@settings, old @settings) and @names == old @names
+
+  // Whatever has been learned, a wave leaves room for its normal load on top of the reading.
+  claim if succeeds and result is :start(wave) {
+    total + @roster.normal_sum() - (old @roster).normal_sum()
+      <= wave.peak
+      <= @settings.limit - @settings.reserve
+  }
+
+  claim if succeeds { @has_followed(old @roster, result) }
+
+  // An overload never starts anything, and nothing else undoes anything.
+  claim if succeeds {
+    if total > old @settings.limit {
+      result is :undo(_) | :overloaded or (result is :wait and time < old @settles_at)
+    } else {
+      result is not :undo(_) | :overloaded
+    }
+  }
+
   if time < @now { fail OutOfOrder { time, latest: @now } }
   @now = time
   @observe(total)
@@ -194,6 +217,11 @@ pub fn Recovery.retry(edit self, name: Str) fails UnknownConsumer {
 }
 
 fn Recovery.observe(edit self, total: Load) {
+  claim identical(@settings, old @settings) and @names == old @names
+  claim @settles_at == old @settles_at and (@now < @settles_at or @leaving is none)
+  claim @now == old @now and @roster.normal_sum() == (old @roster).normal_sum()
+  claim @roster.has_same_waves(old @roster)
+
   if @now >= @settles_at {
     @roster.settle()
     @leaving = none
@@ -225,6 +253,21 @@ fn Recovery.outlook(self, measured: Load) -> Outlook {
 }
 
 fn Recovery.release_wave(edit self, total: Load) -> Advice {
+  claim identical(@settings, old @settings) and @names == old @names
+  claim result is not :undo(_) and result is not :overloaded
+  claim @has_followed(old @roster, result)
+  claim if result is :start(wave) {
+    total + @roster.normal_sum() - (old @roster).normal_sum()
+      <= wave.peak
+      <= @settings.limit - @settings.reserve
+  }
+
+  // The wave is the planner's, so its peak covers the predicted surges, both new and fading.
+  claim if result is :start(wave) {
+    plan = plan_wave(old @roster, old @learner.forecast, (old self).outlook(total))
+    wave.peak == plan.peak and wave.names == plan.starts.map(start => @names[start.at])
+  }
+
   if @roster.members.all(member => member.state is not :waiting) { return :finished }
 
   outlook = @outlook(total)
@@ -240,6 +283,11 @@ fn Recovery.release_wave(edit self, total: Load) -> Advice {
 }
 
 fn Recovery.relieve(edit self, total: Load) -> Advice {
+  proved require total > @settings.limit
+  claim identical(@settings, old @settings) and @names == old @names
+  claim result is :undo(_) | :overloaded or (result is :wait and old @leaving is not none)
+  claim @has_followed(old @roster, result)
+
   // Without this, a slow meter would undo another wave at each report.
   excess = total - (@leaving else 0) - @settings.limit
   if excess <= 0 { return :wait }
@@ -258,4 +306,15 @@ fn Recovery.relieve(edit self, total: Load) -> Advice {
 
   @settles_at = @now + @settings.settle
   :undo(undone.map(at => @names[at]))
+}
+
+// Whether the states have changed just as the advice says. Only claims use this.
+spec fn Recovery.has_followed(self, before: Roster, advice: Advice) -> Bool {
+  @names.size == @roster.members.size and match advice {
+    :start(wave) => @roster.has_started(before, @names, wave.names)
+    :undo(names) => @roster.has_undone(before, @names, names)
+    :overloaded => @roster.has_same_waves(before)
+      and every member in @roster.members { not member.state.is_on() }
+    :wait | :stuck | :finished => @roster.has_same_waves(before)
+  }
 }

@@ -43,7 +43,11 @@ pub fn plan_wave(roster: Roster, forecast: Forecast, outlook: Outlook) -> Plan {
 
   claim result.starts.is_empty() or result.peak <= outlook.ceiling
   claim result.peak >= outlook.measured + added
-  claim result.peak >= outlook.other + roster.normal_load() + forecast.fading(outlook.now) + added
+  claim result.peak >= outlook.other + roster.normal_sum() + forecast.fading(outlook.now) + added
+  claim every start in result.starts {
+    start.at < roster.members.size and start.peak >= roster.members[start.at].normal
+  }
+
   claim every start in result.starts {
     roster.is_ready(start.at) and start.peak == room_for(roster, forecast, start.at, outlook.now)
   }

@@ -43,6 +43,8 @@ pub type Roster {
 
 // Takes a list that's already in start order.
 pub fn Roster.new(consumers: [Consumer]) -> Roster {
+  claim if succeeds { result.members.size == consumers.size }
+
   positions = positions_by_name(consumers)
   var members = List<Member>()
   for at, consumer in consumers {
@@ -75,6 +77,8 @@ pub fn Roster.is_ready(self, at: Size) -> Bool {
 
 // The sum of the normal loads of the consumers that are on.
 pub fn Roster.normal_load(self) -> Int {
+  claim result == @normal_sum()
+
   @members.sum(member => if member.state.is_on() { member.normal } else { 0 })
 }
 
@@ -121,6 +125,12 @@ pub fn Roster.choose(self, room: Room, peak_of: pure fn(Size) -> Size) -> List<S
 // Starts a new wave.
 pub fn Roster.release(edit self, starts: [Start]) {
   proved require every start in starts { @is_ready(start.at) }
+  proved require every i in 0..starts.size {
+    every j in 0..i { starts[j].at < starts[i].at }
+  }
+
+  proved require every start in starts { start.peak >= @members[start.at].normal }
+  claim @normal_sum() <= (old self).normal_sum() + starts.sum(start => start.peak)
   claim @wave_count == old @wave_count + 1 and @members.size == old @members.size
   claim every at, member in old @members {
     @members[at]
@@ -138,6 +148,7 @@ pub fn Roster.release(edit self, starts: [Start]) {
 
 // Counts everything that was starting as running.
 pub fn Roster.settle(edit self) {
+  claim @normal_sum() == (old self).normal_sum()
   claim @wave_count == old @wave_count and @members.size == old @members.size
   claim every at, member in old @members {
     @members[at]
@@ -157,14 +168,24 @@ pub fn Roster.settle(edit self) {
 pub fn Roster.waves_to_keep(self, excess: Int, load_of: pure fn(Size) -> Size) -> Size {
   claim result <= @wave_count
   claim if excess > 0 and @wave_count > 0 { result < @wave_count }
+  claim if excess > 0 and result > 0 {
+    any member in @members { member.state.wave() > result }
+  }
 
   var wave_loads = List.filled(@wave_count + 1, i128(0))
   for at, member in @members {
+    invariant wave_loads.size == @wave_count + 1
+    invariant every wave, load in wave_loads {
+      load == 0 or any on in @members { on.state.wave() == wave }
+    }
+
     if member.state.is_on() { wave_loads[member.state.wave()] += load_of(at) }
   }
 
   var kept = @wave_count, freed: i128 = 0
   while kept > 0 and freed < excess {
+    invariant freed == 0 or any member in @members { member.state.wave() > kept }
+
     freed += wave_loads[kept]
     kept -= 1
   }
@@ -255,4 +276,53 @@ pub fn Roster.retry(edit self, at: Size) {
   edit member = @members[at]
   member.times_blamed = 0
   if member.state is :held { member.state = :waiting }
+}
+
+// The rest is only for claims. `names` has each member's name, and `named` is who the advice names.
+
+pub spec fn Roster.normal_sum(self) -> Int {
+  @members.sum(member => if member.state.is_on() { member.normal } else { 0 })
+}
+
+// Whether nobody has come on or gone off, and whoever was waiting still is.
+pub spec fn Roster.has_same_waves(self, before: Roster) -> Bool {
+  @members.size == before.members.size
+    and @wave_count == before.wave_count
+    and every at, member in before.members {
+      @members[at].state.wave() == member.state.wave()
+        and (@members[at].state is :waiting) == (member.state is :waiting)
+    }
+}
+
+// Whether those named were waiting and now form a new wave, and no other has come on or gone off.
+pub spec fn Roster.has_started(self, before: Roster, names: [Text], named: [Text]) -> Bool {
+  @members.size == before.members.size == names.size
+    and @wave_count == before.wave_count + 1
+    and (every at, member in before.members {
+      @members[at].state.wave() == member.state.wave()
+        or (member.state is :waiting
+          and @members[at].state == :starting(@wave_count)
+          and named.has(names[at]))
+    })
+    and every name in named {
+      any at, member in before.members {
+        names[at] == name and member.state is :waiting and @members[at].state is :starting(_)
+      }
+    }
+}
+
+// Whether the most recent waves have gone back to waiting, whole, and are just those named.
+pub spec fn Roster.has_undone(self, before: Roster, names: [Text], named: [Text]) -> Bool {
+  @members.size == before.members.size == names.size
+    and @wave_count < before.wave_count
+    and (every at, member in before.members {
+      if member.state.wave() > @wave_count {
+        @members[at].state is :waiting and named.has(names[at])
+      } else {
+        @members[at].state.wave() == member.state.wave()
+      }
+    })
+    and every name in named {
+      any at, member in before.members { names[at] == name and member.state.wave() > @wave_count }
+    }
 }
