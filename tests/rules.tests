@@ -1,0 +1,168 @@
+// Gives the package arbitrary readings and calls, and checks its advice against a plain record of
+// who's been told to start and stop.
+
+import coldload { Advice, Consumer, Load, Recovery, Settings, State }
+
+// A pick is a position in the list, modulo its size.
+data Row { normal: u8, priority: i8, is_heater: Bool, needs: List<u8>, minutes_off: u8 }
+
+type Step =
+  // The meter shows what's on, plus this much.
+  | calm(u8)
+  | wild(Load)
+  | pass_seconds(u8)
+  | pass_hours(u16)
+  | hold(u8)
+  | retry(u8)
+  | set_limit(u16)
+
+const settle = 10s
+
+data Started { name: Text, time: Duration }
+
+type Ledger {
+  listed: List<Consumer>,
+  limit: Load = 3000,
+  now: Duration = 1m,
+  waves: List<List<Started>> = [],
+  held: Set<Text> = Set(),
+}
+
+fn consumers_of(rows: [Row]) -> List<Consumer> {
+  List.filled_by(rows.size, at => Consumer {
+    name: "{at}",
+    kind: if rows[at].is_heater { "heater" } else { "cache" },
+    normal: rows[at].normal,
+    priority: rows[at].priority,
+    needs: if at == 0 {
+      []
+    } else {
+      rows[at].needs.first_items(2).map(pick => "{Int(pick) % at}")
+    },
+    already_off: Int(rows[at].minutes_off) * 1m,
+  })
+}
+
+fn Ledger.started(self, name: Str) -> Duration? {
+  @waves.flat_map(wave => copy wave).first_where(start => start.name == name)?.time
+}
+
+fn Ledger.normal_load(self) -> Int {
+  @listed.sum(consumer => if @started(consumer.name) is none { 0 } else { consumer.normal })
+}
+
+fn Ledger.stop(edit self, name: Str) {
+  for edit wave in @waves { wave.retain(start => start.name != name) }
+  @waves.retain(wave => not wave.is_empty())
+}
+
+fn Ledger.report(edit self, edit recovery: Recovery, total: Load) {
+  match recovery.report(@now, total) {
+    :start(wave) => {
+      expect not wave.names.is_empty() and Set.of(wave.names).size == wave.names.size
+      var added = 0
+      for name in wave.names {
+        consumer = @listed.first_where(listed => listed.name == name) else panic("it isn't listed")
+        expect @started(name) is none and not @held.has(name)
+        expect consumer.needs.all(need => @started(need) is some(time) and time + settle <= @now)
+        added += consumer.normal
+      }
+
+      expect max(total, @normal_load()) + added <= wave.peak <= @limit
+      @waves.push(wave.names.map(name => Started { name, time: @now }))
+    }
+    :undo(names) => {
+      expect total > @limit and not names.is_empty()
+      var done = 0
+      while done < names.size {
+        wave = @waves.pop() else panic("more was undone than had started")
+        expect Set.of(names[done..done + wave.size]) == Set.of(wave.map(start => start.name))
+        done += wave.size
+      }
+    }
+    :overloaded => expect total > @limit and @waves.is_empty()
+    :finished => expect @listed.all(c => @held.has(c.name) or recovery.state(c.name) == :running)
+    :stuck => expect total <= @limit
+    :wait => {}
+  }
+}
+
+fn Ledger.check(self, recovery: Recovery) {
+  for consumer in @listed {
+    state = recovery.state(consumer.name)
+    if @started(consumer.name) is some(time) {
+      expect state == :starting or (state == :running and time + settle <= @now)
+      expect consumer.needs.all(need => recovery.state(need) == :running)
+    } else {
+      expect state == if @held.has(consumer.name) { State.held } else { State.waiting }
+    }
+  }
+
+  newest_first = @waves.reversed().map(wave => wave.reversed().map(start => start.name))
+  expect recovery.undo_order() == newest_first
+}
+
+test "the rules hold whatever is reported" (first: Row, others: List<Row>, steps: List<Step>) {
+  var ledger = Ledger { listed: consumers_of([first] + others.first_items(11)) }
+  var recovery = Recovery(ledger.listed, Settings { limit: ledger.limit, settle })
+  for step in steps {
+    match step {
+      :calm(extra) => {
+        ledger.report(edit recovery, ledger.normal_load() + extra)
+        ledger.now += settle
+      }
+      :wild(total) => ledger.report(edit recovery, total)
+      :pass_seconds(seconds) => ledger.now += Int(seconds) * 1s
+      :pass_hours(hours) => ledger.now += Int(hours) * 1h
+      :hold(pick) => {
+        name = "{Int(pick) % ledger.listed.size}"
+        for dependent in recovery.hold(name) { ledger.stop(dependent) }
+        ledger.stop(name)
+        ledger.held.add(name)
+      }
+      :retry(pick) => {
+        name = "{Int(pick) % ledger.listed.size}"
+        recovery.retry(name)
+        _ = ledger.held.swap_remove(name)
+      }
+      :set_limit(limit) => {
+        recovery.set_limit(limit)
+        ledger.limit = limit
+      }
+    }
+
+    ledger.check(recovery)
+  }
+
+  estimate = recovery.estimate()
+  expect ledger.held.all(name => estimate.left_out.has(name))
+  expect estimate.left_out.all(name => ledger.started(name) is none)
+  expect recovery.learned().all((_, surge) => surge.extra.is_finite())
+}
+
+test "with room for everyone, everyone comes back" (rows: List<Row>) {
+  var ledger = Ledger { listed: consumers_of(rows.first_items(12)), limit: 50_000 }
+  var recovery = Recovery(ledger.listed, Settings { limit: ledger.limit, settle })
+  for _ in 0..=ledger.listed.size {
+    ledger.report(edit recovery, ledger.normal_load())
+    ledger.now += settle
+  }
+
+  expect ledger.listed.all(consumer => recovery.state(consumer.name) == :running)
+}
+
+test "a less important consumer never starts first, if each could fit" (rows: List<Row>) {
+  listed = consumers_of(rows.first_items(12).map(row => Row { ..row, needs: [] }))
+  var ledger = Ledger { listed, limit: 2500 + listed.sum(consumer => consumer.normal) }
+  var recovery = Recovery(listed, Settings { limit: ledger.limit, settle })
+  for _ in 0..listed.size {
+    ledger.report(edit recovery, ledger.normal_load())
+    ledger.now += settle
+    (on, off) = (
+      listed.filter(consumer => ledger.started(consumer.name) is not none),
+      listed.filter(consumer => ledger.started(consumer.name) is none),
+    )
+
+    expect on.all(first => off.all(later => first.priority <= later.priority))
+  }
+}
