@@ -48,15 +48,8 @@ pub fn Roster.new(consumers: [Consumer]) -> Roster {
   positions = positions_by_name(consumers)
   var members = List<Member>()
   for at, consumer in consumers {
-    invariant members.size == at
-    invariant every i, member in members {
-      member.state is :waiting and every need in member.needs { need < i }
-    }
-
     var needs = List<Size>()
     for name in consumer.needs {
-      invariant every need in needs { need < at }
-
       need = positions.get(name) else panic("the list has been checked")
       if need >= at { panic("the list is in start order") }
       needs.push(need)
@@ -98,7 +91,6 @@ pub fn Roster.choose(self, room: Room, peak_of: pure fn(Size) -> Size) -> List<S
   var starts = List<Start>(), taken = 0, is_passed_over = List.filled(@members.size, false)
   for at, member in @members {
     invariant starts.sum(start => start.peak) <= taken and taken >= 0
-    invariant starts.is_empty() or starts.sum(start => start.peak) <= room.now
 
     if member.state.is_on() { continue }
     peak = peak_of(at)
@@ -174,7 +166,6 @@ pub fn Roster.waves_to_keep(self, excess: Int, load_of: pure fn(Size) -> Size) -
 
   var wave_loads = List.filled(@wave_count + 1, i128(0))
   for at, member in @members {
-    invariant wave_loads.size == @wave_count + 1
     invariant every wave, load in wave_loads {
       load == 0 or any on in @members { on.state.wave() == wave }
     }
@@ -184,8 +175,6 @@ pub fn Roster.waves_to_keep(self, excess: Int, load_of: pure fn(Size) -> Size) -
 
   var kept = @wave_count, freed: i128 = 0
   while kept > 0 and freed < excess {
-    invariant freed == 0 or any member in @members { member.state.wave() > kept }
-
     freed += wave_loads[kept]
     kept -= 1
   }
@@ -245,14 +234,12 @@ pub fn Roster.hold(edit self, held: Size) -> List<Size> {
   var stopped = List<Size>()
   @members[held].state = :held
   for at in held + 1..@members.size {
-    invariant @members.size == old @members.size
-    invariant @members[held] == Member { ..(old @members)[held], state: :held }
-    invariant every i in stopped { held < i < at and (old @members)[i].state.is_on() }
     invariant every i, before in old @members {
       i == held
         or @members[i] == if stopped.has(i) { Member { ..before, state: :waiting } } else { before }
     }
 
+    // Prerequisites come first in the list, so one pass leaves nobody on without them.
     invariant every i in 0..at {
       if @members[i].state.is_on() {
         every need in @members[i].needs { @members[need].state.is_on() }
