@@ -1,8 +1,6 @@
 // How a kind of consumer surges. While it's off, it builds up a backlog, such as heat lost or cache
 // entries expired. Once it's on, it draws extra load in proportion to the backlog that's left.
 
-import arrays
-
 // These limits keep the arithmetic well inside a float's range.
 pub const max_factor = 1e6
 pub type Multiple = F64 where 0.0 < it <= max_factor
@@ -49,7 +47,7 @@ pub fn deviations_of(surge: Surge) -> Triple {
 // The inverse of `curve_of` and `deviations_of`. A value outside a Surge's limits becomes the
 // nearest one inside them, so that the result can always serve as a guess.
 pub fn belief_of(curve: Curve, deviations: Triple) -> Surge {
-  doubts = arrays.map(deviations, deviation => (2.0 * deviation).exp().clamp(1.0, max_factor))
+  doubts = deviations.map(deviation => (2.0 * deviation).exp().clamp(1.0, max_factor))
   Surge {
     extra: curve.extra.clamp(F64.smallest_normal(), max_factor),
     fade: period_of(curve.fade),
