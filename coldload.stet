@@ -130,6 +130,8 @@ pub fn Recovery.report(edit self, time: Duration, total: Load) -> Advice fails O
       <= @settings.limit - @settings.reserve
   }
 
+  // Every wave comes from `release_wave`, whose claims cover the surges.
+  claim if succeeds and result is :start(_) { Recovery.release_wave returned result }
   claim if succeeds { @has_followed(old @roster, result) }
 
   // An overload never starts anything, and nothing else undoes anything.
