@@ -4,7 +4,8 @@
 - **When is a consumer "running"?** The user reports only a total, so a consumer counts as running
   once the settling time has passed since its wave.
 - **May a less important consumer use room that a more important one is waiting for?** No, unless
-  the important one wouldn't fit even after every surge had faded.
+  the important one wouldn't fit even after every surge had faded. That's judged by its predicted
+  peak, so a large consumer can lose its turn just because little is known about its kind.
 - **Is part of a wave ever undone?** No. Overload undoes whole waves.
 
 ## Rules that must always hold
@@ -15,3 +16,19 @@
 4. Overload undoes the most recent wave first, and starts nothing.
 5. If there's room for everyone, everyone comes back, the most important first.
 6. A bad guess is corrected by the readings, and the same overload isn't repeated forever.
+
+## Other rules that a user would notice
+- A prerequisite takes the priority of the most important consumer that needs it. Within a priority,
+  the largest normal load goes first.
+- One wave starts at a time. It takes at most half of the headroom, unless it's a single consumer.
+- A consumer that's waiting for a prerequisite has its room kept for it.
+- A consumer that wouldn't fit after every surge had faded is passed over, with all that need it.
+- A predicted surge gets a tenth extra. Unlisted load counts as the highest of its last three
+  settled readings, plus three times the meter's noise.
+- Overload undoes as many waves as are expected to free the excess. For the settling time after
+  that, more is undone only if what's already been undone can't be enough.
+- An undone consumer keeps the part of its surge that it hadn't worked off.
+- An overload is blamed on the latest wave, unless there's been an undo since that wave. From its
+  second blame on, a consumer needs twice the room each time, until `retry` clears its record.
+- A reading below half of the normal load that's on is taken for a meter fault, and teaches nothing.
+- Holding a consumer that was on delays the next wave by the settling time.
