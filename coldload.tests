@@ -13,8 +13,12 @@ fn heater(name: Str, needs: List<Text> = [], normal: Load = 101) -> Consumer {
   Consumer { name, kind: "heater", normal, needs }
 }
 
+fn recovery_with(consumers: [Consumer], settings: Settings) -> Recovery {
+  Recovery(consumers, Settings { ..settings, guesses: Map.of_pairs([("heater", known)]) })
+}
+
 fn recovery_of(consumers: [Consumer], limit: Load, reserve: Load = 0) -> Recovery {
-  Recovery(consumers, Settings { limit, reserve, guesses: Map.of_pairs([("heater", known)]) })
+  recovery_with(consumers, Settings { limit, reserve })
 }
 
 fn starts(names: List<Text>, peak: Load) -> Advice { :start(Wave { names, peak }) }
@@ -39,6 +43,29 @@ test "a consumer starts once its prerequisite has settled" {
   expect recovery.report(1h + 10s, 350) == starts(["boiler"], 674)
   expect recovery.state("pump") == :running and recovery.state("boiler") == :starting
   expect recovery.report(1h + 20s, 646) == :finished
+}
+
+test "a start, an undo and a hold each keep the next wave back for the user's settling time" {
+  settle = each(2s, 1m)
+  consumers = [heater("pump"), heater("boiler", ["pump"]), heater("fan")]
+  var recovery = recovery_with(consumers, Settings { limit: 10_000, settle }), time = 1h
+  expect recovery.report(time, 0) is :start(first) and first.names == ["pump", "fan"]
+  match each("start", "undo", "hold") {
+    "undo" => {
+      time += 1s
+      expect recovery.report(time, 10_001) == :undo(["fan", "pump"])
+    }
+    "hold" => {
+      time += 1s
+      _ = recovery.report(time, 606)
+      _ = recovery.hold("fan")
+    }
+    else => {}
+  }
+
+  expect recovery.report(time + settle - 1us, 300) == :wait
+  expect recovery.state("pump") != :running
+  expect recovery.report(time + settle, 0) is :start(_)
 }
 
 test "the next wave waits for the last surge to fade, even if the meter reads zero" {
@@ -66,6 +93,17 @@ test "a passing rise in other load doesn't cost a consumer its turn, but a lasti
 
   expect recovery.report(1h + 6m, 512) is :start(wave) and wave.names == ["small"]
   expect recovery.report(1h + 7m, 504) == :stuck
+}
+
+test "a rise in other load is waited out for just as long as the user's patience" {
+  patience = each(0s, 1m, 20m)
+  var recovery = recovery_with([heater("a")], Settings { limit: 300, patience })
+  expect recovery.report(1h, 0) == :stuck
+
+  // There would now be room, if the other load went back to what it was at that reading.
+  recovery.set_limit(400)
+  expect recovery.report(1h + patience, 100) == :wait
+  expect recovery.report(1h + patience + 1us, 100) == :stuck
 }
 
 test "a report from the past is refused" {

@@ -16,14 +16,18 @@ type Step =
   | retry(u8)
   | set_limit(u16)
 
-const settle = 10s
-
 data Started { name: Text, time: Duration }
 
 type Ledger {
   listed: List<Consumer>,
   limit: Load = 3000,
+  reserve: Load = 0,
+  settle: Duration = 10s,
   now: Duration = 1m,
+  reported_at: Duration = 0s,
+  // When the latest start or stop will have settled, and the latest report that came after one had.
+  settles_at: Duration = 0s,
+  last_settled: Duration = 0s,
   waves: List<List<Started>> = [],
   held: Set<Text> = Set(),
 }
@@ -43,6 +47,10 @@ fn consumers_of(rows: [Row]) -> List<Consumer> {
   })
 }
 
+fn Ledger.recovery(self) -> Recovery {
+  Recovery(@listed, Settings { limit: @limit, reserve: @reserve, settle: @settle })
+}
+
 fn Ledger.started(self, name: Str) -> Duration? {
   @waves.flat_map(wave => copy wave).first_where(start => start.name == name)?.time
 }
@@ -57,18 +65,22 @@ fn Ledger.stop(edit self, name: Str) {
 }
 
 fn Ledger.report(edit self, edit recovery: Recovery, total: Load) {
-  match recovery.report(@now, total) {
+  advice = recovery.report(@now, total)
+  @reported_at = @now
+  if @now >= @settles_at { @last_settled = @now } else if total <= @limit { expect advice == :wait }
+  if advice is :start(_) | :undo(_) { @settles_at = @now + @settle }
+  match advice {
     :start(wave) => {
       expect not wave.names.is_empty() and Set.of(wave.names).size == wave.names.size
       var added = 0
       for name in wave.names {
         consumer = @listed.first_where(listed => listed.name == name) else panic("it isn't listed")
         expect @started(name) is none and not @held.has(name)
-        expect consumer.needs.all(need => @started(need) is some(time) and time + settle <= @now)
+        expect consumer.needs.all(need => @started(need) is some(time) and time + @settle <= @now)
         added += consumer.normal
       }
 
-      expect max(total, @normal_load()) + added <= wave.peak <= @limit
+      expect max(total, @normal_load()) + added <= wave.peak <= @limit - @reserve
       @waves.push(wave.names.map(name => Started { name, time: @now }))
     }
     :undo(names) => {
@@ -87,11 +99,18 @@ fn Ledger.report(edit self, edit recovery: Recovery, total: Load) {
   }
 }
 
+fn Ledger.hold(edit self, edit recovery: Recovery, name: Str) {
+  if @started(name) is not none { @settles_at = @reported_at + @settle }
+  for dependent in recovery.hold(name) { @stop(dependent) }
+  @stop(name)
+  @held.add(name)
+}
+
 fn Ledger.check(self, recovery: Recovery) {
   for consumer in @listed {
     state = recovery.state(consumer.name)
     if @started(consumer.name) is some(time) {
-      expect state == :starting or (state == :running and time + settle <= @now)
+      expect state == if time + @settle <= @last_settled { State.running } else { State.starting }
       expect consumer.needs.all(need => recovery.state(need) == :running)
     } else {
       expect state == if @held.has(consumer.name) { State.held } else { State.waiting }
@@ -102,24 +121,26 @@ fn Ledger.check(self, recovery: Recovery) {
   expect recovery.undo_order() == newest_first
 }
 
-test "the rules hold whatever is reported" (first: Row, others: List<Row>, steps: List<Step>) {
-  var ledger = Ledger { listed: consumers_of([first] + others.first_items(11)) }
-  var recovery = Recovery(ledger.listed, Settings { limit: ledger.limit, settle })
+test "the rules hold whatever is reported" (
+  first: Row,
+  others: List<Row>,
+  reserve: u8,
+  settle_seconds: u8,
+  steps: List<Step>,
+) {
+  listed = consumers_of([first] + others.first_items(11))
+  var ledger = Ledger { listed, reserve, settle: (Int(settle_seconds) + 1) * 1s }
+  var recovery = ledger.recovery()
   for step in steps {
     match step {
       :calm(extra) => {
         ledger.report(edit recovery, ledger.normal_load() + extra)
-        ledger.now += settle
+        ledger.now += ledger.settle
       }
       :wild(total) => ledger.report(edit recovery, total)
       :pass_seconds(seconds) => ledger.now += Int(seconds) * 1s
       :pass_hours(hours) => ledger.now += Int(hours) * 1h
-      :hold(pick) => {
-        name = "{Int(pick) % ledger.listed.size}"
-        for dependent in recovery.hold(name) { ledger.stop(dependent) }
-        ledger.stop(name)
-        ledger.held.add(name)
-      }
+      :hold(pick) => ledger.hold(edit recovery, "{Int(pick) % ledger.listed.size}")
       :retry(pick) => {
         name = "{Int(pick) % ledger.listed.size}"
         recovery.retry(name)
@@ -142,10 +163,10 @@ test "the rules hold whatever is reported" (first: Row, others: List<Row>, steps
 
 test "with room for everyone, everyone comes back" (rows: List<Row>) {
   var ledger = Ledger { listed: consumers_of(rows.first_items(12)), limit: 50_000 }
-  var recovery = Recovery(ledger.listed, Settings { limit: ledger.limit, settle })
+  var recovery = ledger.recovery()
   for _ in 0..=ledger.listed.size {
     ledger.report(edit recovery, ledger.normal_load())
-    ledger.now += settle
+    ledger.now += ledger.settle
   }
 
   expect ledger.listed.all(consumer => recovery.state(consumer.name) == :running)
@@ -154,10 +175,10 @@ test "with room for everyone, everyone comes back" (rows: List<Row>) {
 test "a less important consumer never starts first, if each could fit" (rows: List<Row>) {
   listed = consumers_of(rows.first_items(12).map(row => Row { ..row, needs: [] }))
   var ledger = Ledger { listed, limit: 2500 + listed.sum(consumer => consumer.normal) }
-  var recovery = Recovery(listed, Settings { limit: ledger.limit, settle })
+  var recovery = ledger.recovery()
   for _ in 0..listed.size {
     ledger.report(edit recovery, ledger.normal_load())
-    ledger.now += settle
+    ledger.now += ledger.settle
     (on, off) = (
       listed.filter(consumer => ledger.started(consumer.name) is not none),
       listed.filter(consumer => ledger.started(consumer.name) is none),
