@@ -38,6 +38,8 @@ type Candidate { offsets: Vector, replay: Replay, misses: Vector, cost: F64 }
 
 // Searches from `start`. `noise` is the standard deviation of one reading, and has to be positive.
 pub fn fit(history: History, guesses: [Surge], start: [F64], noise: F64) -> Fit {
+  claim result.forecast.model.statuses() == history.statuses()
+
   deviations = guesses.flat_map(guess => copy deviations_of(guess)[..])
   errors = errors_of(history, history.replay(guesses.map(curve_of)), noise)
   problem = Problem { history, guesses, deviations, whitener: errors.whitener(), errors }
@@ -58,6 +60,8 @@ pub fn fit(history: History, guesses: [Surge], start: [F64], noise: F64) -> Fit 
 type Minimum { candidate: Candidate, spreads: List<Spread> }
 
 fn Problem.descend(self, take start: Vector) -> Minimum {
+  claim result.candidate.replay.model.statuses() == @history.statuses()
+
   var best = @candidate(start)
   var linear = @linearize(best)
   for _ in 0..max_steps {
@@ -110,6 +114,8 @@ fn errors_of(history: History, replay: Replay, noise: F64) -> Covariance {
 }
 
 fn Problem.candidate(self, take offsets: Vector) -> Candidate {
+  claim result.replay.model.statuses() == @history.statuses()
+
   factors = List.filled_by(offsets.size, i => (offsets[i] * @deviations[i]).exp())
   replay = @history.replay(List.filled_by(@guesses.size, kind => {
     guess = curve_of(@guesses[kind])
@@ -161,6 +167,8 @@ fn Problem.linearize(self, around: Candidate) -> Linear {
 // Moves toward the target, changing no parameter by more than a factor of e, and by less if that
 // overshoots. Returns none if it finds nothing better. A cost that isn't a number is never better.
 fn Problem.step(self, from: Candidate, target: [F64]) -> Candidate? {
+  claim if result is some(found) { found.replay.model.statuses() == @history.statuses() }
+
   moves = List.filled_by(target.size, i => target[i] - from.offsets[i])
   var share = 1.0
   for i, move in moves { share = min(share, 1.0 / (move * @deviations[i]).abs()) }

@@ -1,7 +1,7 @@
 // What has happened so far, kept so that it can be replayed for any set of curves.
 
 import ./matrix { Vector }
-import ./model { Model, Profile }
+import ./model { Model, Profile, Status, all_off, switched }
 import ./surge { Curve }
 
 type Switch { at: Size, time: Duration }
@@ -12,12 +12,16 @@ pub data Reading { time: Duration, total: F64, switch_count: Size }
 pub type History { profiles: List<Profile>, switches: List<Switch>, pub readings: List<Reading> }
 
 pub fn History.new(take profiles: List<Profile>) -> History {
+  claim result.statuses() == all_off(profiles)
+
   History { profiles, switches: [], readings: [] }
 }
 
 pub fn History.switch_count(self) -> Size { @switches.size }
 
 pub fn History.add_switch(edit self, at: Size, time: Duration) {
+  claim @statuses() == switched((old self).statuses(), at, time)
+
   @switches.push(Switch { at, time })
 }
 
@@ -37,11 +41,21 @@ pub data Replay {
 }
 
 pub fn History.replay(self, take curves: List<Curve>) -> Replay {
+  claim result.model.statuses() == @statuses()
+
   var slopes = List.filled(curves.size * 3, List<F64>())
   var model = Model(@profiles, curves), done = 0
   var normal_loads = List<F64>(), expected = List<F64>()
   for reading in @readings {
-    for switch in @switches[done..reading.switch_count] { model.switch(switch.at, switch.time) }
+    invariant done <= @switches.size
+    invariant model.statuses() == statuses_after(@profiles, @switches[..done])
+
+    for i, switch in @switches[done..reading.switch_count] {
+      invariant model.statuses() == statuses_after(@profiles, @switches[..done + i])
+
+      model.switch(switch.at, switch.time)
+    }
+
     done = reading.switch_count
 
     var total = model.normal_load
@@ -55,6 +69,20 @@ pub fn History.replay(self, take curves: List<Curve>) -> Replay {
     expected.push(total)
   }
 
-  for switch in @switches[done..] { model.switch(switch.at, switch.time) }
+  for i, switch in @switches[done..] {
+    invariant model.statuses() == statuses_after(@profiles, @switches[..done + i])
+
+    model.switch(switch.at, switch.time)
+  }
+
   Replay { model, normal_loads, expected, slopes }
+}
+
+// The rest is only for claims.
+
+pub spec fn History.statuses(self) -> [Status] { statuses_after(@profiles, @switches) }
+
+spec fn statuses_after(profiles: [Profile], switches: [Switch]) -> [Status] {
+  last = switches.last() else return all_off(profiles)
+  switched(statuses_after(profiles, switches[..switches.size - 1]), last.at, last.time)
 }

@@ -5,7 +5,7 @@ import ./forecast { Forecast, Predicted, predicted }
 import ./history { History }
 import ./listing { Load }
 import ./matrix { Vector }
-import ./model { Profile }
+import ./model { Profile, Status, all_off, switched }
 import ./surge { Surge, belief_of }
 
 // Readings are thinned to this many, so that a report costs no more as the recovery goes on.
@@ -29,8 +29,15 @@ pub type Learner {
   // The most that unlisted load and noise are likely to add to the total.
   pub readonly other_load: Predicted = 0,
 }
+  // Each fit builds a new forecast from the history, so the two have to agree on who is on.
+  claim @statuses() == @history.statuses()
+  claim every method except [switch] { @statuses() == (old self).statuses() }
+
+pub spec fn Learner.statuses(self) -> [Status] { @forecast.model.statuses() }
 
 pub fn Learner.new(take profiles: List<Profile>, take guesses: List<Surge>) -> Learner {
+  claim result.statuses() == all_off(profiles)
+
   history = History(profiles)
   first = fit(history, guesses, List.filled(guesses.size * 3, 0.0), 1.0)
   Learner { guesses, history, offsets: first.offsets, forecast: first.forecast }
@@ -38,6 +45,8 @@ pub fn Learner.new(take profiles: List<Profile>, take guesses: List<Surge>) -> L
 
 // Turns a consumer on if it's off, and off if it's on.
 pub fn Learner.switch(edit self, at: Size, time: Duration) {
+  claim @statuses() == switched((old self).statuses(), at, time)
+
   @history.add_switch(at, time)
   @forecast.model.switch(at, time)
   @is_provisional = false

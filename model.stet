@@ -7,6 +7,9 @@ import ./surge { Backlog, Curve, ExtraLoad }
 // A consumer as it is when the outage begins. `kind` is a position in the list of curves.
 pub data Profile { kind: Size, normal: Load, already_off: Duration }
 
+// Whether a consumer is on, and when it last came on or went off. Only claims use this.
+pub spec data Status { is_on: Bool, since: Duration }
+
 // The backlog is as of `since`.
 type Unit { kind: Size, normal: F64, is_on: Bool, since: Duration, backlog: Backlog }
 
@@ -21,6 +24,8 @@ pub type Model {
 }
 
 pub fn Model.new(profiles: [Profile], take curves: List<Curve>) -> Model {
+  claim result.statuses() == all_off(profiles)
+
   units = profiles.map(profile => Unit {
     kind: profile.kind,
     normal: F64(profile.normal),
@@ -48,6 +53,9 @@ fn Model.pooled(self, kind: Size, now: Duration) -> Backlog {
 
 // Turns a consumer on if it's off, and off if it's on.
 pub fn Model.switch(edit self, at: Size, now: Duration) {
+  claim at < (old self).statuses().size
+  claim @statuses() == switched((old self).statuses(), at, now)
+
   unit = @units[at]
   backlog = @backlog(at, now)
   sign = if unit.is_on { -1.0 } else { 1.0 }
@@ -75,4 +83,19 @@ pub fn Model.fading(self, now: Duration) -> F64 {
   var total = 0.0
   for kind in 0..@curves.size { total += @fading_of(kind, now).amount }
   total
+}
+
+// The rest is only for claims. A list of statuses has one for each consumer.
+
+pub spec fn Model.statuses(self) -> [Status] {
+  @units.map(unit => Status { is_on: unit.is_on, since: unit.since })
+}
+
+pub spec fn all_off(profiles: [Profile]) -> [Status] {
+  profiles.map(profile => Status { is_on: false, since: -profile.already_off })
+}
+
+pub spec fn switched(statuses: [Status], at: Size, now: Duration) -> [Status] {
+  status = statuses.get(at) else return statuses
+  statuses.with_item_at(at, Status { is_on: not status.is_on, since: now })
 }

@@ -56,3 +56,23 @@ test "the slopes match the effect of a small change to each parameter" (steps: L
     expect (slope - base.slopes[i]).abs() < 0.01
   }
 }
+
+test "the totals are those of the consumers that are on" (steps: List<(u8, u8)>) {
+  profiles = List.filled_by(4, at => Profile { kind: at % 2, normal: 100 << at, already_off: 1m })
+  var model = Model(profiles, [heater, Curve { extra: 5.0, fade: 40.0, buildup: 30.0 }])
+  var is_on = List.filled(4, false), now = 10m
+  for (pick, seconds) in steps {
+    model.switch(pick % 4, now)
+    is_on[pick % 4] = not is_on[pick % 4]
+    now += Int(seconds) * 1s
+
+    var normal = 0.0, surges = 0.0
+    for at, profile in profiles {
+      if not is_on[at] { continue }
+      normal += F64(profile.normal)
+      surges += model.surge_of(at, now).amount
+    }
+
+    expect model.normal_load == normal and (model.fading(now) - surges).abs() < 1e-6
+  }
+}
