@@ -9,7 +9,7 @@ import ./forecast { Predicted }
 import ./learner { Learner }
 import ./listing
 import ./model { Profile }
-import ./planner { Outlook, is_worth_waiting, plan_wave }
+import ./planner { Outlook, agree, is_worth_waiting, plan_wave }
 import ./rehearsal { rehearse }
 import ./roster { Roster }
 import ./surge
@@ -89,6 +89,7 @@ pub type Recovery {
   other_loads: List<OtherLoad> = [],
 }
   claim @names.size == @roster.members.size
+  claim agree(@roster, @learner.statuses())
 
 // Begins with every consumer waiting.
 pub fn Recovery.new(consumers: [Consumer], take settings: Settings) -> Recovery fails ListError {
@@ -203,7 +204,7 @@ pub fn Recovery.hold(edit self, name: Str) -> List<Text> fails UnknownConsumer {
   dependents = @roster.hold(held)
   if was_on {
     @learner.drop_provisional()
-    for at in dependents + [held] { @learner.switch(at, @now) }
+    @learner.switch_all(dependents + [held], @now)
 
     // No overload is put down to this load, since a consumer that failed may never have drawn it.
     @leaving = @leaving else 0
@@ -279,7 +280,7 @@ fn Recovery.release_wave(edit self, total: Load) -> Advice {
   }
 
   @roster.release(plan.starts)
-  for start in plan.starts { @learner.switch(start.at, @now) }
+  @learner.switch_all(plan.starts.map(start => start.at), @now)
   @settles_at = @now + @settings.settle
   :start(Wave { names: plan.starts.map(start => @names[start.at]), peak: plan.peak })
 }
@@ -301,11 +302,8 @@ fn Recovery.relieve(edit self, total: Load) -> Advice {
   if undone.is_empty() { return :overloaded }
 
   @roster.undo(kept)
-  for at in undone {
-    @leaving = min((@leaving else 0) + loads[at], total)
-    @learner.switch(at, @now)
-  }
-
+  @learner.switch_all(undone, @now)
+  for at in undone { @leaving = min((@leaving else 0) + loads[at], total) }
   @settles_at = @now + @settings.settle
   :undo(undone.map(at => @names[at]))
 }

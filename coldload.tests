@@ -262,3 +262,16 @@ test "only the wave that came just before an overload is blamed for it" {
   expect recovery.report(51h, 2001) == :undo(["a"])
   expect recovery.roster.members.map(member => member.times_blamed) == [0, 0, 0, 1]
 }
+
+test "those that a hold stopped are allowed their surges when they start again" {
+  var recovery = recovery_of([heater("a"), heater("b", ["a"]), heater("c", ["b"])], 10_000)
+  _ = recovery.report(1h, 0)
+  _ = recovery.report(10h, 101)
+  expect recovery.hold("a") == ["b"]
+  recovery.retry("a")
+  expect recovery.report(20h, 0) == starts(["a"], 324)
+  expect recovery.report(30h, 101) == starts(["b"], 425)
+
+  // The meter shows nothing of b's surge, which is still 199.
+  expect recovery.report(30h + 10s, 202) == starts(["c"], 202 + 199 + 324)
+}

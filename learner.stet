@@ -3,9 +3,9 @@
 import ./fit { fit }
 import ./forecast { Forecast, Predicted, predicted }
 import ./history { History }
-import ./listing { Load }
+import ./listing { Load, is_distinct }
 import ./matrix { Vector }
-import ./model { Profile, Status, all_off, switched }
+import ./model { Profile, Status, all_off, has_switched, switched }
 import ./surge { Surge, belief_of }
 
 // Readings are thinned to this many, so that a report costs no more as the recovery goes on.
@@ -31,7 +31,7 @@ pub type Learner {
 }
   // Each fit builds a new forecast from the history, so the two have to agree on who is on.
   claim @statuses() == @history.statuses()
-  claim every method except [switch] { @statuses() == (old self).statuses() }
+  claim every method except [switch, switch_all] { @statuses() == (old self).statuses() }
 
 pub spec fn Learner.statuses(self) -> [Status] { @forecast.model.statuses() }
 
@@ -44,12 +44,23 @@ pub fn Learner.new(take profiles: List<Profile>, take guesses: List<Surge>) -> L
 }
 
 // Turns a consumer on if it's off, and off if it's on.
-pub fn Learner.switch(edit self, at: Size, time: Duration) {
+fn Learner.switch(edit self, at: Size, time: Duration) {
   claim @statuses() == switched((old self).statuses(), at, time)
 
   @history.add_switch(at, time)
   @forecast.model.switch(at, time)
   @is_provisional = false
+}
+
+pub fn Learner.switch_all(edit self, positions: [Size], time: Duration) {
+  proved require is_distinct(positions)
+  claim has_switched(@statuses(), (old self).statuses(), positions, time)
+
+  for i, at in positions {
+    invariant has_switched(@statuses(), (old self).statuses(), positions[..i], time)
+
+    @switch(at, time)
+  }
 }
 
 // Keeps a reading for the next fit. While a wave is starting, its load may not have shown yet, so

@@ -87,3 +87,10 @@ pub fn in_start_order(consumers: [Consumer]) -> List<Consumer> {
 
   ordered
 }
+
+// Only claims use this.
+pub spec fn is_distinct(positions: [Size]) -> Bool {
+  every i in 0..positions.size {
+    every j in 0..i { positions[j] != positions[i] }
+  }
+}

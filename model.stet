@@ -1,7 +1,7 @@
 // Follows every consumer's backlog through its starts and stops, for one curve per kind. An undone
 // consumer keeps the backlog that it hadn't worked off, so its next surge isn't underestimated.
 
-import ./listing { Load }
+import ./listing { Load, is_distinct }
 import ./surge { Backlog, Curve, ExtraLoad }
 
 // A consumer as it is when the outage begins. `kind` is a position in the list of curves.
@@ -66,6 +66,17 @@ pub fn Model.switch(edit self, at: Size, now: Duration) {
   @units[at] = Unit { ..unit, is_on: not unit.is_on, since: now, backlog }
 }
 
+pub fn Model.switch_all(edit self, positions: [Size], now: Duration) {
+  proved require is_distinct(positions)
+  claim has_switched(@statuses(), (old self).statuses(), positions, now)
+
+  for i, at in positions {
+    invariant has_switched(@statuses(), (old self).statuses(), positions[..i], now)
+
+    @switch(at, now)
+  }
+}
+
 pub fn Model.kind_of(self, at: Size) -> Size { @units[at].kind }
 
 // What a consumer draws above its normal load, or would draw if it started now.
@@ -98,4 +109,16 @@ pub spec fn all_off(profiles: [Profile]) -> [Status] {
 pub spec fn switched(statuses: [Status], at: Size, now: Duration) -> [Status] {
   status = statuses.get(at) else return statuses
   statuses.with_item_at(at, Status { is_on: not status.is_on, since: now })
+}
+
+pub spec fn has_switched(
+  after: [Status],
+  before: [Status],
+  positions: [Size],
+  now: Duration,
+) -> Bool {
+  after.size == before.size and every at, status in before {
+    after[at]
+      == if positions.has(at) { Status { is_on: not status.is_on, since: now } } else { status }
+  }
 }

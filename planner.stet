@@ -2,6 +2,7 @@
 
 import ./forecast { Forecast, Predicted }
 import ./listing { max_load }
+import ./model { Status }
 import ./roster { Room, Roster, Start }
 
 // What's known at one moment, apart from the listed consumers.
@@ -38,7 +39,15 @@ fn eventual_room(roster: Roster, outlook: Outlook) -> Int {
   outlook.ceiling - outlook.lowest_other - roster.normal_load()
 }
 
+// Whether the forecast has just those consumers on that the roster has. If it didn't, some surge
+// would be left out of what's fading. Only claims use this.
+pub spec fn agree(roster: Roster, statuses: [Status]) -> Bool {
+  statuses.size == roster.members.size
+    and every at, member in roster.members { statuses[at].is_on == member.state.is_on() }
+}
+
 pub fn plan_wave(roster: Roster, forecast: Forecast, outlook: Outlook) -> Plan {
+  proved require agree(roster, forecast.model.statuses())
   spec added = result.starts.sum(start => start.peak)
 
   claim result.starts.is_empty() or result.peak <= outlook.ceiling

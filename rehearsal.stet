@@ -1,7 +1,7 @@
 // Estimates the finish by running the planner ahead, on copies of the roster and the forecast.
 
 import ./forecast { Forecast }
-import ./planner { Outlook, is_worth_waiting, plan_wave }
+import ./planner { Outlook, agree, is_worth_waiting, plan_wave }
 import ./roster { Roster }
 
 // `finish` is when the last wave that can start will be running, and `roster` is as it ends up.
@@ -15,14 +15,18 @@ pub fn rehearse(
   from: Outlook,
   settle: Duration,
 ) -> Rehearsal {
+  proved require agree(roster, forecast.model.statuses())
+
   var now = from.now, finish = from.now
   loop {
+    invariant agree(roster, forecast.model.statuses())
+
     roster.settle()
     outlook = Outlook { ..from, now, measured: 0, lowest_other: from.other }
     starts = plan_wave(roster, forecast, outlook).starts
     if not starts.is_empty() {
       roster.release(starts)
-      for start in starts { forecast.model.switch(start.at, now) }
+      forecast.model.switch_all(starts.map(start => start.at), now)
       now += settle
       finish = now
       continue

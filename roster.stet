@@ -1,7 +1,7 @@
 // The state of each consumer, and the only code that changes it. Consumers are known here by their
 // positions in the start order, and every prediction is given as a whole number.
 
-import ./listing { Consumer, Load, positions_by_name }
+import ./listing { Consumer, Load, is_distinct, positions_by_name }
 
 // A consumer that's on has the number of its wave. The waves that are on are numbered from 1.
 pub type State = waiting | starting(Size) | running(Size) | held
@@ -44,6 +44,9 @@ pub type Roster {
 // Takes a list that's already in start order.
 pub fn Roster.new(consumers: [Consumer]) -> Roster {
   claim if succeeds { result.members.size == consumers.size }
+  claim if succeeds {
+    every member in result.members { member.state is :waiting }
+  }
 
   positions = positions_by_name(consumers)
   var members = List<Member>()
@@ -186,12 +189,15 @@ pub fn Roster.waves_to_keep(self, excess: Int, load_of: pure fn(Size) -> Size) -
 pub fn Roster.newest_first(self, kept: Size) -> List<Size> {
   claim every at in result { at < @members.size and @members[at].state.wave() > kept }
   claim every at, member in @members { member.state.wave() <= kept or result.has(at) }
+  claim is_distinct(result)
   claim every i in 1..result.size {
     @members[result[i - 1]].state.wave() >= @members[result[i]].state.wave()
   }
 
   var newer = List<Size>()
   for at, member in reverse @members {
+    invariant is_distinct(newer) and every later in newer { later >= at }
+
     if member.state.wave() > kept { newer.push(at) }
   }
 
@@ -225,7 +231,19 @@ pub fn Roster.undo(edit self, kept: Size) {
 // those are returned, each before its own prerequisites.
 pub fn Roster.hold(edit self, held: Size) -> List<Size> {
   claim @members.size == old @members.size and @members[held].state is :held
-  claim every at in result { at < @members.size and (old @members)[at].state.is_on() }
+  claim every at in result {
+    held < at < @members.size and (old @members)[at].state.is_on()
+  }
+
+  claim is_distinct(result)
+  claim (old @members)[held].state.is_on() or result.is_empty()
+
+  // Nobody is stopped without need, or after one of its prerequisites.
+  claim every at in result {
+    any need in @members[at].needs { need == held or result.has(need) }
+  }
+
+  claim every i in 1..result.size { result[i - 1] > result[i] }
   claim every at, member in old @members {
     at == held
       or @members[at] == if result.has(at) { Member { ..member, state: :waiting } } else { member }
@@ -238,6 +256,10 @@ pub fn Roster.hold(edit self, held: Size) -> List<Size> {
       i == held
         or @members[i] == if stopped.has(i) { Member { ..before, state: :waiting } } else { before }
     }
+
+    // Without these, the proof of the order takes a long search.
+    invariant every i in stopped { i < at }
+    invariant every i in 1..stopped.size { stopped[i - 1] < stopped[i] }
 
     // Prerequisites come first in the list, so one pass leaves nobody on without them.
     invariant every i in 0..at {
@@ -258,7 +280,19 @@ pub fn Roster.hold(edit self, held: Size) -> List<Size> {
 
 // Lets a consumer that was held, or blamed too often, wait for a turn like any other.
 pub fn Roster.retry(edit self, at: Size) {
-  claim @members.size == old @members.size
+  claim @members.size == old @members.size and @wave_count == old @wave_count
+  claim every other, member in old @members {
+    @members[other]
+      == if other == at {
+        Member {
+          ..member,
+          state: if member.state is :held { :waiting } else { member.state },
+          times_blamed: 0,
+        }
+      } else {
+        member
+      }
+  }
 
   edit member = @members[at]
   member.times_blamed = 0
