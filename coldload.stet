@@ -91,6 +91,33 @@ pub type Recovery {
   claim @names.size == @roster.members.size
   claim agree(@roster, @learner.statuses())
 
+  // The forecast times each surge from the call that turned the consumer on or off.
+  claim every method {
+    every at, before in (old @learner).statuses() {
+      after = @learner.statuses()[at]
+      after.since == if after.is_on == before.is_on { before.since } else { @now }
+    }
+  }
+
+  // Nobody counts as running until it's been on for the settling time.
+  claim every at, member in @roster.members {
+    if member.state is :starting(_) { @since(at) <= @now and @settled_by(at) <= @settles_at }
+      and if member.state is :running(_) { @settled_by(at) <= @now }
+  }
+
+  // Whoever is on came on at least the settling time after each of its prerequisites.
+  claim every at, member in @roster.members {
+    if member.state.is_on() {
+      every need in member.needs { @settled_by(need) <= @since(at) }
+    }
+  }
+
+  claim @settles_at <= @now + @settings.settle
+  claim every method {
+    @names == old @names
+      and identical(@settings, Settings { ..old @settings, limit: @settings.limit })
+  }
+
 // Begins with every consumer waiting.
 pub fn Recovery.new(consumers: [Consumer], take settings: Settings) -> Recovery fails ListError {
   ordered = listing.in_start_order(consumers)
@@ -123,6 +150,20 @@ pub fn Recovery.report(edit self, time: Duration, total: Load) -> Advice fails O
   claim fails == (time < old @now)
   claim if fails { identical(self, old self) }
   claim identical(@settings, old @settings) and @names == old @names
+  claim if succeeds { @now == time }
+
+  // A start or an undo keeps the next wave back for the settling time, and no longer.
+  claim if succeeds {
+    @settles_at
+      == if result is :start(_) | :undo(_) { time + @settings.settle } else { old @settles_at }
+  }
+
+  claim if succeeds and time < old @settles_at { result is :wait | :undo(_) | :overloaded }
+  claim if succeeds and time >= old @settles_at {
+    every at, member in old @roster.members {
+      member.state is not :starting(_) or @roster.members[at].state is not :starting(_)
+    }
+  }
 
   // Whatever has been learned, a wave leaves room for its normal load on top of the reading.
   claim if succeeds and result is :start(wave) {
@@ -199,6 +240,16 @@ pub fn Recovery.set_limit(edit self, limit: Load) { @settings.limit = limit }
 // Says that a consumer is off and has to stay off, as when it has failed to start. Returns the
 // consumers that depend on it and are on. Stop those, in that order. They go back to waiting.
 pub fn Recovery.hold(edit self, name: Str) -> List<Text> fails UnknownConsumer {
+  claim @now == old @now
+  claim if succeeds and @positions.get(name) is some(at) {
+    @settles_at
+      == if (old @roster).members[at].state.is_on() {
+        @now + @settings.settle
+      } else {
+        old @settles_at
+      }
+  }
+
   held = @positions.get(name) else fail UnknownConsumer { name }
   was_on = @roster.members[held].state.is_on()
   dependents = @roster.hold(held)
@@ -224,6 +275,7 @@ fn Recovery.observe(edit self, total: Load) {
   claim @settles_at == old @settles_at and (@now < @settles_at or @leaving is none)
   claim @now == old @now and @roster.normal_sum() == (old @roster).normal_sum()
   claim @roster.has_same_waves(old @roster)
+  claim @now < @settles_at or every member in @roster.members { member.state is not :starting(_) }
 
   if @now >= @settles_at {
     @roster.settle()
@@ -258,6 +310,8 @@ fn Recovery.outlook(self, measured: Load) -> Outlook {
 fn Recovery.release_wave(edit self, total: Load) -> Advice {
   claim identical(@settings, old @settings) and @names == old @names
   claim result is not :undo(_) and result is not :overloaded
+  claim @now == old @now
+  claim @settles_at == if result is :start(_) { @now + @settings.settle } else { old @settles_at }
   claim @has_followed(old @roster, result)
   claim if result is :start(wave) {
     total + @roster.normal_sum() - (old @roster).normal_sum()
@@ -290,6 +344,8 @@ fn Recovery.relieve(edit self, total: Load) -> Advice {
   claim identical(@settings, old @settings) and @names == old @names
   claim result is :undo(_) | :overloaded or (result is :wait and old @leaving is not none)
   claim @has_followed(old @roster, result)
+  claim @now == old @now
+  claim @settles_at == if result is :undo(_) { @now + @settings.settle } else { old @settles_at }
 
   // Without this, a slow meter would undo another wave at each report.
   excess = total - (@leaving else 0) - @settings.limit
@@ -308,7 +364,14 @@ fn Recovery.relieve(edit self, total: Load) -> Advice {
   :undo(undone.map(at => @names[at]))
 }
 
-// Whether the states have changed just as the advice says. Only claims use this.
+// The rest is only for claims.
+
+// When a consumer last came on or went off.
+spec fn Recovery.since(self, at: Int) -> Duration { @learner.statuses().get(at)?.since else 0s }
+
+spec fn Recovery.settled_by(self, at: Int) -> Duration { @since(at) + @settings.settle }
+
+// Whether the states have changed just as the advice says.
 spec fn Recovery.has_followed(self, before: Roster, advice: Advice) -> Bool {
   @names.size == @roster.members.size and match advice {
     :start(wave) => @roster.has_started(before, @names, wave.names)
