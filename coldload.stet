@@ -89,6 +89,8 @@ pub type Recovery {
   other_loads: List<OtherLoad> = [],
 }
   claim @names.size == @roster.members.size
+  claim listing.is_index_of(@positions, @names)
+  claim every method { @roster.has_same_listing(old @roster) }
   claim agree(@roster, @learner.statuses())
 
   // The forecast times each surge from the call that turned the consumer on or off.
@@ -120,9 +122,23 @@ pub type Recovery {
 
 // Begins with every consumer waiting.
 pub fn Recovery.new(consumers: [Consumer], take settings: Settings) -> Recovery fails ListError {
+  claim if succeeds { identical(result.settings, settings) and result.now == 0s }
+  claim if succeeds {
+    every consumer in consumers { result.begins_with(consumer) }
+  }
+
+  claim if succeeds {
+    every name in result.names {
+      any consumer in consumers { consumer.name == name }
+    }
+  }
+
   ordered = listing.in_start_order(consumers)
   var kinds = Map<Text, Size>(), profiles = List<Profile>()
-  for consumer in ordered {
+  for at, consumer in ordered {
+    invariant profiles.size == at
+    invariant every i, profile in profiles { profile.already_off == ordered[i].already_off }
+
     next_kind = kinds.size
     kind = kinds.get_or_insert(consumer.kind, next_kind)
     profiles.push(Profile { kind, normal: consumer.normal, already_off: consumer.already_off })
@@ -221,6 +237,15 @@ pub fn Recovery.undo_order(self) -> List<List<Text>> {
 
 // Returns none for a name that wasn't listed.
 pub fn Recovery.state(self, name: Str) -> State? {
+  claim (result is none) == not @names.has(name)
+  claim every at, member in @roster.members {
+    if @names[at] == name {
+      (result == :waiting) == (member.state is :waiting)
+        and (result == :starting) == (member.state is :starting(_))
+        and (result == :running) == (member.state is :running(_))
+    }
+  }
+
   match @roster.members[try @positions.get(name)].state {
     :waiting => :waiting
     :starting(_) => :starting
@@ -235,11 +260,31 @@ pub fn Recovery.learned(self) -> Map<Text, Surge> {
 }
 
 // Changes the limit, as when more supply comes back. It applies from the next report.
-pub fn Recovery.set_limit(edit self, limit: Load) { @settings.limit = limit }
+pub fn Recovery.set_limit(edit self, limit: Load) {
+  claim @settings.limit == limit and identical(self, Recovery { ..old self, settings: @settings })
+
+  @settings.limit = limit
+}
 
 // Says that a consumer is off and has to stay off, as when it has failed to start. Returns the
 // consumers that depend on it and are on. Stop those, in that order. They go back to waiting.
 pub fn Recovery.hold(edit self, name: Str) -> List<Text> fails UnknownConsumer {
+  claim fails == not @names.has(name)
+  claim if fails { identical(self, old self) }
+
+  // It names just the others that go off, and those go back to waiting.
+  claim if succeeds {
+    every at, member in old @roster.members {
+      if @names[at] == name {
+        @roster.members[at].state is :held
+      } else if result.has(@names[at]) {
+        member.state.is_on() and @roster.members[at].state is :waiting
+      } else {
+        @roster.members[at] == member
+      }
+    }
+  }
+
   claim @now == old @now
   claim if succeeds and @positions.get(name) is some(at) {
     @settles_at
@@ -267,6 +312,18 @@ pub fn Recovery.hold(edit self, name: Str) -> List<Text> fails UnknownConsumer {
 
 // Gives a fresh turn to a consumer that's held, or that's been blamed for too many overloads.
 pub fn Recovery.retry(edit self, name: Str) fails UnknownConsumer {
+  claim fails == not @names.has(name)
+  claim identical(self, Recovery { ..old self, roster: @roster })
+  claim every at, member in old @roster.members {
+    after = @roster.members[at]
+    if @names[at] == name {
+      after.times_blamed == 0
+        and after.state == if member.state is :held { :waiting } else { member.state }
+    } else {
+      after == member
+    }
+  }
+
   @roster.retry(@positions.get(name) else fail UnknownConsumer { name })
 }
 
@@ -365,6 +422,17 @@ fn Recovery.relieve(edit self, total: Load) -> Advice {
 }
 
 // The rest is only for claims.
+
+// Whether a consumer is waiting, with the load, the time off and the prerequisites that it lists.
+spec fn Recovery.begins_with(self, consumer: Consumer) -> Bool {
+  at = @positions.get(consumer.name) else return false
+  member = @roster.members.get(at) else return false
+  member.state is :waiting
+    and member.normal == consumer.normal
+    and @since(at) == -consumer.already_off
+    and member.needs.size == consumer.needs.size
+    and every i, need in member.needs { @names.get(need) == consumer.needs[i] }
+}
 
 // When a consumer last came on or went off.
 spec fn Recovery.since(self, at: Int) -> Duration { @learner.statuses().get(at)?.since else 0s }

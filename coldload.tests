@@ -275,3 +275,12 @@ test "those that a hold stopped are allowed their surges when they start again" 
   // The meter shows nothing of b's surge, which is still 199.
   expect recovery.report(30h + 10s, 202) == starts(["c"], 202 + 199 + 324)
 }
+
+test "a consumer that had already been off is given room for a larger surge" {
+  // The surge is 202 * (1 - e^(-hours off)), and it gets a tenth extra.
+  (already_off, peak) = each((0s, 101 + 141), (1h, 101 + 193), (100h, 101 + 223))
+  guesses: Map<Text, Surge> = Map.of_pairs([("heater", Surge { ..known, buildup: 1h })])
+  var recovery =
+    Recovery([Consumer { ..heater("a"), already_off }], Settings { limit: 999, guesses })
+  expect recovery.report(1h, 0) == starts(["a"], peak)
+}

@@ -40,8 +40,15 @@ ListError is Shown {
 
 // Maps each consumer's name to its position in the list.
 pub fn positions_by_name(consumers: [Consumer]) -> Map<Text, Size> {
+  claim if succeeds {
+    is_index_of(result, consumers.map(consumer => consumer.name))
+  }
+
   var positions = Map<Text, Size>()
   for at, consumer in consumers {
+    invariant every i in 0..at { positions.get(consumers[i].name) == i }
+    invariant every name, i in positions { i < at and consumers[i].name == name }
+
     if positions.has(consumer.name) { fail ListError.listed_twice(consumer.name) }
     positions[consumer.name] = at
   }
@@ -55,15 +62,35 @@ type Visit { at: Size, needs_done: Size = 0 }
 // Sorts by priority, and moves each prerequisite ahead of the first consumer that needs it. Among
 // equals the largest goes first, since its surge is the hardest to fit in once the others are on.
 pub fn in_start_order(consumers: [Consumer]) -> List<Consumer> {
+  // Nobody is forgotten or made up.
+  claim if succeeds {
+    every consumer in consumers { result.has(consumer) }
+  }
+
+  claim if succeeds {
+    every consumer in result { consumers.has(consumer) }
+  }
+
   ranked = consumers.sorted_by(consumer => (consumer.priority, -consumer.normal))
   positions = positions_by_name(ranked)
   var marks = List.filled(ranked.size, Mark.unseen), ordered = List<Consumer>()
   for first in 0..ranked.size {
+    invariant marks.size == ranked.size
+    invariant every at, mark in marks { mark is not :placed or ordered.has(ranked[at]) }
+    invariant every at in 0..first { ordered.has(ranked[at]) }
+    invariant every consumer in ordered { ranked.has(consumer) }
+
     if marks[first] is :placed { continue }
 
     // The path is kept in a list, so that a long chain of prerequisites can't overflow the stack.
     var path: List<Visit> = [Visit { at: first }]
     while path.pop() is some(visit) {
+      invariant marks.size == ranked.size
+      invariant every at, mark in marks { mark is not :placed or ordered.has(ranked[at]) }
+      invariant every at in 0..first { ordered.has(ranked[at]) }
+      invariant every placed in ordered { ranked.has(placed) }
+      invariant ordered.has(ranked[first]) or (path.size > 0 and path[0].at == first)
+
       consumer = ranked[visit.at]
       need = consumer.needs.get(visit.needs_done) else {
         marks[visit.at] = :placed
@@ -88,7 +115,14 @@ pub fn in_start_order(consumers: [Consumer]) -> List<Consumer> {
   ordered
 }
 
-// Only claims use this.
+// The rest is only for claims.
+
+// Whether the Map has each name's position and nothing else, which means that no name is repeated.
+pub spec fn is_index_of(positions: Map<Text, Size>, names: [Text]) -> Bool {
+  (every at, name in names { positions.get(name) is some(found) and found == at })
+    and every name, at in positions { at < names.size and names[at] == name }
+}
+
 pub spec fn is_distinct(positions: [Size]) -> Bool {
   every i in 0..positions.size {
     every j in 0..i { positions[j] != positions[i] }

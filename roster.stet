@@ -41,18 +41,32 @@ pub type Roster {
     }
   }
 
+  // What was listed never changes.
+  claim every method { @has_same_listing(old self) }
+
 // Takes a list that's already in start order.
 pub fn Roster.new(consumers: [Consumer]) -> Roster {
   claim if succeeds { result.members.size == consumers.size }
   claim if succeeds {
-    every member in result.members { member.state is :waiting }
+    every at, member in result.members {
+      member.state is :waiting
+        and member.times_blamed == 0
+        and member.normal == consumers[at].normal
+        and member.needs.size == consumers[at].needs.size
+        and every i, need in member.needs { consumers[need].name == consumers[at].needs[i] }
+    }
   }
 
   positions = positions_by_name(consumers)
   var members = List<Member>()
   for at, consumer in consumers {
     var needs = List<Size>()
-    for name in consumer.needs {
+    for done, name in consumer.needs {
+      invariant needs.size == done
+      invariant every i, found in needs {
+        found < at and consumers[found].name == consumer.needs[i]
+      }
+
       need = positions.get(name) else panic("the list has been checked")
       if need >= at { panic("the list is in start order") }
       needs.push(need)
@@ -303,6 +317,12 @@ pub fn Roster.retry(edit self, at: Size) {
 
 pub spec fn Roster.normal_sum(self) -> Int {
   @members.sum(member => if member.state.is_on() { member.normal } else { 0 })
+}
+
+pub spec fn Roster.has_same_listing(self, before: Roster) -> Bool {
+  @members.size == before.members.size and every at, member in before.members {
+    @members[at].normal == member.normal and @members[at].needs == member.needs
+  }
 }
 
 // Whether nobody has come on or gone off, and whoever was waiting still is.
