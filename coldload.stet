@@ -114,6 +114,13 @@ pub type Recovery {
     }
   }
 
+  // Nobody who's running is started again.
+  claim every method {
+    every at, member in old @roster.members {
+      member.state is not :running(_) or @roster.members[at].state is not :starting(_)
+    }
+  }
+
   claim @settles_at <= @now + @settings.settle
   claim every method {
     @names == old @names
@@ -192,10 +199,19 @@ pub fn Recovery.report(edit self, time: Duration, total: Load) -> Advice fails O
   claim if succeeds and result is :start(_) { Recovery.release_wave returned result }
   claim if succeeds { @has_followed(old @roster, result) }
 
+  claim if succeeds and result is :undo(_) { Recovery.relieve returned result }
+
+  // Only an earlier undo can put off the next, so a wave that's still starting is undone at once.
+  claim if succeeds and result is :start(_) { @leaving is none }
+  claim if succeeds and result is not :undo(_) { @leaving is none or @leaving == old @leaving }
+
   // An overload never starts anything, and nothing else undoes anything.
   claim if succeeds {
     if total > old @settings.limit {
-      result is :undo(_) | :overloaded or (result is :wait and time < old @settles_at)
+      result is :undo(_) | :overloaded
+        or (result is :wait
+          and time < old @settles_at
+          and total - (old @leaving else 0) <= @settings.limit)
     } else {
       result is not :undo(_) | :overloaded
     }
@@ -204,6 +220,14 @@ pub fn Recovery.report(edit self, time: Duration, total: Load) -> Advice fails O
   if time < @now { fail OutOfOrder { time, latest: @now } }
   @now = time
   @observe(total)
+
+  // This step keeps the proof that a wave stops starting short.
+  prove every at, member in old @roster.members {
+    if time >= @settles_at and member.state is :starting(_) {
+      @roster.members[at].state is :running(_)
+    }
+  }
+
   if total > @settings.limit { return @relieve(total) }
   if time < @settles_at { return :wait }
   @release_wave(total)
@@ -329,10 +353,18 @@ pub fn Recovery.retry(edit self, name: Str) fails UnknownConsumer {
 
 fn Recovery.observe(edit self, total: Load) {
   claim identical(@settings, old @settings) and @names == old @names
-  claim @settles_at == old @settles_at and (@now < @settles_at or @leaving is none)
+  claim @settles_at == old @settles_at
+  claim @leaving == if @now < @settles_at { old @leaving } else { none }
   claim @now == old @now and @roster.normal_sum() == (old @roster).normal_sum()
   claim @roster.has_same_waves(old @roster)
   claim @now < @settles_at or every member in @roster.members { member.state is not :starting(_) }
+
+  // A wave or an undo is chosen from a fit that's had this reading, unless load is still leaving.
+  claim if @leaving is none and (@now >= @settles_at or total > @settings.limit) {
+    Learner.refit called
+  }
+
+  claim before Learner.refit(_) { Learner.record(total: total) called }
 
   if @now >= @settles_at {
     @roster.settle()
@@ -367,7 +399,7 @@ fn Recovery.outlook(self, measured: Load) -> Outlook {
 fn Recovery.release_wave(edit self, total: Load) -> Advice {
   claim identical(@settings, old @settings) and @names == old @names
   claim result is not :undo(_) and result is not :overloaded
-  claim @now == old @now
+  claim @now == old @now and @leaving == old @leaving
   claim @settles_at == if result is :start(_) { @now + @settings.settle } else { old @settles_at }
   claim @has_followed(old @roster, result)
   claim if result is :start(wave) {
@@ -404,13 +436,23 @@ fn Recovery.relieve(edit self, total: Load) -> Advice {
   claim @now == old @now
   claim @settles_at == if result is :undo(_) { @now + @settings.settle } else { old @settles_at }
 
+  // It undoes the fewest waves that are expected to free the excess, or else all that it can.
+  spec needed = total - (old @leaving else 0) - (old @settings).limit
+  claim (result is :wait) == (needed <= 0)
+  claim if result is :undo(_) {
+    drawn = (old self).expected_loads()
+    (@roster.wave_count == 0 or (old @roster).load_after(@roster.wave_count, drawn) >= needed)
+      and (old @roster).load_after(@roster.wave_count + 1, drawn) < needed
+  }
+
+  claim result is :undo(_) or @leaving == old @leaving
+
   // Without this, a slow meter would undo another wave at each report.
   excess = total - (@leaving else 0) - @settings.limit
   if excess <= 0 { return :wait }
 
-  loads =
-    List.filled_by(@names.size, at => @learner.forecast.load(at, @roster.members[at].normal, @now))
-  kept = @roster.waves_to_keep(excess, at => loads[at])
+  loads = @expected_loads()
+  kept = @roster.waves_to_keep(excess, loads)
   undone = @roster.newest_first(kept)
   if undone.is_empty() { return :overloaded }
 
@@ -419,6 +461,15 @@ fn Recovery.relieve(edit self, total: Load) -> Advice {
   for at in undone { @leaving = min((@leaving else 0) + loads[at], total) }
   @settles_at = @now + @settings.settle
   :undo(undone.map(at => @names[at]))
+}
+
+// What each consumer that's on is expected to be drawing, with its surge.
+fn Recovery.expected_loads(self) -> List<Size> {
+  claim every at, member in @roster.members {
+    result[at] == @learner.forecast.load(at, member.normal, @now)
+  }
+
+  List.filled_by(@names.size, at => @learner.forecast.load(at, @roster.members[at].normal, @now))
 }
 
 // The rest is only for claims.

@@ -136,6 +136,29 @@ test "overload undoes the most recent waves, and no more than it has to" {
   expect recovery.report(50h, total) == advice
 }
 
+test "what an undo is expected to free includes the surge" {
+  var recovery = recovery_of([heater("a"), heater("b", ["a"])], 2000)
+  _ = recovery.report(1h, 0)
+  _ = recovery.report(10h, 101)
+
+  // After a second, b is drawing 303, and so is taken to be leaving with that much.
+  (total, names): (Load, List<Text>) = each((2303, ["b"]), (2304, ["b", "a"]))
+  expect recovery.report(10h + 1s, total) == :undo(names)
+  expect recovery.report(10h + 2s, total) == :wait
+}
+
+test "a wave that surges far more than was guessed is undone alone" {
+  guesses: Map<Text, Surge> =
+    Map.of_pairs([("heater", known), ("cache", Surge { extra: 0.5, buildup: 1s })])
+  consumers = [heater("a"), Consumer { name: "b", kind: "cache", normal: 500, needs: ["a"] }]
+  var recovery = Recovery(consumers, Settings { limit: 2000, guesses })
+  _ = recovery.report(1h, 0)
+  expect recovery.report(10h, 101) is :start(_)
+
+  // By the guess b would free only 750, which is less than the excess.
+  expect recovery.report(10h + 1s, 3500) == :undo(["b"])
+}
+
 test "a wave that's still starting is undone at once, and gets another turn" {
   var recovery = recovery_of([heater("a")], 1000)
   _ = recovery.report(1h, 0)

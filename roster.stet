@@ -174,8 +174,10 @@ pub fn Roster.settle(edit self) {
 }
 
 // Returns how many of the oldest waves can stay on, if the others have to free `excess`.
-pub fn Roster.waves_to_keep(self, excess: Int, load_of: pure fn(Size) -> Size) -> Size {
+pub fn Roster.waves_to_keep(self, excess: Int, loads: [Size]) -> Size {
   claim result <= @wave_count
+  claim result == 0 or @load_after(result, loads) >= excess
+  claim result == @wave_count or @load_after(result + 1, loads) < excess
   claim if excess > 0 and @wave_count > 0 { result < @wave_count }
   claim if excess > 0 and result > 0 {
     any member in @members { member.state.wave() > result }
@@ -187,11 +189,21 @@ pub fn Roster.waves_to_keep(self, excess: Int, load_of: pure fn(Size) -> Size) -
       load == 0 or any on in @members { on.state.wave() == wave }
     }
 
-    if member.state.is_on() { wave_loads[member.state.wave()] += load_of(at) }
+    invariant wave_loads.size == @wave_count + 1
+    invariant every wave in 1..=@wave_count {
+      wave_loads[wave] == range_list(0, at).sum(i => @load_in(i, wave, loads))
+    }
+
+    if member.state.is_on() { wave_loads[member.state.wave()] += loads[at] }
   }
 
   var kept = @wave_count, freed: i128 = 0
   while kept > 0 and freed < excess {
+    invariant freed == @load_after(kept, loads)
+    invariant kept == @wave_count or @load_after(kept + 1, loads) < excess
+
+    prove @load_after(kept - 1, loads)
+      == @load_after(kept, loads) + range_list(0, @members.size).sum(i => @load_in(i, kept, loads))
     freed += wave_loads[kept]
     kept -= 1
   }
@@ -318,6 +330,17 @@ pub fn Roster.retry(edit self, at: Size) {
 pub spec fn Roster.normal_sum(self) -> Int {
   @members.sum(member => if member.state.is_on() { member.normal } else { 0 })
 }
+
+// The sum of the loads of whoever came on after the first `kept` waves.
+pub spec fn Roster.load_after(self, kept: Int, loads: [Size]) -> Int {
+  range_list(0, @members.size).sum(at => if @wave_of(at) > kept { loads.get(at) else 0 } else { 0 })
+}
+
+spec fn Roster.load_in(self, at: Int, wave: Int, loads: [Size]) -> Int {
+  if @wave_of(at) == wave { loads.get(at) else 0 } else { 0 }
+}
+
+spec fn Roster.wave_of(self, at: Int) -> Int { @members.get(at)?.state.wave() else 0 }
 
 pub spec fn Roster.has_same_listing(self, before: Roster) -> Bool {
   @members.size == before.members.size and every at, member in before.members {

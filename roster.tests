@@ -60,7 +60,7 @@ fn three_waves() -> Roster {
 test "only as many waves are undone as it takes to free the excess" {
   roster = three_waves()
   (excess, kept) = each((0, 3), (1, 2), (5, 2), (6, 1), (35, 1), (36, 0), (1000, 0))
-  expect roster.waves_to_keep(excess, at => roster.members[at].normal) == kept
+  expect roster.waves_to_keep(excess, roster.members.map(member => Size(member.normal))) == kept
 }
 
 test "undone consumers are listed newest first, and wait for another turn" {
