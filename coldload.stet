@@ -9,7 +9,7 @@ import ./forecast { Predicted }
 import ./learner { Learner }
 import ./listing
 import ./model { Profile }
-import ./planner { Outlook, agree, is_worth_waiting, plan_wave }
+import ./planner { Outlook, agree, is_worth_waiting, plan_wave, room_for }
 import ./rehearsal { rehearse }
 import ./roster { Roster }
 import ./surge
@@ -122,6 +122,9 @@ pub type Recovery {
   }
 
   claim @settles_at <= @now + @settings.settle
+  claim every i in 0..@other_loads.size {
+    every j in 0..i { @other_loads[j].amount < @other_loads[i].amount }
+  }
   claim every method {
     @names == old @names
       and identical(@settings, Settings { ..old @settings, limit: @settings.limit })
@@ -195,7 +198,12 @@ pub fn Recovery.report(edit self, time: Duration, total: Load) -> Advice fails O
       <= @settings.limit - @settings.reserve
   }
 
-  // Every wave comes from `release_wave`, whose claims cover the surges.
+  // Every wave comes from `release_wave`, whose claims cover the surges and the room, and it gets
+  // every settled reading that's within the limit.
+  claim if succeeds and time >= old @settles_at and total <= @settings.limit {
+    Recovery.release_wave(total: total) returned result
+  }
+
   claim if succeeds and result is :start(_) { Recovery.release_wave returned result }
   claim if succeeds { @has_followed(old @roster, result) }
 
@@ -357,7 +365,9 @@ fn Recovery.observe(edit self, total: Load) {
   claim @leaving == if @now < @settles_at { old @leaving } else { none }
   claim @now == old @now and @roster.normal_sum() == (old @roster).normal_sum()
   claim @roster.has_same_waves(old @roster)
-  claim @now < @settles_at or every member in @roster.members { member.state is not :starting(_) }
+  claim if @now >= @settles_at {
+    @roster.is_settled() and @other_loads.last()?.amount == @learner.other_load
+  }
 
   // A wave or an undo is chosen from a fit that's had this reading, unless load is still leaving.
   claim if @leaving is none and (@now >= @settles_at or total > @settings.limit) {
@@ -381,12 +391,27 @@ fn Recovery.observe(edit self, total: Load) {
 }
 
 fn Recovery.note_other_load(edit self, amount: Predicted) {
+  claim identical(self, Recovery { ..old self, other_loads: @other_loads })
+  claim @other_loads.last() == OtherLoad { time: @now, amount }
+
+  // An amount is forgotten just when it's older than the patience, or a later one is as low.
+  claim every other in old @other_loads {
+    if other.time >= @now - @settings.patience and other.amount < amount { @other_loads.has(other) }
+  }
+
+  claim every other in @other_loads { other.time >= @now - @settings.patience }
+
   earliest = @now - @settings.patience
   @other_loads.retain(other => other.time >= earliest and other.amount < amount)
   @other_loads.push(OtherLoad { time: @now, amount })
 }
 
 fn Recovery.outlook(self, measured: Load) -> Outlook {
+  claim result.now == @now and result.measured == measured
+  claim result.ceiling == @settings.limit - @settings.reserve
+  claim every other in @other_loads { result.lowest_other <= other.amount <= result.other }
+  claim @other_loads.is_empty() or any other in @other_loads { other.amount == result.lowest_other }
+
   Outlook {
     now: @now,
     ceiling: @settings.limit - @settings.reserve,
@@ -397,6 +422,7 @@ fn Recovery.outlook(self, measured: Load) -> Outlook {
 }
 
 fn Recovery.release_wave(edit self, total: Load) -> Advice {
+  proved require @roster.is_settled() and @other_loads.last()?.amount == @learner.other_load
   claim identical(@settings, old @settings) and @names == old @names
   claim result is not :undo(_) and result is not :overloaded
   claim @now == old @now and @leaving == old @leaving
@@ -412,6 +438,31 @@ fn Recovery.release_wave(edit self, total: Load) -> Advice {
   claim if result is :start(wave) {
     plan = plan_wave(old @roster, old @learner.forecast, (old self).outlook(total))
     wave.peak == plan.peak and wave.names == plan.starts.map(start => @names[start.at])
+  }
+
+  claim (result is :finished)
+    == every member in old @roster.members { member.state is not :waiting }
+
+  // It's stuck only if nobody who's ready would have room after every surge had faded.
+  spec eventual = (old @settings).limit
+    - (old @settings).reserve
+    - (old self).outlook(total).lowest_other
+    - (old @roster).normal_sum()
+  claim if result is :stuck {
+    every at in 0..@names.size {
+      if @roster.is_ready(at) { room_for(@roster, @learner.forecast, at, @now) > eventual }
+    }
+  }
+
+  // It waits only for someone who would have room then, and hasn't now.
+  claim if result is :wait {
+    base = max(total, @learner.other_load + @roster.normal_sum() + @learner.forecast.fading(@now))
+    any at in 0..@names.size {
+      @roster.is_ready(at)
+        and @settings.limit - @settings.reserve - base
+          < room_for(@roster, @learner.forecast, at, @now)
+          <= eventual
+    }
   }
 
   if @roster.members.all(member => member.state is not :waiting) { return :finished }

@@ -30,13 +30,19 @@ test "a long chain of prerequisites is put in order" {
   expect in_start_order(chain) == chain
 }
 
-test "everyone gets one turn, after their prerequisites" (rows: List<(i8, List<u8>)>) {
+// Each row is a priority, and picks of the earlier rows as prerequisites.
+fn consumers_of(rows: [(i8, List<u8>)]) -> List<Consumer> {
   var listed = List<Consumer>()
   for at, (priority, picks) in rows {
     needs: List<Text> = if at == 0 { [] } else { picks.map(pick => "{Int(pick) % at}") }
     listed.push(consumer("{at}", priority, needs))
   }
 
+  listed
+}
+
+test "everyone gets one turn, after their prerequisites" (rows: List<(i8, List<u8>)>) {
+  listed = consumers_of(rows)
   var seen = Set<Text>()
   for next in in_start_order(listed) {
     expect not seen.has(next.name) and next.needs.all(need => seen.has(need))
@@ -44,4 +50,18 @@ test "everyone gets one turn, after their prerequisites" (rows: List<(i8, List<u
   }
 
   expect seen.size == listed.size
+}
+
+test "the order is by the priority of whoever needs each one most" (rows: List<(i8, List<u8>)>) {
+  listed = consumers_of(rows)
+
+  // Prerequisites are listed first here, so one pass from the end hands each priority down.
+  var priorities = Map.of(listed, next => (next.name, next.priority))
+  for next in reverse listed {
+    for need in next.needs {
+      priorities[need] = min(priorities[need], priorities[next.name])
+    }
+  }
+
+  expect in_start_order(listed).map(next => priorities[next.name]).is_sorted()
 }

@@ -65,6 +65,33 @@ pub fn plan_wave(roster: Roster, forecast: Forecast, outlook: Outlook) -> Plan {
     every j in 0..i { result.starts[j].at < result.starts[i].at }
   }
 
+  // Nobody gets ahead of a consumer that's ready and has room, and the first of those waits only
+  // until it fits.
+  spec eventual = outlook.ceiling - outlook.lowest_other - roster.normal_sum()
+  claim every start in result.starts {
+    every at in 0..start.at {
+      if roster.is_ready(at) and room_for(roster, forecast, at, outlook.now) <= eventual {
+        result.starts.any(earlier => earlier.at == at)
+      }
+    }
+  }
+
+  claim result.peak
+    == added
+      + max(outlook.measured, outlook.other + roster.normal_sum() + forecast.fading(outlook.now))
+  claim if result.starts.is_empty() and roster.is_settled() {
+    every at in 0..roster.members.size {
+      if roster.is_ready(at) and room_for(roster, forecast, at, outlook.now) <= eventual {
+        any first in 0..=at {
+          roster.is_ready(first)
+            and outlook.ceiling - result.peak
+              < room_for(roster, forecast, first, outlook.now)
+              <= eventual
+        }
+      }
+    }
+  }
+
   // A reading that's too low makes no room, and neither does a prediction that's too low.
   base = max(outlook.measured, outlook.other + roster.normal_load() + forecast.fading(outlook.now))
   room = Room { now: outlook.ceiling - base, eventual: eventual_room(roster, outlook) }
@@ -74,6 +101,14 @@ pub fn plan_wave(roster: Roster, forecast: Forecast, outlook: Outlook) -> Plan {
 
 // Whether waiting for the surges to fade would let anyone start.
 pub fn is_worth_waiting(roster: Roster, forecast: Forecast, outlook: Outlook) -> Bool {
+  claim if roster.is_settled() {
+    result == any at in 0..roster.members.size {
+      roster.is_ready(at)
+        and room_for(roster, forecast, at, outlook.now)
+          <= outlook.ceiling - outlook.lowest_other - roster.normal_sum()
+    }
+  }
+
   eventual = eventual_room(roster, outlook)
   room = Room { now: eventual, eventual }
   not roster.choose(room, at => room_for(roster, forecast, at, outlook.now)).is_empty()

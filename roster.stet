@@ -105,9 +105,40 @@ pub fn Roster.choose(self, room: Room, peak_of: pure fn(Size) -> Size) -> List<S
     every j in 0..i { result[j].at < result[i].at }
   }
 
+  // Nobody gets ahead of a consumer that's ready, and that will fit once the surges have faded.
+  claim every start in result {
+    start.peak <= room.eventual and every at in 0..start.at {
+      if @is_ready(at) and peak_of(at) <= room.eventual { result.any(earlier => earlier.at == at) }
+    }
+  }
+
+  // The first such consumer starts as soon as it fits.
+  claim if result.is_empty() and @is_settled() {
+    every at in 0..@members.size {
+      if @is_ready(at) and peak_of(at) <= room.eventual {
+        any first in 0..=at {
+          @is_ready(first) and room.now < peak_of(first) <= room.eventual
+        }
+      }
+    }
+  }
+
   var starts = List<Start>(), taken = 0, is_passed_over = List.filled(@members.size, false)
   for at, member in @members {
     invariant starts.sum(start => start.peak) <= taken and taken >= 0
+    invariant is_passed_over.size == @members.size
+    invariant every i, is_passed in is_passed_over {
+      not is_passed or not @members[i].state.is_on()
+    }
+
+    invariant every start in starts { start.at < at and start.peak <= room.eventual }
+    invariant every i in 0..at {
+      if @is_ready(i) and peak_of(i) <= room.eventual { starts.any(start => start.at == i) }
+    }
+
+    invariant if starts.is_empty() and @is_settled() {
+      taken == 0 and every i in 0..at { @members[i].state.is_on() or is_passed_over[i] }
+    }
 
     if member.state.is_on() { continue }
     peak = peak_of(at)
@@ -329,6 +360,10 @@ pub fn Roster.retry(edit self, at: Size) {
 
 pub spec fn Roster.normal_sum(self) -> Int {
   @members.sum(member => if member.state.is_on() { member.normal } else { 0 })
+}
+
+pub spec fn Roster.is_settled(self) -> Bool {
+  every member in @members { member.state is not :starting(_) }
 }
 
 // The sum of the loads of whoever came on after the first `kept` waves.
