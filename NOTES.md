@@ -6,6 +6,8 @@
 - **May a less important consumer use room that a more important one is waiting for?** No, unless
   the important one wouldn't fit even after every surge had faded. That's judged by its predicted
   peak, so a large consumer can lose its turn just because little is known about its kind.
+- **Should a consumer with no room be tried anyway, or started earlier?** No, for now. So a recovery
+  can end `:stuck` in a plant that could have finished, as 25 of the owner's 182 simulated ones did.
 - **Is part of a wave ever undone?** No. Overload undoes whole waves.
 
 ## Rules that must always hold
@@ -14,7 +16,10 @@
 2. No consumer starts before its prerequisites are running, and none is left on without them.
 3. Each consumer is in exactly one state, so nobody is started twice or forgotten.
 4. Overload undoes the most recent wave first, and starts nothing.
-5. If there's room for everyone, everyone comes back, the most important first.
+5. A consumer that has room comes back, the most important first. It has *room* if it's waiting, its
+   prerequisites are running, and its predicted peak fits under the limit, less the reserve, beside
+   the normal loads that are on and the lowest unlisted load within the patience. That peak has the
+   margins below, for doubt and for blame, so a consumer that would really fit may have no room.
 6. A bad guess is corrected by the readings, and the same overload isn't repeated forever.
 
 ## Other rules that a user would notice

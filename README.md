@@ -61,6 +61,20 @@ which normal loads are 100 or more. Priority 1 goes before priority 2.
 | `patience` | 5m | How long to wait out a rise in unlisted load before passing over a consumer that it blocks. |
 | `guesses` | none | A `Surge` for each kind that you know something about. |
 
+## Who comes back
+A consumer has *room* if its prerequisites are running, and its predicted peak fits under the limit,
+less the reserve, beside the normal loads that are on and the unlisted load. That load is taken at
+its lowest within the `patience`, with an allowance for noise. The recovery is `:stuck` when nobody
+who's waiting has room.
+
+So everyone comes back if the limit holds the reserve, the unlisted load, all the normal loads and
+the largest *predicted* surge of any one consumer. That's more than the plant really needs, and **a
+plant that could have finished may end `:stuck`,** with a few consumers left off:
+- A predicted surge is the high end of what's believed, plus a tenth. A good guess narrows that.
+- From the second overload that it's blamed for, a consumer needs twice the room each time, even if
+  the fault was another's. `retry` clears that.
+- Consumers go in order of priority, and no room is kept for a large one that comes late.
+
 ## How it learns
 A consumer is taken to draw
 
