@@ -244,10 +244,29 @@ pub fn Recovery.report(edit self, time: Duration, total: Load) -> Advice fails O
 // Plays the rest of the recovery forward from the latest report, with what's been learned so far.
 // It supposes that there's a report for each settling time, and that nothing else changes.
 pub fn Recovery.estimate(self) -> Estimate {
+  claim before rehearse(_, _, start, settle) {
+    start.ceiling == @settings.limit - @settings.reserve and settle == @settings.settle
+  }
+
+  claim result.finish >= @now and result.finish >= @settles_at
+
+  // Whoever is held is left out, and nobody who's on is.
+  claim every at, member in @roster.members {
+    if result.left_out.has(@names[at]) {
+      not member.state.is_on()
+    } else {
+      member.state is not :held
+    }
+  }
+
   from = Outlook { ..@outlook(0), now: max(@now, @settles_at) }
   ending = rehearse(@roster, @learner.forecast, from, @settings.settle)
   var left_out = List<Text>()
   for at, member in ending.roster.members {
+    invariant every i, name in @names {
+      left_out.has(name) == (i < at and not ending.roster.members[i].state.is_on())
+    }
+
     if not member.state.is_on() { left_out.push(@names[at]) }
   }
 

@@ -230,6 +230,24 @@ test "the estimate allows for prerequisites and for fading, and changes nothing"
   expect 601s <= tight.estimate().finish - 1h <= 640s
 }
 
+test "the estimate keeps the reserve and the unlisted load free" {
+  (reserve, other_load) = each((100, 0), (0, 100))
+  var tight = recovery_of([heater("a"), heater("b")], 600, reserve)
+  _ = tight.report(1h, other_load)
+  expect 601s <= tight.estimate().finish - 1h <= 640s
+
+  // Beside the first's normal load, the second needs 425.
+  tight.set_limit(524)
+  expect tight.estimate().left_out == ["b"]
+}
+
+test "the estimate allows the user's settling time for each wave" {
+  chain = [heater("a"), heater("b", ["a"]), heater("c", ["b"])]
+  var recovery = recovery_with(chain, Settings { limit: 10_000, settle: 1m })
+  _ = recovery.report(1h, 0)
+  expect recovery.estimate().finish == 1h + 3m
+}
+
 test "the estimate names those who won't fit" {
   var recovery =
     recovery_of([heater("a"), heater("huge", normal: 400), heater("b", ["huge"])], 1000)

@@ -16,10 +16,14 @@ pub fn rehearse(
   settle: Duration,
 ) -> Rehearsal {
   proved require agree(roster, forecast.model.statuses())
+  claim if settle > 0s { result.finish >= from.now }
+  claim has_only_started(result.roster, old roster)
 
   var now = from.now, finish = from.now
   loop {
     invariant agree(roster, forecast.model.statuses())
+    invariant has_only_started(roster, old roster)
+    invariant settle <= 0s or now >= finish >= from.now
 
     roster.settle()
     outlook = Outlook { ..from, now, measured: 0, lowest_other: from.other }
@@ -40,4 +44,13 @@ pub fn rehearse(
   }
 
   Rehearsal { finish, roster }
+}
+
+// Whether only those who were waiting have come on or gone off. Only claims use this.
+spec fn has_only_started(after: Roster, before: Roster) -> Bool {
+  after.members.size == before.members.size and every at, member in before.members {
+    member.state is :waiting
+      or (after.members[at].state.is_on() == member.state.is_on()
+        and after.members[at].state is not :waiting)
+  }
 }
