@@ -209,6 +209,23 @@ pub fn Recovery.report(edit self, time: Duration, total: Load) -> Advice fails O
 
   claim if succeeds and result is :undo(_) { Recovery.relieve returned result }
 
+  // The first undo after a wave is blamed on all of that wave that's on, and on nobody else.
+  claim if succeeds {
+    @roster.suspect == match result {
+      :start(_) => @roster.wave_count
+      :undo(_) => 0
+      else => (old @roster).suspect
+    }
+  }
+
+  claim if succeeds {
+    every at, member in old @roster.members {
+      is_blamed =
+        result is :undo(_) and member.state.is_on() and member.state.wave() == (old @roster).suspect
+      @roster.members[at].times_blamed == member.times_blamed + if is_blamed { 1 } else { 0 }
+    }
+  }
+
   // Only an earlier undo can put off the next, so a wave that's still starting is undone at once.
   claim if succeeds and result is :start(_) { @leaving is none }
   claim if succeeds and result is not :undo(_) { @leaving is none or @leaving == old @leaving }

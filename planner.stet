@@ -23,11 +23,28 @@ pub data Plan { starts: List<Start>, peak: Int }
 // After that it needs twice as much each time, so one that draws far more than it's listed for
 // stops being tried.
 pub fn room_for(roster: Roster, forecast: Forecast, at: Size, now: Duration) -> Size {
-  claim result >= roster.members[at].normal
+  spec blames = roster.members[at].times_blamed
+  spec peak = forecast.peak(at, roster.members[at].normal, now)
+
+  claim result >= peak and result >= roster.members[at].normal
+  claim if blames <= 1 { result == peak }
+  claim if blames >= 2 {
+    min(result, max_load + 1) == min(max(2 * peak, 1) << (blames - 2), max_load + 1)
+  }
+
+  // So no limit has room for a consumer forever.
+  claim if blames >= 52 { result > max_load }
 
   member = roster.members[at]
   var room = forecast.peak(at, member.normal, now)
-  for _ in 1..member.times_blamed {
+  for blamed in 1..member.times_blamed {
+    invariant room >= peak
+    invariant if blamed == 1 {
+      room == peak
+    } else {
+      min(room, max_load + 1) == min(max(2 * peak, 1) << (blamed - 2), max_load + 1)
+    }
+
     if room <= max_load { room = max(room * 2, 1) }
   }
 

@@ -22,7 +22,7 @@ pub type Roster {
   pub readonly members: List<Member>,
   pub readonly wave_count: Size = 0,
   // The wave that an overload would be blamed on. It's 0 if none has started since the last undo.
-  suspect: Size = 0,
+  pub readonly suspect: Size = 0,
 }
   claim every at, member in @members {
     every need in member.needs { need < at }
@@ -39,6 +39,14 @@ pub type Roster {
         @members[need].state is :running(wave) and wave < member.state.wave()
       }
     }
+  }
+
+  claim @suspect == 0 or @suspect == @wave_count
+  claim every method except [release, undo] { @suspect == old @suspect }
+
+  // Only `retry` forgives.
+  claim every method except [retry] {
+    every at, member in old @members { @members[at].times_blamed >= member.times_blamed }
   }
 
   // What was listed never changes.
@@ -171,6 +179,7 @@ pub fn Roster.release(edit self, starts: [Start]) {
 
   proved require every start in starts { start.peak >= @members[start.at].normal }
   claim @normal_sum() <= (old self).normal_sum() + starts.sum(start => start.peak)
+  claim @suspect == @wave_count
   claim @wave_count == old @wave_count + 1 and @members.size == old @members.size
   claim every at, member in old @members {
     @members[at]
@@ -263,7 +272,7 @@ pub fn Roster.newest_first(self, kept: Size) -> List<Size> {
 
 // Puts whoever came on after the first `kept` waves back to waiting.
 pub fn Roster.undo(edit self, kept: Size) {
-  claim @wave_count == kept and @members.size == old @members.size
+  claim @wave_count == kept and @suspect == 0 and @members.size == old @members.size
   claim every at, member in old @members {
     @members[at]
       == if member.state.wave() > kept {
@@ -271,6 +280,11 @@ pub fn Roster.undo(edit self, kept: Size) {
       } else {
         member
       }
+  }
+
+  claim every at, member in old @members {
+    is_blamed = member.state.wave() > kept and member.state.wave() == old @suspect
+    @members[at].times_blamed == member.times_blamed + if is_blamed { 1 } else { 0 }
   }
 
   for edit member in @members {
