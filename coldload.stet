@@ -81,9 +81,10 @@ pub type Recovery {
   kinds: List<Text>,
   learner: Learner,
   now: Duration = 0s,
-  // When the latest start or stop will have shown in the total.
-  settles_at: Duration = 0s,
-  // The load that's been undone, and may not have left the total until then.
+  // When the latest start or stop was. Times are compared by subtracting, since a sum could be
+  // clamped at the end of a Duration's range.
+  changed_at: Duration,
+  // The load that's been undone, and may not leave the total until that has settled.
   leaving: Load? = none,
   // The first of these is the lowest within the patience, and the last is the latest.
   other_loads: List<OtherLoad> = [],
@@ -103,14 +104,14 @@ pub type Recovery {
 
   // Nobody counts as running until it's been on for the settling time.
   claim every at, member in @roster.members {
-    if member.state is :starting(_) { @since(at) <= @now and @settled_by(at) <= @settles_at }
-      and if member.state is :running(_) { @settled_by(at) <= @now }
+    if member.state is :starting(_) { @since(at) <= @changed_at }
+      and if member.state is :running(_) { @now - @since(at) >= @settings.settle }
   }
 
   // Whoever is on came on at least the settling time after each of its prerequisites.
   claim every at, member in @roster.members {
     if member.state.is_on() {
-      every need in member.needs { @settled_by(need) <= @since(at) }
+      every need in member.needs { @since(at) - @since(need) >= @settings.settle }
     }
   }
 
@@ -121,7 +122,7 @@ pub type Recovery {
     }
   }
 
-  claim @settles_at <= @now + @settings.settle
+  claim @changed_at <= @now
   claim every i in 0..@other_loads.size {
     every j in 0..i { @other_loads[j].amount < @other_loads[i].amount }
   }
@@ -167,12 +168,15 @@ pub fn Recovery.new(consumers: [Consumer], take settings: Settings) -> Recovery 
     roster: Roster(ordered),
     kinds: kinds.keys(),
     learner: Learner(profiles, guesses),
+    changed_at: -settings.settle,
   }
 }
 
 // Takes the total that was measured at `time`, and says what to do. From then on, the advice is
 // taken to have been followed.
 pub fn Recovery.report(edit self, time: Duration, total: Load) -> Advice fails OutOfOrder {
+  spec is_settled = time - old @changed_at >= (old @settings).settle
+
   claim fails == (time < old @now)
   claim if fails { identical(self, old self) }
   claim identical(@settings, old @settings) and @names == old @names
@@ -180,12 +184,11 @@ pub fn Recovery.report(edit self, time: Duration, total: Load) -> Advice fails O
 
   // A start or an undo keeps the next wave back for the settling time, and no longer.
   claim if succeeds {
-    @settles_at
-      == if result is :start(_) | :undo(_) { time + @settings.settle } else { old @settles_at }
+    @changed_at == if result is :start(_) | :undo(_) { time } else { old @changed_at }
   }
 
-  claim if succeeds and time < old @settles_at { result is :wait | :undo(_) | :overloaded }
-  claim if succeeds and time >= old @settles_at {
+  claim if succeeds and not is_settled { result is :wait | :undo(_) | :overloaded }
+  claim if succeeds and is_settled {
     every at, member in old @roster.members {
       member.state is not :starting(_) or @roster.members[at].state is not :starting(_)
     }
@@ -200,7 +203,7 @@ pub fn Recovery.report(edit self, time: Duration, total: Load) -> Advice fails O
 
   // Every wave comes from `release_wave`, whose claims cover the surges and the room, and it gets
   // every settled reading that's within the limit.
-  claim if succeeds and time >= old @settles_at and total <= @settings.limit {
+  claim if succeeds and is_settled and total <= @settings.limit {
     Recovery.release_wave(total: total) returned result
   }
 
@@ -234,9 +237,7 @@ pub fn Recovery.report(edit self, time: Duration, total: Load) -> Advice fails O
   claim if succeeds {
     if total > old @settings.limit {
       result is :undo(_) | :overloaded
-        or (result is :wait
-          and time < old @settles_at
-          and total - (old @leaving else 0) <= @settings.limit)
+        or (result is :wait and not is_settled and total - (old @leaving else 0) <= @settings.limit)
     } else {
       result is not :undo(_) | :overloaded
     }
@@ -248,13 +249,11 @@ pub fn Recovery.report(edit self, time: Duration, total: Load) -> Advice fails O
 
   // This step keeps the proof that a wave stops starting short.
   prove every at, member in old @roster.members {
-    if time >= @settles_at and member.state is :starting(_) {
-      @roster.members[at].state is :running(_)
-    }
+    if is_settled and member.state is :starting(_) { @roster.members[at].state is :running(_) }
   }
 
   if total > @settings.limit { return @relieve(total) }
-  if time < @settles_at { return :wait }
+  if @is_settling() { return :wait }
   @release_wave(total)
 }
 
@@ -265,7 +264,7 @@ pub fn Recovery.estimate(self) -> Estimate {
     start.ceiling == @settings.limit - @settings.reserve and settle == @settings.settle
   }
 
-  claim result.finish >= @now and result.finish >= @settles_at
+  claim result.finish >= @now and result.finish >= @changed_at + @settings.settle
 
   // Whoever is held is left out, and nobody who's on is.
   claim every at, member in @roster.members {
@@ -276,7 +275,7 @@ pub fn Recovery.estimate(self) -> Estimate {
     }
   }
 
-  from = Outlook { ..@outlook(0), now: max(@now, @settles_at) }
+  from = Outlook { ..@outlook(0), now: max(@now, @changed_at + @settings.settle) }
   ending = rehearse(@roster, @learner.forecast, from, @settings.settle)
   var left_out = List<Text>()
   for at, member in ending.roster.members {
@@ -355,12 +354,7 @@ pub fn Recovery.hold(edit self, name: Str) -> List<Text> fails UnknownConsumer {
 
   claim @now == old @now
   claim if succeeds and @positions.get(name) is some(at) {
-    @settles_at
-      == if (old @roster).members[at].state.is_on() {
-        @now + @settings.settle
-      } else {
-        old @settles_at
-      }
+    @changed_at == if (old @roster).members[at].state.is_on() { @now } else { old @changed_at }
   }
 
   held = @positions.get(name) else fail UnknownConsumer { name }
@@ -372,7 +366,7 @@ pub fn Recovery.hold(edit self, name: Str) -> List<Text> fails UnknownConsumer {
 
     // No overload is put down to this load, since a consumer that failed may never have drawn it.
     @leaving = @leaving else 0
-    @settles_at = @now + @settings.settle
+    @changed_at = @now
   }
 
   dependents.map(at => @names[at])
@@ -395,24 +389,27 @@ pub fn Recovery.retry(edit self, name: Str) fails UnknownConsumer {
   @roster.retry(@positions.get(name) else fail UnknownConsumer { name })
 }
 
+// Whether the latest start or stop may not have shown in the total yet.
+fn Recovery.is_settling(self) -> Bool { @now - @changed_at < @settings.settle }
+
 fn Recovery.observe(edit self, total: Load) {
   claim identical(@settings, old @settings) and @names == old @names
-  claim @settles_at == old @settles_at
-  claim @leaving == if @now < @settles_at { old @leaving } else { none }
+  claim @changed_at == old @changed_at
+  claim @leaving == if @is_settling() { old @leaving } else { none }
   claim @now == old @now and @roster.normal_sum() == (old @roster).normal_sum()
   claim @roster.has_same_waves(old @roster)
-  claim if @now >= @settles_at {
+  claim if not @is_settling() {
     @roster.is_settled() and @other_loads.last()?.amount == @learner.other_load
   }
 
   // A wave or an undo is chosen from a fit that's had this reading, unless load is still leaving.
-  claim if @leaving is none and (@now >= @settles_at or total > @settings.limit) {
+  claim if @leaving is none and (not @is_settling() or total > @settings.limit) {
     Learner.refit called
   }
 
   claim before Learner.refit(_) { Learner.record(total: total) called }
 
-  if @now >= @settles_at {
+  if not @is_settling() {
     @roster.settle()
     @leaving = none
     @learner.record(@now, total, is_starting: false)
@@ -462,7 +459,7 @@ fn Recovery.release_wave(edit self, total: Load) -> Advice {
   claim identical(@settings, old @settings) and @names == old @names
   claim result is not :undo(_) and result is not :overloaded
   claim @now == old @now and @leaving == old @leaving
-  claim @settles_at == if result is :start(_) { @now + @settings.settle } else { old @settles_at }
+  claim @changed_at == if result is :start(_) { @now } else { old @changed_at }
   claim @has_followed(old @roster, result)
   claim if result is :start(wave) {
     total + @roster.normal_sum() - (old @roster).normal_sum()
@@ -511,7 +508,7 @@ fn Recovery.release_wave(edit self, total: Load) -> Advice {
 
   @roster.release(plan.starts)
   @learner.switch_all(plan.starts.map(start => start.at), @now)
-  @settles_at = @now + @settings.settle
+  @changed_at = @now
   :start(Wave { names: plan.starts.map(start => @names[start.at]), peak: plan.peak })
 }
 
@@ -521,7 +518,7 @@ fn Recovery.relieve(edit self, total: Load) -> Advice {
   claim result is :undo(_) | :overloaded or (result is :wait and old @leaving is not none)
   claim @has_followed(old @roster, result)
   claim @now == old @now
-  claim @settles_at == if result is :undo(_) { @now + @settings.settle } else { old @settles_at }
+  claim @changed_at == if result is :undo(_) { @now } else { old @changed_at }
 
   // It undoes the fewest waves that are expected to free the excess, or else all that it can.
   spec needed = total - (old @leaving else 0) - (old @settings).limit
@@ -546,7 +543,7 @@ fn Recovery.relieve(edit self, total: Load) -> Advice {
   @roster.undo(kept)
   @learner.switch_all(undone, @now)
   for at in undone { @leaving = min((@leaving else 0) + loads[at], total) }
-  @settles_at = @now + @settings.settle
+  @changed_at = @now
   :undo(undone.map(at => @names[at]))
 }
 
@@ -574,8 +571,6 @@ spec fn Recovery.begins_with(self, consumer: Consumer) -> Bool {
 
 // When a consumer last came on or went off.
 spec fn Recovery.since(self, at: Int) -> Duration { @learner.statuses().get(at)?.since else 0s }
-
-spec fn Recovery.settled_by(self, at: Int) -> Duration { @since(at) + @settings.settle }
 
 // Whether the states have changed just as the advice says.
 spec fn Recovery.has_followed(self, before: Roster, advice: Advice) -> Bool {

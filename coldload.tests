@@ -45,6 +45,13 @@ test "a consumer starts once its prerequisite has settled" {
   expect recovery.report(1h + 20s, 646) == :finished
 }
 
+test "a prerequisite has to settle even at the end of a Duration's range" {
+  var recovery = recovery_of([heater("boiler", ["pump"]), heater("pump")], 10_000)
+  end = Duration.from_seconds(Int.max_value())
+  expect recovery.report(end - 1s, 0) == starts(["pump"], 324)
+  expect recovery.report(end, 303) == :wait
+}
+
 test "a start, an undo and a hold each keep the next wave back for the user's settling time" {
   settle = each(2s, 1m)
   consumers = [heater("pump"), heater("boiler", ["pump"]), heater("fan")]

@@ -1,7 +1,7 @@
 // Gives the package arbitrary readings and calls, and checks its advice against a plain record of
 // who's been told to start and stop.
 
-import coldload { Advice, Consumer, Load, Recovery, Settings, State }
+import coldload { Advice, Consumer, Load, Period, Recovery, Settings, State, Surge }
 
 // A pick is a position in the list, modulo its size.
 data Row { normal: u8, priority: i8, is_heater: Bool, needs: List<u8>, minutes_off: u8 }
@@ -25,8 +25,8 @@ type Ledger {
   settle: Duration = 10s,
   now: Duration = 1m,
   reported_at: Duration = 0s,
-  // When the latest start or stop will have settled, and the latest report that came after one had.
-  settles_at: Duration = 0s,
+  // When the latest start or stop was, and the latest report at which everything had settled.
+  changed_at: Duration? = none,
   last_settled: Duration = 0s,
   waves: List<List<Started>> = [],
   held: Set<Text> = Set(),
@@ -67,8 +67,9 @@ fn Ledger.stop(edit self, name: Str) {
 fn Ledger.report(edit self, edit recovery: Recovery, total: Load) {
   advice = recovery.report(@now, total)
   @reported_at = @now
-  if @now >= @settles_at { @last_settled = @now } else if total <= @limit { expect advice == :wait }
-  if advice is :start(_) | :undo(_) { @settles_at = @now + @settle }
+  is_settling = @changed_at is some(changed) and @now - changed < @settle
+  if not is_settling { @last_settled = @now } else if total <= @limit { expect advice == :wait }
+  if advice is :start(_) | :undo(_) { @changed_at = @now }
   match advice {
     :start(wave) => {
       expect not wave.names.is_empty() and Set.of(wave.names).size == wave.names.size
@@ -76,7 +77,7 @@ fn Ledger.report(edit self, edit recovery: Recovery, total: Load) {
       for name in wave.names {
         consumer = @listed.first_where(listed => listed.name == name) else panic("it isn't listed")
         expect @started(name) is none and not @held.has(name)
-        expect consumer.needs.all(need => @started(need) is some(time) and time + @settle <= @now)
+        expect consumer.needs.all(need => @started(need) is some(time) and @now - time >= @settle)
         added += consumer.normal
       }
 
@@ -100,7 +101,7 @@ fn Ledger.report(edit self, edit recovery: Recovery, total: Load) {
 }
 
 fn Ledger.hold(edit self, edit recovery: Recovery, name: Str) {
-  if @started(name) is not none { @settles_at = @reported_at + @settle }
+  if @started(name) is not none { @changed_at = @reported_at }
   for dependent in recovery.hold(name) { @stop(dependent) }
   @stop(name)
   @held.add(name)
@@ -110,7 +111,7 @@ fn Ledger.check(self, recovery: Recovery) {
   for consumer in @listed {
     state = recovery.state(consumer.name)
     if @started(consumer.name) is some(time) {
-      expect state == if time + @settle <= @last_settled { State.running } else { State.starting }
+      expect state == if @last_settled - time >= @settle { State.running } else { State.starting }
       expect consumer.needs.all(need => recovery.state(need) == :running)
     } else {
       expect state == if @held.has(consumer.name) { State.held } else { State.waiting }
@@ -186,4 +187,37 @@ test "a less important consumer never starts first, if each could fit" (rows: Li
 
     expect on.all(first => off.all(later => first.priority <= later.priority))
   }
+}
+
+// The loads, the times and the guesses are anything that their types allow.
+data Extreme { normal: Load, is_heater: Bool, needs_previous: Bool, already_off: Duration }
+
+test "the rules hold for any loads, times and guesses" (
+  first: Extreme,
+  others: List<Extreme>,
+  guess: Surge,
+  limit: Load,
+  settle: Period,
+  reports: List<(Duration, Load?)>,
+) {
+  rows = [Extreme { ..first, is_heater: true }] + others.first_items(5)
+  listed = List.filled_by(rows.size, at => Consumer {
+    name: "{at}",
+    kind: if rows[at].is_heater { "heater" } else { "cache" },
+    normal: rows[at].normal,
+    needs: if at > 0 and rows[at].needs_previous { ["{at - 1}"] } else { [] },
+    already_off: rows[at].already_off.abs(),
+  })
+
+  var ledger = Ledger { listed, limit, settle }
+  var recovery =
+    Recovery(listed, Settings { limit, settle, guesses: Map.of_pairs([("heater", guess)]) })
+  for (pause, total) in reports {
+    ledger.now += pause.abs()
+    ledger.report(edit recovery, total else ledger.normal_load())
+    ledger.check(recovery)
+  }
+
+  expect recovery.estimate().finish >= ledger.reported_at
+  expect recovery.learned().all((_, surge) => surge.extra.is_finite())
 }
