@@ -332,3 +332,37 @@ test "a consumer that had already been off is given room for a larger surge" {
     Recovery([Consumer { ..heater("a"), already_off }], Settings { limit: 999, guesses })
   expect recovery.report(1h, 0) == starts(["a"], peak)
 }
+
+// One consumer of 1,000 has just started, and its kind is unknown.
+fn unknown_starting() -> Recovery {
+  var recovery = Recovery([heater("a", normal: 1000)], Settings { limit: 10_000 })
+  _ = recovery.report(100h, 0)
+  recovery
+}
+
+test "a start that's still rising isn't taken for a small surge" {
+  var watched = unknown_starting(), unwatched = unknown_starting()
+  for second, total in [1000, 2000, 3000] { _ = watched.report(100h + (second + 1) * 1s, total) }
+  expect watched.report(100h + 10s, 4000) == :finished
+  expect unwatched.report(100h + 10s, 4000) == :finished
+  expect watched.learned() == unwatched.learned()
+}
+
+test "a start that failed teaches nothing, while it rises or while it falls away" {
+  var failed = unknown_starting(), unwatched = unknown_starting()
+  _ = failed.report(100h + 1s, 1100)
+  _ = unwatched.report(100h + 1s, 0)
+  expect failed.hold("a").is_empty() and unwatched.hold("a").is_empty()
+  _ = failed.report(100h + 2s, 900)
+  expect failed.report(101h, 0) == :finished and unwatched.report(101h, 0) == :finished
+  expect failed.learned() == unwatched.learned()
+}
+
+test "load that's falling away after a hold isn't taken for unlisted load" {
+  var recovery = recovery_of([heater("a"), heater("b", ["a"])], 1000)
+  _ = recovery.report(1h, 0)
+  _ = recovery.hold("a")
+  recovery.retry("a")
+  expect recovery.report(1h + 1s, 300) == :wait
+  expect recovery.report(1h + 10s, 0) == starts(["a"], 324)
+}

@@ -26,6 +26,28 @@ test "a wave that was still rising is learned from its settled reading" {
   expect learner.totals() == [200.0, 4000.0]
 }
 
+test "the highest reading of a wave that was undone is kept for good" {
+  var learner = just_started()
+  learner.record(1s, 5000, true)
+  learner.switch(0, 1s)
+  learner.record(11s, 6000, false)
+  expect learner.totals() == [200.0, 5000.0, 6000.0]
+}
+
+test "a wave that's cut into loses its own reading, and no other" {
+  var learner = just_started()
+  learner.record(1s, 5000, true)
+  for _ in 0..2 { learner.drop_provisional() }
+  expect learner.totals() == [200.0]
+}
+
+test "a reading is a fault only if it's below half of the normal load that's on" {
+  var learner = just_started()
+  learner.record(10s, 499, false)
+  learner.record(20s, 500, false)
+  expect learner.totals() == [200.0, 500.0]
+}
+
 test "a meter that drops out teaches nothing" {
   var learner = just_started()
   learner.record(10s, 0, false)
