@@ -473,6 +473,11 @@ fn Recovery.release_wave(edit self, total: Load) -> Advice {
     wave.peak == plan.peak and wave.names == plan.starts.map(start => @names[start.at])
   }
 
+  claim if result is :start(wave) {
+    fading = (old @learner).forecast.fading(@now)
+    wave.peak >= (old @learner).other_load + @roster.normal_sum() + fading
+  }
+
   claim (result is :finished)
     == every member in old @roster.members { member.state is not :waiting }
 
@@ -527,6 +532,10 @@ fn Recovery.relieve(edit self, total: Load) -> Advice {
     drawn = (old self).expected_loads()
     (@roster.wave_count == 0 or (old @roster).load_after(@roster.wave_count, drawn) >= needed)
       and (old @roster).load_after(@roster.wave_count + 1, drawn) < needed
+  }
+
+  claim if result is :undo(names) {
+    names == (old @roster).newest_first(@roster.wave_count).map(at => @names[at])
   }
 
   claim result is :undo(_) or @leaving == old @leaving

@@ -88,6 +88,11 @@ pub fn Roster.new(consumers: [Consumer]) -> Roster {
 
 // Whether a consumer is waiting, and all of its prerequisites are running.
 pub fn Roster.is_ready(self, at: Size) -> Bool {
+  // The claims about who comes back all use this, and would say nothing if nobody were ever ready.
+  claim if @members.get(at) is some(member) and member.state is :waiting {
+    result or any need in member.needs { @members[need].state is not :running(_) }
+  }
+
   at < @members.size
     and @members[at].state is :waiting
     and @members[at].needs.all(need => @members[need].state is :running(_))

@@ -1,5 +1,7 @@
 // Each row is a normal load and the prerequisites' positions.
 fn roster_of(rows: [(Load, List<Size>)]) -> Roster {
+  require every at, row in rows { row.1.all(need => need < at) }
+
   Roster { members: rows.map(((normal, needs)) => Member { normal, needs }) }
 }
 
