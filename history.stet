@@ -47,7 +47,6 @@ pub fn History.replay(self, take curves: List<Curve>) -> Replay {
   var model = Model(@profiles, curves), done = 0
   var normal_loads = List<F64>(), expected = List<F64>()
   for reading in @readings {
-    invariant done <= @switches.size
     invariant model.statuses() == statuses_after(@profiles, @switches[..done])
 
     for i, switch in @switches[done..reading.switch_count] {

@@ -46,9 +46,6 @@ pub fn positions_by_name(consumers: [Consumer]) -> Map<Text, Size> {
 
   var positions = Map<Text, Size>()
   for at, consumer in consumers {
-    invariant every i in 0..at { positions.get(consumers[i].name) == i }
-    invariant every name, i in positions { i < at and consumers[i].name == name }
-
     if positions.has(consumer.name) { fail ListError.listed_twice(consumer.name) }
     positions[consumer.name] = at
   }
@@ -75,17 +72,11 @@ pub fn in_start_order(consumers: [Consumer]) -> List<Consumer> {
   positions = positions_by_name(ranked)
   var marks = List.filled(ranked.size, Mark.unseen), ordered = List<Consumer>()
   for first in 0..ranked.size {
-    invariant marks.size == ranked.size
-    invariant every at, mark in marks { mark is not :placed or ordered.has(ranked[at]) }
-    invariant every at in 0..first { ordered.has(ranked[at]) }
-    invariant every consumer in ordered { ranked.has(consumer) }
-
     if marks[first] is :placed { continue }
 
     // The path is kept in a list, so that a long chain of prerequisites can't overflow the stack.
     var path: List<Visit> = [Visit { at: first }]
     while path.pop() is some(visit) {
-      invariant marks.size == ranked.size
       invariant every at, mark in marks { mark is not :placed or ordered.has(ranked[at]) }
       invariant every at in 0..first { ordered.has(ranked[at]) }
       invariant every placed in ordered { ranked.has(placed) }

@@ -70,11 +70,7 @@ pub fn Model.switch_all(edit self, positions: [Size], now: Duration) {
   proved require is_distinct(positions)
   claim has_switched(@statuses(), (old self).statuses(), positions, now)
 
-  for i, at in positions {
-    invariant has_switched(@statuses(), (old self).statuses(), positions[..i], now)
-
-    @switch(at, now)
-  }
+  for at in positions { @switch(at, now) }
 }
 
 pub fn Model.kind_of(self, at: Size) -> Size { @units[at].kind }

@@ -38,7 +38,6 @@ pub fn room_for(roster: Roster, forecast: Forecast, at: Size, now: Duration) -> 
   member = roster.members[at]
   var room = forecast.peak(at, member.normal, now)
   for blamed in 1..member.times_blamed {
-    invariant room >= peak
     invariant if blamed == 1 {
       room == peak
     } else {

@@ -139,7 +139,6 @@ pub fn Roster.choose(self, room: Room, peak_of: pure fn(Size) -> Size) -> List<S
   var starts = List<Start>(), taken = 0, is_passed_over = List.filled(@members.size, false)
   for at, member in @members {
     invariant starts.sum(start => start.peak) <= taken and taken >= 0
-    invariant is_passed_over.size == @members.size
     invariant every i, is_passed in is_passed_over {
       not is_passed or not @members[i].state.is_on()
     }
@@ -230,11 +229,6 @@ pub fn Roster.waves_to_keep(self, excess: Int, loads: [Size]) -> Size {
 
   var wave_loads = List.filled(@wave_count + 1, i128(0))
   for at, member in @members {
-    invariant every wave, load in wave_loads {
-      load == 0 or any on in @members { on.state.wave() == wave }
-    }
-
-    invariant wave_loads.size == @wave_count + 1
     invariant every wave in 1..=@wave_count {
       wave_loads[wave] == range_list(0, at).sum(i => @load_in(i, wave, loads))
     }
@@ -245,7 +239,6 @@ pub fn Roster.waves_to_keep(self, excess: Int, loads: [Size]) -> Size {
   var kept = @wave_count, freed: i128 = 0
   while kept > 0 and freed < excess {
     invariant freed == @load_after(kept, loads)
-    invariant kept == @wave_count or @load_after(kept + 1, loads) < excess
 
     prove @load_after(kept - 1, loads)
       == @load_after(kept, loads) + range_list(0, @members.size).sum(i => @load_in(i, kept, loads))
