@@ -36,4 +36,5 @@
 - An overload is blamed on the latest wave, unless there's been an undo since that wave. From its
   second blame on, a consumer needs twice the room each time, until `retry` clears its record.
 - A reading below half of the normal load that's on is taken for a meter fault, and teaches nothing.
-- Holding a consumer that was on delays the next wave by the settling time.
+- Holding a consumer that was on delays the next wave by the settling time, counted from the latest
+  report, since `hold` is given no time of its own.

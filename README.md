@@ -67,9 +67,9 @@ less the reserve, beside the normal loads that are on and the unlisted load. Tha
 its lowest within the `patience`, with an allowance for noise. The recovery is `:stuck` when nobody
 who's waiting has room.
 
-So everyone comes back if the limit holds the reserve, the unlisted load, all the normal loads and
-the largest *predicted* surge of any one consumer. That's more than the plant really needs, and **a
-plant that could have finished may end `:stuck`,** with a few consumers left off:
+So if nobody is held, everyone comes back when the limit holds the reserve, the unlisted load, all
+the normal loads and the largest *predicted* surge of any one consumer. That's usually more than the
+plant really needs, so **a plant that could have finished may end `:stuck`,** with a few left off:
 - A predicted surge is the high end of what's believed, plus a tenth. A good guess narrows that.
 - From the second overload that it's blamed for, a consumer needs twice the room each time, even if
   the fault was another's. `retry` clears that.
@@ -90,24 +90,45 @@ With 100,000 consumers of 20 kinds, a report took about 25 ms and an estimate 65
 work grows with the consumers times the waves, so a chain of 10,000 prerequisites took 3 s.
 
 ## What's proved
-These hold for any readings, and whatever has been learned from them.
-- A wave's predicted peak is within the limit, less the reserve. That peak covers the room predicted
-  for each new consumer, which is at least its normal load. It counts that on top of the reading, and
-  also on top of the running consumers' normal loads and their predicted fading surges.
-- Nobody is starting or running unless all its prerequisites are running, and came on in earlier
-  waves. Matching prerequisites' names to consumers, and waiting out `settle`, are only tested.
-- Each consumer has one state, since that's one field. A report turns on or off just the consumers
-  that it names, and only starts ones that were waiting.
-- An undo takes whole waves, and never leaves a later wave on while it undoes an earlier one.
-- A reading over the limit starts nothing. It undoes at least one wave, unless nothing is on or the
-  latest change is still settling. No other reading undoes anything.
+These hold for any readings and settings, and whatever has been learned.
+- **A wave fits.** Its predicted peak is within the limit, less the reserve. That peak covers the
+  room predicted for each new consumer, which is at least its normal load. It counts that on top of
+  the reading, and also on top of the estimated unlisted load, the running consumers' normal loads
+  and their predicted fading surges.
+- **The forecast knows who is on,** and since when, through every start, undo, hold and new fit. A
+  consumer's first time off includes its `already_off`. The sizes of the surges that it works out
+  from that are only tested.
+- **Prerequisites come first.** Nobody is starting or running unless all the prerequisites that it
+  lists are running, and came on in earlier waves, at least `settle` before it. Nothing starts within
+  `settle` of a wave, an undo, or the last report before the hold of a consumer that was on.
+- **Each listed consumer has one state,** and none is left out or made up. A report turns on or off
+  just the consumers that it names, and only starts ones that were waiting. `hold` names just the
+  others that it stops, and `retry` changes only the consumer that it's given.
+- **An undo takes whole waves, the newest first,** and names them in that order. It takes the fewest
+  that are expected to free the excess, or else all of them. Whether they really do is only tested.
+- **A reading over the limit starts nothing.** It undoes at least one wave, even one that's still
+  starting, unless nothing is on, or the load that's counted as still leaving after an undo covers
+  the excess. How much is counted as leaving is only tested. No other reading undoes anything.
+- **A consumer with [room](#who-comes-back) isn't passed over** for one that's later in the start
+  order. The recovery is `:stuck` only if nobody has room, and `:finished` only if nobody is waiting.
+  Once things have settled, it waits only if someone with room doesn't fit yet. That the start order
+  follows the priorities, and that each wait ends, are only tested.
+- **An overload isn't repeated forever.** The first undo after a wave is blamed on that wave, and a
+  consumer's room doubles from its second blame on, until no limit holds it. Only `retry` forgives.
+- **The estimate** plans with the limit, the reserve and `settle`. It leaves out whoever is held, and
+  nobody who's on. Its finish, and who else it leaves out, are only tested.
 
 ## What's only tested
-- That the predictions are good. A prediction can be wrong, so an overload is still possible. The
-  learning and the estimate are tested against a simulated plant that shares no code with them, with
-  noise, slow starts, bad guesses and bursts of unlisted load. They haven't met a real supply.
-- That everyone comes back when there's room, in order of priority.
-- That a wave that's still starting is undone at once, that an undo frees enough, that its names come
-  newest first, and that a consumer that keeps overloading the supply stops being tried.
+- That the predictions are good, of the surges and of the unlisted load. That includes which readings
+  are learned from, and that the forecast has each consumer's kind and size. A prediction can be
+  wrong, so an overload is still possible. The learning and the estimate are tested against a
+  simulated plant that shares no code with them, with noise, slow starts, bad guesses and bursts of
+  unlisted load. They haven't met a real supply.
+- That a whole recovery brings back everyone who has room. That's tested under the tightest limit
+  that "Who comes back" allows, with known surges, and with unknown ones that leave some off.
+- That a valid list is accepted and a bad one refused, and that `undo_order()` is right.
+- That a wave takes at most half of the headroom, and that room is kept for a consumer whose
+  prerequisite is starting.
 
-Indexes and arithmetic that the compiler couldn't prove safe are checked at run time.
+The proofs cover the calls that return. Indexes and arithmetic that the compiler couldn't prove safe
+are checked at run time. Generated tests try them with extreme loads, times and guesses.
