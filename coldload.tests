@@ -185,6 +185,13 @@ test "an undo is given time to show, unless it can't be enough" {
   expect recovery.report(50h + time, total) == :undo(["c", "b"])
 }
 
+test "a hold doesn't forget the load that an undo is still taking off" {
+  var recovery = three_waves()
+  expect recovery.report(50h, 2050) == :undo(["d"])
+  _ = recovery.hold("c")
+  expect recovery.report(50h + 5s, 2050) == :wait
+}
+
 test "an overload with nothing to undo is reported" {
   var recovery = recovery_of([heater("a")], 1000)
   expect recovery.report(1h, 1001) == :overloaded
@@ -246,6 +253,12 @@ test "the estimate keeps the reserve and the unlisted load free" {
   // Beside the first's normal load, the second needs 425.
   tight.set_limit(524)
   expect tight.estimate().left_out == ["b"]
+}
+
+test "the estimate passes over a consumer that only the unlisted load blocks" {
+  var recovery = recovery_of([heater("a"), heater("b"), heater("small", normal: 1)], 500)
+  _ = recovery.report(1h, 100)
+  expect recovery.estimate().left_out == ["b"]
 }
 
 test "the estimate allows the user's settling time for each wave" {
