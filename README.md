@@ -99,8 +99,8 @@ These hold for any readings and settings, and whatever has been learned.
   consumer's first time off includes its `already_off`. The sizes of the surges that it works out
   from that are only tested.
 - **Prerequisites come first.** Nobody is starting or running unless all the prerequisites that it
-  lists are running, and came on in earlier waves, at least `settle` before it. Nothing starts within
-  `settle` of a wave, an undo, or the last report before the hold of a consumer that was on.
+  lists are running, and came on in earlier waves, at least `settle` before it. Nothing starts
+  within `settle` of a wave, an undo, or the last report before the hold of a consumer that was on.
 - **Each listed consumer has one state,** and none is left out or made up. A report turns on or off
   just the consumers that it names, and only starts ones that were waiting. `hold` names just the
   others that it stops, and `retry` changes only the consumer that it's given.
@@ -110,18 +110,18 @@ These hold for any readings and settings, and whatever has been learned.
   starting, unless nothing is on, or the load that's counted as still leaving after an undo covers
   the excess. How much is counted as leaving is only tested. No other reading undoes anything.
 - **A consumer with [room](#who-comes-back) isn't passed over** for one that's later in the start
-  order. The recovery is `:stuck` only if nobody has room, and `:finished` only if nobody is waiting.
-  Once things have settled, it waits only if someone with room doesn't fit yet. That the start order
-  follows the priorities, and that each wait ends, are only tested.
+  order. The recovery is `:stuck` only if nobody has room, and `:finished` only if nobody is
+  waiting. Once things have settled, it waits only if someone with room doesn't fit yet. That the
+  start order follows the priorities, and that each wait ends, are only tested.
 - **An overload isn't repeated forever.** The first undo after a wave is blamed on that wave, and a
   consumer's room doubles from its second blame on, until no limit holds it. Only `retry` forgives.
-- **The estimate** plans with the limit, the reserve and `settle`. It leaves out whoever is held, and
-  nobody who's on. Its finish, and who else it leaves out, are only tested.
+- **The estimate** plans with the limit, the reserve and `settle`. It leaves out whoever is held,
+  and nobody who's on. Its finish, and who else it leaves out, are only tested.
 
 ## What's only tested
-- That the predictions are good, of the surges and of the unlisted load. That includes which readings
-  are learned from, and that the forecast has each consumer's kind and size. A prediction can be
-  wrong, so an overload is still possible. The learning and the estimate are tested against a
+- That the predictions are good, of the surges and of the unlisted load. That includes which
+  readings are learned from, and that the forecast has each consumer's kind and size. A prediction
+  can be wrong, so an overload is still possible. The learning and the estimate are tested against a
   simulated plant that shares no code with them, with noise, slow starts, bad guesses and bursts of
   unlisted load. They haven't met a real supply.
 - That a whole recovery brings back everyone who has room. That's tested under the tightest limit
