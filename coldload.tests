@@ -192,6 +192,24 @@ test "a hold doesn't forget the load that an undo is still taking off" {
   expect recovery.report(50h + 5s, 2050) == :wait
 }
 
+test "a hold doesn't give an earlier undo more time to show" {
+  var recovery = three_waves()
+  expect recovery.report(50h, 2050) == :undo(["d"])
+  expect recovery.report(50h + 9s, 2050) == :wait
+  _ = recovery.hold("c")
+  expect recovery.report(50h + 10s, 2050) == :undo(["b"])
+}
+
+test "a second undo doesn't give the first more time to show" {
+  var recovery = three_waves()
+  expect recovery.report(50h, 2050) == :undo(["d"])
+  expect recovery.report(50h + 9s, 2150) == :undo(["c", "b"])
+
+  // Only the 202 of b and c can still be leaving.
+  expect recovery.report(50h + 10s, 2202) == :wait
+  expect recovery.report(50h + 11s, 2203) == :undo(["a"])
+}
+
 test "an overload with nothing to undo is reported" {
   var recovery = recovery_of([heater("a")], 1000)
   expect recovery.report(1h, 1001) == :overloaded
