@@ -189,6 +189,35 @@ test "a less important consumer never starts first, if each could fit" (rows: Li
   }
 }
 
+// A reading that's over the limit by `excess`, and the consumer to hold after it.
+data Trouble { pause: Int where 0 <= it <= 12, excess: Int where 1 <= it <= 400, hold: u8? }
+
+test "an overload waits for just the load that was undone within the settling time" (
+  troubles: List<Trouble>,
+) {
+  // Each of these draws 100 and has no surge. They come on in twelve waves of two.
+  listed = List.filled_by(24, at => Consumer {
+    name: "{at}",
+    kind: "lamp",
+    normal: 100,
+    needs: if at < 2 { [] } else { ["{at - 2}"] },
+  })
+
+  guesses: Map<Text, Surge> = Map.of_pairs([("lamp", Surge { extra: 1e-9, extra_doubt: 1.0 })])
+  var recovery = Recovery(listed, Settings { limit: 3000, guesses }), now = 1h
+  for wave in 0..12 { expect recovery.report(wave * 1m, wave * 200) is :start(_) }
+
+  var undone_at = List<Duration>()
+  for trouble in troubles {
+    now += trouble.pause * 1s
+    leaving = 100 * undone_at.count(time => now - time < 10s)
+    advice = recovery.report(now, 3000 + trouble.excess)
+    expect (advice == :wait) == (trouble.excess <= leaving)
+    if advice is :undo(names) { undone_at.grow_by(names.size, now) }
+    if trouble.hold is some(pick) { _ = recovery.hold("{Int(pick) % 24}") }
+  }
+}
+
 // The loads, the times and the guesses are anything that their types allow.
 data Extreme { normal: Load, is_heater: Bool, needs_previous: Bool, already_off: Duration }
 
