@@ -30,8 +30,8 @@
 - A consumer that wouldn't fit after every surge had faded is passed over, with all that need it.
 - A predicted surge gets a tenth extra. Unlisted load counts as the highest of its last three
   settled readings, plus three times the meter's noise.
-- Overload undoes as many waves as are expected to free the excess. For the settling time after
-  that, more is undone only if what's already been undone can't be enough.
+- Overload undoes as many waves as are expected to free the excess. Load that was undone within the
+  settling time counts as still leaving, so more is undone only if that can't be enough.
 - An undone consumer keeps the part of its surge that it hadn't worked off.
 - An overload is blamed on the latest wave, unless there's been an undo since that wave. From its
   second blame on, a consumer needs twice the room each time, until `retry` clears its record.

@@ -107,8 +107,8 @@ These hold for any readings and settings, and whatever has been learned.
 - **An undo takes whole waves, the newest first,** and names them in that order. It takes the fewest
   that are expected to free the excess, or else all of them. Whether they really do is only tested.
 - **A reading over the limit starts nothing.** It undoes at least one wave, even one that's still
-  starting, unless nothing is on, or the load that's counted as still leaving after an undo covers
-  the excess. How much is counted as leaving is only tested. No other reading undoes anything.
+  starting, unless nothing is on, or load that was undone within the last `settle` covers the
+  excess. The amount of that load is only tested. No other reading undoes anything.
 - **A consumer with [room](#who-comes-back) isn't passed over** for one that's later in the start
   order. The recovery is `:stuck` only if nobody has room, and `:finished` only if nobody is
   waiting. Once things have settled, it waits only if someone with room doesn't fit yet. That the

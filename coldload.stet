@@ -71,6 +71,9 @@ UnknownConsumer is Shown {
 // The load that the listed consumers didn't account for at some time.
 type OtherLoad { time: Duration, amount: Predicted }
 
+// The load that an undo was expected to free.
+type Undo { time: Duration, load: Size }
+
 pub type Recovery {
   settings: Settings,
   // These are in start order, as the roster's members are.
@@ -84,8 +87,9 @@ pub type Recovery {
   // When the latest start or stop was. Times are compared by subtracting, since a sum could be
   // clamped at the end of a Duration's range.
   changed_at: Duration,
-  // The load that's been undone, and may not leave the total until that has settled.
-  leaving: Load? = none,
+  // The undos since the latest settled reading, and whether there's been one of those or a hold.
+  undos: List<Undo> = [],
+  is_stopping: Bool = false,
   // The first of these is the lowest within the patience, and the last is the latest.
   other_loads: List<OtherLoad> = [],
 }
@@ -210,7 +214,7 @@ pub fn Recovery.report(edit self, time: Duration, total: Load) -> Advice fails O
   claim if succeeds and result is :start(_) { Recovery.release_wave returned result }
   claim if succeeds { @has_followed(old @roster, result) }
 
-  claim if succeeds and result is :undo(_) { Recovery.relieve returned result }
+  claim if succeeds and result is :undo(_) { Recovery.relieve(total: total) returned result }
 
   // The first undo after a wave is blamed on all of that wave that's on, and on nobody else.
   claim if succeeds {
@@ -229,15 +233,22 @@ pub fn Recovery.report(edit self, time: Duration, total: Load) -> Advice fails O
     }
   }
 
-  // Only an earlier undo can put off the next, so a wave that's still starting is undone at once.
-  claim if succeeds and result is :start(_) { @leaving is none }
-  claim if succeeds and result is not :undo(_) { @leaving is none or @leaving == old @leaving }
+  // Only an undo within the settling time can put off the next, so a wave that's still starting is
+  // undone at once.
+  claim if succeeds and result is :start(_) { @undos.is_empty() }
+  claim every undo in @undos {
+    (old @undos).has(undo) or (succeeds and result is :undo(_) and undo.time == time)
+  }
+
+  claim if succeeds and result is :wait and total > @settings.limit {
+    any undo in old @undos { time - undo.time < @settings.settle }
+  }
 
   // An overload never starts anything, and nothing else undoes anything.
   claim if succeeds {
     if total > old @settings.limit {
       result is :undo(_) | :overloaded
-        or (result is :wait and not is_settled and total - (old @leaving else 0) <= @settings.limit)
+        or (result is :wait and not is_settled and total - @leaving() <= @settings.limit)
     } else {
       result is not :undo(_) | :overloaded
     }
@@ -352,7 +363,8 @@ pub fn Recovery.hold(edit self, name: Str) -> List<Text> fails UnknownConsumer {
     }
   }
 
-  claim @now == old @now
+  // No overload is put down to this load, since a consumer that failed may never have drawn it.
+  claim @now == old @now and @undos == old @undos
   claim if succeeds and @positions.get(name) is some(at) {
     @changed_at == if (old @roster).members[at].state.is_on() { @now } else { old @changed_at }
   }
@@ -363,9 +375,7 @@ pub fn Recovery.hold(edit self, name: Str) -> List<Text> fails UnknownConsumer {
   if was_on {
     @learner.drop_provisional()
     @learner.switch_all(dependents + [held], @now)
-
-    // No overload is put down to this load, since a consumer that failed may never have drawn it.
-    @leaving = @leaving else 0
+    @is_stopping = true
     @changed_at = @now
   }
 
@@ -392,10 +402,18 @@ pub fn Recovery.retry(edit self, name: Str) fails UnknownConsumer {
 // Whether the latest start or stop may not have shown in the total yet.
 fn Recovery.is_settling(self) -> Bool { @now - @changed_at < @settings.settle }
 
+// The load that's been undone, and may not have left the total yet. Each undo has its own time.
+fn Recovery.leaving(self) -> Int {
+  claim result >= 0
+  claim result == 0 or any undo in @undos { @now - undo.time < @settings.settle }
+
+  @undos.sum(undo => if @now - undo.time < @settings.settle { undo.load } else { 0 })
+}
+
 fn Recovery.observe(edit self, total: Load) {
   claim identical(@settings, old @settings) and @names == old @names
   claim @changed_at == old @changed_at
-  claim @leaving == if @is_settling() { old @leaving } else { none }
+  claim if @is_settling() { @undos == old @undos } else { @undos.is_empty() and not @is_stopping }
   claim @now == old @now and @roster.normal_sum() == (old @roster).normal_sum()
   claim @roster.has_same_waves(old @roster)
   claim if not @is_settling() {
@@ -403,7 +421,7 @@ fn Recovery.observe(edit self, total: Load) {
   }
 
   // A wave or an undo is chosen from a fit that's had this reading, unless load is still leaving.
-  claim if @leaving is none and (not @is_settling() or total > @settings.limit) {
+  claim if not @is_stopping and (not @is_settling() or total > @settings.limit) {
     Learner.refit called
   }
 
@@ -411,11 +429,12 @@ fn Recovery.observe(edit self, total: Load) {
 
   if not @is_settling() {
     @roster.settle()
-    @leaving = none
+    @undos.clear()
+    @is_stopping = false
     @learner.record(@now, total, is_starting: false)
     @learner.refit()
     @note_other_load(@learner.other_load)
-  } else if @leaving is none {
+  } else if not @is_stopping {
     @learner.record(@now, total, is_starting: true)
 
     // How much to undo depends on what the wave is really drawing.
@@ -458,7 +477,7 @@ fn Recovery.release_wave(edit self, total: Load) -> Advice {
   proved require @roster.is_settled() and @other_loads.last()?.amount == @learner.other_load
   claim identical(@settings, old @settings) and @names == old @names
   claim result is not :undo(_) and result is not :overloaded
-  claim @now == old @now and @leaving == old @leaving
+  claim @now == old @now and @undos == old @undos
   claim @changed_at == if result is :start(_) { @now } else { old @changed_at }
   claim @has_followed(old @roster, result)
   claim if result is :start(wave) {
@@ -520,13 +539,13 @@ fn Recovery.release_wave(edit self, total: Load) -> Advice {
 fn Recovery.relieve(edit self, total: Load) -> Advice {
   proved require total > @settings.limit
   claim identical(@settings, old @settings) and @names == old @names
-  claim result is :undo(_) | :overloaded or (result is :wait and old @leaving is not none)
+  claim result is :undo(_) | :overloaded | :wait
   claim @has_followed(old @roster, result)
   claim @now == old @now
   claim @changed_at == if result is :undo(_) { @now } else { old @changed_at }
 
   // It undoes the fewest waves that are expected to free the excess, or else all that it can.
-  spec needed = total - (old @leaving else 0) - (old @settings).limit
+  spec needed = total - (old self).leaving() - (old @settings).limit
   claim (result is :wait) == (needed <= 0)
   claim if result is :undo(_) {
     drawn = (old self).expected_loads()
@@ -538,10 +557,12 @@ fn Recovery.relieve(edit self, total: Load) -> Advice {
     names == (old @roster).newest_first(@roster.wave_count).map(at => @names[at])
   }
 
-  claim result is :undo(_) or @leaving == old @leaving
+  claim result is :undo(_) or @undos == old @undos
+  claim every undo in @undos { (old @undos).has(undo) or undo.time == @now }
 
   // Without this, a slow meter would undo another wave at each report.
-  excess = total - (@leaving else 0) - @settings.limit
+  staying = total - @leaving()
+  excess = staying - @settings.limit
   if excess <= 0 { return :wait }
 
   loads = @expected_loads()
@@ -551,7 +572,11 @@ fn Recovery.relieve(edit self, total: Load) -> Advice {
 
   @roster.undo(kept)
   @learner.switch_all(undone, @now)
-  for at in undone { @leaving = min((@leaving else 0) + loads[at], total) }
+
+  var freed = 0
+  for at in undone { freed = min(freed + loads[at], staying) }
+  @undos.push(Undo { time: @now, load: freed })
+  @is_stopping = true
   @changed_at = @now
   :undo(undone.map(at => @names[at]))
 }
