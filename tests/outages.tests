@@ -118,3 +118,30 @@ test "a few minutes in, the estimate is within a quarter of the time that it rea
   expect estimate.left_out.is_empty()
   expect (estimate.finish - plant.now).abs() < (plant.now - outage) / 4
 }
+
+// Clients whose surge falls steeply, then a small heater that starts slowly, and then large ones.
+fn slow_start_behind(clients: Truth, heaters: Truth) -> Plant {
+  var plant = Plant(2000.0, 10.0)
+  plant.add(Consumer { name: "clients", kind: "client", normal: 8000 }, clients)
+  plant.add(Consumer { name: "small", kind: "heater", normal: 1000, needs: ["clients"] }, heaters)
+  for i in 0..7 {
+    large = Consumer { name: "large {i}", kind: "heater", normal: 6000, needs: ["small"] }
+    plant.add(large, Truth { ..heaters, normal: 6000.0 })
+  }
+
+  plant.advance(12h)
+  plant
+}
+
+test "a slow start that's hidden by a fading surge doesn't lead to an overload" {
+  clients = Truth { normal: 8000.0, extra: 5.0, fade: 30s, buildup: 30s }
+  var plant = slow_start_behind(clients, Truth { ..heater, ramp: 9s })
+  var recovery = Recovery(plant.listed, Settings { limit: 64_000 })
+  for _ in 0..120 {
+    plant.follow(recovery.report(plant.now, plant.read_meter()))
+    plant.advance(1s)
+    expect plant.true_total() <= 64_000.0
+  }
+
+  expect plant.listed.count(consumer => plant.is_on(consumer.name)) >= 3
+}
