@@ -145,3 +145,26 @@ test "a slow start that's hidden by a fading surge doesn't lead to an overload" 
 
   expect plant.listed.count(consumer => plant.is_on(consumer.name)) >= 3
 }
+
+test "however a start is watched, the surge that's learned is as large as the real one" {
+  clients = Truth { normal: 8000.0, extra: 5.0, fade: each(15s, 30s, 2m), buildup: 30s }
+  heaters = Truth {
+    normal: 1000.0,
+    extra: each(1.0, 3.0),
+    fade: each(1m, 10m),
+    buildup: 30m,
+    ramp: each(0s, 3s, 9s),
+  }
+
+  var plant = slow_start_behind(clients, heaters)
+  var recovery = Recovery(plant.listed, Settings { limit: 64_000 })
+  step = each(1s, 2s, 5s, 10s)
+  while recovery.state("small") != :running {
+    plant.follow(recovery.report(plant.now, plant.read_meter()))
+    plant.advance(step)
+  }
+
+  // This is the most that a wave would be given room for.
+  learned = recovery.learned()["heater"]
+  expect learned.extra * learned.extra_doubt * 1.1 >= heaters.extra
+}
