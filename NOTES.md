@@ -36,5 +36,6 @@
 - An overload is blamed on the latest wave, unless there's been an undo since that wave. From its
   second blame on, a consumer needs twice the room each time, until `retry` clears its record.
 - A reading below half of the normal load that's on is taken for a meter fault, and teaches nothing.
+- A reading taken while a wave is starting is learned from only if it's higher than was expected.
 - Holding a consumer that was on delays the next wave by the settling time, counted from the latest
   report, since `hold` is given no time of its own.

@@ -373,7 +373,6 @@ pub fn Recovery.hold(edit self, name: Str) -> List<Text> fails UnknownConsumer {
   was_on = @roster.members[held].state.is_on()
   dependents = @roster.hold(held)
   if was_on {
-    @learner.drop_provisional()
     @learner.switch_all(dependents + [held], @now)
     @is_stopping = true
     @changed_at = @now

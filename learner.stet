@@ -2,7 +2,7 @@
 
 import ./fit { fit }
 import ./forecast { Forecast, Predicted, predicted }
-import ./history { History }
+import ./history { History, Reading }
 import ./listing { Load, is_distinct }
 import ./matrix { Vector }
 import ./model { Profile, Status, all_off, has_switched, switched }
@@ -23,8 +23,8 @@ pub type Learner {
   offsets: Vector,
   // The standard deviation of a reading.
   noise: F64 = 0.0,
-  // Whether the latest reading is only the highest so far of a wave that's still starting.
-  is_provisional: Bool = false,
+  // The highest reading of the wave that's starting, until the next fit keeps it or drops it.
+  peak: Reading? = none,
   pub readonly forecast: Forecast,
   // The most that unlisted load and noise are likely to add to the total.
   pub readonly other_load: Predicted = 0,
@@ -49,7 +49,9 @@ fn Learner.switch(edit self, at: Size, time: Duration) {
 
   @history.add_switch(at, time)
   @forecast.model.switch(at, time)
-  @is_provisional = false
+
+  // A wave that's been cut into won't be seen in full.
+  @peak = none
 }
 
 pub fn Learner.switch_all(edit self, positions: [Size], time: Duration) {
@@ -69,35 +71,49 @@ pub fn Learner.record(edit self, time: Duration, total: Load, is_starting: Bool)
   // A meter that has dropped out would otherwise teach that there's no surge.
   if F64(total) < @forecast.model.normal_load / 2.0 { return }
 
-  if @is_provisional and @history.readings.last() is some(highest) {
-    if F64(total) > highest.total { _ = @history.readings.pop() } else if is_starting { return }
+  is_highest = @peak is not some(peak) or F64(total) > peak.total
+  if is_starting {
+    if is_highest {
+      @peak = Reading { time, total: F64(total), switch_count: @history.switch_count() }
+    }
+  } else {
+    if is_highest { @peak = none }
+    @history.add_reading(time, F64(total))
   }
-
-  @history.add_reading(time, F64(total))
-  @is_provisional = is_starting
-}
-
-// Drops the reading of a wave that's been cut into before it was seen in full.
-pub fn Learner.drop_provisional(edit self) {
-  if @is_provisional { _ = @history.readings.pop() }
-  @is_provisional = false
 }
 
 pub fn Learner.refit(edit self) {
-  totals = @history.readings.map(reading => reading.total)
-  highest = totals.max() else return
+  if @history.readings.is_empty() { return }
+  var expected = @fit_readings()
+
+  // Even the highest reading may show only part of a wave, if older surges fell faster than the
+  // wave rose. So it can show that a surge is larger than was thought, but never that it's smaller.
+  if @peak.take() is some(peak) {
+    at = @history.readings.partition_point(reading => reading.switch_count < peak.switch_count)
+    unlisted = @history.readings[at - 1].total - expected[at - 1]
+    if peak.total > unlisted + @forecast.model.normal_load + @forecast.model.fading(peak.time) {
+      @history.readings.insert(at, peak)
+      expected = @fit_readings()
+    }
+  }
+
+  // Using the last three keeps one low reading from making room.
+  unexplained = List.filled_by(expected.size, i => @history.readings[i].total - expected[i])
+  lately = unexplained.last_items(3).max() else panic("there's a reading")
+  @noise = noise_of(unexplained.last_items(recent_readings))
+  @other_load = predicted(max(lately, 0.0) + 3.0 * @noise)
+  @thin(expected)
+}
+
+// Returns the listed consumers' load at each reading, by the new forecast.
+fn Learner.fit_readings(edit self) -> Vector {
+  highest = @history.readings.map(reading => reading.total).max() else panic("there's a reading")
 
   // Readings are whole numbers, so they're never better than half a unit.
   found = fit(@history, @guesses, @offsets, max(@noise, max(highest * least_noise, 0.5)))
   @offsets = found.offsets
   @forecast = found.forecast
-
-  // Using the last three keeps one low reading from making room.
-  unexplained = List.filled_by(totals.size, i => totals[i] - found.expected[i])
-  lately = unexplained.last_items(3).max() else panic("there's a reading")
-  @noise = noise_of(unexplained.last_items(recent_readings))
-  @other_load = predicted(max(lately, 0.0) + 3.0 * @noise)
-  @thin(found.expected)
+  found.expected
 }
 
 pub fn Learner.belief(self, kind: Size) -> Surge {

@@ -13,9 +13,11 @@ fn Learner.totals(self) -> List<F64> { @history.readings.map(reading => reading.
 test "only the highest reading of a starting wave is kept" {
   var learner = just_started()
   for second, total in [600, 5000, 4000] { learner.record((second + 1) * 1s, total, true) }
-  expect learner.totals() == [200.0, 5000.0]
   learner.record(10s, 3000, false)
+  learner.refit()
+  expect learner.totals() == [200.0, 5000.0, 3000.0]
   learner.record(20s, 3100, false)
+  learner.refit()
   expect learner.totals() == [200.0, 5000.0, 3000.0, 3100.0]
 }
 
@@ -23,21 +25,31 @@ test "a wave that was still rising is learned from its settled reading" {
   var learner = just_started()
   learner.record(5s, 2000, true)
   learner.record(10s, 4000, false)
+  learner.refit()
   expect learner.totals() == [200.0, 4000.0]
 }
 
 test "the highest reading of a wave that was undone is kept for good" {
   var learner = just_started()
   learner.record(1s, 5000, true)
+  learner.refit()
   learner.switch(0, 1s)
   learner.record(11s, 6000, false)
   expect learner.totals() == [200.0, 5000.0, 6000.0]
 }
 
+test "a wave that's undone before it has shown doesn't teach that there's no surge" {
+  var learner = just_started()
+  learner.record(1s, 1200, true)
+  learner.refit()
+  expect learner.belief(0).extra == 2.0
+}
+
 test "a wave that's cut into loses its own reading, and no other" {
   var learner = just_started()
   learner.record(1s, 5000, true)
-  for _ in 0..2 { learner.drop_provisional() }
+  learner.switch(0, 1s)
+  learner.refit()
   expect learner.totals() == [200.0]
 }
 
