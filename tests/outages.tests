@@ -1,6 +1,7 @@
 // Whole recoveries of a simulated plant, judged by what the plant really draws.
 
 import coldload { Advice, Consumer, Load, Recovery, Settings, Surge }
+import random
 import ../demo/plant { Plant, Truth }
 
 const heater = Truth { normal: 1000.0, extra: 3.0, fade: 8m, buildup: 90m, ramp: 4s }
@@ -168,4 +169,36 @@ test "however a start is watched, the surge that's learned is as large as the re
   // This is the most that a wave would be given room for.
   learned = recovery.learned()["heater"]
   expect learned.extra * learned.extra_doubt * 1.1 >= heaters.extra
+}
+
+// Twenty consumers of two kinds come back while an unlisted load of `size` goes on and off. The
+// reserve covers that load, and it takes about 25 minutes if there's none.
+fn time_beside_switching_load(seed: Int, size: Load, period: Duration) -> Duration {
+  var rng = random.new(seed), plant = Plant(5000.0, 10.0, seed)
+  for i in 0..20 {
+    normal = 200 + rng.below(1800)
+    (extra, fade) = if i % 2 == 0 { (1.5, 8m) } else { (3.0, 4m) }
+    plant.add(
+      Consumer { name: "{i}", kind: "{i % 2}", normal, priority: rng.below(3) },
+      Truth { normal: F64(normal), extra, fade, buildup: 1h },
+    )
+  }
+
+  plant.advance(6h)
+  limit = 5000 + size + plant.listed.sum(consumer => consumer.normal) * 13 / 10
+  var recovery = Recovery(plant.listed, Settings { limit, reserve: size })
+  while plant.now < 7h {
+    is_on = plant.now.seconds() / period.seconds() % 2 == 0
+    plant.other_load = F64(if is_on { 5000 } else { 5000 - size })
+    advice = recovery.report(plant.now, plant.read_meter())
+    plant.follow(advice)
+    if advice is :finished { break }
+    plant.advance(5s)
+  }
+
+  plant.now - 6h
+}
+
+test "an unlisted load that goes on and off doesn't stall the recovery" {
+  expect time_beside_switching_load(4, 1000, 45s) < 30m
 }
