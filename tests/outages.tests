@@ -202,3 +202,9 @@ fn time_beside_switching_load(seed: Int, size: Load, period: Duration) -> Durati
 test "an unlisted load that goes on and off doesn't stall the recovery" {
   expect time_beside_switching_load(4, 1000, 45s) < 30m
 }
+
+test "switching load of any size or pace costs only minutes, if the reserve covers it" {
+  set_time_limit(120s)
+  (size, period): (Load, Duration) = each((500, 20s), (1000, 45s), (1000, 115s), (2000, 5m))
+  expect time_beside_switching_load(each(0..6), size, period) < 30m
+}
