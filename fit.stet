@@ -10,8 +10,12 @@ import ./matrix { Covariance, Vector, Whitener, dot }
 import ./surge { Curve, Surge, curve_of, deviations_of }
 
 // A change in the total is trusted to within this share of its size. That allows for differences
-// among consumers, and keeps a jump in unlisted load from counting for much.
+// among consumers.
 const relative_error = 0.1
+
+// Between switches, a change that the curves don't explain may be a jump in unlisted load. So this
+// share of the miss is added to its error, and the larger a jump is, the less it counts.
+const jump_error = 0.5
 
 // How far unlisted load is taken to wander between readings, as a share of the meter's noise.
 const drift = 0.5
@@ -40,14 +44,15 @@ type Candidate { offsets: Vector, replay: Replay, misses: Vector, cost: F64 }
 pub fn fit(history: History, guesses: [Surge], start: [F64], noise: F64) -> Fit {
   claim result.forecast.model.statuses() == history.statuses()
 
-  deviations = guesses.flat_map(guess => copy deviations_of(guess)[..])
-  errors = errors_of(history, history.replay(guesses.map(curve_of)), noise)
-  problem = Problem { history, guesses, deviations, whitener: errors.whitener(), errors }
+  problem = Problem(history, guesses, start, noise)
   var best = problem.descend(copy start)
   if problem.restart_from(best.candidate) is some(offsets) {
     other = problem.descend(offsets)
     if other.candidate.cost < best.candidate.cost { best = other }
   }
+
+  // Some of what looked like jumps may be explained now, so the errors are judged once more.
+  best = Problem(history, guesses, best.candidate.offsets, noise).descend(best.candidate.offsets)
 
   Candidate { offsets, replay, .. } = take best.candidate
   Fit {
@@ -55,6 +60,27 @@ pub fn fit(history: History, guesses: [Surge], start: [F64], noise: F64) -> Fit 
     forecast: Forecast { model: replay.model, spreads: best.spreads },
     expected: replay.expected,
   }
+}
+
+// The errors are judged by how well `offsets` explain the readings.
+fn Problem.new(history: History, guesses: [Surge], offsets: [F64], noise: F64) -> Problem {
+  claim result.history.statuses() == history.statuses()
+
+  deviations = guesses.flat_map(guess => copy deviations_of(guess)[..])
+  errors = errors_of(history, history.replay(curves_at(guesses, deviations, offsets)), noise)
+  Problem { history, guesses, deviations, whitener: errors.whitener(), errors }
+}
+
+fn curves_at(guesses: [Surge], deviations: [F64], offsets: [F64]) -> List<Curve> {
+  factors = List.filled_by(offsets.size, i => (offsets[i] * deviations[i]).exp())
+  List.filled_by(guesses.size, kind => {
+    guess = curve_of(guesses[kind])
+    Curve {
+      extra: guess.extra * factors[kind * 3],
+      fade: guess.fade * factors[kind * 3 + 1],
+      buildup: guess.buildup * factors[kind * 3 + 2],
+    }
+  })
 }
 
 type Minimum { candidate: Candidate, spreads: List<Spread> }
@@ -105,8 +131,12 @@ fn changes(values: [F64]) -> Vector {
 fn errors_of(history: History, replay: Replay, noise: F64) -> Covariance {
   measured = changes(history.readings.map(reading => reading.total))
   switched = changes(replay.normal_loads)
+  expected = changes(replay.expected)
   variances = List.filled_by(measured.size, i => {
+    has_switch = history.readings[i].switch_count != history.readings[i + 1].switch_count
+    jump = if has_switch { 0.0 } else { measured[i] - expected[i] }
     (relative_error * measured[i].hypot(switched[i])).powi(2)
+      + (jump_error * jump).powi(2)
       + (2.0 + drift * drift) * noise * noise
   })
 
@@ -116,16 +146,7 @@ fn errors_of(history: History, replay: Replay, noise: F64) -> Covariance {
 fn Problem.candidate(self, take offsets: Vector) -> Candidate {
   claim result.replay.model.statuses() == @history.statuses()
 
-  factors = List.filled_by(offsets.size, i => (offsets[i] * @deviations[i]).exp())
-  replay = @history.replay(List.filled_by(@guesses.size, kind => {
-    guess = curve_of(@guesses[kind])
-    Curve {
-      extra: guess.extra * factors[kind * 3],
-      fade: guess.fade * factors[kind * 3 + 1],
-      buildup: guess.buildup * factors[kind * 3 + 2],
-    }
-  }))
-
+  replay = @history.replay(curves_at(@guesses, @deviations, offsets))
   readings = @history.readings
   misses = changes(List.filled_by(readings.size, i => readings[i].total - replay.expected[i]))
   white = @whitener.apply(misses)
