@@ -208,3 +208,17 @@ test "switching load of any size or pace costs only minutes, if the reserve cove
   (size, period): (Load, Duration) = each((500, 20s), (1000, 45s), (1000, 115s), (2000, 5m))
   expect time_beside_switching_load(each(0..6), size, period) < 30m
 }
+
+test "one absurd reading doesn't keep the town from coming back" {
+  var plant = town(12h), recovery = Recovery(plant.listed, Settings { limit: 55_000 })
+  while plant.now < 12h + 1m {
+    plant.follow(recovery.report(plant.now, plant.read_meter()))
+    plant.advance(5s)
+  }
+
+  var calm_plant = copy plant, calm_recovery = copy recovery
+  calm = run(edit calm_recovery, edit calm_plant)
+  plant.follow(recovery.report(plant.now, 0xFFFF_FFFF))
+  outcome = run(edit recovery, edit plant)
+  expect outcome.undos == 0 and outcome.took < calm.took + 10m
+}
