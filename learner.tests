@@ -81,3 +81,16 @@ test "a long, noisy run is thinned without losing the surge" {
   expect 110s < belief.fade < 130s
   expect 210 <= learner.other_load <= 270
 }
+
+test "a wild reading of any size doesn't blur what the others teach" (wild: Load, pick: u8) {
+  var learner = just_started()
+  for step in 1..=40 {
+    total = predicted(1200.0 + 5000.0 * (-F64(step) / 12.0).exp())
+    learner.record(step * 10s, if step == 2 + pick % 39 { wild } else { total }, false)
+    learner.refit()
+  }
+
+  belief = learner.belief(0)
+  expect 4.7 < belief.extra < 5.3 and belief.extra_doubt < 1.2
+  expect 110s < belief.fade < 130s and belief.fade_doubt < 1.2
+}
