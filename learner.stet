@@ -14,7 +14,8 @@ const max_readings = 96
 // The latest readings are never thinned, since they show the meter's noise.
 const recent_readings = 16
 
-// No reading is trusted to better than this share of the highest one.
+// No reading is trusted to better than this share of the median one, which a wild reading can't
+// move far.
 const least_noise = 0.002
 
 pub type Learner {
@@ -107,10 +108,11 @@ pub fn Learner.refit(edit self) {
 
 // Returns the listed consumers' load at each reading, by the new forecast.
 fn Learner.fit_readings(edit self) -> Vector {
-  highest = @history.readings.map(reading => reading.total).max() else panic("there's a reading")
+  totals = @history.readings.map(reading => reading.total).sorted_by(total => total)
+  median = totals[(totals.size - 1) / 2]
 
   // Readings are whole numbers, so they're never better than half a unit.
-  found = fit(@history, @guesses, @offsets, max(@noise, max(highest * least_noise, 0.5)))
+  found = fit(@history, @guesses, @offsets, max(@noise, max(median * least_noise, 0.5)))
   @offsets = found.offsets
   @forecast = found.forecast
   found.expected

@@ -80,13 +80,16 @@ test "what was learned is near the truth, and lets the next recovery begin with 
   expect run(edit second, edit plant).highest <= 60_000.0
 }
 
-test "each guess that's far too low causes one overload, and is then corrected" {
+test "a guess that's far too low causes one overload at most, and is then corrected" {
   var plant = town(12h)
   low = Surge { extra: 0.2, extra_doubt: 2.0 }
   var guesses: Map<Text, Surge> = Map.of_pairs([("heater", low)])
   if each(false, true) { guesses["client"] = low }
   var recovery = Recovery(plant.listed, Settings { limit: 60_000, guesses })
-  expect run(edit recovery, edit plant).undos == guesses.size
+
+  // The first wave is all heaters, and has to overload. A client is small, so its first start only
+  // does if the total happens to be right at the limit.
+  expect 1 <= run(edit recovery, edit plant).undos <= guesses.size
 }
 
 test "a burst of unlisted load is relieved, and the recovery goes on" {
