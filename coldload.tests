@@ -397,3 +397,12 @@ test "load that's falling away after a hold isn't taken for unlisted load" {
   expect recovery.report(1h + 1s, 300) == :wait
   expect recovery.report(1h + 10s, 0) == starts(["a"], 324)
 }
+
+test "unlisted load counts for three settled readings, whatever is read between them" {
+  chain = [heater("a"), heater("b", ["a"]), heater("c", ["b"])]
+  var recovery = recovery_of(chain, 10_000)
+  expect recovery.report(1h, 5000) == starts(["a"], 5324)
+  expect recovery.report(1h + 10s, 300) == starts(["b"], 5624)
+  expect recovery.report(1h + 11s, 620) == :wait
+  expect recovery.report(1h + 20s, 596) is :start(wave) and wave.peak >= 5000 + 596 + 324
+}
