@@ -94,3 +94,16 @@ test "a wild reading of any size doesn't blur what the others teach" (wild: Load
   expect 4.7 < belief.extra < 5.3 and belief.extra_doubt < 1.2
   expect 110s < belief.fade < 130s and belief.fade_doubt < 1.2
 }
+
+// The consumers draw nothing, so each reading is all unlisted load.
+test "unlisted load is at least its last three settled readings" (waves: List<(u16, u16?)>) {
+  nothing = Profile { kind: 0, normal: 0, already_off: 0s }
+  var learner = Learner(List.filled(waves.size, nothing), [Surge {}])
+  for at, (settled, starting) in waves {
+    learner.record(at * 10s, settled, false)
+    learner.refit()
+    expect waves[..at + 1].last_items(3).all(wave => learner.other_load >= wave.0)
+    learner.switch(at, at * 10s)
+    if starting is some(total) { learner.record(at * 10s + 5s, total, true) }
+  }
+}
