@@ -28,8 +28,8 @@
 - One wave starts at a time. It takes at most half of the headroom, unless it's a single consumer.
 - A consumer that's waiting for a prerequisite has its room kept for it.
 - A consumer that wouldn't fit after every surge had faded is passed over, with all that need it.
-- A predicted surge gets a tenth extra. Unlisted load counts as the highest of its last three
-  settled readings, plus three times the meter's noise.
+- A predicted surge gets a tenth extra. Unlisted load counts as the highest that it's been over
+  its last three settled readings, plus three times the meter's noise.
 - Overload undoes as many waves as are expected to free the excess. Load that was undone within the
   settling time counts as still leaving, so more is undone only if that can't be enough.
 - An undone consumer keeps the part of its surge that it hadn't worked off.

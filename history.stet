@@ -6,8 +6,9 @@ import ./surge { Curve }
 
 type Switch { at: Size, time: Duration }
 
-// A measured total, taken after the first `switch_count` switches.
-pub data Reading { time: Duration, total: F64, switch_count: Size }
+// A measured total, taken after the first `switch_count` switches. If it isn't settled, it was
+// taken while a wave was starting.
+pub data Reading { time: Duration, total: F64, switch_count: Size, is_settled: Bool = true }
 
 pub type History { profiles: List<Profile>, switches: List<Switch>, pub readings: List<Reading> }
 

@@ -75,7 +75,12 @@ pub fn Learner.record(edit self, time: Duration, total: Load, is_starting: Bool)
   is_highest = @peak is not some(peak) or F64(total) > peak.total
   if is_starting {
     if is_highest {
-      @peak = Reading { time, total: F64(total), switch_count: @history.switch_count() }
+      @peak = Reading {
+        time,
+        total: F64(total),
+        switch_count: @history.switch_count(),
+        is_settled: false,
+      }
     }
   } else {
     if is_highest { @peak = none }
@@ -98,9 +103,11 @@ pub fn Learner.refit(edit self) {
     }
   }
 
-  // Using the last three keeps one low reading from making room.
   unexplained = List.filled_by(expected.size, i => @history.readings[i].total - expected[i])
-  lately = unexplained.last_items(3).max() else panic("there's a reading")
+
+  // Going back three settled readings keeps one low reading from making room.
+  settled = List.filled_by(expected.size, i => i).filter(i => @history.readings[i].is_settled)
+  lately = unexplained[settled.last_items(3)[0]..].max() else panic("there's a reading")
   @noise = noise_of(unexplained.last_items(recent_readings))
   @other_load = predicted(max(lately, 0.0) + 3.0 * @noise)
   @thin(expected)
