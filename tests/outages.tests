@@ -225,3 +225,36 @@ test "one absurd reading doesn't keep the town from coming back" {
   outcome = run(edit recovery, edit plant)
   expect outcome.undos == 0 and outcome.took < calm.took + 10m
 }
+
+fn heaters_after(outage: Duration, truth: Truth, count: Size, seed: Int = 1) -> Plant {
+  var plant = Plant(2000.0, 10.0, seed)
+  for i in 0..count {
+    plant.add(Consumer { name: "{i}", kind: "heater", normal: 1000 }, truth)
+  }
+
+  plant.advance(outage)
+  plant
+}
+
+// Each recovery is given what the last one learned.
+fn learned_from(outages: [Duration], truth: Truth) -> Map<Text, Surge> {
+  var guesses = Map<Text, Surge>()
+  for seed, outage in outages {
+    var plant = heaters_after(outage, truth, 20, seed)
+    var recovery = Recovery(plant.listed, Settings { limit: 60_000, guesses })
+    _ = run(edit recovery, edit plant)
+    guesses = recovery.learned()
+  }
+
+  guesses
+}
+
+test "what's learned from many short outages doesn't cause an overload after a long one" {
+  truth = Truth { normal: 1000.0, extra: 4.0, fade: 5m, buildup: 150m }
+  guesses = learned_from([20m; 8], truth)
+
+  // It would draw 5,000 of the 4,500 that's free.
+  var plant = heaters_after(12h, truth, 1)
+  var recovery = Recovery(plant.listed, Settings { limit: 6500, guesses })
+  expect recovery.report(plant.now, plant.read_meter()) == :stuck
+}
