@@ -258,3 +258,15 @@ test "what's learned from many short outages doesn't cause an overload after a l
   var recovery = Recovery(plant.listed, Settings { limit: 6500, guesses })
   expect recovery.report(plant.now, plant.read_meter()) == :stuck
 }
+
+test "the truth stays within the doubts, however often what's learned is passed on" {
+  (extra, buildup) = each((1.0, 25m), (4.0, 150m), (4.0, 20m))
+  outages: List<Duration> = each([5m], [20m], [10m, 20m], [20m, 12h])
+  truth = Truth { normal: 1000.0, extra, fade: 5m, buildup }
+  repeated = List.filled_by(8, i => outages[i % outages.size])
+  learned = learned_from(repeated, truth)["heater"]
+
+  // Doubts are approximate, so this allows the tenth extra that a wave does.
+  ratio = learned.extra / extra
+  expect max(ratio, 1.0 / ratio) <= learned.extra_doubt * 1.1
+}
