@@ -48,7 +48,7 @@ handled. demo/main.stet is a whole recovery of a simulated town.
 | `state(name)` | `:waiting`, `:starting`, `:running` or `:held`. |
 | `hold(name)`, `retry(name)` | Takes out a consumer that has failed, and puts it back. `hold` returns the dependents that you have to stop. |
 | `set_limit(limit)` | Changes the limit, as when more supply comes back. |
-| `learned()` | What's believed about each kind. It can be the `guesses` for the next outage. |
+| `learned()` | What's believed about each kind. It can be the `guesses` for the next outage. If you save it, keep every field. |
 
 Loads are whole numbers from 0 to 10^15. Each predicted surge is rounded up, so choose a unit in
 which normal loads are 100 or more. Priority 1 goes before priority 2.

@@ -21,6 +21,7 @@ pub type Surge = surge.Surge
 pub type Multiple = surge.Multiple
 pub type Period = surge.Period
 pub type Doubt = surge.Doubt
+pub type Correlation = surge.Correlation
 
 pub data Settings {
   // A total above this is an overload.

@@ -4,10 +4,10 @@
 // fitted is the change from each reading to the next, so load that isn't listed drops out. The
 // equations are solved with a row for each reading, so the work only grows linearly with the kinds.
 
-import ./forecast { Forecast, Spread }
+import ./forecast { Forecast }
 import ./history { History, Replay }
 import ./matrix { Covariance, Vector, Whitener, dot }
-import ./surge { Curve, Surge, curve_of, deviations_of }
+import ./surge { Curve, Scales, Spread, Surge, curve_of, scales_of }
 
 // A change in the total is trusted to within this share of its size. That allows for differences
 // among consumers.
@@ -24,14 +24,14 @@ const max_steps = 12
 const max_halvings = 6
 const negligible_gain = 0.01
 
-// `offsets` has three entries for each kind. Each is how many standard deviations the logarithm of
-// a parameter is from its guess. `expected` has the listed consumers' load at each reading.
+// `offsets` has three entries for each kind, which are the errors that its Scales turn into
+// departures from its guess. `expected` has the listed consumers' load at each reading.
 pub data Fit { offsets: Vector, forecast: Forecast, expected: Vector }
 
 type Problem {
   history: read History,
   guesses: [Surge],
-  deviations: Vector,
+  scales: List<Scales>,
   // The covariances of the changes' errors, and their factor.
   errors: Covariance,
   whitener: Whitener,
@@ -66,13 +66,21 @@ pub fn fit(history: History, guesses: [Surge], start: [F64], noise: F64) -> Fit 
 fn Problem.new(history: History, guesses: [Surge], offsets: [F64], noise: F64) -> Problem {
   claim result.history.statuses() == history.statuses()
 
-  deviations = guesses.flat_map(guess => copy deviations_of(guess)[..])
-  errors = errors_of(history, history.replay(curves_at(guesses, deviations, offsets)), noise)
-  Problem { history, guesses, deviations, whitener: errors.whitener(), errors }
+  scales = guesses.map(scales_of)
+  errors = errors_of(history, history.replay(curves_at(guesses, scales, offsets)), noise)
+  Problem { history, guesses, scales, whitener: errors.whitener(), errors }
 }
 
-fn curves_at(guesses: [Surge], deviations: [F64], offsets: [F64]) -> List<Curve> {
-  factors = List.filled_by(offsets.size, i => (offsets[i] * deviations[i]).exp())
+// What some offsets add to the logarithm of each parameter.
+fn departures(scales: [Scales], offsets: [F64]) -> Vector {
+  List.filled_by(offsets.size, at => {
+    kind = at / 3
+    dot(scales[kind][at % 3], offsets[kind * 3..kind * 3 + 3])
+  })
+}
+
+fn curves_at(guesses: [Surge], scales: [Scales], offsets: [F64]) -> List<Curve> {
+  factors = departures(scales, offsets).map(departure => departure.exp())
   List.filled_by(guesses.size, kind => {
     guess = curve_of(guesses[kind])
     Curve {
@@ -112,11 +120,9 @@ fn Problem.restart_from(self, found: Candidate) -> Vector? {
   time_off = before.time.float_seconds()
   var offsets = copy found.offsets
   for kind, curve in found.replay.model.curves {
-    for (at, ratio) in [
-      (kind * 3 + 1, time_on / curve.fade),
-      (kind * 3 + 2, time_off / curve.buildup),
-    ] {
-      if ratio > 3.0 and @deviations[at] > 0.0 { offsets[at] += ratio.ln() / @deviations[at] }
+    for (i, ratio) in [(1, time_on / curve.fade), (2, time_off / curve.buildup)] {
+      scale = @scales[kind][i][i]
+      if ratio > 3.0 and scale > 0.0 { offsets[kind * 3 + i] += ratio.ln() / scale }
     }
   }
 
@@ -146,7 +152,7 @@ fn errors_of(history: History, replay: Replay, noise: F64) -> Covariance {
 fn Problem.candidate(self, take offsets: Vector) -> Candidate {
   claim result.replay.model.statuses() == @history.statuses()
 
-  replay = @history.replay(curves_at(@guesses, @deviations, offsets))
+  replay = @history.replay(curves_at(@guesses, @scales, offsets))
   readings = @history.readings
   misses = changes(List.filled_by(readings.size, i => readings[i].total - replay.expected[i]))
   white = @whitener.apply(misses)
@@ -158,31 +164,44 @@ type Linear { target: Vector, spreads: List<Spread> }
 
 fn Problem.linearize(self, around: Candidate) -> Linear {
   var covariance = copy @errors, unexplained = copy around.misses, effects = List<Vector>()
-  for i, slopes in around.replay.slopes {
-    effect = changes(slopes).map(slope => slope * @deviations[i])
-    covariance.add_cause(effect)
-    for row, amount in effect { unexplained[row] += amount * around.offsets[i] }
-    effects.push(effect)
+  for kind, scales in @scales {
+    slopes = around.replay.slopes[kind * 3..kind * 3 + 3]
+    for j in 0..3 {
+      effect = changes(List.filled_by(slopes[0].size, row => {
+        slopes[0][row] * scales[0][j]
+          + slopes[1][row] * scales[1][j]
+          + slopes[2][row] * scales[2][j]
+      }))
+
+      covariance.add_cause(effect)
+      for row, amount in effect { unexplained[row] += amount * around.offsets[kind * 3 + j] }
+      effects.push(effect)
+    }
   }
 
   whitener = covariance.whitener()
   evidence = whitener.apply(unexplained)
   white = effects.map(effect => whitener.apply(effect))
-  spreads = List.filled_by(@guesses.size, kind => {
-    var spread: Spread = [[0.0; 3]; 3]
-    for i in 0..3 {
-      for j in 0..3 {
-        (a, b) = (kind * 3 + i, kind * 3 + j)
-        explained = dot(white[a], white[b])
-        left = if i == j { max(1.0 - explained, 0.0) } else { -explained }
-        spread[i][j] = left * @deviations[a] * @deviations[b]
+  spreads =
+    List.filled_by(@scales.size, kind => spread_left(@scales[kind], white[kind * 3..kind * 3 + 3]))
+  Linear { target: white.map(effect => dot(effect, evidence)), spreads }
+}
+
+// A guess's doubt, less what the readings explain. `white` has each offset's whitened effect.
+fn spread_left(scales: Scales, white: [Vector]) -> Spread {
+  var spread: Spread = [[0.0; 3]; 3]
+  for a in 0..3 {
+    for b in 0..3 {
+      left = (if a == b { 1.0 } else { 0.0 }) - dot(white[a], white[b])
+      for i in 0..3 {
+        for j in 0..3 { spread[i][j] += scales[i][a] * left * scales[j][b] }
       }
     }
+  }
 
-    spread
-  })
-
-  Linear { target: white.map(effect => dot(effect, evidence)), spreads }
+  // Rounding can leave a variance just below zero.
+  for i in 0..3 { spread[i][i] = max(spread[i][i], 0.0) }
+  spread
 }
 
 // Moves toward the target, changing no parameter by more than a factor of e, and by less if that
@@ -192,7 +211,7 @@ fn Problem.step(self, from: Candidate, target: [F64]) -> Candidate? {
 
   moves = List.filled_by(target.size, i => target[i] - from.offsets[i])
   var share = 1.0
-  for i, move in moves { share = min(share, 1.0 / (move * @deviations[i]).abs()) }
+  for departure in departures(@scales, moves) { share = min(share, 1.0 / departure.abs()) }
   for _ in 0..max_halvings {
     next = @candidate(List.filled_by(moves.size, i => from.offsets[i] + moves[i] * share))
     if next.cost < from.cost { return next }

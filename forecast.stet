@@ -3,13 +3,10 @@
 
 import ./listing { Load, max_load }
 import ./model { Model }
-import ./surge { Triple }
+import ./surge { Spread }
 
 // Consumers of one kind differ, so even a surge that's well known gets this allowance.
 const variation = 1.1
-
-// The covariances of the logarithms of a kind's three parameters.
-pub type Spread = [Triple; 3]
 
 // A predicted load. Whatever is too large to be a Load counts as one more than any limit.
 pub type Predicted = Int where 0 <= it <= max_load + 1

@@ -1,12 +1,17 @@
+import ./matrix { dot }
 import ./model { Profile }
-import ./surge { Surge, curve_of, deviations_of }
+import ./surge { Surge, curve_of, scales_of }
 
 const certain = Surge { extra_doubt: 1.0, fade_doubt: 1.0, buildup_doubt: 1.0 }
 
 fn forecast_for(guess: Surge, normal: Load = 1001) -> Forecast {
   model = Model([Profile { kind: 0, normal, already_off: 0s }], [curve_of(guess)])
   var spread: Spread = [[0.0; 3]; 3]
-  for i, deviation in deviations_of(guess) { spread[i][i] = deviation * deviation }
+  scales = scales_of(guess)
+  for i in 0..3 {
+    for j in 0..3 { spread[i][j] = dot(scales[i], scales[j]) }
+  }
+
   Forecast { model, spreads: [spread] }
 }
 

@@ -126,12 +126,7 @@ fn Learner.fit_readings(edit self) -> Vector {
 }
 
 pub fn Learner.belief(self, kind: Size) -> Surge {
-  spread = @forecast.spreads[kind]
-  belief_of(@forecast.model.curves[kind], [
-    spread[0][0].sqrt(),
-    spread[1][1].sqrt(),
-    spread[2][2].sqrt(),
-  ])
+  belief_of(@forecast.model.curves[kind], @forecast.spreads[kind])
 }
 
 // For normal noise, the median change between two readings is 0.954 standard deviations. A median

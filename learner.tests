@@ -107,3 +107,10 @@ test "unlisted load is at least its last three settled readings" (waves: List<(u
     if starting is some(total) { learner.record(at * 10s + 5s, total, true) }
   }
 }
+
+test "a guess comes back as it went in, if nothing has been seen" (correlation: i8) {
+  guess = Surge { correlation: F64(correlation) / 128.0 }
+  belief = Learner([Profile { kind: 0, normal: 1000, already_off: 0s }], [guess]).belief(0)
+  expect (belief.correlation - guess.correlation).abs() < 1e-9
+  expect belief.extra_doubt.is_near(3.0, 1e-9) and belief.buildup_doubt.is_near(10.0, 1e-9)
+}

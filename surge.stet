@@ -5,6 +5,7 @@
 pub const max_factor = 1e6
 pub type Multiple = F64 where 0.0 < it <= max_factor
 pub type Doubt = F64 where 1.0 <= it <= max_factor
+pub type Correlation = F64 where -1.0 <= it <= 1.0
 pub type Period = Duration where it > 0s
 
 // What's believed about a kind. After a first start, a consumer draws
@@ -23,10 +24,17 @@ pub data Surge {
   extra_doubt: Doubt = 3.0,
   fade_doubt: Doubt = 10.0,
   buildup_doubt: Doubt = 10.0,
+  // How far the errors in `extra` and `buildup` go together. A short outage can't tell a small
+  // surge from a large one that builds up slowly, so this is near 1 after one. Leave it out of your
+  // own guess, and keep it in one that was learned.
+  correlation: Correlation = 0.0,
 }
 
 // A number for each of a Surge's three parameters, in the order of its fields.
 pub type Triple = [F64; 3]
+
+// The covariances of the logarithms of a kind's three parameters.
+pub type Spread = [Triple; 3]
 
 // A Surge in the form that's used for arithmetic, with its times in seconds.
 pub data Curve { extra: F64, fade: F64, buildup: F64 }
@@ -39,15 +47,25 @@ pub fn curve_of(surge: Surge) -> Curve {
   }
 }
 
-// The standard deviations of the parameters' logarithms.
-pub fn deviations_of(surge: Surge) -> Triple {
-  [surge.extra_doubt.ln() / 2.0, surge.fade_doubt.ln() / 2.0, surge.buildup_doubt.ln() / 2.0]
+// The doubt as three independent errors, each with a standard deviation of 1. Row i has what each
+// of them adds to the logarithm of parameter i.
+pub type Scales = [Triple; 3]
+
+pub fn scales_of(surge: Surge) -> Scales {
+  buildup = surge.buildup_doubt.ln() / 2.0
+  [
+    [surge.extra_doubt.ln() / 2.0, 0.0, 0.0],
+    [0.0, surge.fade_doubt.ln() / 2.0, 0.0],
+    [buildup * surge.correlation, 0.0, buildup * (1.0 - surge.correlation.powi(2)).sqrt()],
+  ]
 }
 
-// The inverse of `curve_of` and `deviations_of`. A value outside a Surge's limits becomes the
-// nearest one inside them, so that the result can always serve as a guess.
-pub fn belief_of(curve: Curve, deviations: Triple) -> Surge {
+// The inverse of `curve_of` and `scales_of`. A value outside a Surge's limits becomes the nearest
+// one inside them, so that the result can always serve as a guess.
+pub fn belief_of(curve: Curve, spread: Spread) -> Surge {
+  deviations = [0, 1, 2].map(i => spread[i][i].sqrt())
   doubts = deviations.map(deviation => (2.0 * deviation).exp().clamp(1.0, max_factor))
+  both = deviations[0] * deviations[2]
   Surge {
     extra: curve.extra.clamp(F64.smallest_normal(), max_factor),
     fade: period_of(curve.fade),
@@ -55,6 +73,7 @@ pub fn belief_of(curve: Curve, deviations: Triple) -> Surge {
     extra_doubt: doubts[0],
     fade_doubt: doubts[1],
     buildup_doubt: doubts[2],
+    correlation: if both > 0.0 { (spread[0][2] / both).clamp(-1.0, 1.0) } else { 0.0 },
   }
 }
 
