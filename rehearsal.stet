@@ -18,6 +18,9 @@ pub fn rehearse(
   proved require agree(roster, forecast.model.statuses())
   claim if settle > 0s { result.finish >= from.now }
   claim has_only_started(result.roster, old roster)
+  claim before plan_wave(_, _, outlook) {
+    outlook.ceiling == from.ceiling and outlook.other == from.other
+  }
 
   var now = from.now, finish = from.now
   loop {
