@@ -270,3 +270,20 @@ test "the truth stays within the doubts, however often what's learned is passed 
   ratio = learned.extra / extra
   expect max(ratio, 1.0 / ratio) <= learned.extra_doubt * 1.1
 }
+
+// Ten heaters come back, and the one at `dead` never draws anything.
+fn with_a_failed_start(dead: Size, extra: F64, limit: Load) -> Outcome {
+  var plant = Plant(2000.0, 10.0)
+  for i in 0..10 {
+    truth = Truth { normal: if i == dead { 0.0 } else { 1000.0 }, extra, fade: 5m, buildup: 30m }
+    plant.add(Consumer { name: "{i}", kind: "heater", normal: 1000 }, truth)
+  }
+
+  plant.advance(6h)
+  var recovery = Recovery(plant.listed, Settings { limit })
+  run(edit recovery, edit plant)
+}
+
+test "a first start that fails doesn't teach that its kind has no surge" {
+  expect with_a_failed_start(0, 3.0, 17_000).undos == 0
+}
