@@ -287,3 +287,11 @@ fn with_a_failed_start(dead: Size, extra: F64, limit: Load) -> Outcome {
 test "a first start that fails doesn't teach that its kind has no surge" {
   expect with_a_failed_start(0, 3.0, 17_000).undos == 0
 }
+
+test "whichever consumer fails to start, the others come back without an undo" {
+  limit: Load = each(17_000, 30_000)
+  outcome = with_a_failed_start(each(0..10), each(1.0, 3.0), limit)
+
+  // The forecast still counts on its surge fading, so a later peak can be slightly too low.
+  expect outcome.undos == 0 and outcome.highest <= F64(limit) * 1.01
+}
