@@ -37,5 +37,6 @@
   second blame on, a consumer needs twice the room each time, until `retry` clears its record.
 - A reading below half of the normal load that's on is taken for a meter fault, and teaches nothing.
 - A reading taken while a wave is starting is learned from only if it's higher than was expected.
+- A start that shows less than half of its normal load may have failed, and teaches little.
 - Holding a consumer that was on delays the next wave by the settling time, counted from the latest
   report, since `hold` is given no time of its own.

@@ -13,8 +13,9 @@ import ./surge { Curve, Scales, Spread, Surge, curve_of, scales_of }
 // among consumers.
 const relative_error = 0.1
 
-// Between switches, a change that the curves don't explain may be a jump in unlisted load. So this
-// share of the miss is added to its error, and the larger a jump is, the less it counts.
+// A change that the curves don't explain may be a jump in unlisted load, or a start that failed. So
+// this share of the miss is added to its error, and the larger a miss is, the less it counts.
+// That's not done for a start or a stop that has shown at least half of its normal load.
 const jump_error = 0.5
 
 // How far unlisted load is taken to wander between readings, as a share of the meter's noise.
@@ -139,8 +140,8 @@ fn errors_of(history: History, replay: Replay, noise: F64) -> Covariance {
   switched = changes(replay.normal_loads)
   expected = changes(replay.expected)
   variances = List.filled_by(measured.size, i => {
-    has_switch = history.readings[i].switch_count != history.readings[i + 1].switch_count
-    jump = if has_switch { 0.0 } else { measured[i] - expected[i] }
+    has_shown = switched[i] != 0.0 and measured[i] / switched[i] >= 0.5
+    jump = if has_shown { 0.0 } else { measured[i] - expected[i] }
     (relative_error * measured[i].hypot(switched[i])).powi(2)
       + (jump_error * jump).powi(2)
       + (2.0 + drift * drift) * noise * noise
