@@ -9,6 +9,18 @@
 - **Should a consumer with no room be tried anyway, or started earlier?** No, for now. So a recovery
   can end `:stuck` in a plant that could have finished, as 25 of the owner's 182 simulated ones did.
 - **Is part of a wave ever undone?** No. Overload undoes whole waves.
+- **Should waves go on while the meter seems faulty?** They do, on the predictions alone. With the
+  meter stuck at 0, a simulated plant reached 170% of its limit. The alternative is to wait, which
+  would stall a plant whose normal loads are listed at over twice the truth.
+- **Had a consumer that's held been running?** It's taken to have been. If it never started, then
+  after a `retry` it's given too little room: 1,039 in one trial, where it would draw 3,000. The
+  alternative is room for its full surge, or for `hold` to be told which it was.
+- **Should blame wear off?** It doesn't. A burst of unlisted load is blamed on the latest wave even
+  a day later, so three daily bursts can leave a consumer off until `retry`.
+- **Should an overload wait for an undo that freed less than expected?** It does, for up to the
+  settling time, which hurts if that's long. The alternative undoes too much behind a slow meter.
+- **Should a wait have a time limit?** It has none. A confident guess at `fade` that's far too long
+  can survive the readings, and hold consumers back for hours. Only the estimate shows that.
 
 ## Rules that must always hold
 1. A wave is released only if its predicted peak fits under the limit, on top of what's measured
@@ -23,8 +35,8 @@
 6. A bad guess is corrected by the readings, and the same overload isn't repeated forever.
 
 ## Other rules that a user would notice
-- A prerequisite takes the priority of the most important consumer that needs it. Within a priority,
-  the largest normal load goes first.
+- Within a priority, the largest normal load goes first. A prerequisite that would come too late
+  goes just ahead of the first consumer that needs it, so it takes that consumer's priority.
 - One wave starts at a time. It takes at most half of the headroom, unless it's a single consumer.
 - A consumer that's waiting for a prerequisite has its room kept for it.
 - A consumer that wouldn't fit after every surge had faded is passed over, with all that need it.

@@ -84,10 +84,12 @@ and `extra`, `buildup` and `fade` are fitted for each kind, each with a doubt. W
 the high end of that doubt, so they grow as it narrows. A kind with no guess is given room for up to
 7.6 times its normal load. If that's too little, or if it keeps one large consumer from ever being
 tried, give a guess such as `Surge { extra: 0.5, extra_doubt: 1.5 }`. The package only sees what you
-report, so a surge that's over between two readings can't be learned.
+report, so **a surge that's over between two readings is learned as no surge,** and can overload the
+supply unseen. For such a kind, give a guess with doubts of 1, which is never revised.
 
-With 100,000 consumers of 20 kinds, a report took about 25 ms and an estimate 65 ms. An estimate's
-work grows with the consumers times the waves, so a chain of 10,000 prerequisites took 3 s.
+With 100,000 consumers of 20 kinds, a report took about 65 ms. An estimate's work grows with the
+consumers times the waves. It took 0.1 s with plenty of room, 6 s under a tight limit, and 20 s with
+a `settle` of 1s as well, so in a large plant don't ask for one at every wave.
 
 ## What's proved
 These hold for any readings and settings, and whatever has been learned.
@@ -115,15 +117,15 @@ These hold for any readings and settings, and whatever has been learned.
   start order follows the priorities, and that each wait ends, are only tested.
 - **An overload isn't repeated forever.** The first undo after a wave is blamed on that wave, and a
   consumer's room doubles from its second blame on, until no limit holds it. Only `retry` forgives.
-- **The estimate** plans with the limit, the reserve and `settle`. It leaves out whoever is held,
-  and nobody who's on. Its finish, and who else it leaves out, are only tested.
+- **The estimate** plans within the limit, less the reserve. It leaves out whoever is held, and
+  nobody who's on. Its finish, and who else it leaves out, are only tested.
 
 ## What's only tested
 - That the predictions are good, of the surges and of the unlisted load. That includes which
   readings are learned from, and that the forecast has each consumer's kind and size. A prediction
   can be wrong, so an overload is still possible. The learning and the estimate are tested against a
-  simulated plant that shares no code with them, with noise, slow starts, bad guesses and bursts of
-  unlisted load. They haven't met a real supply.
+  simulated plant that shares no code with them, with noise, slow and failed starts, bad guesses,
+  wild readings and unlisted load that comes and goes. They haven't met a real supply.
 - That a whole recovery brings back everyone who has room. That's tested under the tightest limit
   that "Who comes back" allows, with known surges, and with unknown ones that leave some off.
 - That a valid list is accepted and a bad one refused, and that `undo_order()` is right.
