@@ -1,0 +1,53 @@
+// Whole recoveries behind a meter that fails for a while, judged by what the plant really draws.
+
+import coldload { Advice, Consumer, Load, Recovery, Settings }
+import ../demo/plant { Plant, Truth }
+
+const outage = 2h
+const limit = 40_000
+
+// The meter fails from `begins` until `ends`, which count from the first report. Meanwhile it shows
+// `shows`, or else repeats its last reading.
+data Fault { begins: Duration, ends: Duration, shows: Load? = none }
+
+// `advice` has an entry for each report.
+type Trial { plant: Plant, recovery: Recovery, reading: Load = 0, advice: List<Advice> = [] }
+
+// Twenty heaters that nothing is known about. With a sound meter, they're back in 21 minutes.
+fn heaters() -> Trial {
+  var plant = Plant(2000.0, 0.0)
+  for i in 0..20 {
+    truth = Truth { normal: 1000.0, extra: 3.0, fade: 10m, buildup: 10m }
+    plant.add(Consumer { name: "{i}", kind: "heater", normal: 1000 }, truth)
+  }
+
+  plant.advance(outage)
+  Trial { recovery: Recovery(plant.listed, Settings { limit }), plant }
+}
+
+// Reports every five seconds until `end`, or until everyone is running. The real total always has
+// to be within the limit.
+fn Trial.run(edit self, fault: Fault, end: Duration) {
+  while @plant.now - outage < end and not @is_finished() {
+    @reading = if fault.begins <= @plant.now - outage < fault.ends {
+      fault.shows else @reading
+    } else {
+      @plant.read_meter()
+    }
+
+    advice = @recovery.report(@plant.now, @reading)
+    @plant.follow(advice)
+    @advice.push(advice)
+    expect @plant.true_total() <= F64(limit)
+    @plant.advance(5s)
+  }
+}
+
+fn Trial.is_finished(self) -> Bool { @advice.last() == :finished }
+
+test "waves stop while the meter is dead or frozen" {
+  (shows, waves): (Load, Size) = each((0, 1), (2000, 2))
+  var trial = heaters()
+  trial.run(Fault { begins: 0s, ends: 10m, shows }, 10m)
+  expect trial.advice.count(advice => advice is :start(_)) == waves
+}
