@@ -10,13 +10,16 @@ type Step =
   // The meter shows what's on, plus this much.
   | calm(u8)
   | wild(Load)
+  // The meter shows what it did last time.
+  | frozen
   | pass_seconds(u8)
   | pass_hours(u16)
   | hold(u8)
   | retry(u8)
   | set_limit(u16)
 
-data Started { name: Text, time: Duration }
+// `report` is the position of the reading that it was started on.
+data Started { name: Text, time: Duration, report: Size }
 
 type Ledger {
   listed: List<Consumer>,
@@ -28,6 +31,7 @@ type Ledger {
   // When the latest start or stop was, and the latest report at which everything had settled.
   changed_at: Duration? = none,
   last_settled: Duration = 0s,
+  readings: List<Load> = [],
   waves: List<List<Started>> = [],
   held: Set<Text> = Set(),
 }
@@ -59,6 +63,19 @@ fn Ledger.normal_load(self) -> Int {
   @listed.sum(consumer => if @started(consumer.name) is none { 0 } else { consumer.normal })
 }
 
+// Whether the latest reading is faulty.
+fn Ledger.is_faulty(self) -> Bool {
+  total = @readings.last() else panic("there's been a report")
+  if 2 * total < @normal_load() { return true }
+
+  loaded = @waves.filter(wave => {
+    wave.any(start => @listed.any(consumer => consumer.name == start.name and consumer.normal > 0))
+  })
+
+  [.., older, _] = loaded else return false
+  @readings[older[0].report..].all(reading => reading == total)
+}
+
 fn Ledger.stop(edit self, name: Str) {
   for edit wave in @waves { wave.retain(start => start.name != name) }
   @waves.retain(wave => not wave.is_empty())
@@ -67,11 +84,13 @@ fn Ledger.stop(edit self, name: Str) {
 fn Ledger.report(edit self, edit recovery: Recovery, total: Load) {
   advice = recovery.report(@now, total)
   @reported_at = @now
+  @readings.push(total)
   is_settling = @changed_at is some(changed) and @now - changed < @settle
   if not is_settling { @last_settled = @now } else if total <= @limit { expect advice == :wait }
   if advice is :start(_) | :undo(_) { @changed_at = @now }
   match advice {
     :start(wave) => {
+      expect not @is_faulty()
       expect not wave.names.is_empty() and Set.of(wave.names).size == wave.names.size
       var added = 0
       for name in wave.names {
@@ -82,7 +101,7 @@ fn Ledger.report(edit self, edit recovery: Recovery, total: Load) {
       }
 
       expect max(total, @normal_load()) + added <= wave.peak <= @limit - @reserve
-      @waves.push(wave.names.map(name => Started { name, time: @now }))
+      @waves.push(wave.names.map(name => Started { name, time: @now, report: @readings.size - 1 }))
     }
     :undo(names) => {
       expect total > @limit and not names.is_empty()
@@ -105,6 +124,11 @@ fn Ledger.hold(edit self, edit recovery: Recovery, name: Str) {
   for dependent in recovery.hold(name) { @stop(dependent) }
   @stop(name)
   @held.add(name)
+}
+
+fn Ledger.retry(edit self, edit recovery: Recovery, name: Str) {
+  recovery.retry(name)
+  _ = @held.swap_remove(name)
 }
 
 fn Ledger.check(self, recovery: Recovery) {
@@ -139,14 +163,14 @@ test "the rules hold whatever is reported" (
         ledger.now += ledger.settle
       }
       :wild(total) => ledger.report(edit recovery, total)
+      :frozen => {
+        ledger.report(edit recovery, ledger.readings.last() else 0)
+        ledger.now += ledger.settle
+      }
       :pass_seconds(seconds) => ledger.now += Int(seconds) * 1s
       :pass_hours(hours) => ledger.now += Int(hours) * 1h
       :hold(pick) => ledger.hold(edit recovery, "{Int(pick) % ledger.listed.size}")
-      :retry(pick) => {
-        name = "{Int(pick) % ledger.listed.size}"
-        recovery.retry(name)
-        _ = ledger.held.swap_remove(name)
-      }
+      :retry(pick) => ledger.retry(edit recovery, "{Int(pick) % ledger.listed.size}")
       :set_limit(limit) => {
         recovery.set_limit(limit)
         ledger.limit = limit
@@ -160,6 +184,41 @@ test "the rules hold whatever is reported" (
   expect ledger.held.all(name => estimate.left_out.has(name))
   expect estimate.left_out.all(name => ledger.started(name) is none)
   expect recovery.learned().all((_, surge) => surge.extra.is_finite())
+}
+
+// The meter has only three readings, so that they often repeat. The low one is too low once two
+// consumers with a load are on, and the high one is over the limit.
+type MeterStep = low | middle | high | again | early_again | hold(u8) | retry(u8)
+
+test "a meter that sticks is noticed through any waves, undos and holds" (
+  is_loaded: [Bool; 8],
+  steps: List<MeterStep>,
+) {
+  // These come on in four waves of two, and some of them have no normal load.
+  listed = List.filled_by(8, at => Consumer {
+    name: "{at}",
+    kind: "lamp",
+    normal: if is_loaded[at] { 100 } else { 0 },
+    needs: if at < 2 { [] } else { ["{at - 2}"] },
+  })
+
+  guesses: Map<Text, Surge> = Map.of_pairs([("lamp", Surge { extra: 1e-9, extra_doubt: 1.0 })])
+  var ledger = Ledger { listed, limit: 50_000 }, total: Load = 500
+  var recovery = Recovery(listed, Settings { limit: 50_000, guesses })
+  for step in steps {
+    match step {
+      :low => total = 99
+      :middle => total = 500
+      :high => total = 50_001
+      :again | :early_again => {}
+      :hold(pick) => ledger.hold(edit recovery, "{pick % 8}")
+      :retry(pick) => ledger.retry(edit recovery, "{pick % 8}")
+    }
+
+    ledger.now += if step is :early_again { 1s } else { ledger.settle }
+    ledger.report(edit recovery, total)
+    ledger.check(recovery)
+  }
 }
 
 test "with room for everyone, everyone comes back" (rows: List<Row>) {
