@@ -9,9 +9,6 @@
 - **Should a consumer with no room be tried anyway, or started earlier?** No, for now. So a recovery
   can end `:stuck` in a plant that could have finished, as 25 of the owner's 182 simulated ones did.
 - **Is part of a wave ever undone?** No. Overload undoes whole waves.
-- **Should waves go on while the meter seems faulty?** They do, on the predictions alone. With the
-  meter stuck at 0, a simulated plant reached 170% of its limit. The alternative is to wait, which
-  would stall a plant whose normal loads are listed at over twice the truth.
 - **Had a consumer that's held been running?** It's taken to have been. If it never started, then
   after a `retry` it's given too little room: 1,039 in one trial, where it would draw 3,000. The
   alternative is room for its full surge, or for `hold` to be told which it was.
@@ -28,11 +25,13 @@
 2. No consumer starts before its prerequisites are running, and none is left on without them.
 3. Each consumer is in exactly one state, so nobody is started twice or forgotten.
 4. Overload undoes the most recent wave first, and starts nothing.
-5. A consumer that has room comes back, the most important first. It has *room* if it's waiting, its
-   prerequisites are running, and its predicted peak fits under the limit, less the reserve, beside
-   the normal loads that are on and the lowest unlisted load within the patience. That peak has the
-   margins below, for doubt and for blame, so a consumer that would really fit may have no room.
+5. While the readings are sound, a consumer that has room comes back, the most important first. It
+   has *room* if it's waiting, its prerequisites are running, and its predicted peak fits under the
+   limit, less the reserve, beside the normal loads that are on and the lowest unlisted load within
+   the patience. That peak has the margins below, for doubt and for blame, so a consumer that would
+   really fit may have no room.
 6. A bad guess is corrected by the readings, and the same overload isn't repeated forever.
+7. Nobody is started on a faulty reading. README.md says which readings those are.
 
 ## Other rules that a user would notice
 - Within a priority, the largest normal load goes first. A prerequisite that would come too late
@@ -47,7 +46,7 @@
 - An undone consumer keeps the part of its surge that it hadn't worked off.
 - An overload is blamed on the latest wave, unless there's been an undo since that wave. From its
   second blame on, a consumer needs twice the room each time, until `retry` clears its record.
-- A reading below half of the normal load that's on is taken for a meter fault, and teaches nothing.
+- A faulty reading says nothing about unlisted load, and teaches nothing even if it's over the limit.
 - A reading taken while a wave is starting is learned from only if it's higher than was expected.
 - A start that shows less than half of its normal load may have failed, and teaches little.
 - Holding a consumer that was on delays the next wave by the settling time, counted from the latest

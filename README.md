@@ -28,6 +28,7 @@ fn main() {
       :undo(names) => Console.print("overload: stop {names}")
       :overloaded => Console.print("overload, with nothing left to stop")
       :stuck => Console.print("no room for {recovery.estimate().left_out}")
+      :meter_fault => Console.print("check the meter: nobody starts until it works")
       :finished => Console.print("everyone is running")
       :wait => {}
     }
@@ -36,8 +37,8 @@ fn main() {
 ```
 
 Report every few seconds, and follow each piece of advice, since the package takes it as done. Keep
-reporting after `:stuck`, which can pass, and after `:finished` for as long as you want overloads
-handled. demo/main.stet is a whole recovery of a simulated town.
+reporting after `:stuck` and `:meter_fault`, which can pass, and after `:finished` for as long as you
+want overloads handled. demo/main.stet is a whole recovery of a simulated town.
 
 | Call | What it does |
 |-|-|
@@ -67,13 +68,29 @@ less the reserve, beside the normal loads that are on and the unlisted load. Tha
 its lowest within the `patience`, with an allowance for noise. The recovery is `:stuck` when nobody
 who's waiting has room.
 
-So if nobody is held, everyone comes back when the limit holds the reserve, the unlisted load, all
-the normal loads and the largest *predicted* surge of any one consumer. That's usually more than the
-plant really needs, so **a plant that could have finished may end `:stuck`,** with a few left off:
+So if nobody is held and the readings are sound, everyone comes back when the limit holds the
+reserve, the unlisted load, all the normal loads and the largest *predicted* surge of any one
+consumer. That's usually more than the plant really needs, so **a plant that could have finished may
+end `:stuck`,** with a few left off:
 - A predicted surge is the high end of what's believed, plus a tenth. A good guess narrows that.
 - From the second overload that it's blamed for, a consumer needs twice the room each time, even if
   the fault was another's. `retry` clears that.
 - Consumers go in order of priority, and no room is kept for a large one that comes late.
+
+## When the meter fails
+A reading is *faulty* if either of these holds:
+- It's below half of the normal load that's on.
+- It hasn't changed at all since the report that released the older of the two newest waves that are
+  on. A wave with no normal load on is skipped.
+
+A faulty reading teaches nothing and starts nobody. The advice is `:meter_fault`, unless it's
+`:finished`, or `:wait` within the settling time. A reading over the limit is handled as an overload
+even if it's faulty, and the estimate supposes that the meter will work. The first sound reading
+carries on by itself. The check has limits:
+- **Normal loads that are listed at over twice the truth, or a very coarse meter, can stall a
+  recovery,** since true readings then look faulty. So can consumers that failed to start, until you
+  `hold` them.
+- **Two waves can go out before a freeze is noticed.**
 
 ## How it learns
 A consumer is taken to draw

@@ -8,6 +8,7 @@ pub module
 import ./forecast { Predicted }
 import ./learner { Learner }
 import ./listing
+import ./meter { Meter }
 import ./model { Profile }
 import ./planner { Outlook, agree, is_worth_waiting, plan_wave, room_for }
 import ./rehearsal { rehearse }
@@ -53,6 +54,8 @@ pub type Advice =
   | stuck
   // Everyone is running, apart from those who are held.
   | finished
+  // The reading is far too low, or hasn't moved for two waves. Nobody starts until one is sound.
+  | meter_fault
 
 // By `finish`, everyone should be running except those in `left_out`, who are held or won't fit.
 pub data Estimate { finish: Duration, left_out: List<Text> }
@@ -84,6 +87,7 @@ pub type Recovery {
   // These are in the order that the learner numbers them.
   kinds: List<Text>,
   learner: Learner,
+  meter: Meter = Meter {},
   now: Duration = 0s,
   // When the latest start or stop was. Times are compared by subtracting, since a sum could be
   // clamped at the end of a Duration's range.
@@ -181,6 +185,7 @@ pub fn Recovery.new(consumers: [Consumer], take settings: Settings) -> Recovery 
 // taken to have been followed.
 pub fn Recovery.report(edit self, time: Duration, total: Load) -> Advice fails OutOfOrder {
   spec is_settled = time - old @changed_at >= (old @settings).settle
+  spec is_faulty = (old @meter).after(total, old @roster).is_faulty(old @roster)
 
   claim fails == (time < old @now)
   claim if fails { identical(self, old self) }
@@ -206,9 +211,28 @@ pub fn Recovery.report(edit self, time: Duration, total: Load) -> Advice fails O
       <= @settings.limit - @settings.reserve
   }
 
-  // Every wave comes from `release_wave`, whose claims cover the surges and the room, and it gets
-  // every settled reading that's within the limit.
+  // A faulty reading starts nobody and teaches nothing, and no other is called a fault.
+  claim if succeeds { @meter == (old @meter).after(total, old @roster) }
+  claim if succeeds and is_faulty { result is not :start(_) | :stuck }
+  claim if succeeds and is_faulty and result is not :undo(_) {
+    identical(@learner, old @learner) and @other_loads == old @other_loads
+  }
+
+  claim if succeeds {
+    (result is :meter_fault)
+      == (is_faulty
+        and is_settled
+        and total <= @settings.limit
+        and any member in old @roster.members { member.state is :waiting })
+  }
+
   claim if succeeds and is_settled and total <= @settings.limit {
+    (result is :finished) == every member in old @roster.members { member.state is not :waiting }
+  }
+
+  // Every wave comes from `release_wave`, whose claims cover the surges and the room, and it gets
+  // every sound, settled reading that's within the limit.
+  claim if succeeds and not is_faulty and is_settled and total <= @settings.limit {
     Recovery.release_wave(total: total) returned result
   }
 
@@ -257,7 +281,9 @@ pub fn Recovery.report(edit self, time: Duration, total: Load) -> Advice fails O
 
   if time < @now { fail OutOfOrder { time, latest: @now } }
   @now = time
-  @observe(total)
+  @meter = @meter.after(total, @roster)
+  is_sound = not @meter.is_faulty(@roster)
+  @observe(total, is_sound)
 
   // This step keeps the proof that a wave stops starting short.
   prove every at, member in old @roster.members {
@@ -266,6 +292,10 @@ pub fn Recovery.report(edit self, time: Duration, total: Load) -> Advice fails O
 
   if total > @settings.limit { return @relieve(total) }
   if @is_settling() { return :wait }
+  if not is_sound {
+    return if @roster.is_anyone_waiting() { :meter_fault } else { :finished }
+  }
+
   @release_wave(total)
 }
 
@@ -410,18 +440,19 @@ fn Recovery.leaving(self) -> Int {
   @undos.sum(undo => if @now - undo.time < @settings.settle { undo.load } else { 0 })
 }
 
-fn Recovery.observe(edit self, total: Load) {
+fn Recovery.observe(edit self, total: Load, is_sound: Bool) {
   claim identical(@settings, old @settings) and @names == old @names
   claim @changed_at == old @changed_at
   claim if @is_settling() { @undos == old @undos } else { @undos.is_empty() and not @is_stopping }
   claim @now == old @now and @roster.normal_sum() == (old @roster).normal_sum()
   claim @roster.has_same_waves(old @roster)
-  claim if not @is_settling() {
-    @roster.is_settled() and @other_loads.last()?.amount == @learner.other_load
-  }
+  claim if not @is_settling() { @roster.is_settled() }
+  claim if is_sound and not @is_settling() { @other_loads.last()?.amount == @learner.other_load }
+  claim is_sound or (identical(@learner, old @learner) and @other_loads == old @other_loads)
 
-  // A wave or an undo is chosen from a fit that's had this reading, unless load is still leaving.
-  claim if not @is_stopping and (not @is_settling() or total > @settings.limit) {
+  // A wave or an undo is chosen from a fit that's had this reading, unless it's faulty or load is
+  // still leaving.
+  claim if is_sound and not @is_stopping and (not @is_settling() or total > @settings.limit) {
     Learner.refit called
   }
 
@@ -431,6 +462,10 @@ fn Recovery.observe(edit self, total: Load) {
     @roster.settle()
     @undos.clear()
     @is_stopping = false
+  }
+
+  if not is_sound { return }
+  if not @is_settling() {
     @learner.record(@now, total, is_starting: false)
     @learner.refit()
     @note_other_load(@learner.other_load)
@@ -476,7 +511,7 @@ fn Recovery.outlook(self, measured: Load) -> Outlook {
 fn Recovery.release_wave(edit self, total: Load) -> Advice {
   proved require @roster.is_settled() and @other_loads.last()?.amount == @learner.other_load
   claim identical(@settings, old @settings) and @names == old @names
-  claim result is not :undo(_) and result is not :overloaded
+  claim result is not :undo(_) | :overloaded | :meter_fault
   claim @now == old @now and @undos == old @undos
   claim @changed_at == if result is :start(_) { @now } else { old @changed_at }
   claim @has_followed(old @roster, result)
@@ -522,7 +557,7 @@ fn Recovery.release_wave(edit self, total: Load) -> Advice {
     }
   }
 
-  if @roster.members.all(member => member.state is not :waiting) { return :finished }
+  if not @roster.is_anyone_waiting() { return :finished }
 
   outlook = @outlook(total)
   plan = plan_wave(@roster, @learner.forecast, outlook)
@@ -613,6 +648,6 @@ spec fn Recovery.has_followed(self, before: Roster, advice: Advice) -> Bool {
     :undo(names) => @roster.has_undone(before, @names, names)
     :overloaded => @roster.has_same_waves(before)
       and every member in @roster.members { not member.state.is_on() }
-    :wait | :stuck | :finished => @roster.has_same_waves(before)
+    :wait | :stuck | :finished | :meter_fault => @roster.has_same_waves(before)
   }
 }

@@ -72,13 +72,15 @@ test "a start, an undo and a hold each keep the next wave back for the user's se
 
   expect recovery.report(time + settle - 1us, 300) == :wait
   expect recovery.state("pump") != :running
-  expect recovery.report(time + settle, 0) is :start(_)
+  expect recovery.report(time + settle, 101) is :start(_)
 }
 
-test "the next wave waits for the last surge to fade, even if the meter reads zero" {
+test "the next wave waits for the last surge to fade, even if the meter shows none of it" {
   var recovery = recovery_of([heater("a"), heater("b")], 500)
   expect recovery.report(1h, 0) == starts(["a"], 324)
-  expect recovery.report(1h + 1m, 0) == :wait
+  (low, advice): (Load, Advice) = each((0, :meter_fault), (51, :wait))
+  var misled = copy recovery
+  expect misled.report(1h + 1m, low) == advice
   expect recovery.report(1h + 9m, 183) == :wait
   expect recovery.report(1h + 10m, 175) == starts(["b"], 499)
 }
@@ -371,6 +373,14 @@ fn unknown_starting() -> Recovery {
   recovery
 }
 
+test "a reading teaches nothing if it's below half of the normal load that's on" {
+  var recovery = unknown_starting()
+  before = recovery.learned()
+  (total, is_sound): (Load, Bool) = each((0, false), (499, false), (500, true))
+  expect recovery.report(100h + 10s, total) == :finished
+  expect (recovery.learned() != before) == is_sound
+}
+
 test "a start that's still rising isn't taken for a small surge" {
   var watched = unknown_starting(), unwatched = unknown_starting()
   for second, total in [1000, 2000, 3000] { _ = watched.report(100h + (second + 1) * 1s, total) }
@@ -405,4 +415,63 @@ test "unlisted load counts for three settled readings, whatever is read between 
   expect recovery.report(1h + 10s, 300) == starts(["b"], 5624)
   expect recovery.report(1h + 11s, 620) == :wait
   expect recovery.report(1h + 20s, 596) is :start(wave) and wave.peak >= 5000 + 596 + 324
+}
+
+// A kind that's known for certain, and whose surge is brief. After a long outage, a consumer of
+// 1,000 is given room for 3,200.
+const brief = Surge { ..known, fade: 1m, buildup: 30m }
+
+fn brief_recovery(consumers: [Consumer], limit: Load) -> Recovery {
+  Recovery(consumers, Settings { limit, guesses: Map.of_pairs([("heater", brief)]) })
+}
+
+// `normal` is the normal load of the first two.
+fn chain_of_three(normal: Load = 1000) -> Recovery {
+  chain = [heater("a", [], normal), heater("b", ["a"], normal), heater("c", ["b"], 1000)]
+  brief_recovery(chain, 20_000)
+}
+
+fn Advice.started(self) -> List<Text> {
+  if self is :start(wave) { wave.names } else { [] }
+}
+
+test "a reading below half of the normal load that's on is a meter fault" {
+  var recovery = chain_of_three()
+  expect recovery.report(10h, 0).started() == ["a"]
+  expect recovery.report(10h + 5s, 0) == :wait
+  expect recovery.report(10h + 10s, 0) == :meter_fault and recovery.state("a") == :running
+  expect recovery.report(10h + 20s, 499) == :meter_fault
+  expect recovery.estimate() == Estimate { finish: 10h + 40s, left_out: [] }
+  expect recovery.report(10h + 30s, 500).started() == ["b"]
+}
+
+test "a reading that hasn't changed for two waves is a meter fault, but can be an overload" {
+  var recovery = chain_of_three()
+  expect recovery.report(10h, 5000).started() == ["a"]
+  expect recovery.report(10h + 10s, 5000).started() == ["b"]
+  expect recovery.report(10h + 20s, 5000) == :meter_fault
+
+  var lowered = copy recovery
+  lowered.set_limit(4900)
+  expect lowered.report(10h + 30s, 5000) == :undo(["b"])
+
+  expect recovery.report(10h + 30s, 5000) == :meter_fault
+  expect recovery.report(10h + 40s, 9000).started() == ["c"]
+  expect recovery.report(10h + 50s, 0) == :finished
+}
+
+test "a wave with no normal load isn't expected to move the meter" {
+  var recovery = chain_of_three(normal: 0)
+  for i, name in ["a", "b", "c"] {
+    expect recovery.report(10h + i * 10s, 5000).started() == [name]
+  }
+}
+
+test "holding a consumer that failed ends the meter fault that it looked like" {
+  consumers = [heater("a", [], 1000), Consumer { ..heater("b", [], 1000), priority: 2 }]
+  var recovery = brief_recovery(consumers, 4000)
+  expect recovery.report(10h, 0).started() == ["a"]
+  expect recovery.report(10h + 10s, 0) == :meter_fault
+  _ = recovery.hold("a")
+  expect recovery.report(10h + 20s, 0) == starts(["b"], 3200)
 }

@@ -66,12 +66,9 @@ pub fn Learner.switch_all(edit self, positions: [Size], time: Duration) {
   }
 }
 
-// Keeps a reading for the next fit. While a wave is starting, its load may not have shown yet, so
-// only the highest reading is kept.
+// Keeps a sound reading for the next fit. While a wave is starting, its load may not have shown
+// yet, so only the highest reading is kept.
 pub fn Learner.record(edit self, time: Duration, total: Load, is_starting: Bool) {
-  // A meter that has dropped out would otherwise teach that there's no surge.
-  if F64(total) < @forecast.model.normal_load / 2.0 { return }
-
   is_highest = @peak is not some(peak) or F64(total) > peak.total
   if is_starting {
     if is_highest {

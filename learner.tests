@@ -53,20 +53,6 @@ test "a wave that's cut into loses its own reading, and no other" {
   expect learner.totals() == [200.0]
 }
 
-test "a reading is a fault only if it's below half of the normal load that's on" {
-  var learner = just_started()
-  learner.record(10s, 499, false)
-  learner.record(20s, 500, false)
-  expect learner.totals() == [200.0, 500.0]
-}
-
-test "a meter that drops out teaches nothing" {
-  var learner = just_started()
-  learner.record(10s, 0, false)
-  learner.refit()
-  expect learner.belief(0).extra == 2.0
-}
-
 test "a long, noisy run is thinned without losing the surge" {
   var learner = just_started(), rng = random.new(1)
   for step in 1..=400 {

@@ -98,6 +98,8 @@ pub fn Roster.is_ready(self, at: Size) -> Bool {
     and @members[at].needs.all(need => @members[need].state is :running(_))
 }
 
+pub fn Roster.is_anyone_waiting(self) -> Bool { @members.any(member => member.state is :waiting) }
+
 // The sum of the normal loads of the consumers that are on.
 pub fn Roster.normal_load(self) -> Int {
   claim result == @normal_sum()

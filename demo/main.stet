@@ -47,6 +47,7 @@ fn describe(advice: Advice) -> Text? {
     :start(wave) => "start {wave.names.join(", ")}"
     :undo(names) => "OVERLOAD: undo {names.join(", ")}"
     :overloaded => "OVERLOAD: nothing is left to undo"
+    :meter_fault => "the meter seems faulty"
     :finished => "everyone is running"
     :wait | :stuck => none
   }

@@ -86,7 +86,7 @@ pub fn Plant.follow(edit self, advice: Advice) {
   match advice {
     :start(wave) => for name in wave.names { @switch(name, @now) }
     :undo(names) => for name in names { @switch(name, none) }
-    :wait | :stuck | :finished | :overloaded => {}
+    :wait | :stuck | :finished | :overloaded | :meter_fault => {}
   }
 }
 

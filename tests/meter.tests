@@ -45,9 +45,13 @@ fn Trial.run(edit self, fault: Fault, end: Duration) {
 
 fn Trial.is_finished(self) -> Bool { @advice.last() == :finished }
 
-test "waves stop while the meter is dead or frozen" {
+test "waves stop while the meter is dead or frozen, and go on when it works" {
   (shows, waves): (Load, Size) = each((0, 1), (2000, 2))
   var trial = heaters()
-  trial.run(Fault { begins: 0s, ends: 10m, shows }, 10m)
+  fault = Fault { begins: 0s, ends: 10m, shows }
+  trial.run(fault, 10m)
   expect trial.advice.count(advice => advice is :start(_)) == waves
+  expect trial.advice[waves * 2..].all(advice => advice == :meter_fault)
+  trial.run(fault, 1h)
+  expect trial.is_finished() and not trial.advice[120..].has(:meter_fault)
 }

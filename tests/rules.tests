@@ -82,11 +82,16 @@ fn Ledger.stop(edit self, name: Str) {
 }
 
 fn Ledger.report(edit self, edit recovery: Recovery, total: Load) {
+  learned = recovery.learned()
   advice = recovery.report(@now, total)
   @reported_at = @now
   @readings.push(total)
+  if @is_faulty() { expect recovery.learned() == learned }
   is_settling = @changed_at is some(changed) and @now - changed < @settle
   if not is_settling { @last_settled = @now } else if total <= @limit { expect advice == :wait }
+  is_anyone_waiting = @listed.any(c => @started(c.name) is none and not @held.has(c.name))
+  expect (advice == :meter_fault)
+    == (@is_faulty() and not is_settling and total <= @limit and is_anyone_waiting)
   if advice is :start(_) | :undo(_) { @changed_at = @now }
   match advice {
     :start(wave) => {
@@ -115,7 +120,7 @@ fn Ledger.report(edit self, edit recovery: Recovery, total: Load) {
     :overloaded => expect total > @limit and @waves.is_empty()
     :finished => expect @listed.all(c => @held.has(c.name) or recovery.state(c.name) == :running)
     :stuck => expect total <= @limit
-    :wait => {}
+    :wait | :meter_fault => {}
   }
 }
 
