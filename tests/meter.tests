@@ -55,3 +55,10 @@ test "waves stop while the meter is dead or frozen, and go on when it works" {
   trial.run(fault, 1h)
   expect trial.is_finished() and not trial.advice[120..].has(:meter_fault)
 }
+
+test "the recovery goes on after a freeze" {
+  (begins, ends, deadline) = each((5m, 15m, 60m), (2m, 22m, 90m))
+  var trial = heaters()
+  trial.run(Fault { begins, ends }, deadline)
+  expect trial.is_finished()
+}
