@@ -47,6 +47,8 @@
 - An overload is blamed on the latest wave, unless there's been an undo since that wave. From its
   second blame on, a consumer needs twice the room each time, until `retry` clears its record.
 - A faulty reading says nothing about unlisted load, and teaches nothing even if it's over the limit.
+- A reading that repeats the one before may be a freeze, even if it isn't faulty. It's learned from
+  only until the reading moves, though it still counts as one of the three for unlisted load.
 - A reading taken while a wave is starting is learned from only if it's higher than was expected.
 - A start that shows less than half of its normal load may have failed, and teaches little.
 - Holding a consumer that was on delays the next wave by the settling time, counted from the latest

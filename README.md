@@ -90,7 +90,10 @@ carries on by itself. The check has limits:
 - **Normal loads that are listed at over twice the truth, or a very coarse meter, can stall a
   recovery,** since true readings then look faulty. So can consumers that failed to start, until you
   `hold` them.
-- **Two waves can go out before a freeze is noticed.**
+- **Two waves can go out before a freeze is noticed.** In simulated plants, that took the real total
+  up to 6% over the limit.
+- A freeze isn't noticed while the recovery is only waiting. It then teaches that surges don't fade,
+  which is taken back once the reading moves. So don't save `learned()` from a meter that's frozen.
 
 ## How it learns
 A consumer is taken to draw

@@ -5,7 +5,7 @@
 // equations are solved with a row for each reading, so the work only grows linearly with the kinds.
 
 import ./forecast { Forecast }
-import ./history { History, Replay }
+import ./history { History, Replay, Span }
 import ./matrix { Covariance, Vector, Whitener, dot }
 import ./surge { Curve, Scales, Spread, Surge, curve_of, scales_of }
 
@@ -26,13 +26,15 @@ const max_halvings = 6
 const negligible_gain = 0.01
 
 // `offsets` has three entries for each kind, which are the errors that its Scales turn into
-// departures from its guess. `expected` has the listed consumers' load at each reading.
-pub data Fit { offsets: Vector, forecast: Forecast, expected: Vector }
+// departures from its guess. `expected` has the listed consumers' load at each reading. Of two fits
+// to one history, the one with the lower `misfit` is the likelier.
+pub data Fit { offsets: Vector, forecast: Forecast, expected: Vector, misfit: F64 }
 
 type Problem {
   history: read History,
   guesses: [Surge],
   scales: List<Scales>,
+  spans: List<Span>,
   // The covariances of the changes' errors, and their factor.
   errors: Covariance,
   whitener: Whitener,
@@ -53,13 +55,16 @@ pub fn fit(history: History, guesses: [Surge], start: [F64], noise: F64) -> Fit 
   }
 
   // Some of what looked like jumps may be explained now, so the errors are judged once more.
-  best = Problem(history, guesses, best.candidate.offsets, noise).descend(best.candidate.offsets)
+  judged = Problem(history, guesses, best.candidate.offsets, noise)
+  best = judged.descend(best.candidate.offsets)
 
-  Candidate { offsets, replay, .. } = take best.candidate
+  Candidate { offsets, replay, cost, .. } = take best.candidate
   Fit {
     offsets,
     forecast: Forecast { model: replay.model, spreads: best.spreads },
     expected: replay.expected,
+    // The second term is the price of putting misses down to jumps.
+    misfit: cost + judged.whitener.log_determinant(),
   }
 }
 
@@ -68,8 +73,9 @@ fn Problem.new(history: History, guesses: [Surge], offsets: [F64], noise: F64) -
   claim result.history.statuses() == history.statuses()
 
   scales = guesses.map(scales_of)
-  errors = errors_of(history, history.replay(curves_at(guesses, scales, offsets)), noise)
-  Problem { history, guesses, scales, whitener: errors.whitener(), errors }
+  spans = history.spans()
+  errors = errors_of(history, spans, history.replay(curves_at(guesses, scales, offsets)), noise)
+  Problem { history, guesses, scales, spans, whitener: errors.whitener(), errors }
 }
 
 // What some offsets add to the logarithm of each parameter.
@@ -130,17 +136,17 @@ fn Problem.restart_from(self, found: Candidate) -> Vector? {
   if offsets == found.offsets { none } else { offsets }
 }
 
-fn changes(values: [F64]) -> Vector {
-  List.filled_by(max(values.size - 1, 0), i => values[i + 1] - values[i])
+fn changes(spans: [Span], values: [F64]) -> Vector {
+  spans.map(span => values[span.to] - values[span.from])
 }
 
 // A reading's noise is in the changes on both sides of it, with opposite signs.
-fn errors_of(history: History, replay: Replay, noise: F64) -> Covariance {
-  measured = changes(history.readings.map(reading => reading.total))
-  switched = changes(replay.normal_loads)
-  expected = changes(replay.expected)
+fn errors_of(history: History, spans: [Span], replay: Replay, noise: F64) -> Covariance {
+  measured = changes(spans, history.readings.map(reading => reading.total))
+  switched = changes(spans, replay.normal_loads)
+  expected = changes(spans, replay.expected)
   variances = List.filled_by(measured.size, i => {
-    has_shown = switched[i] != 0.0 and measured[i] / switched[i] >= 0.5
+    has_shown = spans[i].is_step and switched[i] != 0.0 and measured[i] / switched[i] >= 0.5
     jump = if has_shown { 0.0 } else { measured[i] - expected[i] }
     (relative_error * measured[i].hypot(switched[i])).powi(2)
       + (jump_error * jump).powi(2)
@@ -155,7 +161,8 @@ fn Problem.candidate(self, take offsets: Vector) -> Candidate {
 
   replay = @history.replay(curves_at(@guesses, @scales, offsets))
   readings = @history.readings
-  misses = changes(List.filled_by(readings.size, i => readings[i].total - replay.expected[i]))
+  misses =
+    changes(@spans, List.filled_by(readings.size, i => readings[i].total - replay.expected[i]))
   white = @whitener.apply(misses)
   Candidate { cost: dot(white, white) + dot(offsets, offsets), offsets, replay, misses }
 }
@@ -168,7 +175,7 @@ fn Problem.linearize(self, around: Candidate) -> Linear {
   for kind, scales in @scales {
     slopes = around.replay.slopes[kind * 3..kind * 3 + 3]
     for j in 0..3 {
-      effect = changes(List.filled_by(slopes[0].size, row => {
+      effect = changes(@spans, List.filled_by(slopes[0].size, row => {
         slopes[0][row] * scales[0][j]
           + slopes[1][row] * scales[1][j]
           + slopes[2][row] * scales[2][j]

@@ -30,6 +30,41 @@ pub fn History.add_reading(edit self, time: Duration, total: F64) {
   @readings.push(Reading { time, total, switch_count: @switches.size })
 }
 
+// Whether the latest reading is the first to move after several that were all the same. One or two
+// repeats are often just chance.
+pub fn History.has_thawed(self) -> Bool {
+  [.., a, b, c, d, latest] = @readings else return false
+  a.total == b.total == c.total == d.total and latest.total != d.total
+}
+
+// A change in the total, between the readings at two positions. It's a step if consumers were
+// switched between those two, and the meter hadn't missed an earlier switch.
+pub data Span { from: Size, to: Size, is_step: Bool }
+
+// The changes to learn from. A frozen meter repeats itself, which looks like exact evidence that
+// nothing fades. So once the reading moves, the repeats before it no longer count.
+pub fn History.spans(self) -> List<Span> {
+  latest = @readings.last() else return []
+  moved_at = @readings.find_last_where(reading => reading.total != latest.total) else 0
+  var spans = List<Span>(), counted: Size = 0
+  for to in 1..@readings.size {
+    before = @readings[to - 1]
+    if to <= moved_at and @readings[to].total == before.total { continue }
+
+    if @readings[to].switch_count == before.switch_count {
+      spans.push(Span { from: counted, to, is_step: false })
+    } else {
+      // A switch that the meter missed may have failed, or may only be showing now.
+      has_missed = @readings[counted].switch_count != before.switch_count
+      spans.push(Span { from: to - 1, to, is_step: not has_missed })
+    }
+
+    counted = to
+  }
+
+  spans
+}
+
 // What some curves make of a history. Each Vector has an entry for each reading.
 pub data Replay {
   // The model after the last switch.

@@ -116,7 +116,16 @@ fn Learner.fit_readings(edit self) -> Vector {
   median = totals[(totals.size - 1) / 2]
 
   // Readings are whole numbers, so they're never better than half a unit.
-  found = fit(@history, @guesses, @offsets, max(@noise, max(median * least_noise, 0.5)))
+  noise = max(@noise, max(median * least_noise, 0.5))
+  var found = fit(@history, @guesses, @offsets, noise)
+
+  // A search may never find its way back from where a frozen meter has led it. But the meter may
+  // only have been steady, so a new search from the guesses has to do better.
+  if @history.has_thawed() {
+    fresh = fit(@history, @guesses, List.filled(@offsets.size, 0.0), noise)
+    if fresh.misfit < found.misfit { found = fresh }
+  }
+
   @offsets = found.offsets
   @forecast = found.forecast
   found.expected

@@ -100,3 +100,30 @@ test "a guess comes back as it went in, if nothing has been seen" (correlation: 
   expect (belief.correlation - guess.correlation).abs() < 1e-9
   expect belief.extra_doubt.is_near(3.0, 1e-9) and belief.buildup_doubt.is_near(10.0, 1e-9)
 }
+
+// Reads a surge of 3,000 that fades in a minute, every ten seconds for twenty minutes. From
+// `begins` until `ends` the meter repeats itself. At the end, unlisted load rises.
+fn fade_learned(guess: Surge, begins: Duration, ends: Duration) -> Duration {
+  var learner = Learner([Profile { kind: 0, normal: 1000, already_off: 1000h }], [guess]), total = 0
+  learner.record(0s, 200, false)
+  learner.switch(0, 0s)
+  for step in 1..=120 {
+    if not (begins <= step * 10s < ends) {
+      total = predicted(1200.0 + 3000.0 * (-F64(step) / 6.0).exp())
+    }
+
+    learner.record(step * 10s, if step == 120 { total + 300 } else { total }, false)
+    learner.refit()
+  }
+
+  learner.belief(0).fade
+}
+
+test "what a freeze taught is taken back, even if the surge is over by then" {
+  expect fade_learned(Surge {}, each(20s, 40s), each(3m, 15m)) < 3m
+}
+
+test "a meter that was only steady doesn't lose what it taught about a bad guess" {
+  guess = each(Surge { fade: 2h }, Surge { fade: 1s, fade_doubt: 100.0 })
+  expect 55s < fade_learned(guess, 0s, 0s) < 65s
+}

@@ -63,3 +63,10 @@ pub fn Whitener.apply(self, values: [F64]) -> Vector {
   for i, row in @rows { white.push((values[i] - dot(row[..i], white)) / row[i]) }
   white
 }
+
+// The logarithm of the Covariance's determinant, which grows with the size of the errors.
+pub fn Whitener.log_determinant(self) -> F64 {
+  var total = 0.0
+  for i, row in @rows { total += 2.0 * row[i].ln() }
+  total
+}

@@ -22,3 +22,7 @@ test "a cause that swamps the noise still gives finite answers" {
   covariance.add_cause([1e15; 3])
   expect covariance.whitener().apply([1.0, 2.0, 3.0]).all(x => x.is_finite())
 }
+
+test "the determinant comes from the factor" {
+  expect Covariance.banded([4.0, 5.0], -2.0).whitener().log_determinant().exp().is_near(16.0, 1e-9)
+}
