@@ -475,3 +475,15 @@ test "holding a consumer that failed ends the meter fault that it looked like" {
   _ = recovery.hold("a")
   expect recovery.report(10h + 20s, 0) == starts(["b"], 3200)
 }
+
+test "a consumer that failed to start is given its full room after a retry" {
+  // The second peak is what a first start at that time would get.
+  (start, held, again, peaks): (Duration, Duration, Duration, [Load; 2]) =
+    each((10h, 10h + 10m, 10h + 10m + 10s, [3200, 3200]), (30m, 40m, 1h, [2391, 2903]))
+  var recovery = brief_recovery([heater("a", [], 1000)], 5000)
+  expect recovery.report(start, 0) == starts(["a"], peaks[0])
+  expect recovery.report(held, 0) == :finished
+  _ = recovery.hold("a")
+  recovery.retry("a")
+  expect recovery.report(again, 0) == starts(["a"], peaks[1])
+}
