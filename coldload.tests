@@ -487,3 +487,74 @@ test "a consumer that failed to start is given its full room after a retry" {
   recovery.retry("a")
   expect recovery.report(again, 0) == starts(["a"], peaks[1])
 }
+
+// The room that a consumer would need at the latest report, apart from any blame.
+fn Recovery.room(self, name: Str) -> Size {
+  at = @positions[name]
+  @learner.forecast.peak(at, @roster.members[at].normal, @now)
+}
+
+// Each spell is some readings, and the seconds before each.
+test "a held consumer needs the room of one that stayed off, whatever is learned" (
+  spells: List<List<(u8, u16)>>,
+) {
+  twins = [heater("tried", [], 1000), heater("stayed off", [], 1000)]
+  var recovery = Recovery(twins, Settings { limit: listing.max_load }), time = 20m
+  _ = recovery.hold("stayed off")
+  for readings in spells.first_items(4) {
+    recovery.retry("tried")
+    for (seconds, total) in readings.first_items(6) {
+      time += Int(seconds) * 1s
+      _ = recovery.report(time, total)
+    }
+
+    _ = recovery.hold("tried")
+    expect recovery.room("tried") == recovery.room("stayed off")
+  }
+}
+
+type Ending = own_hold | prerequisites_hold | undo
+data Spell { minutes_off: u8, seconds_on: u8, ending: Ending }
+
+test "a spell on counts as time off just if the consumer's own hold ended it" (
+  spells: List<Spell>,
+) {
+  var recovery = brief_recovery([heater("pump", [], 0), heater("a", ["pump"], 1000)], 1_000_000)
+
+  // `cold` is the share of its full surge that a has.
+  var cold = 0.0, time = 0s, stopped_at = 0s
+  for spell in spells.first_items(6) {
+    time += Int(spell.minutes_off) * 1m
+    for name in ["pump", "a"] { recovery.retry(name) }
+    while recovery.state("a") == :waiting {
+      time += 10s
+      _ = recovery.report(time, 0)
+    }
+
+    cold = 1.0 - (1.0 - cold) * (-(time - stopped_at).float_seconds() / 1800.0).exp()
+    started_at = time
+    time += Int(spell.seconds_on) * 1s
+    _ = recovery.report(time, if spell.ending is :undo { 1_000_001 } else { 1000 })
+    if spell.ending is :own_hold {
+      _ = recovery.hold("a")
+      cold = 1.0 - (1.0 - cold) * (-(time - started_at).float_seconds() / 1800.0).exp()
+    } else {
+      if spell.ending is :prerequisites_hold { _ = recovery.hold("pump") }
+      cold *= (-(time - started_at).float_seconds() / 60.0).exp()
+    }
+
+    stopped_at = time
+    expect -0.01 < F64(recovery.room("a")) - (1000.0 + 2200.0 * cold) < 1.01
+  }
+}
+
+test "the estimate gives a consumer that was held its full room" {
+  var recovery = brief_recovery([heater("a", [], 1000)], 5000)
+  _ = recovery.report(10h, 0)
+  _ = recovery.report(10h + 10m, 0)
+  _ = recovery.hold("a")
+  recovery.retry("a")
+  (limit, left_out): (Load, List<Text>) = each((3200, []), (3199, ["a"]))
+  recovery.set_limit(limit)
+  expect recovery.estimate().left_out == left_out
+}

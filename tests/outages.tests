@@ -295,3 +295,24 @@ test "whichever consumer fails to start, the others come back without an undo" {
   // The forecast still counts on its surge fading, so a later peak can be slightly too low.
   expect outcome.undos == 0 and outcome.highest <= F64(limit) * 1.01
 }
+
+test "a consumer that's held and tried again doesn't mislead the waves after it" {
+  truth = Truth { normal: 1000.0, extra: 3.0, fade: 5m, buildup: 30m }
+  var plant = heaters_after(6h, truth, 12)
+  var recovery = Recovery(plant.listed, Settings { limit: 20_000 })
+  for i in 1..12 { _ = recovery.hold("{i}") }
+
+  // The first heater has twenty minutes on its own, in which it really runs, or else is dead.
+  has_run = each(true, false)
+  while plant.now < 6h + 20m {
+    advice = recovery.report(plant.now, plant.read_meter())
+    if has_run { plant.follow(advice) }
+    plant.advance(10s)
+  }
+
+  _ = recovery.hold("0")
+  if has_run { plant.follow(:undo(["0"])) }
+  for i in 0..12 { recovery.retry("{i}") }
+  outcome = run(edit recovery, edit plant)
+  expect outcome.highest <= 20_000.0 and outcome.took < 45m
+}
