@@ -1,6 +1,10 @@
 # Notes
 
 ## Open questions about the spec
+- **Should a hold take back what its spell taught?** It doesn't, so a held consumer's room is only as
+  good as what's now believed. A dead heater that counts as on for a few minutes, behind readings
+  that are sound, can teach that its kind has little surge. After `hold` and `retry`, one simulated
+  plant then reached 130% of its limit. The alternative is for `hold` to be told that it never ran.
 - **When is a consumer "running"?** The user reports only a total, so a consumer counts as running
   once the settling time has passed since its wave.
 - **May a less important consumer use room that a more important one is waiting for?** No, unless
@@ -9,9 +13,6 @@
 - **Should a consumer with no room be tried anyway, or started earlier?** No, for now. So a recovery
   can end `:stuck` in a plant that could have finished, as 25 of the owner's 182 simulated ones did.
 - **Is part of a wave ever undone?** No. Overload undoes whole waves.
-- **Had a consumer that's held been running?** It's taken to have been. If it never started, then
-  after a `retry` it's given too little room: 1,039 in one trial, where it would draw 3,000. The
-  alternative is room for its full surge, or for `hold` to be told which it was.
 - **Should blame wear off?** It doesn't. A burst of unlisted load is blamed on the latest wave even
   a day later, so three daily bursts can leave a consumer off until `retry`.
 - **Should an overload wait for an undo that freed less than expected?** It does, for up to the
@@ -32,6 +33,7 @@
    really fit may have no room.
 6. A bad guess is corrected by the readings, and the same overload isn't repeated forever.
 7. Nobody is started on a faulty reading. README.md says which readings those are.
+8. A held consumer's room is as if it had stayed off, by what's now believed.
 
 ## Other rules that a user would notice
 - Within a priority, the largest normal load goes first. A prerequisite that would come too late
@@ -50,6 +52,10 @@
 - A reading that repeats the one before may be a freeze, even if it isn't faulty. It's learned from
   only until the reading moves, though it still counts as one of the three for unlisted load.
 - A reading taken while a wave is starting is learned from only if it's higher than was expected.
-- A start that shows less than half of its normal load may have failed, and teaches little.
+- A start that shows less than half of its normal load may have failed, and its first reading
+  teaches little.
+- A spell that ended in a hold counts as time off only for the room at a later start. The learning,
+  the fading surges and what an undo is expected to free all suppose that the consumer ran.
+- Holding a consumer that's already off changes none of its earlier spells.
 - Holding a consumer that was on delays the next wave by the settling time, counted from the latest
   report, since `hold` is given no time of its own.

@@ -76,6 +76,9 @@ end `:stuck`,** with a few left off:
 - From the second overload that it's blamed for, a consumer needs twice the room each time, even if
   the fault was another's. `retry` clears that.
 - Consumers go in order of priority, and no room is kept for a large one that comes late.
+- The package can't know whether a held consumer ever ran, so a spell on that ended with its being
+  held counts as time off. After `retry`, one that really ran gets more room than it needs. The
+  dependents that the hold stopped keep the credit for their time on, as undone consumers do.
 
 ## When the meter fails
 A reading is *faulty* if either of these holds:
@@ -106,6 +109,9 @@ the high end of that doubt, so they grow as it narrows. A kind with no guess is 
 tried, give a guess such as `Surge { extra: 0.5, extra_doubt: 1.5 }`. The package only sees what you
 report, so **a surge that's over between two readings is learned as no surge,** and can overload the
 supply unseen. For such a kind, give a guess with doubts of 1, which is never revised.
+
+**Hold a consumer that has failed within a minute or so.** While it counts as on, the readings teach
+that its kind has little surge, unless the guess is certain. Holding it later doesn't take that back.
 
 With 100,000 consumers of 20 kinds, a report took about 65 ms. An estimate's work grows with the
 consumers times the waves. It took 0.1 s with plenty of room, 6 s under a tight limit, and 20 s with

@@ -404,7 +404,8 @@ pub fn Recovery.hold(edit self, name: Str) -> List<Text> fails UnknownConsumer {
   was_on = @roster.members[held].state.is_on()
   dependents = @roster.hold(held)
   if was_on {
-    @learner.switch_all(dependents + [held], @now)
+    @learner.switch_all(dependents, @now)
+    @learner.switch(held, @now, is_held: true)
     @is_stopping = true
     @changed_at = @now
   }

@@ -24,7 +24,7 @@ pub data Forecast { model: Model, spreads: List<Spread> }
 pub fn Forecast.peak(self, at: Size, normal: Load, now: Duration) -> Size {
   claim result >= normal
 
-  surge = @model.surge_of(at, now)
+  surge = @model.surge_at_start(at, now)
   if surge.amount <= 0.0 { return normal }
 
   kind = @model.kind_of(at)

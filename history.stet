@@ -4,7 +4,7 @@ import ./matrix { Vector }
 import ./model { Model, Profile, Status, all_off, switched }
 import ./surge { Curve }
 
-type Switch { at: Size, time: Duration }
+type Switch { at: Size, time: Duration, is_held: Bool }
 
 // A measured total, taken after the first `switch_count` switches. If it isn't settled, it was
 // taken while a wave was starting.
@@ -20,10 +20,10 @@ pub fn History.new(take profiles: List<Profile>) -> History {
 
 pub fn History.switch_count(self) -> Size { @switches.size }
 
-pub fn History.add_switch(edit self, at: Size, time: Duration) {
+pub fn History.add_switch(edit self, at: Size, time: Duration, is_held: Bool = false) {
   claim @statuses() == switched((old self).statuses(), at, time)
 
-  @switches.push(Switch { at, time })
+  @switches.push(Switch { at, time, is_held })
 }
 
 pub fn History.add_reading(edit self, time: Duration, total: F64) {
@@ -88,7 +88,7 @@ pub fn History.replay(self, take curves: List<Curve>) -> Replay {
     for i, switch in @switches[done..reading.switch_count] {
       invariant model.statuses() == statuses_after(@profiles, @switches[..done + i])
 
-      model.switch(switch.at, switch.time)
+      model.switch(switch.at, switch.time, switch.is_held)
     }
 
     done = reading.switch_count
@@ -107,7 +107,7 @@ pub fn History.replay(self, take curves: List<Curve>) -> Replay {
   for i, switch in @switches[done..] {
     invariant model.statuses() == statuses_after(@profiles, @switches[..done + i])
 
-    model.switch(switch.at, switch.time)
+    model.switch(switch.at, switch.time, switch.is_held)
   }
 
   Replay { model, normal_loads, expected, slopes }

@@ -44,12 +44,13 @@ pub fn Learner.new(take profiles: List<Profile>, take guesses: List<Surge>) -> L
   Learner { guesses, history, offsets: first.offsets, forecast: first.forecast }
 }
 
-// Turns a consumer on if it's off, and off if it's on.
-fn Learner.switch(edit self, at: Size, time: Duration) {
+// Turns a consumer on if it's off, and off if it's on. One that goes off because it `is_held` may
+// never have run.
+pub fn Learner.switch(edit self, at: Size, time: Duration, is_held: Bool = false) {
   claim @statuses() == switched((old self).statuses(), at, time)
 
-  @history.add_switch(at, time)
-  @forecast.model.switch(at, time)
+  @history.add_switch(at, time, is_held)
+  @forecast.model.switch(at, time, is_held)
 
   // A wave that's been cut into won't be seen in full.
   @peak = none

@@ -1,5 +1,9 @@
 // Follows every consumer's backlog through its starts and stops, for one curve per kind. An undone
 // consumer keeps the backlog that it hadn't worked off, so its next surge isn't underestimated.
+//
+// A consumer that's held may never have run, so it has two backlogs. The room for its next start
+// supposes that it didn't. Readings are explained as if it did, or else a small surge from one that
+// really ran would teach that its whole kind has little.
 
 import ./listing { Load, is_distinct }
 import ./surge { Backlog, Curve, ExtraLoad }
@@ -21,6 +25,9 @@ pub type Model {
   pub readonly normal_load: F64,
   units: List<Unit>,
   pools: List<Pool>,
+  // For each consumer that's been held while it was on, the backlog that it would have had at its
+  // latest switch if it hadn't run in those spells.
+  cautious_backlogs: Map<Size, Backlog> = Map(),
 }
 
 pub fn Model.new(profiles: [Profile], take curves: List<Curve>) -> Model {
@@ -51,12 +58,28 @@ fn Model.pooled(self, kind: Size, now: Duration) -> Backlog {
   @pools[kind].backlog.after_time_on(now - @pools[kind].since, @curves[kind])
 }
 
+// The backlog that room is allowed for, if the time since the latest switch counts as time on, or
+// else as time off.
+fn Model.cautious_backlog(self, at: Size, now: Duration, has_run: Bool) -> Backlog {
+  unit = @units[at]
+  backlog = @cautious_backlogs.get(at) else unit.backlog
+  if has_run {
+    backlog.after_time_on(now - unit.since, @curves[unit.kind])
+  } else {
+    backlog.after_time_off(now - unit.since, unit.normal, @curves[unit.kind])
+  }
+}
+
 // Turns a consumer on if it's off, and off if it's on.
-pub fn Model.switch(edit self, at: Size, now: Duration) {
+pub fn Model.switch(edit self, at: Size, now: Duration, is_held: Bool = false) {
   claim at < (old self).statuses().size
   claim @statuses() == switched((old self).statuses(), at, now)
 
   unit = @units[at]
+  if is_held or @cautious_backlogs.has(at) {
+    @cautious_backlogs[at] = @cautious_backlog(at, now, has_run: unit.is_on and not is_held)
+  }
+
   backlog = @backlog(at, now)
   sign = if unit.is_on { -1.0 } else { 1.0 }
   var pooled = @pooled(unit.kind, now)
@@ -78,6 +101,11 @@ pub fn Model.kind_of(self, at: Size) -> Size { @units[at].kind }
 // What a consumer draws above its normal load, or would draw if it started now.
 pub fn Model.surge_of(self, at: Size, now: Duration) -> ExtraLoad {
   @backlog(at, now).extra_load(@curves[@units[at].kind])
+}
+
+// The surge to allow for if a consumer that's off starts now.
+pub fn Model.surge_at_start(self, at: Size, now: Duration) -> ExtraLoad {
+  @cautious_backlog(at, now, has_run: false).extra_load(@curves[@units[at].kind])
 }
 
 // What's left of the surges of one kind.

@@ -299,11 +299,21 @@ test "whichever consumer fails to start, the others come back without an undo" {
 test "a consumer that's held and tried again doesn't mislead the waves after it" {
   truth = Truth { normal: 1000.0, extra: 3.0, fade: 5m, buildup: 30m }
   var plant = heaters_after(6h, truth, 12)
-  var recovery = Recovery(plant.listed, Settings { limit: 20_000 })
-  for i in 1..12 { _ = recovery.hold("{i}") }
 
-  // The first heater has twenty minutes on its own, in which it really runs, or else is dead.
-  has_run = each(true, false)
+  // The first heater has twenty minutes on its own, in which it really runs, or else is dead. A
+  // dead one needs a certain guess, or it teaches that its kind has little surge. See NOTES.md.
+  certain = Surge {
+    extra: 3.0,
+    buildup: 30m,
+    extra_doubt: 1.0,
+    buildup_doubt: 1.0,
+    fade_doubt: 1.0,
+  }
+
+  (has_run, guess) = each((true, Surge {}), (true, certain), (false, certain))
+  guesses: Map<Text, Surge> = Map.of_pairs([("heater", guess)])
+  var recovery = Recovery(plant.listed, Settings { limit: 20_000, guesses })
+  for i in 1..12 { _ = recovery.hold("{i}") }
   while plant.now < 6h + 20m {
     advice = recovery.report(plant.now, plant.read_meter())
     if has_run { plant.follow(advice) }
