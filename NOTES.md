@@ -13,8 +13,6 @@
 - **Should a consumer with no room be tried anyway, or started earlier?** No, for now. So a recovery
   can end `:stuck` in a plant that could have finished, as 25 of the owner's 182 simulated ones did.
 - **Is part of a wave ever undone?** No. Overload undoes whole waves.
-- **Should blame wear off?** It doesn't. A burst of unlisted load is blamed on the latest wave even
-  a day later, so three daily bursts can leave a consumer off until `retry`.
 - **Should an overload wait for an undo that freed less than expected?** It does, for up to the
   settling time, which hurts if that's long. The alternative undoes too much behind a slow meter.
 - **Should a wait have a time limit?** It has none. A confident guess at `fade` that's far too long
@@ -31,7 +29,8 @@
    limit, less the reserve, beside the normal loads that are on and the lowest unlisted load within
    the patience. That peak has the margins below, for doubt and for blame, so a consumer that would
    really fit may have no room.
-6. A bad guess is corrected by the readings, and the same overload isn't repeated forever.
+6. A bad guess is corrected by the readings, and so is what a frozen meter taught. A consumer that
+   overloads within an hour of each start isn't tried forever.
 7. Nobody is started on a faulty reading. README.md says which readings those are.
 8. A held consumer's room is as if it had stayed off, by what's now believed.
 
@@ -47,7 +46,9 @@
   settling time counts as still leaving, so more is undone only if that can't be enough.
 - An undone consumer keeps the part of its surge that it hadn't worked off.
 - An overload is blamed on the latest wave, unless there's been an undo since that wave. From its
-  second blame on, a consumer needs twice the room each time, until `retry` clears its record.
+  second blame on, a consumer needs twice the room each time, until its record is cleared.
+- If the latest wave has been on for too long to be blamed, nobody is. That time is judged at each
+  report, even a faulty one.
 - A faulty reading says nothing about unlisted load, and teaches nothing even if it's over the limit.
 - A reading that repeats the one before may be a freeze, even if it isn't faulty. It's learned from
   only until the reading moves, though it still counts as one of the three for unlisted load.

@@ -74,7 +74,9 @@ consumer. That's usually more than the plant really needs, so **a plant that cou
 end `:stuck`,** with a few left off:
 - A predicted surge is the high end of what's believed, plus a tenth. A good guess narrows that.
 - From the second overload that it's blamed for, a consumer needs twice the room each time, even if
-  the fault was another's. `retry` clears that.
+  the fault was another's. `retry` clears that. So does being on without a break for `settle` plus
+  an hour, and it then takes no blame until it starts again, though it's undone in the same order.
+  So **an overload that takes longer than that to come can repeat.**
 - Consumers go in order of priority, and no room is kept for a large one that comes late.
 - The package can't know whether a held consumer ever ran, so a spell on that ended with its being
   held counts as time off. After `retry`, one that really ran gets more room than it needs. The
@@ -141,8 +143,10 @@ These hold for any readings and settings, and whatever has been learned.
   order. The recovery is `:stuck` only if nobody has room, and `:finished` only if nobody is
   waiting. Once things have settled, it waits only if someone with room doesn't fit yet. That the
   start order follows the priorities, and that each wait ends, are only tested.
-- **An overload isn't repeated forever.** The first undo after a wave is blamed on that wave, and a
-  consumer's room doubles from its second blame on, until no limit holds it. Only `retry` forgives.
+- **Blame builds up, and wears off.** The first undo after a wave is blamed on that wave, and a
+  consumer's room doubles from its second blame on, until no limit holds it. Whoever has been on for
+  `settle` plus an hour has no blame, old or new, and only that and `retry` forgive. That this ends
+  the tries of a consumer that keeps overloading within the hour is only tested.
 - **The estimate** plans within the limit, less the reserve. It leaves out whoever is held, and
   nobody who's on. Its finish, and who else it leaves out, are only tested.
 

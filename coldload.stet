@@ -72,6 +72,9 @@ UnknownConsumer is Shown {
   fn text(self) -> Text { "{@name} isn't listed" }
 }
 
+// A consumer that stays on for this long after it has settled is cleared of all blame.
+const probation = 1h
+
 // The load that the listed consumers didn't account for at some time.
 type OtherLoad { time: Duration, amount: Predicted }
 
@@ -121,6 +124,15 @@ pub type Recovery {
   claim every at, member in @roster.members {
     if member.state.is_on() {
       every need in member.needs { @since(at) - @since(need) >= @settings.settle }
+    }
+  }
+
+  // A wave comes on all at once, so it's forgiven all at once.
+  claim every at, member in @roster.members {
+    every other, fellow in @roster.members {
+      if member.state.is_on() and member.state.wave() == fellow.state.wave() {
+        @since(at) == @since(other)
+      }
     }
   }
 
@@ -241,12 +253,17 @@ pub fn Recovery.report(edit self, time: Duration, total: Load) -> Advice fails O
 
   claim if succeeds and result is :undo(_) { Recovery.relieve(total: total) returned result }
 
-  // The first undo after a wave is blamed on all of that wave that's on, and on nobody else.
+  // The first undo after a wave is blamed on all of that wave that's on, and on nobody else. But
+  // whoever has been on for the settling time plus an hour has no blame, old or new.
+  spec has_suspect_lasted = any at, member in old @roster.members {
+    member.state.wave() == (old @roster).suspect and (old self).has_lasted(at, time)
+  }
+
   claim if succeeds {
     @roster.suspect == match result {
       :start(_) => @roster.wave_count
       :undo(_) => 0
-      else => (old @roster).suspect
+      else => if has_suspect_lasted { 0 } else { (old @roster).suspect }
     }
   }
 
@@ -254,7 +271,8 @@ pub fn Recovery.report(edit self, time: Duration, total: Load) -> Advice fails O
     every at, member in old @roster.members {
       is_blamed =
         result is :undo(_) and member.state.is_on() and member.state.wave() == (old @roster).suspect
-      @roster.members[at].times_blamed == member.times_blamed + if is_blamed { 1 } else { 0 }
+      blames = member.times_blamed + if is_blamed { 1 } else { 0 }
+      @roster.members[at].times_blamed == if (old self).has_lasted(at, time) { 0 } else { blames }
     }
   }
 
@@ -284,6 +302,7 @@ pub fn Recovery.report(edit self, time: Duration, total: Load) -> Advice fails O
   @meter = @meter.after(total, @roster)
   is_sound = not @meter.is_faulty(@roster)
   @observe(total, is_sound)
+  @roster.forgive(at => time - @learner.forecast.model.since(at) - @settings.settle >= probation)
 
   // This step keeps the proof that a wave stops starting short.
   prove every at, member in old @roster.members {
@@ -641,6 +660,13 @@ spec fn Recovery.begins_with(self, consumer: Consumer) -> Bool {
 
 // When a consumer last came on or went off.
 spec fn Recovery.since(self, at: Int) -> Duration { @learner.statuses().get(at)?.since else 0s }
+
+// Whether a consumer is on, and by `time` will have been for the settling time plus an hour.
+spec fn Recovery.has_lasted(self, at: Int, time: Duration) -> Bool {
+  @roster.members.get(at) is some(member)
+    and member.state.is_on()
+    and time - @since(at) - @settings.settle >= 1h
+}
 
 // Whether the states have changed just as the advice says.
 spec fn Recovery.has_followed(self, before: Roster, advice: Advice) -> Bool {

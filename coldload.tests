@@ -339,9 +339,15 @@ test "a new limit applies from the next report" {
 
 test "only the wave that came just before an overload is blamed for it" {
   var recovery = three_waves()
-  expect recovery.report(50h, 2102) == :undo(["d", "c", "b"])
+  _ = recovery.hold("d")
+  recovery.retry("d")
+  expect recovery.report(49h, 303).started() == ["d"]
+
+  // If d has lasted, it's still undone first, and its blame doesn't pass to an older wave.
+  (time, blames) = each((50h, 1), (50h + 10s, 0))
+  expect recovery.report(time, 2104) == :undo(["d", "c", "b"])
   expect recovery.report(51h, 2001) == :undo(["a"])
-  expect recovery.roster.members.map(member => member.times_blamed) == [0, 0, 0, 1]
+  expect recovery.roster.members.map(member => member.times_blamed) == [0, 0, 0, blames]
 }
 
 test "those that a hold stopped are allowed their surges when they start again" {

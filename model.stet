@@ -98,6 +98,9 @@ pub fn Model.switch_all(edit self, positions: [Size], now: Duration) {
 
 pub fn Model.kind_of(self, at: Size) -> Size { @units[at].kind }
 
+// When a consumer last came on or went off.
+pub fn Model.since(self, at: Size) -> Duration { @units[at].since }
+
 // What a consumer draws above its normal load, or would draw if it started now.
 pub fn Model.surge_of(self, at: Size, now: Duration) -> ExtraLoad {
   @backlog(at, now).extra_load(@curves[@units[at].kind])

@@ -21,7 +21,8 @@ pub data Member { normal: Load, needs: List<Size>, state: State = :waiting, time
 pub type Roster {
   pub readonly members: List<Member>,
   pub readonly wave_count: Size = 0,
-  // The wave that an overload would be blamed on. It's 0 if none has started since the last undo.
+  // The wave that an overload would be blamed on. It's 0 if none has started since the last undo,
+  // or if the latest has been forgiven.
   pub readonly suspect: Size = 0,
 }
   claim every at, member in @members {
@@ -42,10 +43,10 @@ pub type Roster {
   }
 
   claim @suspect == 0 or @suspect == @wave_count
-  claim every method except [release, undo] { @suspect == old @suspect }
+  claim every method except [release, undo, forgive] { @suspect == old @suspect }
 
-  // Only `retry` forgives.
-  claim every method except [retry] {
+  // Nothing else clears blame.
+  claim every method except [retry, forgive] {
     every at, member in old @members { @members[at].times_blamed >= member.times_blamed }
   }
 
@@ -216,6 +217,33 @@ pub fn Roster.settle(edit self) {
 
   for edit member in @members {
     if member.state is :starting(wave) { member.state = :running(wave) }
+  }
+}
+
+// Clears the blame of whoever is on and `has_lasted`, and blames their waves for nothing more.
+pub fn Roster.forgive(edit self, has_lasted: pure fn(Size) -> Bool) {
+  claim @normal_sum() == (old self).normal_sum()
+  claim @wave_count == old @wave_count and @members.size == old @members.size
+  claim every at, member in old @members {
+    @members[at]
+      == if member.state.is_on() and has_lasted(at) {
+        Member { ..member, times_blamed: 0 }
+      } else {
+        member
+      }
+  }
+
+  spec is_suspect_forgiven = any at, member in old @members {
+    member.state.is_on() and has_lasted(at) and member.state.wave() == old @suspect
+  }
+
+  claim @suspect == if is_suspect_forgiven { 0 } else { old @suspect }
+
+  for at, edit member in @members {
+    if member.state.is_on() and has_lasted(at) {
+      member.times_blamed = 0
+      if member.state.wave() == @suspect { @suspect = 0 }
+    }
   }
 }
 
