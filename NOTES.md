@@ -1,22 +1,10 @@
 # Notes
 
 ## Open questions about the spec
-- **Should a hold take back what its spell taught?** It doesn't, so a held consumer's room is only as
-  good as what's now believed. A dead heater that counts as on for a few minutes, behind readings
+- **Should a hold take back what its spell taught?** It doesn't, so a held consumer's room is only
+  as good as what's now believed. A dead heater that counts as on for a few minutes, behind readings
   that are sound, can teach that its kind has little surge. After `hold` and `retry`, one simulated
   plant then reached 130% of its limit. The alternative is for `hold` to be told that it never ran.
-- **When is a consumer "running"?** The user reports only a total, so a consumer counts as running
-  once the settling time has passed since its wave.
-- **May a less important consumer use room that a more important one is waiting for?** No, unless
-  the important one wouldn't fit even after every surge had faded. That's judged by its predicted
-  peak, so a large consumer can lose its turn just because little is known about its kind.
-- **Should a consumer with no room be tried anyway, or started earlier?** No, for now. So a recovery
-  can end `:stuck` in a plant that could have finished, as 25 of the owner's 182 simulated ones did.
-- **Is part of a wave ever undone?** No. Overload undoes whole waves.
-- **Should an overload wait for an undo that freed less than expected?** It does, for up to the
-  settling time, which hurts if that's long. The alternative undoes too much behind a slow meter.
-- **Should a wait have a time limit?** It has none. A confident guess at `fade` that's far too long
-  can survive the readings, and hold consumers back for hours. Only the estimate shows that.
 
 ## Rules that must always hold
 1. A wave is released only if its predicted peak fits under the limit, on top of what's measured
@@ -39,17 +27,18 @@
   goes just ahead of the first consumer that needs it, so it takes that consumer's priority.
 - One wave starts at a time. It takes at most half of the headroom, unless it's a single consumer.
 - A consumer that's waiting for a prerequisite has its room kept for it.
-- A consumer that wouldn't fit after every surge had faded is passed over, with all that need it.
+- A consumer that wouldn't fit after every surge had faded is passed over, with all that need it,
+  and is never tried anyway. Less important ones may go ahead of it, but not of one that has room.
 - A predicted surge gets a tenth extra. Unlisted load counts as the highest that it's been over
   its last three settled readings, plus three times the meter's noise.
-- Overload undoes as many waves as are expected to free the excess. Load that was undone within the
-  settling time counts as still leaving, so more is undone only if that can't be enough.
+- Overload undoes as many whole waves as are expected to free the excess. Load that was undone
+  within the settling time counts as still leaving, so more is undone only if that can't be enough.
 - An undone consumer keeps the part of its surge that it hadn't worked off.
 - An overload is blamed on the latest wave, unless there's been an undo since that wave. From its
   second blame on, a consumer needs twice the room each time, until its record is cleared.
 - If the latest wave has been on for too long to be blamed, nobody is. That time is judged at each
   report, even a faulty one.
-- A faulty reading says nothing about unlisted load, and teaches nothing even if it's over the limit.
+- A faulty reading says nothing about unlisted load, and teaches nothing even in an overload.
 - A reading that repeats the one before may be a freeze, even if it isn't faulty. It's learned from
   only until the reading moves, though it still counts as one of the three for unlisted load.
 - A reading taken while a wave is starting is learned from only if it's higher than was expected.

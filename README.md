@@ -37,8 +37,8 @@ fn main() {
 ```
 
 Report every few seconds, and follow each piece of advice, since the package takes it as done. Keep
-reporting after `:stuck` and `:meter_fault`, which can pass, and after `:finished` for as long as you
-want overloads handled. demo/main.stet is a whole recovery of a simulated town.
+reporting after `:stuck` and `:meter_fault`, which can pass, and after `:finished` for as long as
+you want overloads handled. demo/main.stet is a whole recovery of a simulated town.
 
 | Call | What it does |
 |-|-|
@@ -112,6 +112,9 @@ tried, give a guess such as `Surge { extra: 0.5, extra_doubt: 1.5 }`. The packag
 report, so **a surge that's over between two readings is learned as no surge,** and can overload the
 supply unseen. For such a kind, give a guess with doubts of 1, which is never revised.
 
+A wait has no time limit, so **a confident guess at `fade` that's far too long can hold consumers
+back for hours.** The estimate shows that.
+
 **Hold a consumer that has failed within a minute or so.** While it counts as on, the readings teach
 that its kind has little surge, unless the guess is certain. Holding it later doesn't take that back.
 
@@ -125,9 +128,13 @@ These hold for any readings and settings, and whatever has been learned.
   room predicted for each new consumer, which is at least its normal load. It counts that on top of
   the reading, and also on top of the estimated unlisted load, the running consumers' normal loads
   and their predicted fading surges.
+- **Nobody is started on a [faulty reading](#when-the-meter-fails),** and one changes nothing that's
+  been learned. The advice is `:meter_fault` for just the faulty readings that are settled, are
+  within the limit, and leave someone waiting. Keeping track of which waves came after the reading
+  last changed is only tested, and so is the learning from a faulty reading that causes an undo.
 - **The forecast knows who is on,** and since when, through every start, undo, hold and new fit. A
   consumer's first time off includes its `already_off`. The sizes of the surges that it works out
-  from that are only tested.
+  from that are only tested, and so is the room after a hold.
 - **Prerequisites come first.** Nobody is starting or running unless all the prerequisites that it
   lists are running, and came on in earlier waves, at least `settle` before it. Nothing starts
   within `settle` of a wave, an undo, or the last report before the hold of a consumer that was on.
@@ -141,7 +148,7 @@ These hold for any readings and settings, and whatever has been learned.
   excess. The amount of that load is only tested. No other reading undoes anything.
 - **A consumer with [room](#who-comes-back) isn't passed over** for one that's later in the start
   order. The recovery is `:stuck` only if nobody has room, and `:finished` only if nobody is
-  waiting. Once things have settled, it waits only if someone with room doesn't fit yet. That the
+  waiting. On a sound, settled reading, it waits only if someone with room doesn't fit yet. That the
   start order follows the priorities, and that each wait ends, are only tested.
 - **Blame builds up, and wears off.** The first undo after a wave is blamed on that wave, and a
   consumer's room doubles from its second blame on, until no limit holds it. Whoever has been on for
@@ -155,7 +162,8 @@ These hold for any readings and settings, and whatever has been learned.
   readings are learned from, and that the forecast has each consumer's kind and size. A prediction
   can be wrong, so an overload is still possible. The learning and the estimate are tested against a
   simulated plant that shares no code with them, with noise, slow and failed starts, bad guesses,
-  wild readings and unlisted load that comes and goes. They haven't met a real supply.
+  wild readings, dead and frozen meters, and unlisted load that comes and goes. They haven't met a
+  real supply.
 - That a whole recovery brings back everyone who has room. That's tested under the tightest limit
   that "Who comes back" allows, with known surges, and with unknown ones that leave some off.
 - That a valid list is accepted and a bad one refused, and that `undo_order()` is right.
