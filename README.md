@@ -115,8 +115,8 @@ supply unseen. For such a kind, give a guess with doubts of 1, which is never re
 A wait has no time limit, so **a confident guess at `fade` that's far too long can hold consumers
 back for hours.** The estimate shows that.
 
-**Hold a consumer that has failed within a minute or so.** While it counts as on, the readings teach
-that its kind has little surge, unless the guess is certain. Holding it later doesn't take that back.
+**If a consumer fails to start, hold it within about a minute.** While it counts as on, the readings
+teach that its kind has little surge, unless the guess is certain. A hold doesn't take that back.
 
 With 100,000 consumers of 20 kinds, a report took about 65 ms. An estimate's work grows with the
 consumers times the waves. It took 0.1 s with plenty of room, 6 s under a tight limit, and 20 s with
