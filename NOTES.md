@@ -1,10 +1,7 @@
 # Notes
 
 ## Open questions about the spec
-- **Should a hold take back what its spell taught?** It doesn't, so a held consumer's room is only
-  as good as what's now believed. A dead heater that counts as on for a few minutes, behind readings
-  that are sound, can teach that its kind has little surge. After `hold` and `retry`, one simulated
-  plant then reached 130% of its limit. The alternative is for `hold` to be told that it never ran.
+None.
 
 ## Rules that must always hold
 1. A wave is released only if its predicted peak fits under the limit, on top of what's measured
@@ -19,8 +16,13 @@
    really fit may have no room.
 6. A bad guess is corrected by the readings, and so is what a frozen meter taught. A consumer that
    overloads within an hour of each start isn't tried forever.
-7. Nobody is started on a faulty reading. README.md says which readings those are.
+7. Nobody is started or paused on a faulty reading. README.md says which readings those are.
 8. A held consumer's room is as if it had stayed off, by what's now believed.
+9. Nobody is paused unless it's pausable, and of a less important rank than the one that it makes
+   way for. A consumer's *rank* is the most important priority among its own and those of all that
+   need it, directly or not.
+10. A pause is predicted to let that one fit, and names nobody who could stay on.
+11. Without `retry`, the pauses for a consumer that never starts come to an end.
 
 ## Other rules that a user would notice
 - Within a priority, the largest normal load goes first. A prerequisite that would come too late
@@ -28,14 +30,25 @@
 - One wave starts at a time. It takes at most half of the headroom, unless it's a single consumer.
 - A consumer that's waiting for a prerequisite has its room kept for it.
 - A consumer that wouldn't fit after every surge had faded is passed over, with all that need it,
-  and is never tried anyway. Less important ones may go ahead of it, but not of one that has room.
+  and is never tried anyway, unless it's *owed way*: it would have room with all who may be paused
+  for it off, and has had fewer than three pauses since its record was cleared. Less important ones
+  may go ahead of one that's passed over, but not of one that has room or is owed way.
+- One whose prerequisite is held or passed over is passed over too, even if it's owed way.
+- A rank counts everyone who's listed, even a dependent that's held.
+- Only a running consumer may be paused, so `why` doesn't count on one that's still starting, or on
+  its prerequisites.
+- A pause waits until it would let its consumer fit at once. Of those who may be paused, the
+  earliest in the start order get the first chance to stay on.
 - A predicted surge gets a tenth extra. Unlisted load counts as the highest that it's been over
   its last three settled readings, plus three times the meter's noise.
 - Overload undoes as many whole waves as are expected to free the excess. Load that was undone
   within the settling time counts as still leaving, so more is undone only if that can't be enough.
-- An undone consumer keeps the part of its surge that it hadn't worked off.
+- An overload within the settling time of a pause doesn't count on the paused load leaving.
+- An undone or paused consumer keeps the part of its surge that it hadn't worked off.
 - An overload is blamed on the latest wave, unless there's been an undo since that wave. From its
   second blame on, a consumer needs twice the room each time, until its record is cleared.
+- A pause blames nobody and clears no blame. If it took all of the latest wave, an overload before
+  the next wave is blamed on nobody.
 - If the latest wave has been on for too long to be blamed, nobody is. That time is judged at each
   report, even a faulty one.
 - A faulty reading says nothing about unlisted load, and teaches nothing even in an overload.
@@ -46,6 +59,7 @@
   teaches little.
 - A spell that ended in a hold counts as time off only for the room at a later start. The learning,
   the fading surges and what an undo is expected to free all suppose that the consumer ran.
+- A hold doesn't take back what its spell taught.
 - Holding a consumer that's already off changes none of its earlier spells.
 - Holding a consumer that was on delays the next wave by the settling time, counted from the latest
   report, since `hold` is given no time of its own.
