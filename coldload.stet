@@ -10,7 +10,7 @@ import ./learner { Learner }
 import ./listing
 import ./meter { Meter }
 import ./model { Profile }
-import ./planner { Outlook, agree, is_worth_waiting, plan_wave, room_for }
+import ./planner { Outlook, agree, is_worth_waiting, plan_wave, room_for, shortfall }
 import ./rehearsal { rehearse }
 import ./roster { Roster }
 import ./surge
@@ -59,6 +59,14 @@ pub type Advice =
 
 // By `finish`, everyone should be running except those in `left_out`, who are held or won't fit.
 pub data Estimate { finish: Duration, left_out: List<Text> }
+
+// Why a consumer is still waiting.
+pub type Reason =
+  // This is the first of its prerequisites that isn't running.
+  | needs(Text)
+  // It's passed over, unless the limit rises by this much.
+  | short_by(Int)
+  | in_line
 
 pub data OutOfOrder { time: Duration, latest: Duration }
 
@@ -380,6 +388,23 @@ pub fn Recovery.state(self, name: Str) -> State? {
     :running(_) => :running
     :held => :held
   }
+}
+
+// Goes by the latest report and the present limit. Returns none unless the consumer is listed and
+// waiting.
+pub fn Recovery.why(self, name: Str) -> Reason? {
+  claim (result is none) == (@state(name) != :waiting)
+
+  at = try @positions.get(name)
+  member = @roster.members[at]
+  if member.state is not :waiting { return none }
+  if member.needs.first_where(need => @roster.members[need].state is not :running(_))
+      is some(need) {
+    return :needs(@names[need])
+  }
+
+  amount = shortfall(@roster, @learner.forecast, @outlook(0), at)
+  if amount > 0 { :short_by(amount) } else { :in_line }
 }
 
 // What's now believed about each kind. It can be given as the guesses for the next outage.

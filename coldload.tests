@@ -564,3 +564,43 @@ test "the estimate gives a consumer that was held its full room" {
   recovery.set_limit(limit)
   expect recovery.estimate().left_out == left_out
 }
+
+test "why names the first listed prerequisite that isn't running" {
+  consumers = [
+    heater("boiler", ["valve", "pump"]),
+    heater("pump", [], 200),
+    heater("valve", ["pump"]),
+  ]
+  var recovery = recovery_of(consumers, 10_000)
+  expect recovery.why("boiler") == :needs("valve") and recovery.why("pump") == :in_line
+  expect recovery.report(1h, 0).started() == ["pump"]
+  expect recovery.why("valve") == :needs("pump")
+  expect recovery.report(1h + 10s, 600).started() == ["valve"]
+  expect recovery.why("boiler") == :needs("valve")
+}
+
+test "why gives none unless the consumer is listed and waiting" {
+  var recovery = three_waves()
+  _ = recovery.hold("d")
+  _ = recovery.hold("c")
+  recovery.retry("c")
+  expect recovery.report(50h, 202).started() == ["c"]
+  expect recovery.why(each("a", "c", "d", "z")) is none
+}
+
+test "why gives the least rise in the limit that would make room" {
+  (reserve, other_load) = (each(0, 400), each(0, 70))
+  var recovery = recovery_of([heater("a")], 300, reserve)
+  expect recovery.report(1h, other_load) == :stuck
+  expect recovery.why("a") == :short_by(24 + reserve + other_load)
+  recovery.set_limit(323 + reserve + other_load)
+  expect recovery.why("a") == :short_by(1)
+  recovery.set_limit(324 + reserve + other_load)
+  expect recovery.why("a") == :in_line
+}
+
+test "one that only waits for a surge to fade is in line" {
+  var recovery = recovery_of([heater("a"), heater("b")], 500)
+  _ = recovery.report(1h, 0)
+  expect recovery.report(1h + 10s, 300) == :wait and recovery.why("b") == :in_line
+}

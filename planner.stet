@@ -55,6 +55,11 @@ fn eventual_room(roster: Roster, outlook: Outlook) -> Int {
   outlook.ceiling - outlook.lowest_other - roster.normal_load()
 }
 
+// How much more the ceiling would have to be for a consumer to have room. It's 0 or less if it has.
+pub fn shortfall(roster: Roster, forecast: Forecast, outlook: Outlook, at: Size) -> Int {
+  room_for(roster, forecast, at, outlook.now) - eventual_room(roster, outlook)
+}
+
 // Whether the forecast has just those consumers on that the roster has. If it didn't, some surge
 // would be left out of what's fading. Only claims use this.
 pub spec fn agree(roster: Roster, statuses: [Status]) -> Bool {
