@@ -678,6 +678,8 @@ spec fn Recovery.begins_with(self, consumer: Consumer) -> Bool {
   member = @roster.members.get(at) else return false
   member.state is :waiting
     and member.normal == consumer.normal
+    and member.pausable == consumer.pausable
+    and @roster.has_rank_from(at, consumer.priority)
     and @since(at) == -consumer.already_off
     and member.needs.size == consumer.needs.size
     and every i, need in member.needs { @names.get(need) == consumer.needs[i] }

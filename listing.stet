@@ -17,6 +17,8 @@ pub data Consumer {
   needs: List<Text> = [],
   // How long it had already been off when the outage began.
   already_off: Duration where it >= 0s = 0s,
+  // Whether it may be stopped for a while, to make way for a more important consumer.
+  pausable: Bool = false,
 }
 
 pub type ListError =

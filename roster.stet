@@ -16,7 +16,15 @@ pub fn State.wave(self) -> Size {
 
 pub fn State.is_on(self) -> Bool { self is :starting(_) | :running(_) }
 
-pub data Member { normal: Load, needs: List<Size>, state: State = :waiting, times_blamed: Size = 0 }
+pub data Member {
+  normal: Load,
+  needs: List<Size>,
+  // The most important priority among its own and those of all that need it, directly or not.
+  rank: Int = 1,
+  pausable: Bool = false,
+  state: State = :waiting,
+  times_blamed: Size = 0,
+}
 
 pub type Roster {
   pub readonly members: List<Member>,
@@ -27,6 +35,10 @@ pub type Roster {
 }
   claim every at, member in @members {
     every need in member.needs { need < at }
+  }
+
+  claim every at, member in @members {
+    every earlier in 0..at { @members[earlier].rank <= member.rank }
   }
 
   claim every member in @members {
@@ -61,9 +73,14 @@ pub fn Roster.new(consumers: [Consumer]) -> Roster {
       member.state is :waiting
         and member.times_blamed == 0
         and member.normal == consumers[at].normal
+        and member.pausable == consumers[at].pausable
         and member.needs.size == consumers[at].needs.size
         and every i, need in member.needs { consumers[need].name == consumers[at].needs[i] }
     }
+  }
+
+  claim if succeeds {
+    every at, consumer in consumers { result.has_rank_from(at, consumer.priority) }
   }
 
   positions = positions_by_name(consumers)
@@ -81,10 +98,21 @@ pub fn Roster.new(consumers: [Consumer]) -> Roster {
       needs.push(need)
     }
 
-    members.push(Member { normal: consumer.normal, needs })
+    rank = consumer.priority
+    members.push(Member { normal: consumer.normal, needs, rank, pausable: consumer.pausable })
   }
 
+  pass_on_ranks(edit members)
+  if not members.map(member => member.rank).is_sorted() { panic("the list is in start order") }
   Roster { members }
+}
+
+// Gives each prerequisite the rank of the most important member that needs it, if that's higher.
+fn pass_on_ranks(edit members: List<Member>) {
+  for at in reverse 0..members.size {
+    member = members[at]
+    for need in member.needs { members[need].rank = min(members[need].rank, member.rank) }
+  }
 }
 
 // Whether a consumer is waiting, and all of its prerequisites are running.
@@ -106,6 +134,31 @@ pub fn Roster.normal_load(self) -> Int {
   claim result == @normal_sum()
 
   @members.sum(member => if member.state.is_on() { member.normal } else { 0 })
+}
+
+// For each consumer, whether it may be paused for one of a more important rank. Whoever needs it is
+// of a rank that's no more important, so it doesn't matter which one that is.
+fn Roster.dispensable(self) -> List<Bool> {
+  var is_dispensable = @members.map(member => member.pausable and member.state is :running(_))
+  for at, member in reverse @members {
+    if member.state.is_on() and not is_dispensable[at] {
+      for need in member.needs { is_dispensable[need] = false }
+    }
+  }
+
+  is_dispensable
+}
+
+// For each consumer, the sum of the normal loads of all who may be paused for it.
+pub fn Roster.spare_loads(self) -> List<Int> {
+  is_dispensable = @dispensable()
+  var spare = List.filled(@members.size, 0), later = 0
+  for at in reverse 1..@members.size {
+    if is_dispensable[at] { later += @members[at].normal }
+    spare[at - 1] = if @members[at - 1].rank < @members[at].rank { later } else { spare[at] }
+  }
+
+  spare
 }
 
 // The headroom that there is now, and the most that waiting is likely to make of it.
@@ -421,8 +474,21 @@ spec fn Roster.wave_of(self, at: Int) -> Int { @members.get(at)?.state.wave() el
 
 pub spec fn Roster.has_same_listing(self, before: Roster) -> Bool {
   @members.size == before.members.size and every at, member in before.members {
-    @members[at].normal == member.normal and @members[at].needs == member.needs
+    @members[at].normal == member.normal
+      and @members[at].needs == member.needs
+      and @members[at].rank == member.rank
+      and @members[at].pausable == member.pausable
   }
+}
+
+// Whether a member's rank is its own priority or a dependent's rank, and no less important than its
+// priority. Ranks follow the start order, so no dependent's is more important.
+pub spec fn Roster.has_rank_from(self, at: Int, priority: Int) -> Bool {
+  member = @members.get(at) else return false
+  member.rank == priority
+    or (member.rank < priority and any dependent in @members {
+      dependent.rank == member.rank and any need in dependent.needs { need == at }
+    })
 }
 
 // Whether nobody has come on or gone off, and whoever was waiting still is.

@@ -83,3 +83,52 @@ test "holding a consumer stops all that depend on it, and lets none of them star
   roster.retry(0)
   expect roster.next_wave(1000) == [0]
 }
+
+fn lamp(name: Str, normal: Load, priority: Int, needs: List<Text> = []) -> Consumer {
+  Consumer { name, kind: "lamp", normal, priority, needs, pausable: true }
+}
+
+test "a rank is the most important priority of all that need a consumer, directly or not" {
+  roster = Roster([
+    lamp("well", 1, 9),
+    lamp("pump", 1, 5, ["well"]),
+    lamp("ward", 1, 1, ["pump"]),
+    lamp("shop", 1, 3, ["pump"]),
+    lamp("sign", 1, 4, ["shop"]),
+  ])
+
+  expect roster.members.map(member => member.rank) == [1, 1, 1, 3, 4]
+}
+
+// Everyone is running, and each normal load is twice the one before.
+fn running_street(is_sign_pausable: Bool = true) -> Roster {
+  var roster = Roster([
+    lamp("ward", 1, 1),
+    lamp("school", 2, 2),
+    lamp("pump", 4, 2),
+    lamp("shop", 8, 3, ["pump"]),
+    Consumer { ..lamp("sign", 16, 3, ["shop"]), pausable: is_sign_pausable },
+  ])
+
+  while not roster.next_wave(1000).is_empty() { roster.settle() }
+  roster
+}
+
+test "only the load of a less important rank is spare" {
+  expect running_street().spare_loads() == [30, 24, 24, 0, 0]
+}
+
+test "one that can't be paused keeps all that it needs on, for as long as it's on" {
+  var roster = running_street(is_sign_pausable: false)
+  expect roster.spare_loads() == [2, 0, 0, 0, 0]
+  _ = roster.hold(4)
+  expect roster.spare_loads() == [14, 8, 8, 0, 0]
+}
+
+test "one that's still starting isn't spare, and nor is what it needs" {
+  var roster = running_street()
+  _ = roster.hold(4)
+  roster.retry(4)
+  expect roster.next_wave(1000) == [4]
+  expect roster.spare_loads() == [2, 0, 0, 0, 0]
+}
