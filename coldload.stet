@@ -465,6 +465,7 @@ pub fn Recovery.retry(edit self, name: Str) fails UnknownConsumer {
     after = @roster.members[at]
     if @names[at] == name {
       after.times_blamed == 0
+        and after.pauses == 0
         and after.state == if member.state is :held { :waiting } else { member.state }
     } else {
       after == member

@@ -3,6 +3,9 @@
 
 import ./listing { Consumer, Load, is_distinct, positions_by_name }
 
+// After this many pauses for a consumer, there are no more until its record is cleared.
+const max_pauses = 3
+
 // A consumer that's on has the number of its wave. The waves that are on are numbered from 1.
 pub type State = waiting | starting(Size) | running(Size) | held
 
@@ -24,6 +27,8 @@ pub data Member {
   pausable: Bool = false,
   state: State = :waiting,
   times_blamed: Size = 0,
+  // How often others have been paused for it.
+  pauses: Size = 0,
 }
 
 pub type Roster {
@@ -57,9 +62,13 @@ pub type Roster {
   claim @suspect == 0 or @suspect == @wave_count
   claim every method except [release, undo, forgive] { @suspect == old @suspect }
 
-  // Nothing else clears blame.
+  claim every member in @members { member.pauses <= 3 }
+
+  // Nothing else clears blame, or the count of pauses.
   claim every method except [retry, forgive] {
-    every at, member in old @members { @members[at].times_blamed >= member.times_blamed }
+    every at, member in old @members {
+      @members[at].times_blamed >= member.times_blamed and @members[at].pauses >= member.pauses
+    }
   }
 
   // What was listed never changes.
@@ -72,6 +81,7 @@ pub fn Roster.new(consumers: [Consumer]) -> Roster {
     every at, member in result.members {
       member.state is :waiting
         and member.times_blamed == 0
+        and member.pauses == 0
         and member.normal == consumers[at].normal
         and member.pausable == consumers[at].pausable
         and member.needs.size == consumers[at].needs.size
@@ -149,13 +159,15 @@ fn Roster.dispensable(self) -> List<Bool> {
   is_dispensable
 }
 
-// For each consumer, the sum of the normal loads of all who may be paused for it.
+// For each consumer, the sum of the normal loads of all who may be paused for it. It's 0 for one
+// that has used up its pauses.
 pub fn Roster.spare_loads(self) -> List<Int> {
   is_dispensable = @dispensable()
-  var spare = List.filled(@members.size, 0), later = 0
-  for at in reverse 1..@members.size {
-    if is_dispensable[at] { later += @members[at].normal }
-    spare[at - 1] = if @members[at - 1].rank < @members[at].rank { later } else { spare[at] }
+  var spare = List.filled(@members.size, 0), later = 0, less_important = 0
+  for at, member in reverse @members {
+    if @members.get(at + 1) is some(next) and next.rank > member.rank { less_important = later }
+    if member.pauses < max_pauses { spare[at] = less_important }
+    if is_dispensable[at] { later += member.normal }
   }
 
   spare
@@ -255,6 +267,45 @@ pub fn Roster.release(edit self, starts: [Start]) {
   for start in starts { @members[start.at].state = :starting(@wave_count) }
 }
 
+// Picks whom to pause so that `start` has room and fits at once, each before its own prerequisites.
+// It's empty if no pause is needed, or none would be enough.
+pub fn Roster.choose_pause(self, start: Start, room: Room, loads: [Size]) -> List<Size> {
+  if start.peak <= room.eventual or @members[start.at].pauses >= max_pauses { return [] }
+
+  // These are what `start` would have left over, with all who may be paused off.
+  var now = i128(room.now) - start.peak, eventual = i128(room.eventual) - start.peak
+  var is_off = @dispensable()
+  for at, member in @members {
+    if member.rank <= @members[start.at].rank { is_off[at] = false }
+    if is_off[at] {
+      now += loads[at]
+      eventual += member.normal
+    }
+  }
+
+  if now < 0 or eventual < 0 { return [] }
+
+  var paused = List<Size>()
+  for at, member in @members {
+    if not is_off[at] { continue }
+    if loads[at] > now or member.normal > eventual or member.needs.any(need => is_off[need]) {
+      paused.push(at)
+    } else {
+      is_off[at] = false
+      now -= loads[at]
+      eventual -= member.normal
+    }
+  }
+
+  paused.reversed()
+}
+
+// Puts some consumers back to waiting, to make way for another. Their waves keep their numbers.
+pub fn Roster.pause(edit self, paused: [Size], to_start: Size) {
+  for at in paused { @members[at].state = :waiting }
+  @members[to_start].pauses += 1
+}
+
 // Counts everything that was starting as running.
 pub fn Roster.settle(edit self) {
   claim @normal_sum() == (old self).normal_sum()
@@ -273,14 +324,14 @@ pub fn Roster.settle(edit self) {
   }
 }
 
-// Clears the blame of whoever is on and `has_lasted`, and blames their waves for nothing more.
+// Clears the record of whoever is on and `has_lasted`, and blames their waves for nothing more.
 pub fn Roster.forgive(edit self, has_lasted: pure fn(Size) -> Bool) {
   claim @normal_sum() == (old self).normal_sum()
   claim @wave_count == old @wave_count and @members.size == old @members.size
   claim every at, member in old @members {
     @members[at]
       == if member.state.is_on() and has_lasted(at) {
-        Member { ..member, times_blamed: 0 }
+        Member { ..member, times_blamed: 0, pauses: 0 }
       } else {
         member
       }
@@ -295,6 +346,7 @@ pub fn Roster.forgive(edit self, has_lasted: pure fn(Size) -> Bool) {
   for at, edit member in @members {
     if member.state.is_on() and has_lasted(at) {
       member.times_blamed = 0
+      member.pauses = 0
       if member.state.wave() == @suspect { @suspect = 0 }
     }
   }
@@ -430,7 +482,7 @@ pub fn Roster.hold(edit self, held: Size) -> List<Size> {
   stopped.reversed()
 }
 
-// Lets a consumer that was held, or blamed too often, wait for a turn like any other.
+// Lets a consumer that was held, or has a bad record, wait for a turn like any other.
 pub fn Roster.retry(edit self, at: Size) {
   claim @members.size == old @members.size and @wave_count == old @wave_count
   claim every other, member in old @members {
@@ -440,6 +492,7 @@ pub fn Roster.retry(edit self, at: Size) {
           ..member,
           state: if member.state is :held { :waiting } else { member.state },
           times_blamed: 0,
+          pauses: 0,
         }
       } else {
         member
@@ -448,6 +501,7 @@ pub fn Roster.retry(edit self, at: Size) {
 
   edit member = @members[at]
   member.times_blamed = 0
+  member.pauses = 0
   if member.state is :held { member.state = :waiting }
 }
 

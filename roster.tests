@@ -132,3 +132,60 @@ test "one that's still starting isn't spare, and nor is what it needs" {
   expect roster.next_wave(1000) == [4]
   expect roster.spare_loads() == [2, 0, 0, 0, 0]
 }
+
+// The ward is waiting again, and the others draw 2, 4, 8 and 16, plus a surge of 10 each.
+fn street_without_ward() -> Roster {
+  var roster = running_street()
+  _ = roster.hold(0)
+  roster.retry(0)
+  roster
+}
+
+fn Roster.pause_for_ward(self, short_now: Int, short_eventually: Int) -> List<Int> {
+  room = Room { now: 100 - short_now, eventual: 100 - short_eventually }
+  loads = @members.map(member => Size(member.normal + 10))
+  @choose_pause(Start { at: 0, peak: 100 }, room, loads).map(at => Int(at))
+}
+
+test "the earliest stay on, while the one that's given way would still have room" {
+  (short, paused): (Int, List<Int>) =
+    each((1, [4]), (16, [4]), (17, [4, 3]), (25, [4, 3, 2]), (29, [4, 3, 2, 1]), (31, []))
+  expect street_without_ward().pause_for_ward(short, short) == paused
+}
+
+test "a pause has to free enough at once, and counts on the surges for that" {
+  (short_now, paused): (Int, List<Int>) =
+    each((26, [4]), (27, [4, 3]), (70, [4, 3, 2, 1]), (71, []))
+  expect street_without_ward().pause_for_ward(short_now, 1) == paused
+}
+
+test "nobody is paused for one that has room" {
+  expect street_without_ward().pause_for_ward(20, 0).is_empty()
+}
+
+test "the paused wait, and the rest keep their waves" {
+  var roster = street_without_ward()
+  roster.pause([4, 1], 0)
+  expect roster.members.map(m => m.state)
+    == [:waiting, :waiting, :running(1), :running(2), :waiting]
+  expect roster.members.all(member => member.times_blamed == 0)
+}
+
+test "three pauses are all that a consumer gets, until it's retried or has lasted" {
+  var roster = street_without_ward()
+  for at in [4, 3, 2] {
+    expect not roster.pause_for_ward(1, 1).is_empty()
+    roster.pause([at], 0)
+  }
+
+  roster.forgive(_ => true)
+  expect roster.spare_loads()[0] == 0 and roster.pause_for_ward(1, 1).is_empty()
+  if each(true, false) {
+    roster.retry(0)
+  } else {
+    expect roster.next_wave(2) == [0]
+    roster.forgive(_ => true)
+  }
+
+  expect roster.spare_loads()[0] == 2
+}
