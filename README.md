@@ -25,6 +25,7 @@ fn main() {
   for (time, total) in readings {
     match recovery.report(time, total) {
       :start(wave) => Console.print("start {wave.names}, done by {recovery.estimate().finish}")
+      :pause(pause) => Console.print("stop {pause.names}, to make way for {pause.to_start}")
       :undo(names) => Console.print("overload: stop {names}")
       :overloaded => Console.print("overload, with nothing left to stop")
       :stuck => Console.print("no room for {recovery.estimate().left_out}")

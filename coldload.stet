@@ -10,7 +10,7 @@ import ./learner { Learner }
 import ./listing
 import ./meter { Meter }
 import ./model { Profile }
-import ./planner { Outlook, agree, is_worth_waiting, plan_wave, room_for, shortfall }
+import ./planner { Outlook, agree, expected_loads, plan_wave, plan_way, room_for, shortfall }
 import ./rehearsal { rehearse }
 import ./roster { Roster }
 import ./surge
@@ -43,14 +43,19 @@ pub type State = waiting | starting | running | held
 // The consumers to start now, and the most that the total is predicted to reach when they do.
 pub data Wave { names: List<Text>, peak: Load }
 
+// The consumers to stop, in this order, to make way for `to_start`. They go back to waiting.
+pub data Pause { names: List<Text>, to_start: Text }
+
 pub type Advice =
   | start(Wave)
+  // An important consumer needs the room. It's started by a later report, and not by this one.
+  | pause(Pause)
   // There's an overload. Stop these consumers, in this order. They go back to waiting.
   | undo(List<Text>)
   // There's an overload, and nothing is left to undo.
   | overloaded
   | wait
-  // As things stand, nobody who's left would fit even if every surge had faded.
+  // As things stand, nobody who's left would fit even if every surge had faded, or after a pause.
   | stuck
   // Everyone is running, apart from those who are held.
   | finished
@@ -103,7 +108,7 @@ pub type Recovery {
   // When the latest start or stop was. Times are compared by subtracting, since a sum could be
   // clamped at the end of a Duration's range.
   changed_at: Duration,
-  // The undos since the latest settled reading, and whether there's been one of those or a hold.
+  // The undos since the latest settled reading, and whether anything has been stopped since it.
   undos: List<Undo> = [],
   is_stopping: Bool = false,
   // The first of these is the lowest within the patience, and the last is the latest.
@@ -212,9 +217,9 @@ pub fn Recovery.report(edit self, time: Duration, total: Load) -> Advice fails O
   claim identical(@settings, old @settings) and @names == old @names
   claim if succeeds { @now == time }
 
-  // A start or an undo keeps the next wave back for the settling time, and no longer.
+  // A start, a pause or an undo keeps the next wave back for the settling time, and no longer.
   claim if succeeds {
-    @changed_at == if result is :start(_) | :undo(_) { time } else { old @changed_at }
+    @changed_at == if result is :start(_) | :pause(_) | :undo(_) { time } else { old @changed_at }
   }
 
   claim if succeeds and not is_settled { result is :wait | :undo(_) | :overloaded }
@@ -231,9 +236,9 @@ pub fn Recovery.report(edit self, time: Duration, total: Load) -> Advice fails O
       <= @settings.limit - @settings.reserve
   }
 
-  // A faulty reading starts nobody and teaches nothing, and no other is called a fault.
+  // A faulty reading starts and pauses nobody and teaches nothing, and no other is called a fault.
   claim if succeeds { @meter == (old @meter).after(total, old @roster) }
-  claim if succeeds and is_faulty { result is not :start(_) | :stuck }
+  claim if succeeds and is_faulty { result is not :start(_) | :pause(_) | :stuck }
   claim if succeeds and is_faulty and result is not :undo(_) {
     identical(@learner, old @learner) and @other_loads == old @other_loads
   }
@@ -559,7 +564,7 @@ fn Recovery.release_wave(edit self, total: Load) -> Advice {
   claim identical(@settings, old @settings) and @names == old @names
   claim result is not :undo(_) | :overloaded | :meter_fault
   claim @now == old @now and @undos == old @undos
-  claim @changed_at == if result is :start(_) { @now } else { old @changed_at }
+  claim @changed_at == if result is :start(_) | :pause(_) { @now } else { old @changed_at }
   claim @has_followed(old @roster, result)
   claim if result is :start(wave) {
     total + @roster.normal_sum() - (old @roster).normal_sum()
@@ -607,14 +612,27 @@ fn Recovery.release_wave(edit self, total: Load) -> Advice {
 
   outlook = @outlook(total)
   plan = plan_wave(@roster, @learner.forecast, outlook)
-  if plan.starts.is_empty() {
-    return if is_worth_waiting(@roster, @learner.forecast, outlook) { :wait } else { :stuck }
-  }
+  if plan.starts.is_empty() { return @make_way(outlook) }
 
   @roster.release(plan.starts)
   @learner.switch_all(plan.starts.map(start => start.at), @now)
   @changed_at = @now
   :start(Wave { names: plan.starts.map(start => @names[start.at]), peak: plan.peak })
+}
+
+fn Recovery.make_way(edit self, outlook: Outlook) -> Advice {
+  match plan_way(@roster, @learner.forecast, outlook) {
+    :stuck => :stuck
+    :wait => :wait
+    :pause(paused, to_start) => {
+      // This isn't added to the undos, so an overload doesn't count on the load leaving.
+      @roster.pause(paused, to_start)
+      @learner.switch_all(paused, @now)
+      @is_stopping = true
+      @changed_at = @now
+      :pause(Pause { names: paused.map(at => @names[at]), to_start: @names[to_start] })
+    }
+  }
 }
 
 fn Recovery.relieve(edit self, total: Load) -> Advice {
@@ -629,7 +647,7 @@ fn Recovery.relieve(edit self, total: Load) -> Advice {
   spec needed = total - (old self).leaving() - (old @settings).limit
   claim (result is :wait) == (needed <= 0)
   claim if result is :undo(_) {
-    drawn = (old self).expected_loads()
+    drawn = expected_loads(old @roster, old @learner.forecast, @now)
     (@roster.wave_count == 0 or (old @roster).load_after(@roster.wave_count, drawn) >= needed)
       and (old @roster).load_after(@roster.wave_count + 1, drawn) < needed
   }
@@ -646,7 +664,7 @@ fn Recovery.relieve(edit self, total: Load) -> Advice {
   excess = staying - @settings.limit
   if excess <= 0 { return :wait }
 
-  loads = @expected_loads()
+  loads = expected_loads(@roster, @learner.forecast, @now)
   kept = @roster.waves_to_keep(excess, loads)
   undone = @roster.newest_first(kept)
   if undone.is_empty() { return :overloaded }
@@ -660,15 +678,6 @@ fn Recovery.relieve(edit self, total: Load) -> Advice {
   @is_stopping = true
   @changed_at = @now
   :undo(undone.map(at => @names[at]))
-}
-
-// What each consumer that's on is expected to be drawing, with its surge.
-fn Recovery.expected_loads(self) -> List<Size> {
-  claim every at, member in @roster.members {
-    result[at] == @learner.forecast.load(at, member.normal, @now)
-  }
-
-  List.filled_by(@names.size, at => @learner.forecast.load(at, @roster.members[at].normal, @now))
 }
 
 // The rest is only for claims.
@@ -700,6 +709,7 @@ spec fn Recovery.has_lasted(self, at: Int, time: Duration) -> Bool {
 spec fn Recovery.has_followed(self, before: Roster, advice: Advice) -> Bool {
   @names.size == @roster.members.size and match advice {
     :start(wave) => @roster.has_started(before, @names, wave.names)
+    :pause(pause) => @roster.has_paused(before, @names, pause.names)
     :undo(names) => @roster.has_undone(before, @names, names)
     :overloaded => @roster.has_same_waves(before)
       and every member in @roster.members { not member.state.is_on() }

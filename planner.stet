@@ -19,6 +19,9 @@ pub data Outlook {
 // `peak` is the predicted total once the wave has started.
 pub data Plan { starts: List<Start>, peak: Int }
 
+// A pause has whom to stop, in order, and whom it makes way for.
+pub type Way = pause(List<Size>, Size) | wait | stuck
+
 // The room that a consumer needs if it starts now. Being blamed for one overload may be bad luck.
 // After that it needs twice as much each time, so one that draws far more than it's listed for
 // stops being tried.
@@ -55,9 +58,18 @@ fn eventual_room(roster: Roster, outlook: Outlook) -> Int {
   outlook.ceiling - outlook.lowest_other - roster.normal_load()
 }
 
-// How much more the ceiling would have to be for a consumer to have room. It's 0 or less if it has.
+// The total that a start would add to. A reading that's too low makes no room, and neither does a
+// prediction that's too low.
+fn base_load(roster: Roster, forecast: Forecast, outlook: Outlook) -> Int {
+  max(outlook.measured, outlook.other + roster.normal_load() + forecast.fading(outlook.now))
+}
+
+// How much higher the ceiling would have to be for a consumer to have room or be owed way. It's 0
+// or less if it needn't be.
 pub fn shortfall(roster: Roster, forecast: Forecast, outlook: Outlook, at: Size) -> Int {
-  room_for(roster, forecast, at, outlook.now) - eventual_room(roster, outlook)
+  room_for(roster, forecast, at, outlook.now)
+    - eventual_room(roster, outlook)
+    - roster.spare_loads()[at]
 }
 
 // Whether the forecast has just those consumers on that the roster has. If it didn't, some surge
@@ -113,24 +125,28 @@ pub fn plan_wave(roster: Roster, forecast: Forecast, outlook: Outlook) -> Plan {
     }
   }
 
-  // A reading that's too low makes no room, and neither does a prediction that's too low.
-  base = max(outlook.measured, outlook.other + roster.normal_load() + forecast.fading(outlook.now))
+  base = base_load(roster, forecast, outlook)
   room = Room { now: outlook.ceiling - base, eventual: eventual_room(roster, outlook) }
   starts = roster.choose(room, at => room_for(roster, forecast, at, outlook.now))
   Plan { peak: base + starts.sum(start => start.peak), starts }
 }
 
-// Whether waiting for the surges to fade would let anyone start.
-pub fn is_worth_waiting(roster: Roster, forecast: Forecast, outlook: Outlook) -> Bool {
-  claim if roster.is_settled() {
-    result == any at in 0..roster.members.size {
-      roster.is_ready(at)
-        and room_for(roster, forecast, at, outlook.now)
-          <= outlook.ceiling - outlook.lowest_other - roster.normal_sum()
-    }
-  }
-
+// What to do when no wave can start.
+pub fn plan_way(roster: Roster, forecast: Forecast, outlook: Outlook) -> Way {
   eventual = eventual_room(roster, outlook)
-  room = Room { now: eventual, eventual }
-  not roster.choose(room, at => room_for(roster, forecast, at, outlook.now)).is_empty()
+  first = roster.first_in_line(eventual, at => room_for(roster, forecast, at, outlook.now))
+    else return :stuck
+  if first.peak <= eventual { return :wait }
+
+  room = Room { now: outlook.ceiling - base_load(roster, forecast, outlook), eventual }
+  paused = roster.choose_pause(first, room, expected_loads(roster, forecast, outlook.now))
+  if paused.is_empty() { :wait } else { :pause(paused, first.at) }
+}
+
+// What each consumer that's on is expected to be drawing, with its surge.
+pub fn expected_loads(roster: Roster, forecast: Forecast, now: Duration) -> List<Size> {
+  claim result.size == roster.members.size
+  claim every at, member in roster.members { result[at] == forecast.load(at, member.normal, now) }
+
+  List.filled_by(roster.members.size, at => forecast.load(at, roster.members[at].normal, now))
 }

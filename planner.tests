@@ -29,11 +29,11 @@ test "the reading, the fading surge and the other load can each hold a wave back
   )
 
   expect plan_wave(roster, forecast, outlook).starts.is_empty()
-  expect is_worth_waiting(roster, forecast, outlook)
+  expect plan_way(roster, forecast, outlook) == :wait
 }
 
 test "waiting doesn't help a consumer that won't fit beside the normal loads" {
   (roster, forecast) = one_heater_on()
-  expect is_worth_waiting(roster, forecast, Outlook { ..quiet, ceiling: 425 })
-  expect not is_worth_waiting(roster, forecast, Outlook { ..quiet, ceiling: 425, lowest_other: 1 })
+  expect plan_way(roster, forecast, Outlook { ..quiet, ceiling: 425 }) == :wait
+  expect plan_way(roster, forecast, Outlook { ..quiet, ceiling: 425, lowest_other: 1 }) == :stuck
 }

@@ -1,7 +1,7 @@
 // Estimates the finish by running the planner ahead, on copies of the roster and the forecast.
 
 import ./forecast { Forecast }
-import ./planner { Outlook, agree, is_worth_waiting, plan_wave }
+import ./planner { Outlook, agree, plan_wave, plan_way }
 import ./roster { Roster }
 
 // `finish` is when the last wave that can start will be running, and `roster` is as it ends up.
@@ -42,7 +42,7 @@ pub fn rehearse(
     // The steps grow with the wait, so that a slow fade takes few of them. They only fail to move
     // at the end of a Duration's range.
     later = now + max(settle, (now - finish) / 16)
-    if later == now or not is_worth_waiting(roster, forecast, outlook) { break }
+    if later == now or plan_way(roster, forecast, outlook) is not :wait { break }
     now = later
   }
 

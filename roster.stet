@@ -204,6 +204,7 @@ pub fn Roster.choose(self, room: Room, peak_of: pure fn(Size) -> Size) -> List<S
     }
   }
 
+  spare = @spare_loads()
   var starts = List<Start>(), taken = 0, is_passed_over = List.filled(@members.size, false)
   for at, member in @members {
     invariant starts.sum(start => start.peak) <= taken and taken >= 0
@@ -223,11 +224,14 @@ pub fn Roster.choose(self, room: Room, peak_of: pure fn(Size) -> Size) -> List<S
     if member.state.is_on() { continue }
     peak = peak_of(at)
     if member.state is :held
-        or peak > room.eventual
+        or peak > room.eventual + spare[at]
         or member.needs.any(need => is_passed_over[need]) {
       is_passed_over[at] = true
       continue
     }
+
+    // It's owed way, so whoever started now would only take the room that it needs.
+    if peak > room.eventual { break }
 
     // Half of the room is kept back in case the predictions are wrong, unless one consumer needs
     // it. Nobody gets ahead of a consumer that only has to wait for surges to fade.
@@ -240,6 +244,18 @@ pub fn Roster.choose(self, room: Room, peak_of: pure fn(Size) -> Size) -> List<S
   }
 
   starts
+}
+
+// The first consumer that's ready, and has room or is owed way.
+pub fn Roster.first_in_line(self, eventual: Int, peak_of: pure fn(Size) -> Size) -> Start? {
+  spare = @spare_loads()
+  for at in 0..@members.size {
+    if not @is_ready(at) { continue }
+    peak = peak_of(at)
+    if peak <= eventual + spare[at] { return Start { at, peak } }
+  }
+
+  none
 }
 
 // Starts a new wave.
@@ -586,4 +602,19 @@ pub spec fn Roster.has_undone(self, before: Roster, names: [Text], named: [Text]
     and every name in named {
       any at, member in before.members { names[at] == name and member.state.wave() > @wave_count }
     }
+}
+
+// Whether just those named have gone from running back to waiting, and the rest keep their waves.
+pub spec fn Roster.has_paused(self, before: Roster, names: [Text], named: [Text]) -> Bool {
+  @members.size == before.members.size == names.size
+    and @wave_count == before.wave_count
+    and (every at, member in before.members {
+      if named.has(names[at]) {
+        member.state.is_on() and @members[at].state is :waiting
+      } else {
+        @members[at].state.wave() == member.state.wave()
+          and (@members[at].state is :waiting) == (member.state is :waiting)
+      }
+    })
+    and every name in named { names.has(name) }
 }

@@ -45,6 +45,7 @@ fn clock(time: Duration) -> Text {
 fn describe(advice: Advice) -> Text? {
   match advice {
     :start(wave) => "start {wave.names.join(", ")}"
+    :pause(pause) => "pause {pause.names.join(", ")} for {pause.to_start}"
     :undo(names) => "OVERLOAD: undo {names.join(", ")}"
     :overloaded => "OVERLOAD: nothing is left to undo"
     :meter_fault => "the meter seems faulty"

@@ -85,6 +85,7 @@ pub fn Plant.is_on(self, name: Str) -> Bool { @devices.get(name)?.on_since is no
 pub fn Plant.follow(edit self, advice: Advice) {
   match advice {
     :start(wave) => for name in wave.names { @switch(name, @now) }
+    :pause(pause) => for name in pause.names { @switch(name, none) }
     :undo(names) => for name in names { @switch(name, none) }
     :wait | :stuck | :finished | :overloaded | :meter_fault => {}
   }

@@ -117,6 +117,7 @@ fn Ledger.report(edit self, edit recovery: Recovery, total: Load) {
         done += wave.size
       }
     }
+    :pause(_) => panic("nobody is pausable")
     :overloaded => expect total > @limit and @waves.is_empty()
     :finished => expect @listed.all(c => @held.has(c.name) or recovery.state(c.name) == :running)
     :stuck => expect total <= @limit

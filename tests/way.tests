@@ -1,0 +1,212 @@
+// An important consumer comes late to a simulated plant, and others are paused to make way for it.
+
+import coldload { Advice, Consumer, Load, Pause, Reason, Recovery, Settings, Surge }
+import ../demo/plant { Plant, Truth }
+
+const certain = Surge {
+  extra: 1.0,
+  fade: 1m,
+  buildup: 30m,
+  extra_doubt: 1.0,
+  fade_doubt: 1.0,
+  buildup_doubt: 1.0,
+}
+
+// Its peak is 2,100.
+const x = Consumer { name: "x", kind: "heater", normal: 1000 }
+
+fn minor(name: Str, normal: Load) -> Consumer {
+  Consumer { name, kind: "heater", normal, priority: 3, pausable: true }
+}
+
+const a = minor("a", 500)
+const b = minor("b", 400)
+const c = minor("c", 300)
+
+// The plant's time is that of the next report.
+type Trial { plant: Plant, recovery: Recovery }
+
+// Everyone draws just what the guess says. The first report is at 10h, and `late` are held until
+// just before the one at `retried`.
+fn trial_of(
+  consumers: [Consumer],
+  limit: Load,
+  late: List<Text> = ["x"],
+  retried: Duration = 11h,
+) -> Trial {
+  var plant = Plant(0.0, 0.0)
+  for consumer in consumers {
+    plant.add(consumer, Truth { normal: F64(consumer.normal), extra: 1.0, fade: 1m, buildup: 30m })
+  }
+
+  plant.advance(10h)
+  guesses: Map<Text, Surge> = Map.of_pairs([("heater", certain)])
+  var trial = Trial { plant, recovery: Recovery(consumers, Settings { limit, guesses }) }
+  for name in late { _ = trial.recovery.hold(name) }
+  _ = trial.run_until(retried)
+  for name in late { trial.recovery.retry(name) }
+  trial
+}
+
+// Reports the true total unless it's given another, and follows the advice.
+fn Trial.step(edit self, total: Load? = none, next_in: Duration = 10s) -> Advice {
+  advice = @recovery.report(@plant.now, total else @plant.read_meter())
+  @plant.follow(advice)
+  @plant.advance(next_in)
+  advice
+}
+
+// Returns the advice of each report before `end`.
+fn Trial.run_until(edit self, end: Duration) -> List<Advice> {
+  var advice = List<Advice>()
+  while @plant.now < end { advice.push(@step()) }
+  advice
+}
+
+fn Trial.is_all_running(self) -> Bool {
+  @plant.listed.all(consumer => @recovery.state(consumer.name) == :running)
+}
+
+fn pauses(names: List<Text>) -> Advice { :pause(Pause { names, to_start: "x" }) }
+
+fn started(advice: Advice) -> List<Text> {
+  if advice is :start(wave) { wave.names } else { [] }
+}
+
+// A surge is rounded up, so an amount may be a little more than the exact one.
+fn is_short_by(reason: Reason?, amount: Int) -> Bool {
+  reason is some(:short_by(found)) and (found - amount).abs() <= 3
+}
+
+test "just enough is paused for a late consumer, and comes back behind it" {
+  var trial = trial_of([x, a, b, c], 2950)
+  expect trial.recovery.undo_order() == [["c"], ["b"], ["a"]]
+  expect trial.recovery.why("x") == :in_line
+  expect trial.step() == pauses(["b"])
+  expect trial.recovery.state("b") == :waiting and trial.recovery.undo_order() == [["c"], ["a"]]
+  expect trial.step() is :start(wave) and wave.names == ["x"] and (wave.peak - 2900).abs() <= 3
+  expect trial.step() == :wait
+  expect started(trial.step()) == ["b"]
+  expect trial.step() == :finished
+  expect trial.recovery.undo_order() == [["b"], ["x"], ["c"], ["a"]]
+  expect trial.recovery.why("x") is none
+}
+
+test "nobody is paused unless it's pausable and less important" {
+  consumers: List<Consumer> = each(
+    [x, a, b, c].map(consumer => Consumer { ..consumer, pausable: false }),
+    [Consumer { ..x, priority: 3 }, a, b, c],
+  )
+
+  var trial = trial_of(consumers, 2950)
+  expect trial.step() == :stuck and is_short_by(trial.recovery.why("x"), 350)
+}
+
+test "a prerequisite is paused only after all that need it, and takes their rank" {
+  dependent = Consumer { ..c, needs: ["b"] }
+  (limit, last, paused): (Load, Consumer, List<Text>) = each(
+    (2650, dependent, ["c", "b"]),
+    (2950, Consumer { ..dependent, pausable: false }, ["a"]),
+    (2950, Consumer { ..dependent, priority: 1 }, ["a"]),
+  )
+
+  var trial = trial_of([x, a, b, last], limit)
+  expect trial.step() == pauses(paused)
+  if paused.has("c") { expect trial.recovery.why("c") == :needs("b") }
+  expect started(trial.step()) == ["x"]
+  _ = trial.run_until(11h + 2m)
+  expect trial.is_all_running()
+}
+
+test "a higher limit makes a pause worthwhile, though not everyone returns" {
+  var trial = trial_of([x, a, b, c], 2000)
+  expect trial.step() == :stuck and is_short_by(trial.recovery.why("x"), 100)
+  trial.recovery.set_limit(2150)
+  expect trial.recovery.why("x") == :in_line
+  expect trial.step() == pauses(["c", "b", "a"])
+  expect started(trial.step()) == ["x"]
+  advice = trial.run_until(11h + 3m + 10s)
+  expect advice.flat_map(started) == ["a", "b"] and advice.last() == :stuck
+  expect trial.recovery.state("c") == :waiting
+}
+
+test "a pause needs a sound reading within the limit" {
+  var faulty = trial_of([x, a, b, c], 2950), overloaded = copy faulty
+  expect faulty.step(0) == :meter_fault
+  expect faulty.step() == pauses(["b"])
+  expect overloaded.step(3000) == :undo(["c"])
+}
+
+test "a pause has its settling time, in which an overload doesn't count on it" {
+  var trial = trial_of([x, a, b, c], 2950)
+  expect trial.step(next_in: 5s) == pauses(["b"])
+  (total, advice): (Load, Advice) = each((1200, :wait), (3000, :undo(["c"])))
+  expect trial.step(total) == advice
+}
+
+test "a pause waits until it would let the consumer fit at once" {
+  var trial = trial_of([x, Consumer { ..a, pausable: false }, b, c], 2705, retried: 10h + 30s)
+  expect trial.run_until(10h + 1m + 40s) == List.filled(7, Advice.wait)
+  expect trial.recovery.state("b") == :running and trial.recovery.state("c") == :running
+  expect trial.step() == pauses(["c", "b"])
+  expect started(trial.step()) == ["x"]
+}
+
+test "one that's owed way holds others back while its prerequisite comes up" {
+  consumers = [Consumer { ..x, needs: ["p"] }, a, b, c, minor("p", 100), minor("d", 50)]
+  var trial = trial_of(consumers, 3150, late: ["p", "d"])
+  expect trial.recovery.why("x") == :needs("p")
+  expect started(trial.step()) == ["p"]
+  expect trial.step() == pauses(["b"])
+  expect started(trial.step()) == ["x"]
+  expect trial.run_until(11h + 3m).flat_map(started) == ["b", "d"]
+}
+
+test "one whose prerequisite is held is passed over" {
+  consumers = [Consumer { ..x, needs: ["p"] }, a, b, c, minor("p", 100)]
+  var trial = trial_of(consumers, 3150, late: ["p"])
+  _ = trial.recovery.hold("p")
+  expect trial.step() == :stuck and trial.recovery.why("x") == :needs("p")
+}
+
+test "a consumer that never starts gets three pauses, and more after a retry" {
+  var trial = trial_of([x] + List.filled_by(10, i => minor("h{i + 1}", 100)), 3050)
+  for i, name in ["h10", "h9", "h8"] {
+    expect trial.step() == pauses([name])
+    trial.recovery.set_limit(2950 - 100 * i)
+  }
+
+  expect started(trial.step()) == ["h8", "h9", "h10"]
+  expect trial.step() == :stuck and is_short_by(trial.recovery.why("x"), 350)
+  expect trial.run_until(11h + 5m).all(advice => advice == :stuck)
+  trial.recovery.retry("x")
+  expect trial.step() == pauses(["h10", "h9", "h8", "h7"])
+  expect started(trial.step()) == ["x"]
+}
+
+test "a hospital that's repaired an hour late gets its room back from heaters that were unknown" {
+  var plant = Plant(0.0, 0.0)
+  truth = Truth { normal: 1000.0, extra: 0.5, fade: 10m, buildup: 30m }
+  plant.add(Consumer { name: "hospital", kind: "hospital", normal: 1000 }, truth)
+  for i in 0..40 {
+    plant.add(minor("{i}", 100), Truth { ..truth, normal: 100.0, extra: 2.0 })
+  }
+
+  plant.advance(6h)
+  guesses: Map<Text, Surge> =
+    Map.of_pairs([("hospital", Surge { ..certain, extra: 0.5, fade: 10m })])
+  var recovery = Recovery(plant.listed, Settings { limit: 5400, guesses }), paused = 0
+  _ = recovery.hold("hospital")
+  while plant.now <= 7h + 30m {
+    if plant.now == 7h { recovery.retry("hospital") }
+    advice = recovery.report(plant.now, plant.read_meter())
+    plant.follow(advice)
+    if advice is :pause(pause) { paused += pause.names.size }
+    expect plant.true_total() <= 5400.0
+    if plant.now == 7h + 1m { expect recovery.state("hospital") == :running }
+    plant.advance(10s)
+  }
+
+  expect 1 <= paused <= 4
+  expect plant.listed.all(consumer => recovery.state(consumer.name) == :running)
+}
