@@ -10,7 +10,9 @@ import ./learner { Learner }
 import ./listing
 import ./meter { Meter }
 import ./model { Profile }
-import ./planner { Outlook, agree, expected_loads, plan_wave, plan_way, room_for, shortfall }
+import ./planner {
+  Outlook, agree, expected_loads, is_past_probation, plan_wave, plan_way, room_for, shortfall,
+}
 import ./rehearsal { rehearse }
 import ./roster { Roster }
 import ./surge
@@ -62,7 +64,8 @@ pub type Advice =
   // The reading is far too low, or hasn't moved for two waves. Nobody starts until one is sound.
   | meter_fault
 
-// By `finish`, everyone should be running except those in `left_out`, who are held or won't fit.
+// By `finish`, everyone should be running except those in `left_out`, who are held, won't fit, or
+// will be paused and not return.
 pub data Estimate { finish: Duration, left_out: List<Text> }
 
 // Why a consumer is still waiting.
@@ -84,9 +87,6 @@ pub data UnknownConsumer { name: Text }
 UnknownConsumer is Shown {
   fn text(self) -> Text { "{@name} isn't listed" }
 }
-
-// A consumer that stays on for this long after it has settled is cleared of all blame.
-const probation = 1h
 
 // The load that the listed consumers didn't account for at some time.
 type OtherLoad { time: Duration, amount: Predicted }
@@ -315,7 +315,7 @@ pub fn Recovery.report(edit self, time: Duration, total: Load) -> Advice fails O
   @meter = @meter.after(total, @roster)
   is_sound = not @meter.is_faulty(@roster)
   @observe(total, is_sound)
-  @roster.forgive(at => time - @learner.forecast.model.since(at) - @settings.settle >= probation)
+  @roster.forgive(at => is_past_probation(@learner.forecast, at, time, @settings.settle))
 
   // This step keeps the proof that a wave stops starting short.
   prove every at, member in old @roster.members {
@@ -340,10 +340,10 @@ pub fn Recovery.estimate(self) -> Estimate {
 
   claim result.finish >= @now and result.finish >= @changed_at + @settings.settle
 
-  // Whoever is held is left out, and nobody who's on is.
+  // Whoever is held is left out, and nobody who's on is, unless it can be paused for someone.
   claim every at, member in @roster.members {
     if result.left_out.has(@names[at]) {
-      not member.state.is_on()
+      not member.state.is_on() or @roster.is_outranked(at)
     } else {
       member.state is not :held
     }

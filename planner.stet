@@ -5,6 +5,9 @@ import ./listing { max_load }
 import ./model { Status }
 import ./roster { Room, Roster, Start }
 
+// A consumer that stays on for this long after it has settled has its record cleared.
+const probation = 1h
+
 // What's known at one moment, apart from the listed consumers.
 pub data Outlook {
   now: Duration,
@@ -51,6 +54,11 @@ pub fn room_for(roster: Roster, forecast: Forecast, at: Size, now: Duration) -> 
   }
 
   room
+}
+
+// Whether a consumer that's on has been for long enough to have its record cleared.
+pub fn is_past_probation(forecast: Forecast, at: Size, now: Duration, settle: Duration) -> Bool {
+  now - forecast.model.since(at) - settle >= probation
 }
 
 // The room that's left once every surge has faded.

@@ -531,6 +531,12 @@ pub spec fn Roster.is_settled(self) -> Bool {
   every member in @members { member.state is not :starting(_) }
 }
 
+// Whether a member is pausable, and one of a more important rank is waiting.
+pub spec fn Roster.is_outranked(self, at: Int) -> Bool {
+  member = @members.get(at) else return false
+  member.pausable and any other in @members { other.state is :waiting and other.rank < member.rank }
+}
+
 // The sum of the loads of whoever came on after the first `kept` waves.
 pub spec fn Roster.load_after(self, kept: Int, loads: [Size]) -> Int {
   range_list(0, @members.size).sum(at => if @wave_of(at) > kept { loads.get(at) else 0 } else { 0 })

@@ -81,7 +81,7 @@ fn is_short_by(reason: Reason?, amount: Int) -> Bool {
 test "just enough is paused for a late consumer, and comes back behind it" {
   var trial = trial_of([x, a, b, c], 2950)
   expect trial.recovery.undo_order() == [["c"], ["b"], ["a"]]
-  expect trial.recovery.why("x") == :in_line
+  expect trial.recovery.why("x") == :in_line and trial.recovery.estimate().left_out.is_empty()
   expect trial.step() == pauses(["b"])
   expect trial.recovery.state("b") == :waiting and trial.recovery.undo_order() == [["c"], ["a"]]
   expect trial.step() is :start(wave) and wave.names == ["x"] and (wave.peak - 2900).abs() <= 3
@@ -123,6 +123,7 @@ test "a higher limit makes a pause worthwhile, though not everyone returns" {
   expect trial.step() == :stuck and is_short_by(trial.recovery.why("x"), 100)
   trial.recovery.set_limit(2150)
   expect trial.recovery.why("x") == :in_line
+  expect trial.recovery.estimate().left_out == ["c"] and trial.recovery.state("c") == :running
   expect trial.step() == pauses(["c", "b", "a"])
   expect started(trial.step()) == ["x"]
   advice = trial.run_until(11h + 3m + 10s)
@@ -209,4 +210,40 @@ test "a hospital that's repaired an hour late gets its room back from heaters th
 
   expect 1 <= paused <= 4
   expect plant.listed.all(consumer => recovery.state(consumer.name) == :running)
+}
+
+test "the estimate allows the settling time for a pause, and the time for the paused to return" {
+  var trial = trial_of([x, a, b, c], 2950)
+
+  // It plays from the latest report, which was ten seconds ago.
+  expect trial.recovery.estimate().finish == 11h + 30s
+  for _ in 0..4 {
+    _ = trial.step()
+    expect trial.recovery.estimate().finish == 11h + 40s
+  }
+}
+
+test "the estimate knows that a consumer will have lost its blame by the time that it's paused" {
+  // The slow one's surge holds the pause back for nearly two hours.
+  slow = Consumer { name: "slow", kind: "slow", normal: 1000, priority: 2 }
+  guesses: Map<Text, Surge> =
+    Map.of_pairs([("heater", certain), ("slow", Surge { ..certain, fade: 1h })])
+  var recovery = Recovery([x, slow, a], Settings { limit: 100_000, guesses }), now = 10h
+  for name in ["x", "slow"] { _ = recovery.hold(name) }
+  for _ in 0..6 {
+    expect started(recovery.report(now, 0)) == ["a"]
+    recovery.set_limit(499)
+    expect recovery.report(now, 500) == :undo(["a"])
+    recovery.set_limit(100_000)
+    now += 1m
+  }
+
+  recovery.retry("slow")
+  expect started(recovery.report(now, 0)) == ["slow", "a"]
+  recovery.retry("x")
+  recovery.set_limit(3250)
+
+  // With its six blames, it would need 32 times its peak to return.
+  estimate = recovery.estimate()
+  expect estimate.left_out.is_empty() and estimate.finish > now + 90m
 }
