@@ -4,7 +4,14 @@
 import coldload { Advice, Consumer, Load, Period, Recovery, Settings, State, Surge }
 
 // A pick is a position in the list, modulo its size.
-data Row { normal: u8, priority: i8, is_heater: Bool, needs: List<u8>, minutes_off: u8 }
+data Row {
+  normal: u8,
+  priority: i8,
+  is_heater: Bool,
+  needs: List<u8>,
+  minutes_off: u8,
+  pausable: Bool,
+}
 
 type Step =
   // The meter shows what's on, plus this much.
@@ -34,6 +41,8 @@ type Ledger {
   readings: List<Load> = [],
   waves: List<List<Started>> = [],
   held: Set<Text> = Set(),
+  // The pauses for each consumer since it was last started or retried.
+  pauses: Map<Text, Int> = Map(),
 }
 
 fn consumers_of(rows: [Row]) -> List<Consumer> {
@@ -48,6 +57,7 @@ fn consumers_of(rows: [Row]) -> List<Consumer> {
       rows[at].needs.first_items(2).map(pick => "{Int(pick) % at}")
     },
     already_off: Int(rows[at].minutes_off) * 1m,
+    pausable: rows[at].pausable,
   })
 }
 
@@ -57,6 +67,19 @@ fn Ledger.recovery(self) -> Recovery {
 
 fn Ledger.started(self, name: Str) -> Duration? {
   @waves.flat_map(wave => copy wave).first_where(start => start.name == name)?.time
+}
+
+fn Ledger.consumer(self, name: Str) -> Consumer {
+  @listed.first_where(listed => listed.name == name) else panic("it isn't listed")
+}
+
+fn Ledger.rank(self, name: Str) -> Int {
+  var rank = @consumer(name).priority
+  for dependent in @listed.filter(c => c.needs.has(name)) {
+    rank = min(rank, @rank(dependent.name))
+  }
+
+  rank
 }
 
 fn Ledger.normal_load(self) -> Int {
@@ -92,17 +115,18 @@ fn Ledger.report(edit self, edit recovery: Recovery, total: Load) {
   is_anyone_waiting = @listed.any(c => @started(c.name) is none and not @held.has(c.name))
   expect (advice == :meter_fault)
     == (@is_faulty() and not is_settling and total <= @limit and is_anyone_waiting)
-  if advice is :start(_) | :undo(_) { @changed_at = @now }
+  if advice is :start(_) | :pause(_) | :undo(_) { @changed_at = @now }
   match advice {
     :start(wave) => {
       expect not @is_faulty()
       expect not wave.names.is_empty() and Set.of(wave.names).size == wave.names.size
       var added = 0
       for name in wave.names {
-        consumer = @listed.first_where(listed => listed.name == name) else panic("it isn't listed")
+        consumer = @consumer(name)
         expect @started(name) is none and not @held.has(name)
         expect consumer.needs.all(need => @started(need) is some(time) and @now - time >= @settle)
         added += consumer.normal
+        @pauses[name] = 0
       }
 
       expect max(total, @normal_load()) + added <= wave.peak <= @limit - @reserve
@@ -117,7 +141,20 @@ fn Ledger.report(edit self, edit recovery: Recovery, total: Load) {
         done += wave.size
       }
     }
-    :pause(_) => panic("nobody is pausable")
+    :pause(pause) => {
+      expect not @is_faulty() and total <= @limit and not pause.names.is_empty()
+      expect recovery.state(pause.to_start) == :waiting
+      for name in pause.names {
+        expect @consumer(name).pausable and @rank(name) > @rank(pause.to_start)
+        expect @started(name) is some(time) and @now - time >= @settle
+        expect @listed.all(c => not c.needs.has(name) or @started(c.name) is none)
+        @stop(name)
+      }
+
+      expect @consumer(pause.to_start).needs.all(need => recovery.state(need) == :running)
+      @pauses.increment(pause.to_start)
+      expect @pauses[pause.to_start] <= 3
+    }
     :overloaded => expect total > @limit and @waves.is_empty()
     :finished => expect @listed.all(c => @held.has(c.name) or recovery.state(c.name) == :running)
     :stuck => expect total <= @limit
@@ -135,6 +172,7 @@ fn Ledger.hold(edit self, edit recovery: Recovery, name: Str) {
 fn Ledger.retry(edit self, edit recovery: Recovery, name: Str) {
   recovery.retry(name)
   _ = @held.swap_remove(name)
+  @pauses[name] = 0
 }
 
 fn Ledger.check(self, recovery: Recovery) {
@@ -150,6 +188,38 @@ fn Ledger.check(self, recovery: Recovery) {
 
   newest_first = @waves.reversed().map(wave => wave.reversed().map(start => start.name))
   expect recovery.undo_order() == newest_first
+  expect @listed.all(c => (recovery.why(c.name) is none) == (recovery.state(c.name) != :waiting))
+}
+
+fn Ledger.play(edit self, edit recovery: Recovery, steps: [Step]) {
+  for step in steps {
+    match step {
+      :calm(extra) => {
+        @report(edit recovery, @normal_load() + extra)
+        @now += @settle
+      }
+      :wild(total) => @report(edit recovery, total)
+      :frozen => {
+        @report(edit recovery, @readings.last() else 0)
+        @now += @settle
+      }
+      :pass_seconds(seconds) => @now += Int(seconds) * 1s
+      :pass_hours(hours) => @now += Int(hours) * 1h
+      :hold(pick) => @hold(edit recovery, "{Int(pick) % @listed.size}")
+      :retry(pick) => @retry(edit recovery, "{Int(pick) % @listed.size}")
+      :set_limit(limit) => {
+        recovery.set_limit(limit)
+        @limit = limit
+      }
+    }
+
+    @check(recovery)
+  }
+
+  estimate = recovery.estimate()
+  expect @held.all(name => estimate.left_out.has(name))
+  expect estimate.left_out.all(name => @started(name) is none or @consumer(name).pausable)
+  expect recovery.learned().all((_, surge) => surge.extra.is_finite())
 }
 
 test "the rules hold whatever is reported" (
@@ -162,34 +232,39 @@ test "the rules hold whatever is reported" (
   listed = consumers_of([first] + others.first_items(11))
   var ledger = Ledger { listed, reserve, settle: (Int(settle_seconds) + 1) * 1s }
   var recovery = ledger.recovery()
-  for step in steps {
-    match step {
-      :calm(extra) => {
-        ledger.report(edit recovery, ledger.normal_load() + extra)
-        ledger.now += ledger.settle
-      }
-      :wild(total) => ledger.report(edit recovery, total)
-      :frozen => {
-        ledger.report(edit recovery, ledger.readings.last() else 0)
-        ledger.now += ledger.settle
-      }
-      :pass_seconds(seconds) => ledger.now += Int(seconds) * 1s
-      :pass_hours(hours) => ledger.now += Int(hours) * 1h
-      :hold(pick) => ledger.hold(edit recovery, "{Int(pick) % ledger.listed.size}")
-      :retry(pick) => ledger.retry(edit recovery, "{Int(pick) % ledger.listed.size}")
-      :set_limit(limit) => {
-        recovery.set_limit(limit)
-        ledger.limit = limit
-      }
-    }
+  ledger.play(edit recovery, steps)
+}
 
-    ledger.check(recovery)
+// Pauses are rare in the test above. Here the first consumer comes late, and has too little room.
+test "the rules hold whatever is reported, once a consumer is owed way" (
+  others: List<Row>,
+  shortage: u8,
+  steps: List<Step>,
+) {
+  late = Row {
+    normal: 255,
+    priority: -128,
+    is_heater: true,
+    needs: [],
+    minutes_off: 255,
+    pausable: false,
   }
 
-  estimate = recovery.estimate()
-  expect ledger.held.all(name => estimate.left_out.has(name))
-  expect estimate.left_out.all(name => ledger.started(name) is none)
-  expect recovery.learned().all((_, surge) => surge.extra.is_finite())
+  spare = Row { ..late, priority: 127, is_heater: false, minutes_off: 0, pausable: true }
+  var ledger = Ledger {
+    listed: consumers_of([late, spare, spare] + others.first_items(9)),
+    limit: 50_000,
+  }
+
+  var recovery = ledger.recovery()
+  ledger.hold(edit recovery, "0")
+  ledger.play(edit recovery, List.filled(6, Step.calm(0)))
+  ledger.retry(edit recovery, "0")
+
+  // Nothing is known of its kind, so it needs room for 1,938.
+  ledger.limit = ledger.normal_load() + 1900 - shortage
+  recovery.set_limit(ledger.limit)
+  ledger.play(edit recovery, steps)
 }
 
 // The meter has only three readings, so that they often repeat. The low one is too low once two
@@ -284,7 +359,14 @@ test "an overload waits for just the load that was undone within the settling ti
 }
 
 // The loads, the times and the guesses are anything that their types allow.
-data Extreme { normal: Load, is_heater: Bool, needs_previous: Bool, already_off: Duration }
+data Extreme {
+  normal: Load,
+  is_heater: Bool,
+  needs_previous: Bool,
+  already_off: Duration,
+  priority: Int,
+  pausable: Bool,
+}
 
 test "the rules hold for any loads, times and guesses" (
   first: Extreme,
@@ -301,6 +383,8 @@ test "the rules hold for any loads, times and guesses" (
     normal: rows[at].normal,
     needs: if at > 0 and rows[at].needs_previous { ["{at - 1}"] } else { [] },
     already_off: rows[at].already_off.abs(),
+    priority: rows[at].priority,
+    pausable: rows[at].pausable,
   })
 
   var ledger = Ledger { listed, limit, settle }
