@@ -61,22 +61,20 @@ pub fn is_past_probation(forecast: Forecast, at: Size, now: Duration, settle: Du
   now - forecast.model.since(at) - settle >= probation
 }
 
-// The room that's left once every surge has faded.
-fn eventual_room(roster: Roster, outlook: Outlook) -> Int {
-  outlook.ceiling - outlook.lowest_other - roster.normal_load()
-}
+// The room that there is now, and once every surge has faded.
+fn headroom(roster: Roster, forecast: Forecast, outlook: Outlook) -> Room {
+  normal = roster.normal_load()
 
-// The total that a start would add to. A reading that's too low makes no room, and neither does a
-// prediction that's too low.
-fn base_load(roster: Roster, forecast: Forecast, outlook: Outlook) -> Int {
-  max(outlook.measured, outlook.other + roster.normal_load() + forecast.fading(outlook.now))
+  // A reading that's too low makes no room, and neither does a prediction that's too low.
+  base = max(outlook.measured, outlook.other + normal + forecast.fading(outlook.now))
+  Room { now: outlook.ceiling - base, eventual: outlook.ceiling - outlook.lowest_other - normal }
 }
 
 // How much higher the ceiling would have to be for a consumer to have room or be owed way. It's 0
 // or less if it needn't be.
 pub fn shortfall(roster: Roster, forecast: Forecast, outlook: Outlook, at: Size) -> Int {
   room_for(roster, forecast, at, outlook.now)
-    - eventual_room(roster, outlook)
+    - headroom(roster, forecast, outlook).eventual
     - roster.spare_loads()[at]
 }
 
@@ -133,20 +131,18 @@ pub fn plan_wave(roster: Roster, forecast: Forecast, outlook: Outlook) -> Plan {
     }
   }
 
-  base = base_load(roster, forecast, outlook)
-  room = Room { now: outlook.ceiling - base, eventual: eventual_room(roster, outlook) }
+  room = headroom(roster, forecast, outlook)
   starts = roster.choose(room, at => room_for(roster, forecast, at, outlook.now))
-  Plan { peak: base + starts.sum(start => start.peak), starts }
+  Plan { peak: outlook.ceiling - room.now + starts.sum(start => start.peak), starts }
 }
 
 // What to do when no wave can start.
 pub fn plan_way(roster: Roster, forecast: Forecast, outlook: Outlook) -> Way {
-  eventual = eventual_room(roster, outlook)
-  first = roster.first_in_line(eventual, at => room_for(roster, forecast, at, outlook.now))
+  room = headroom(roster, forecast, outlook)
+  first = roster.first_in_line(room.eventual, at => room_for(roster, forecast, at, outlook.now))
     else return :stuck
-  if first.peak <= eventual { return :wait }
+  if first.peak <= room.eventual { return :wait }
 
-  room = Room { now: outlook.ceiling - base_load(roster, forecast, outlook), eventual }
   paused = roster.choose_pause(first, room, expected_loads(roster, forecast, outlook.now))
   if paused.is_empty() { :wait } else { :pause(paused, first.at) }
 }

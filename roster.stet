@@ -28,7 +28,7 @@ pub data Member {
   state: State = :waiting,
   times_blamed: Size = 0,
   // How often others have been paused for it.
-  pauses: Size = 0,
+  pauses: u8 = 0,
 }
 
 pub type Roster {
@@ -37,6 +37,8 @@ pub type Roster {
   // The wave that an overload would be blamed on. It's 0 if none has started since the last undo,
   // or if the latest has been forgiven.
   pub readonly suspect: Size = 0,
+  // This saves a search at each step of an estimate, in a plant that doesn't use pauses.
+  has_pausable: Bool = false,
 }
   claim every at, member in @members {
     every need in member.needs { need < at }
@@ -62,7 +64,9 @@ pub type Roster {
   claim @suspect == 0 or @suspect == @wave_count
   claim every method except [release, undo, forgive] { @suspect == old @suspect }
 
-  claim every member in @members { member.pauses <= 3 }
+  claim every member in @members {
+    member.pauses <= 3 and (@has_pausable or not member.pausable)
+  }
 
   // Nothing else clears blame, or the count of pauses.
   claim every method except [retry, forgive] {
@@ -114,7 +118,7 @@ pub fn Roster.new(consumers: [Consumer]) -> Roster {
 
   pass_on_ranks(edit members)
   if not members.map(member => member.rank).is_sorted() { panic("the list is in start order") }
-  Roster { members }
+  Roster { has_pausable: members.any(member => member.pausable), members }
 }
 
 // Gives each prerequisite the rank of the most important member that needs it, if that's higher.
@@ -162,8 +166,11 @@ fn Roster.dispensable(self) -> List<Bool> {
 // For each consumer, the sum of the normal loads of all who may be paused for it. It's 0 for one
 // that has used up its pauses.
 pub fn Roster.spare_loads(self) -> List<Int> {
+  var spare = List.filled(@members.size, 0)
+  if not @has_pausable { return spare }
+
   is_dispensable = @dispensable()
-  var spare = List.filled(@members.size, 0), later = 0, less_important = 0
+  var later = 0, less_important = 0
   for at, member in reverse @members {
     if @members.get(at + 1) is some(next) and next.rank > member.rank { less_important = later }
     if member.pauses < max_pauses { spare[at] = less_important }
