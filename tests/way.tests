@@ -145,6 +145,13 @@ test "a pause has its settling time, in which an overload doesn't count on it" {
   expect trial.step(total) == advice
 }
 
+test "load that's falling away after a pause isn't taken for unlisted load" {
+  var trial = trial_of([x, a, b, c], 2950)
+  expect trial.step(next_in: 5s) == pauses(["b"])
+  expect trial.step(1200, next_in: 5s) == :wait
+  expect trial.step() is :start(wave) and wave.names == ["x"] and (wave.peak - 2900).abs() <= 3
+}
+
 test "a pause waits until it would let the consumer fit at once" {
   var trial = trial_of([x, Consumer { ..a, pausable: false }, b, c], 2705, retried: 10h + 30s)
   expect trial.run_until(10h + 1m + 40s) == List.filled(7, Advice.wait)
