@@ -261,7 +261,7 @@ pub fn Recovery.report(edit self, time: Duration, total: Load) -> Advice fails O
     Recovery.release_wave(total: total) returned result
   }
 
-  claim if succeeds and result is :start(_) { Recovery.release_wave returned result }
+  claim if succeeds and result is :start(_) | :pause(_) { Recovery.release_wave returned result }
   claim if succeeds { @has_followed(old @roster, result) }
 
   claim if succeeds and result is :undo(_) { Recovery.relieve(total: total) returned result }
@@ -286,6 +286,24 @@ pub fn Recovery.report(edit self, time: Duration, total: Load) -> Advice fails O
         result is :undo(_) and member.state.is_on() and member.state.wave() == (old @roster).suspect
       blames = member.times_blamed + if is_blamed { 1 } else { 0 }
       @roster.members[at].times_blamed == if (old self).has_lasted(at, time) { 0 } else { blames }
+    }
+  }
+
+  // Nobody is paused unless it's pausable, and less important than the one that it makes way for.
+  claim if succeeds and result is :pause(pause) {
+    @positions.get(pause.to_start) is some(to_start) and every at, member in old @roster.members {
+      if pause.names.has(@names[at]) {
+        member.pausable and member.rank > @roster.members[to_start].rank
+      }
+    }
+  }
+
+  // Each pause counts towards the roster's limit of three, and only lasting clears the count.
+  claim if succeeds {
+    every at, member in old @roster.members {
+      pauses = member.pauses
+        + if result is :pause(pause) and pause.to_start == @names[at] { 1 } else { 0 }
+      @roster.members[at].pauses == if (old self).has_lasted(at, time) { 0 } else { pauses }
     }
   }
 
@@ -320,6 +338,10 @@ pub fn Recovery.report(edit self, time: Duration, total: Load) -> Advice fails O
   // This step keeps the proof that a wave stops starting short.
   prove every at, member in old @roster.members {
     if is_settled and member.state is :starting(_) { @roster.members[at].state is :running(_) }
+  }
+
+  prove every at, member in old @roster.members {
+    @roster.members[at].pauses == if (old self).has_lasted(at, time) { 0 } else { member.pauses }
   }
 
   if total > @settings.limit { return @relieve(total) }
@@ -399,6 +421,19 @@ pub fn Recovery.state(self, name: Str) -> State? {
 // waiting.
 pub fn Recovery.why(self, name: Str) -> Reason? {
   claim (result is none) == (@state(name) != :waiting)
+  claim if result is some(reason) and @positions.get(name) is some(at) {
+    needs = @roster.members[at].needs
+    short = shortfall(@roster, @learner.forecast, @outlook(0), at)
+    match reason {
+      :needs(missing) => any i, need in needs {
+        @names[need] == missing
+          and @roster.members[need].state is not :running(_)
+          and every earlier in needs[..i] { @roster.members[earlier].state is :running(_) }
+      }
+      :short_by(amount) => @roster.is_ready(at) and amount == short > 0
+      :in_line => @roster.is_ready(at) and short <= 0
+    }
+  }
 
   at = try @positions.get(name)
   member = @roster.members[at]
@@ -497,6 +532,7 @@ fn Recovery.observe(edit self, total: Load, is_sound: Bool) {
   claim if @is_settling() { @undos == old @undos } else { @undos.is_empty() and not @is_stopping }
   claim @now == old @now and @roster.normal_sum() == (old @roster).normal_sum()
   claim @roster.has_same_waves(old @roster)
+  claim every at, member in old @roster.members { @roster.members[at].pauses == member.pauses }
   claim if not @is_settling() { @roster.is_settled() }
   claim if is_sound and not @is_settling() { @other_loads.last()?.amount == @learner.other_load }
   claim is_sound or (identical(@learner, old @learner) and @other_loads == old @other_loads)
@@ -586,25 +622,52 @@ fn Recovery.release_wave(edit self, total: Load) -> Advice {
   claim (result is :finished)
     == every member in old @roster.members { member.state is not :waiting }
 
-  // It's stuck only if nobody who's ready would have room after every surge had faded.
+  // A pause is the planner's, so it frees just enough for the first who's in line.
+  claim if result is :pause(pause) {
+    plan_way(old @roster, old @learner.forecast, (old self).outlook(total))
+        is :pause(paused, to_start)
+      and pause.names == paused.map(at => @names[at])
+      and pause.to_start == @names[to_start]
+  }
+
+  claim if result is :pause(pause) {
+    @positions.get(pause.to_start) is some(to_start) and every at in 0..@names.size {
+      if pause.names.has(@names[at]) { (old @roster).may_pause(at, to_start) }
+    }
+  }
+
+  claim every at, member in old @roster.members {
+    is_given_way = result is :pause(pause) and pause.to_start == @names[at]
+    @roster.members[at].pauses == member.pauses + (if is_given_way { 1 } else { 0 })
+      and (not is_given_way or member.state is :waiting)
+  }
+
+  // It's stuck only if nobody who's ready would have room after every surge had faded, or is owed
+  // way.
   spec eventual = (old @settings).limit
     - (old @settings).reserve
     - (old self).outlook(total).lowest_other
     - (old @roster).normal_sum()
   claim if result is :stuck {
     every at in 0..@names.size {
-      if @roster.is_ready(at) { room_for(@roster, @learner.forecast, at, @now) > eventual }
+      if @roster.is_ready(at) {
+        room_for(@roster, @learner.forecast, at, @now) > eventual + @roster.spare_for(at)
+      }
     }
   }
 
-  // It waits only for someone who would have room then, and hasn't now.
+  // It waits only for someone who would have room then, and hasn't now, or who is owed way and
+  // wouldn't fit at once whoever was paused.
   claim if result is :wait {
     base = max(total, @learner.other_load + @roster.normal_sum() + @learner.forecast.fading(@now))
+    at_once = @settings.limit - @settings.reserve - base
+    loads = expected_loads(@roster, @learner.forecast, @now)
     any at in 0..@names.size {
+      peak = room_for(@roster, @learner.forecast, at, @now)
       @roster.is_ready(at)
-        and @settings.limit - @settings.reserve - base
-          < room_for(@roster, @learner.forecast, at, @now)
-          <= eventual
+        and (at_once < peak <= eventual
+          or (eventual < peak <= eventual + @roster.spare_for(at)
+            and peak > at_once + @roster.spare_of(loads, at, @names.size)))
     }
   }
 
@@ -621,6 +684,8 @@ fn Recovery.release_wave(edit self, total: Load) -> Advice {
 }
 
 fn Recovery.make_way(edit self, outlook: Outlook) -> Advice {
+  proved require @roster.is_settled()
+
   match plan_way(@roster, @learner.forecast, outlook) {
     :stuck => :stuck
     :wait => :wait
@@ -639,6 +704,7 @@ fn Recovery.relieve(edit self, total: Load) -> Advice {
   proved require total > @settings.limit
   claim identical(@settings, old @settings) and @names == old @names
   claim result is :undo(_) | :overloaded | :wait
+  claim every at, member in old @roster.members { @roster.members[at].pauses == member.pauses }
   claim @has_followed(old @roster, result)
   claim @now == old @now
   claim @changed_at == if result is :undo(_) { @now } else { old @changed_at }

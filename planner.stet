@@ -73,6 +73,13 @@ fn headroom(roster: Roster, forecast: Forecast, outlook: Outlook) -> Room {
 // How much higher the ceiling would have to be for a consumer to have room or be owed way. It's 0
 // or less if it needn't be.
 pub fn shortfall(roster: Roster, forecast: Forecast, outlook: Outlook, at: Size) -> Int {
+  claim result
+    == room_for(roster, forecast, at, outlook.now)
+      + outlook.lowest_other
+      + roster.normal_sum()
+      - roster.spare_for(at)
+      - outlook.ceiling
+
   room_for(roster, forecast, at, outlook.now)
     - headroom(roster, forecast, outlook).eventual
     - roster.spare_loads()[at]
@@ -104,12 +111,13 @@ pub fn plan_wave(roster: Roster, forecast: Forecast, outlook: Outlook) -> Plan {
     every j in 0..i { result.starts[j].at < result.starts[i].at }
   }
 
-  // Nobody gets ahead of a consumer that's ready and has room, and the first of those waits only
-  // until it fits.
+  // Nobody gets ahead of a consumer that's ready and has room or is owed way, and the first of
+  // those waits only until it has room and fits.
   spec eventual = outlook.ceiling - outlook.lowest_other - roster.normal_sum()
   claim every start in result.starts {
     every at in 0..start.at {
-      if roster.is_ready(at) and room_for(roster, forecast, at, outlook.now) <= eventual {
+      if roster.is_ready(at)
+          and room_for(roster, forecast, at, outlook.now) <= eventual + roster.spare_for(at) {
         result.starts.any(earlier => earlier.at == at)
       }
     }
@@ -120,12 +128,13 @@ pub fn plan_wave(roster: Roster, forecast: Forecast, outlook: Outlook) -> Plan {
       + max(outlook.measured, outlook.other + roster.normal_sum() + forecast.fading(outlook.now))
   claim if result.starts.is_empty() and roster.is_settled() {
     every at in 0..roster.members.size {
-      if roster.is_ready(at) and room_for(roster, forecast, at, outlook.now) <= eventual {
+      if roster.is_ready(at)
+          and room_for(roster, forecast, at, outlook.now) <= eventual + roster.spare_for(at) {
         any first in 0..=at {
           roster.is_ready(first)
-            and outlook.ceiling - result.peak
+            and min(outlook.ceiling - result.peak, eventual)
               < room_for(roster, forecast, first, outlook.now)
-              <= eventual
+              <= eventual + roster.spare_for(first)
         }
       }
     }
@@ -138,6 +147,52 @@ pub fn plan_wave(roster: Roster, forecast: Forecast, outlook: Outlook) -> Plan {
 
 // What to do when no wave can start.
 pub fn plan_way(roster: Roster, forecast: Forecast, outlook: Outlook) -> Way {
+  spec eventual = outlook.ceiling - outlook.lowest_other - roster.normal_sum()
+  spec at_once = outlook.ceiling
+    - max(outlook.measured, outlook.other + roster.normal_sum() + forecast.fading(outlook.now))
+  spec loads = expected_loads(roster, forecast, outlook.now)
+
+  claim (result is :stuck) == every at in 0..roster.members.size {
+    if roster.is_ready(at) {
+      room_for(roster, forecast, at, outlook.now) > eventual + roster.spare_for(at)
+    }
+  }
+
+  // It waits if the first who's in line has room, or wouldn't fit at once whoever was paused.
+  claim if result is :wait {
+    any at in 0..roster.members.size {
+      peak = room_for(roster, forecast, at, outlook.now)
+      roster.is_ready(at)
+        and peak <= eventual + roster.spare_for(at)
+        and (peak <= eventual or peak > at_once + roster.spare_of(loads, at, roster.members.size))
+        and every earlier in 0..at {
+          if roster.is_ready(earlier) {
+            room_for(roster, forecast, earlier, outlook.now) > eventual + roster.spare_for(earlier)
+          }
+        }
+    }
+  }
+
+  // A pause is for the first who's in line, and only if it has no room.
+  claim if result is :pause(_, to_start) {
+    roster.is_ready(to_start)
+      and roster.members[to_start].pauses < 3
+      and room_for(roster, forecast, to_start, outlook.now) > eventual
+      and every earlier in 0..to_start {
+        if roster.is_ready(earlier) {
+          room_for(roster, forecast, earlier, outlook.now) > eventual + roster.spare_for(earlier)
+        }
+      }
+  }
+
+  claim if result is :pause(paused, to_start) {
+    peak = room_for(roster, forecast, to_start, outlook.now)
+    not paused.is_empty()
+      and roster.is_whole_pause(paused)
+      and (every at in paused { roster.may_pause(at, to_start) })
+      and roster.frees_just_enough(paused, loads, peak - at_once, peak - eventual)
+  }
+
   room = headroom(roster, forecast, outlook)
   first = roster.first_in_line(room.eventual, at => room_for(roster, forecast, at, outlook.now))
     else return :stuck

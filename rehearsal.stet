@@ -22,6 +22,10 @@ pub fn rehearse(
     outlook.ceiling == from.ceiling and outlook.other == from.other
   }
 
+  claim before plan_way(_, _, outlook) {
+    outlook.ceiling == from.ceiling and outlook.other == from.other
+  }
+
   var now = from.now, finish = from.now
   loop {
     invariant agree(roster, forecast.model.statuses())
