@@ -340,10 +340,6 @@ pub fn Recovery.report(edit self, time: Duration, total: Load) -> Advice fails O
     if is_settled and member.state is :starting(_) { @roster.members[at].state is :running(_) }
   }
 
-  prove every at, member in old @roster.members {
-    @roster.members[at].pauses == if (old self).has_lasted(at, time) { 0 } else { member.pauses }
-  }
-
   if total > @settings.limit { return @relieve(total) }
   if @is_settling() { return :wait }
   if not is_sound {

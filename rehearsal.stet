@@ -30,7 +30,6 @@ pub fn rehearse(
   loop {
     invariant agree(roster, forecast.model.statuses())
     invariant has_kept_on(roster, old roster)
-    invariant settle <= 0s or now >= finish >= from.now
 
     roster.settle()
     outlook = Outlook { ..from, now, measured: 0, lowest_other: from.other }

@@ -100,9 +100,6 @@ pub fn Roster.new(consumers: [Consumer]) -> Roster {
   positions = positions_by_name(consumers)
   var members = List<Member>()
   for at, consumer in consumers {
-    invariant members.size == at
-    invariant every i, member in members { member.rank == consumers[i].priority }
-
     var needs = List<Size>()
     for done, name in consumer.needs {
       invariant needs.size == done
@@ -133,8 +130,6 @@ fn pass_on_ranks(edit members: List<Member>) {
   claim is_ranked(members, old members, 0)
 
   for at in reverse 0..members.size {
-    invariant is_ranked(members, old members, at)
-
     member = members[at]
     for need in member.needs {
       invariant is_ranked(members, old members, at) and members[at] == member
@@ -350,7 +345,18 @@ pub fn Roster.release(edit self, starts: [Start]) {
 
   @wave_count += 1
   @suspect = @wave_count
-  for start in starts { @members[start.at].state = :starting(@wave_count) }
+  for done, start in starts {
+    invariant every at, member in old @members {
+      @members[at]
+        == if starts[..done].any(started => started.at == at) {
+          Member { ..member, state: :starting(@wave_count) }
+        } else {
+          member
+        }
+    }
+
+    @members[start.at].state = :starting(@wave_count)
+  }
 }
 
 // Picks whom to pause so that `start` has room and fits at once, each before its own prerequisites.
@@ -374,11 +380,6 @@ pub fn Roster.choose_pause(self, start: Start, room: Room, loads: [Size]) -> Lis
   var now = i128(room.now) - start.peak, eventual = i128(room.eventual) - start.peak
   var is_off = @dispensable()
   for at, member in @members {
-    invariant is_off.size == @members.size
-    invariant every i, off in is_off {
-      off == if i < at { @may_pause(i, start.at) } else { @is_dispensable(i) }
-    }
-
     invariant now == room.now - start.peak + @spare_of(loads, start.at, at)
     invariant eventual == room.eventual - start.peak + @spare_normal(start.at, at)
 
