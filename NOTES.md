@@ -1,7 +1,12 @@
 # Notes
 
 ## Open questions about the spec
-None.
+- **Should a pause allow for how much its consumer's peak will grow before it can start?** It
+  doesn't, since it has to name nobody who could stay on. But the start comes a settling time later,
+  and a peak grows with time off. If it grows by more than the pause left over, all three pauses are
+  used up, the paused return, and the consumer stays off. That took a consumer 1,000 times the size
+  of those paused, off for one `buildup`: it started in 0 of 20 simulated plants, and in 20 of 20 at
+  100 times. The alternative is to choose the pause by the peak one settling time ahead.
 
 ## Rules that must always hold
 1. A wave is released only if its predicted peak fits under the limit, on top of what's measured

@@ -1,6 +1,6 @@
 // An important consumer comes late to a simulated plant, and others are paused to make way for it.
 
-import coldload { Advice, Consumer, Load, Pause, Reason, Recovery, Settings, Surge }
+import coldload { Advice, Consumer, Load, Pause, Reason, Recovery, Settings, State, Surge }
 import ../demo/plant { Plant, Truth }
 
 const certain = Surge {
@@ -253,4 +253,28 @@ test "the estimate knows that a consumer will have lost its blame by the time th
   // With its six blames, it would need 32 times its peak to return.
   estimate = recovery.estimate()
   expect estimate.left_out.is_empty() and estimate.finish > now + 90m
+}
+
+// This pins down an open question in NOTES.md, and the way round it that README.md gives.
+test "a peak that's still growing can use up the pauses, unless it's listed as long off" {
+  (already_off, count, state): (Duration, Int, State) = each((0s, 3, :waiting), (100h, 1, :running))
+  large = Consumer { ..x, normal: 100_000, already_off }
+  lamps = List.filled_by(200, i => Consumer { ..minor("{i}", 100), kind: "lamp" })
+  guesses: Map<Text, Surge> =
+    Map.of_pairs([("heater", certain), ("lamp", Surge { ..certain, extra: 1e-9 })])
+  var recovery = Recovery([large] + lamps, Settings { limit: 1_000_000, guesses })
+  _ = recovery.hold("x")
+  expect started(recovery.report(30m, 0)).size == 200
+  recovery.retry("x")
+
+  // It needs about 170,000 after half an hour off, and 210,000 at its full size.
+  recovery.set_limit(if already_off == 0s { 180_000 } else { 220_000 })
+  var paused = 0
+  for step in 1..=6 {
+    total = lamps.count(lamp => recovery.state(lamp.name) != :waiting) * 100
+      + if recovery.state("x") == :waiting { 0 } else { 200_000 }
+    if recovery.report(30m + step * 10s, total) is :pause(_) { paused += 1 }
+  }
+
+  expect paused == count and recovery.state("x") == state
 }
