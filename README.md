@@ -2,7 +2,8 @@
 Brings loads back gradually after an outage. Heaters, caches and reconnecting clients all draw far
 more than usual when they restart, and starting them together can cause a second failure. You list
 the consumers and report the measured total. The package learns how each kind surges, and tells you
-whom to start next, when you should be done, and whom to stop if there's an overload.
+whom to start next, when you should be done, and whom to stop if there's an overload or a more
+important consumer needs the room.
 
 It's a Stet package with no clock and no input or output of its own. To add it to a program:
 
@@ -15,7 +16,7 @@ fn main() {
   consumers = [
     Consumer { name: "pump", kind: "motor", normal: 200, priority: 2 },
     Consumer { name: "ward", kind: "heater", normal: 300, needs: ["pump"] },
-    Consumer { name: "shop", kind: "heater", normal: 100, priority: 3 },
+    Consumer { name: "shop", kind: "heater", normal: 100, priority: 3, pausable: true },
   ]
 
   var recovery = Recovery(consumers, Settings { limit: 3000 })
@@ -45,9 +46,10 @@ you want overloads handled. demo/main.stet is a whole recovery of a simulated to
 |-|-|
 | `Recovery(consumers, settings)` | Begins with everyone waiting. It refuses a repeated name, an unknown prerequisite, a cycle, or a guess for a kind that nobody has. |
 | `report(time, total)` | Learns from a reading, and advises. It refuses a time that's earlier than the last. |
-| `estimate()` | When the last consumer should be running, and who isn't expected to fit. It's rough until each kind has been seen. |
+| `estimate()` | When the last consumer should be running, and who is expected to be off then. That includes anyone on who would be paused and not return. It's rough until each kind has been seen. |
 | `undo_order()` | The waves that are on, in the order that an overload would undo them. |
 | `state(name)` | `:waiting`, `:starting`, `:running` or `:held`. |
+| `why(name)` | Why a consumer is waiting, by the latest report and the present limit. It's `:needs(name)` with its first prerequisite that isn't running, or else `:short_by(amount)` with the least rise in the limit that would give it room or have it owed way, or else `:in_line`. It's none unless the consumer is listed and waiting. |
 | `hold(name)`, `retry(name)` | Takes out a consumer that has failed, and puts it back. `hold` returns the dependents that you have to stop. |
 | `set_limit(limit)` | Changes the limit, as when more supply comes back. |
 | `learned()` | What's believed about each kind. It can be the `guesses` for the next outage. If you save it, keep every field. |
@@ -67,7 +69,7 @@ which normal loads are 100 or more. Priority 1 goes before priority 2.
 A consumer has *room* if its prerequisites are running, and its predicted peak fits under the limit,
 less the reserve, beside the normal loads that are on and the unlisted load. That load is taken at
 its lowest within the `patience`, with an allowance for noise. The recovery is `:stuck` when nobody
-who's waiting has room.
+who's waiting has room, or is [owed way](#making-way) with its prerequisites running.
 
 So if nobody is held and the readings are sound, everyone comes back when the limit holds the
 reserve, the unlisted load, all the normal loads and the largest *predicted* surge of any one
@@ -78,10 +80,31 @@ end `:stuck`,** with a few left off:
   the fault was another's. `retry` clears that. So does being on without a break for `settle` plus
   an hour, and it then takes no blame until it starts again, though it's undone in the same order.
   So **an overload that takes longer than that to come can repeat.**
-- Consumers go in order of priority, and no room is kept for a large one that comes late.
+- Consumers go in order of priority, and no room is kept for a large one that comes late, though
+  pausable ones make way for it.
 - The package can't know whether a held consumer ever ran, so a spell on that ended with its being
   held counts as time off. After `retry`, one that really ran gets more room than it needs. The
   dependents that the hold stopped keep the credit for their time on, as undone consumers do.
+
+## Making way
+List a consumer as `pausable` if it may be stopped for a more important one. A consumer's *rank* is
+the most important priority among its own and those of all that need it, directly or not. It *may be
+paused* for X if it's running and pausable, its rank is less important than X's, and everyone on
+that needs it may be paused for X too.
+
+A waiting X is *owed way* if its predicted peak is too large for it to have room, but wouldn't be
+with all of those off. It then holds back those who are later in the start order. Once it's first in
+line, its prerequisites are running and a pause would let it fit at once, the advice is
+`:pause(Pause { names, to_start })`. Stop `names` in that order, and go on reporting.
+- The earliest in the start order get the first chance to stay on.
+- **Don't start `to_start` yet.** A later report does that, after the settling time. An overload in
+  that time doesn't count on the paused load leaving.
+- The paused go back to waiting, with the credit for their time on and no new blame. **They return
+  only if they have room,** and the estimate says who won't.
+- After three pauses for X, it's no longer owed way. That count is cleared just as blame is.
+- A pause frees only what X needs at that moment. So **a consumer whose peak is still growing with
+  its time off can use up its pauses without starting,** if it's far larger than those paused. To
+  prevent that, list it with an `already_off` of many times its `buildup`.
 
 ## When the meter fails
 A reading is *faulty* if either of these holds:
@@ -89,10 +112,10 @@ A reading is *faulty* if either of these holds:
 - It hasn't changed at all since the report that released the older of the two newest waves that are
   on. A wave with no normal load on is skipped.
 
-A faulty reading teaches nothing and starts nobody. The advice is `:meter_fault`, unless it's
-`:finished`, or `:wait` within the settling time. A reading over the limit is handled as an overload
-even if it's faulty, and the estimate supposes that the meter will work. The first sound reading
-carries on by itself. The check has limits:
+A faulty reading teaches nothing, and starts and pauses nobody. The advice is `:meter_fault`, unless
+it's `:finished`, or `:wait` within the settling time. A reading over the limit is handled as an
+overload even if it's faulty, and the estimate supposes that the meter will work. The first sound
+reading carries on by itself. The check has limits:
 - **Normal loads that are listed at over twice the truth, or a very coarse meter, can stall a
   recovery,** since true readings then look faulty. So can consumers that failed to start, until you
   `hold` them.
@@ -121,7 +144,9 @@ teach that its kind has little surge, unless the guess is certain. A hold doesn'
 
 With 100,000 consumers of 20 kinds, a report took about 65 ms. An estimate's work grows with the
 consumers times the waves. It took 0.1 s with plenty of room, 6 s under a tight limit, and 20 s with
-a `settle` of 1s as well, so in a large plant don't ask for one at every wave.
+a `settle` of 1s as well, so in a large plant don't ask for one at every wave. It also grows with
+the pauses, and took 50 s with 1,000 consumers owed way. In a recovery that paused 98,000 at once,
+the slowest report took about 0.25 s. A call of `why` took 1 ms.
 
 ## What's proved
 These hold for any readings and settings, and whatever has been learned.
@@ -129,16 +154,18 @@ These hold for any readings and settings, and whatever has been learned.
   room predicted for each new consumer, which is at least its normal load. It counts that on top of
   the reading, and also on top of the estimated unlisted load, the running consumers' normal loads
   and their predicted fading surges.
-- **Nobody is started on a [faulty reading](#when-the-meter-fails),** and one changes nothing that's
-  been learned. The advice is `:meter_fault` for just the faulty readings that are settled, are
-  within the limit, and leave someone waiting. Keeping track of which waves came after the reading
-  last changed is only tested, and so is the learning from a faulty reading that causes an undo.
-- **The forecast knows who is on,** and since when, through every start, undo, hold and new fit. A
-  consumer's first time off includes its `already_off`. The sizes of the surges that it works out
-  from that are only tested, and so is the room after a hold.
+- **Nobody is started or paused on a [faulty reading](#when-the-meter-fails),** and one changes
+  nothing that's been learned. The advice is `:meter_fault` for just the faulty readings that are
+  settled, are within the limit, and leave someone waiting. Keeping track of which waves came after
+  the reading last changed is only tested, and so is the learning from a faulty reading that causes
+  an undo.
+- **The forecast knows who is on,** and since when, through every start, pause, undo, hold and new
+  fit. A consumer's first time off includes its `already_off`. The sizes of the surges that it works
+  out from that are only tested, and so is the room after a hold.
 - **Prerequisites come first.** Nobody is starting or running unless all the prerequisites that it
-  lists are running, and came on in earlier waves, at least `settle` before it. Nothing starts
-  within `settle` of a wave, an undo, or the last report before the hold of a consumer that was on.
+  lists are running, and came on in earlier waves, at least `settle` before it. Nobody is started
+  or paused within `settle` of a wave, a pause, an undo, or the last report before the hold of a
+  consumer that was on.
 - **Each listed consumer has one state,** and none is left out or made up. A report turns on or off
   just the consumers that it names, and only starts ones that were waiting. `hold` names just the
   others that it stops, and `retry` changes only the consumer that it's given.
@@ -148,15 +175,29 @@ These hold for any readings and settings, and whatever has been learned.
   starting, unless nothing is on, or load that was undone within the last `settle` covers the
   excess. The amount of that load is only tested. No other reading undoes anything.
 - **A consumer with [room](#who-comes-back) isn't passed over** for one that's later in the start
-  order. The recovery is `:stuck` only if nobody has room, and `:finished` only if nobody is
-  waiting. On a sound, settled reading, it waits only if someone with room doesn't fit yet. That the
-  start order follows the priorities, and that each wait ends, are only tested.
+  order, and nor is one that's owed way and has its prerequisites running. The recovery is `:stuck`
+  only if there's nobody of either sort, and `:finished` only if nobody is waiting. On a sound,
+  settled reading, it waits only if someone with room doesn't fit yet, or someone who's owed way
+  wouldn't yet with any pause. That the start order follows the priorities, and that each wait ends,
+  are only tested.
+- **Only those who [may be paused](#making-way) are,** so each is pausable and of a less important
+  rank than the one that it makes way for. That one has no room, its prerequisites are running, and
+  nobody ahead of it could start or be waited for. The paused are named in reverse start order, and
+  everyone else keeps their wave.
+- **A pause is predicted to give that one room and let it fit at once,** and names nobody who could
+  stay on with its prerequisites. Which of several such sets is chosen is only tested, and so is
+  that the consumer then starts.
+- **There are at most three pauses for a consumer,** until it's retried or has been on for `settle`
+  plus an hour. A pause changes nobody's blame, and is never counted as load that's leaving.
+- **`why` gives the first reason that applies,** and its amount is just what the predicted peak
+  lacks with all who may be paused off, or with nobody off after three pauses.
 - **Blame builds up, and wears off.** The first undo after a wave is blamed on that wave, and a
   consumer's room doubles from its second blame on, until no limit holds it. Whoever has been on for
   `settle` plus an hour has no blame, old or new, and only that and `retry` forgive. That this ends
   the tries of a consumer that keeps overloading within the hour is only tested.
 - **The estimate** plans within the limit, less the reserve. It leaves out whoever is held, and
-  nobody who's on. Its finish, and who else it leaves out, are only tested.
+  nobody who's on, unless it's pausable and one of a more important rank is waiting. Its finish, and
+  who else it leaves out, are only tested.
 
 ## What's only tested
 - That the predictions are good, of the surges and of the unlisted load. That includes which
@@ -170,6 +211,8 @@ These hold for any readings and settings, and whatever has been learned.
 - That a valid list is accepted and a bad one refused, and that `undo_order()` is right.
 - That a wave takes at most half of the headroom, and that room is kept for a consumer whose
   prerequisite is starting.
+- That one who's owed way holds others back while its prerequisites come up. The pauses, the reasons
+  and the estimate are compared with a slow model of the rules.
 
 The proofs cover the calls that return. Indexes and arithmetic that the compiler couldn't prove safe
 are checked at run time. Generated tests try them with extreme loads, times and guesses.
