@@ -1,12 +1,10 @@
 # Notes
 
 ## Open questions about the spec
-- **Should a pause allow for how much its consumer's peak will grow before it can start?** It
-  doesn't, since it has to name nobody who could stay on. But the start comes a settling time later,
-  and a peak grows with time off. If it grows by more than the pause left over, all three pauses are
-  used up, the paused return, and the consumer stays off. That took a consumer 1,000 times the size
-  of those paused, off for one `buildup`: it started in 0 of 20 simulated plants, and in 20 of 20 at
-  100 times. The alternative is to choose the pause by the peak one settling time ahead.
+- **Should `most` also limit the room that blame asks for?** It doesn't. From its second blame on, a
+  consumer needs twice its capped peak each time, so it can be left off though there's room for its
+  `most`. Otherwise one whose `most` is listed too low would overload the supply and be tried again
+  forever, against rule 6. The cost is that one blamed for another's overloads needs a `retry`.
 
 ## Rules that must always hold
 1. A wave is released only if its predicted peak fits under the limit, on top of what's measured
@@ -18,7 +16,7 @@
    has *room* if it's waiting, its prerequisites are running, and its predicted peak fits under the
    limit, less the reserve, beside the normal loads that are on and the lowest unlisted load within
    the patience. That peak has the margins below, for doubt and for blame, so a consumer that would
-   really fit may have no room.
+   really fit may have no room. But see rule 12.
 6. A bad guess is corrected by the readings, and so is what a frozen meter taught. A consumer that
    overloads within an hour of each start isn't tried forever.
 7. Nobody is started or paused on a faulty reading. README.md says which readings those are.
@@ -26,8 +24,11 @@
 9. Nobody is paused unless it's pausable, and of a less important rank than the one that it makes
    way for. A consumer's *rank* is the most important priority among its own and those of all that
    need it, directly or not.
-10. A pause is predicted to let that one fit, and names nobody who could stay on.
+10. A pause is predicted to let that one fit with its *later peak*, which is its peak as it will be
+    two settling times on, and names nobody who could stay on.
 11. Without `retry`, the pauses for a consumer that never starts come to an end.
+12. Doubt about a surge never keeps a consumer off if there's room for its `most`. Before any
+    doubling for blame, its predicted peak is no more than that.
 
 ## Other rules that a user would notice
 - Within a priority, the largest normal load goes first. A prerequisite that would come too late
@@ -42,8 +43,14 @@
 - A rank counts everyone who's listed, even a dependent that's held.
 - Only a running consumer may be paused, so `why` doesn't count on one that's still starting, or on
   its prerequisites.
-- A pause waits until it would let its consumer fit at once. Of those who may be paused, the
-  earliest in the start order get the first chance to stay on.
+- A pause waits until it would let its consumer's later peak fit at once. Of those who may be
+  paused, the earliest in the start order get the first chance to stay on.
+- Who has room or is owed way goes by the present peak. So one whose later peak wouldn't fit after
+  any pause still holds others back, until its present peak has outgrown the room too.
+- A doubtful peak can fall with time off. The later peak is used even then, and nobody is paused if
+  it would fit as things are.
+- A later peak has the same `most` and blame as the present one. The headroom, and what the paused
+  are expected to free, are as at the report.
 - A predicted surge gets a tenth extra. Unlisted load counts as the highest that it's been over
   its last three settled readings, plus three times the meter's noise.
 - Overload undoes as many whole waves as are expected to free the excess. Load that was undone
