@@ -194,6 +194,12 @@ pub fn Recovery.new(consumers: [Consumer], take settings: Settings) -> Recovery 
     if not kinds.has(kind) { fail ListError.unused_guess(kind) }
   }
 
+  for consumer in consumers {
+    if consumer.most is some(most) and most < consumer.normal {
+      fail ListError.most_below_normal(consumer.name)
+    }
+  }
+
   guesses = kinds.map((kind, _) => settings.guesses.get(kind) else Surge {})
   Recovery {
     settings,

@@ -19,6 +19,8 @@ pub data Consumer {
   already_off: Duration where it >= 0s = 0s,
   // Whether it may be stopped for a while, to make way for a more important consumer.
   pausable: Bool = false,
+  // The most that it can ever draw, if that's known. It can't be less than the normal load.
+  most: Load? = none,
 }
 
 pub type ListError =
@@ -28,6 +30,7 @@ pub type ListError =
   | cycle(List<Text>)
   // There's a guess for this kind, but no consumer of it.
   | unused_guess(Text)
+  | most_below_normal(Text)
 
 ListError is Shown {
   fn text(self) -> Text {
@@ -36,6 +39,7 @@ ListError is Shown {
       :unknown_prerequisite(name, need) => "{name} needs {need}, which isn't listed"
       :cycle(names) => "these prerequisites form a cycle: {names.join(", ")}"
       :unused_guess(kind) => "there's a guess for the kind {kind}, which no consumer has"
+      :most_below_normal(name) => "the most that {name} can draw is less than its normal load"
     }
   }
 }
