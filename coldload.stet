@@ -750,12 +750,13 @@ fn Recovery.relieve(edit self, total: Load) -> Advice {
 
 // The rest is only for claims.
 
-// Whether a consumer is waiting, with the load, the time off and the prerequisites that it lists.
+// Whether a consumer is waiting, with the loads, the time off and the prerequisites that it lists.
 spec fn Recovery.begins_with(self, consumer: Consumer) -> Bool {
   at = @positions.get(consumer.name) else return false
   member = @roster.members.get(at) else return false
   member.state is :waiting
     and member.normal == consumer.normal
+    and member.most == consumer.most
     and member.pausable == consumer.pausable
     and @roster.has_rank_from(at, consumer.priority)
     and @since(at) == -consumer.already_off

@@ -26,11 +26,12 @@ pub data Plan { starts: List<Start>, peak: Int }
 pub type Way = pause(List<Size>, Size) | wait | stuck
 
 // The room that a consumer needs if it starts now. Being blamed for one overload may be bad luck.
-// After that it needs twice as much each time, so one that draws far more than it's listed for
-// stops being tried.
+// After that it needs twice as much each time, even beyond its `most`, so one that draws far more
+// than it's listed for stops being tried.
 pub fn room_for(roster: Roster, forecast: Forecast, at: Size, now: Duration) -> Size {
   spec blames = roster.members[at].times_blamed
-  spec peak = forecast.peak(at, roster.members[at].normal, now)
+  spec uncapped = forecast.peak(at, roster.members[at].normal, now)
+  spec peak = min(uncapped, roster.members[at].most else uncapped)
 
   claim result >= peak and result >= roster.members[at].normal
   claim if blames <= 1 { result == peak }
@@ -43,6 +44,7 @@ pub fn room_for(roster: Roster, forecast: Forecast, at: Size, now: Duration) -> 
 
   member = roster.members[at]
   var room = forecast.peak(at, member.normal, now)
+  if member.most is some(most) { room = min(room, most) }
   for blamed in 1..member.times_blamed {
     invariant if blamed == 1 {
       room == peak

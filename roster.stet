@@ -21,6 +21,7 @@ pub fn State.is_on(self) -> Bool { self is :starting(_) | :running(_) }
 
 pub data Member {
   normal: Load,
+  most: Load? = none,
   needs: List<Size>,
   // The most important priority among its own and those of all that need it, directly or not.
   rank: Int = 1,
@@ -61,6 +62,7 @@ pub type Roster {
     }
   }
 
+  claim every member in @members { member.most is not some(most) or most >= member.normal }
   claim @suspect == 0 or @suspect == @wave_count
   claim every method except [release, undo, forgive] { @suspect == old @suspect }
 
@@ -87,6 +89,7 @@ pub fn Roster.new(consumers: [Consumer]) -> Roster {
         and member.times_blamed == 0
         and member.pauses == 0
         and member.normal == consumers[at].normal
+        and member.most == consumers[at].most
         and member.pausable == consumers[at].pausable
         and member.needs.size == consumers[at].needs.size
         and every i, need in member.needs { consumers[need].name == consumers[at].needs[i] }
@@ -112,8 +115,9 @@ pub fn Roster.new(consumers: [Consumer]) -> Roster {
       needs.push(need)
     }
 
-    rank = consumer.priority
-    members.push(Member { normal: consumer.normal, needs, rank, pausable: consumer.pausable })
+    Consumer { normal, most, priority, pausable, .. } = consumer
+    if most is some(amount) and amount < normal { panic("the list has been checked") }
+    members.push(Member { normal, most, needs, rank: priority, pausable })
   }
 
   pass_on_ranks(edit members)
@@ -773,6 +777,7 @@ spec fn Roster.wave_of(self, at: Int) -> Int { @members.get(at)?.state.wave() el
 pub spec fn Roster.has_same_listing(self, before: Roster) -> Bool {
   @members.size == before.members.size and every at, member in before.members {
     @members[at].normal == member.normal
+      and @members[at].most == member.most
       and @members[at].needs == member.needs
       and @members[at].rank == member.rank
       and @members[at].pausable == member.pausable

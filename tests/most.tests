@@ -1,6 +1,7 @@
 // Consumers that are listed with the most that they can draw.
 
-import coldload { Consumer, Load, Recovery, Settings, Surge }
+import coldload { Advice, Consumer, Load, Recovery, Settings, Surge, Wave }
+import ../demo/plant { Plant, Truth }
 
 const certain = Surge {
   extra: 1.0,
@@ -39,4 +40,86 @@ test "every other refusal comes before that of a most" {
 test "a most may equal the normal load" {
   normal = each(0, 100)
   expect unknown([heater("a", normal, normal)], 7000).state("a") == :waiting
+}
+
+const hospital = Consumer { name: "hospital", kind: "hospital", normal: 1000, most: 1800 }
+
+fn heaters(count: Size, most: Load?) -> List<Consumer> {
+  List.filled_by(count, i => heater("h{i + 1}", 100, most))
+}
+
+fn starts(names: List<Text>, peak: Load) -> Advice { :start(Wave { names, peak }) }
+
+// A surge is rounded up, so a peak may be a little more than the exact one.
+fn is_start(advice: Advice, names: List<Text>, peak: Load) -> Bool {
+  advice is :start(wave) and wave.names == names and (wave.peak - peak).abs() <= 3
+}
+
+test "a consumer of an unknown kind starts if there's room for its most" {
+  var recovery = unknown([hospital], each(7000, 1800))
+  expect recovery.report(10h, 0) == starts(["hospital"], 1800)
+}
+
+test "without room for its most, or without a most, it stays off" {
+  (most, limit, short): (Load?, Load, Int) = each((1800, 1799, 1), (none, 7000, 600))
+  var recovery = unknown([Consumer { ..hospital, most }], limit)
+  expect recovery.report(10h, 0) == :stuck and recovery.why("hospital") == :short_by(short)
+  expect recovery.estimate().left_out == ["hospital"]
+  recovery.set_limit(limit + short)
+  expect recovery.why("hospital") == :in_line and recovery.estimate().left_out.is_empty()
+}
+
+test "the peak is the smaller of the most and the prediction" {
+  (most, time, peak): (Load, Duration, Load) =
+    each((5000, 10h, 2100), (1500, 10h, 1500), (1000, 10h, 1000), (1500, 5m, 1169))
+  var recovery = guessed([heater("x", 1000, most)], 7000)
+  expect is_start(recovery.report(time, 0), ["x"], peak)
+}
+
+test "a most makes room in a wave, and says nothing about others of its kind" {
+  (first, others, count, peak): (Load?, Load?, Size, Load) =
+    each((300, 300, 6, 1800), (300, none, 3, 1820), (none, none, 2, 1520))
+  var consumers = heaters(10, others)
+  consumers[0].most = first
+  var recovery = unknown(consumers, 4000)
+  expect is_start(recovery.report(10h, 0), consumers[..count].map(c => c.name), peak)
+}
+
+test "a hospital with a most comes back first, in a plant that nothing is known about" {
+  var plant = Plant(0.0, 0.0)
+  truth = Truth { normal: 1000.0, extra: 0.5, fade: 10m, buildup: 30m }
+  plant.add(hospital, truth)
+  for consumer in heaters(40, none) {
+    plant.add(Consumer { ..consumer, priority: 3 }, Truth { ..truth, normal: 100.0, extra: 2.0 })
+  }
+
+  plant.advance(6h)
+  var recovery = unknown(plant.listed, 7000)
+  while plant.now <= 6h + 30m {
+    advice = recovery.report(plant.now, plant.read_meter())
+    if plant.now == 6h { expect is_start(advice, ["hospital", "h1", "h2"], 3320) }
+    plant.follow(advice)
+    expect plant.true_total() <= 7000.0
+    plant.advance(10s)
+  }
+
+  expect plant.listed.all(consumer => recovery.state(consumer.name) == :running)
+}
+
+test "a consumer that overloads at each start is given up on, whatever its most says" {
+  var recovery = unknown([hospital], 7200), time = 10h
+  for peak in [1800, 1800, 3600, 7200] {
+    expect recovery.report(time, 0) == starts(["hospital"], peak)
+    expect recovery.report(time + 1s, 9000) == :undo(["hospital"])
+
+    // Nothing starts on a limit of 0, while the readings show that the load has gone.
+    recovery.set_limit(0)
+    for minute in 1..=3 { expect recovery.report(time + minute * 1m, 0) == :stuck }
+    recovery.set_limit(7200)
+    time += 1h
+  }
+
+  expect recovery.report(time, 0) == :stuck and recovery.why("hospital") == :short_by(7200)
+  recovery.retry("hospital")
+  expect recovery.report(time, 0) == starts(["hospital"], 1800)
 }

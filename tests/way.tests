@@ -92,6 +92,24 @@ test "just enough is paused for a late consumer, and comes back behind it" {
   expect trial.recovery.why("x") is none
 }
 
+test "less is paused for a consumer with a most" {
+  var trial = trial_of([Consumer { ..x, most: 1900 }, a, b, c], 2950)
+  expect trial.step() == pauses(["c"])
+  expect trial.step() is :start(wave) and wave.names == ["x"] and (wave.peak - 2800).abs() <= 3
+}
+
+test "nobody is paused for a consumer that has room for its most" {
+  var trial = trial_of([Consumer { ..x, most: 1700 }, a, b, c], 2950)
+  expect trial.step() is :start(wave) and wave.names == ["x"] and (wave.peak - 2900).abs() <= 3
+  expect ["a", "b", "c"].all(name => trial.recovery.state(name) == :running)
+}
+
+test "with nobody pausable, a consumer is short by just what its most lacks" {
+  others = [a, b, c].map(consumer => Consumer { ..consumer, pausable: false })
+  var trial = trial_of([Consumer { ..x, most: 1900 }] + others, 2950)
+  expect trial.step() == :stuck and is_short_by(trial.recovery.why("x"), 150)
+}
+
 test "nobody is paused unless it's pausable and less important" {
   consumers: List<Consumer> = each(
     [x, a, b, c].map(consumer => Consumer { ..consumer, pausable: false }),
