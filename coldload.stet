@@ -14,7 +14,7 @@ import ./planner {
   Outlook, agree, expected_loads, is_past_probation, plan_wave, plan_way, room_for, shortfall,
 }
 import ./rehearsal { rehearse }
-import ./roster { Roster }
+import ./roster { Room, Roster }
 import ./surge
 
 pub type Load = listing.Load
@@ -626,7 +626,7 @@ fn Recovery.release_wave(edit self, total: Load) -> Advice {
 
   // A pause is the planner's, so it frees just enough for the first who's in line.
   claim if result is :pause(pause) {
-    plan_way(old @roster, old @learner.forecast, (old self).outlook(total))
+    plan_way(old @roster, old @learner.forecast, (old self).outlook(total), @settings.settle)
         is :pause(paused, to_start)
       and pause.names == paused.map(at => @names[at])
       and pause.to_start == @names[to_start]
@@ -659,17 +659,18 @@ fn Recovery.release_wave(edit self, total: Load) -> Advice {
   }
 
   // It waits only for someone who would have room then, and hasn't now, or who is owed way and
-  // wouldn't fit at once whoever was paused.
+  // whose later peak needs no pause, or wouldn't fit whoever was paused.
   claim if result is :wait {
     base = max(total, @learner.other_load + @roster.normal_sum() + @learner.forecast.fading(@now))
     at_once = @settings.limit - @settings.reserve - base
     loads = expected_loads(@roster, @learner.forecast, @now)
     any at in 0..@names.size {
       peak = room_for(@roster, @learner.forecast, at, @now)
+      later_peak = room_for(@roster, @learner.forecast, at, @now + 2 * @settings.settle)
       @roster.is_ready(at)
         and (at_once < peak <= eventual
           or (eventual < peak <= eventual + @roster.spare_for(at)
-            and peak > at_once + @roster.spare_of(loads, at, @names.size)))
+            and not @roster.is_pause_due(at, later_peak, Room { now: at_once, eventual }, loads)))
     }
   }
 
@@ -688,7 +689,7 @@ fn Recovery.release_wave(edit self, total: Load) -> Advice {
 fn Recovery.make_way(edit self, outlook: Outlook) -> Advice {
   proved require @roster.is_settled()
 
-  match plan_way(@roster, @learner.forecast, outlook) {
+  match plan_way(@roster, @learner.forecast, outlook, @settings.settle) {
     :stuck => :stuck
     :wait => :wait
     :pause(paused, to_start) => {

@@ -147,12 +147,14 @@ pub fn plan_wave(roster: Roster, forecast: Forecast, outlook: Outlook) -> Plan {
   Plan { peak: outlook.ceiling - room.now + starts.sum(start => start.peak), starts }
 }
 
-// What to do when no wave can start.
-pub fn plan_way(roster: Roster, forecast: Forecast, outlook: Outlook) -> Way {
+// What to do when no wave can start. A pause has to settle before its consumer starts, and the next
+// report may be a little late, so it allows for the peak as it will be two settling times later.
+pub fn plan_way(roster: Roster, forecast: Forecast, outlook: Outlook, settle: Duration) -> Way {
   spec eventual = outlook.ceiling - outlook.lowest_other - roster.normal_sum()
   spec at_once = outlook.ceiling
     - max(outlook.measured, outlook.other + roster.normal_sum() + forecast.fading(outlook.now))
   spec loads = expected_loads(roster, forecast, outlook.now)
+  spec later = outlook.now + 2 * settle
 
   claim (result is :stuck) == every at in 0..roster.members.size {
     if roster.is_ready(at) {
@@ -160,13 +162,16 @@ pub fn plan_way(roster: Roster, forecast: Forecast, outlook: Outlook) -> Way {
     }
   }
 
-  // It waits if the first who's in line has room, or wouldn't fit at once whoever was paused.
+  // It waits if the first who's in line has room, or if its later peak needs no pause, or wouldn't
+  // fit whoever was paused.
   claim if result is :wait {
     any at in 0..roster.members.size {
       peak = room_for(roster, forecast, at, outlook.now)
+      later_peak = room_for(roster, forecast, at, later)
       roster.is_ready(at)
         and peak <= eventual + roster.spare_for(at)
-        and (peak <= eventual or peak > at_once + roster.spare_of(loads, at, roster.members.size))
+        and (peak <= eventual
+          or not roster.is_pause_due(at, later_peak, Room { now: at_once, eventual }, loads))
         and every earlier in 0..at {
           if roster.is_ready(earlier) {
             room_for(roster, forecast, earlier, outlook.now) > eventual + roster.spare_for(earlier)
@@ -175,11 +180,13 @@ pub fn plan_way(roster: Roster, forecast: Forecast, outlook: Outlook) -> Way {
     }
   }
 
-  // A pause is for the first who's in line, and only if it has no room.
+  // A pause is for the first who's in line, and only if it's owed way.
   claim if result is :pause(_, to_start) {
     roster.is_ready(to_start)
       and roster.members[to_start].pauses < 3
-      and room_for(roster, forecast, to_start, outlook.now) > eventual
+      and eventual
+        < room_for(roster, forecast, to_start, outlook.now)
+        <= eventual + roster.spare_for(to_start)
       and every earlier in 0..to_start {
         if roster.is_ready(earlier) {
           room_for(roster, forecast, earlier, outlook.now) > eventual + roster.spare_for(earlier)
@@ -188,7 +195,7 @@ pub fn plan_way(roster: Roster, forecast: Forecast, outlook: Outlook) -> Way {
   }
 
   claim if result is :pause(paused, to_start) {
-    peak = room_for(roster, forecast, to_start, outlook.now)
+    peak = room_for(roster, forecast, to_start, later)
     not paused.is_empty()
       and roster.is_whole_pause(paused)
       and (every at in paused { roster.may_pause(at, to_start) })
@@ -200,7 +207,9 @@ pub fn plan_way(roster: Roster, forecast: Forecast, outlook: Outlook) -> Way {
     else return :stuck
   if first.peak <= room.eventual { return :wait }
 
-  paused = roster.choose_pause(first, room, expected_loads(roster, forecast, outlook.now))
+  later_peak = room_for(roster, forecast, first.at, outlook.now + 2 * settle)
+  drawn = expected_loads(roster, forecast, outlook.now)
+  paused = roster.choose_pause(first, later_peak, room, drawn)
   if paused.is_empty() { :wait } else { :pause(paused, first.at) }
 }
 

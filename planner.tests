@@ -29,11 +29,12 @@ test "the reading, the fading surge and the other load can each hold a wave back
   )
 
   expect plan_wave(roster, forecast, outlook).starts.is_empty()
-  expect plan_way(roster, forecast, outlook) == :wait
+  expect plan_way(roster, forecast, outlook, 10s) == :wait
 }
 
 test "waiting doesn't help a consumer that won't fit beside the normal loads" {
   (roster, forecast) = one_heater_on()
-  expect plan_way(roster, forecast, Outlook { ..quiet, ceiling: 425 }) == :wait
-  expect plan_way(roster, forecast, Outlook { ..quiet, ceiling: 425, lowest_other: 1 }) == :stuck
+  expect plan_way(roster, forecast, Outlook { ..quiet, ceiling: 425 }, 10s) == :wait
+  expect plan_way(roster, forecast, Outlook { ..quiet, ceiling: 425, lowest_other: 1 }, 10s)
+    == :stuck
 }

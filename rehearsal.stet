@@ -22,8 +22,8 @@ pub fn rehearse(
     outlook.ceiling == from.ceiling and outlook.other == from.other
   }
 
-  claim before plan_way(_, _, outlook) {
-    outlook.ceiling == from.ceiling and outlook.other == from.other
+  claim before plan_way(_, _, outlook, settling) {
+    outlook.ceiling == from.ceiling and outlook.other == from.other and settling == settle
   }
 
   var now = from.now, finish = from.now
@@ -42,7 +42,7 @@ pub fn rehearse(
       continue
     }
 
-    way = plan_way(roster, forecast, outlook)
+    way = plan_way(roster, forecast, outlook, settle)
     if way is :pause(paused, to_start) {
       // A record only matters once its consumer is off again, so this can wait until now.
       roster.forgive(at => is_past_probation(forecast, at, now, settle))

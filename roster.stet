@@ -363,29 +363,34 @@ pub fn Roster.release(edit self, starts: [Start]) {
   }
 }
 
-// Picks whom to pause so that `start` has room and fits at once, each before its own prerequisites.
-// It's empty if no pause is needed, or none would be enough.
-pub fn Roster.choose_pause(self, start: Start, room: Room, loads: [Size]) -> List<Size> {
+// Picks whom to pause so that `start` would have room and fit at once with its `later_peak`, each
+// before its own prerequisites. It's empty if no pause is needed, or none would be enough.
+pub fn Roster.choose_pause(
+  self,
+  start: Start,
+  later_peak: Size,
+  room: Room,
+  loads: [Size],
+) -> List<Size> {
   proved require start.at < @members.size and loads.size == @members.size
   claim every at in result { at < @members.size and @may_pause(at, start.at) }
   claim @is_whole_pause(result)
 
-  // It comes just when the consumer is owed way, and would fit at once with all of them off.
+  // It comes just when the consumer has no room now, and a pause is what its later peak needs.
   claim result.is_empty()
-    != (room.eventual < start.peak <= room.eventual + @spare_for(start.at)
-      and start.peak <= room.now + @spare_of(loads, start.at, @members.size))
+    != (start.peak > room.eventual and @is_pause_due(start.at, later_peak, room, loads))
 
   claim result.is_empty()
-    or @frees_just_enough(result, loads, start.peak - room.now, start.peak - room.eventual)
+    or @frees_just_enough(result, loads, later_peak - room.now, later_peak - room.eventual)
 
   if start.peak <= room.eventual or @members[start.at].pauses >= max_pauses { return [] }
 
   // These are what `start` would have left over, with all who may be paused off.
-  var now = i128(room.now) - start.peak, eventual = i128(room.eventual) - start.peak
+  var now = i128(room.now) - later_peak, eventual = i128(room.eventual) - later_peak
   var is_off = @dispensable()
   for at, member in @members {
-    invariant now == room.now - start.peak + @spare_of(loads, start.at, at)
-    invariant eventual == room.eventual - start.peak + @spare_normal(start.at, at)
+    invariant now == room.now - later_peak + @spare_of(loads, start.at, at)
+    invariant eventual == room.eventual - later_peak + @spare_normal(start.at, at)
 
     if member.rank <= @members[start.at].rank { is_off[at] = false }
     if is_off[at] {
@@ -410,13 +415,13 @@ pub fn Roster.choose_pause(self, start: Start, room: Room, loads: [Size]) -> Lis
 
     invariant now
       == room.now
-        - start.peak
+        - later_peak
         + paused.sum(i => loads.get(i) else 0)
         + @spare_of(loads, start.at, @members.size)
         - @spare_of(loads, start.at, at)
     invariant eventual
       == room.eventual
-        - start.peak
+        - later_peak
         + paused.sum(i => @normal_of(i))
         + @spare_normal(start.at, @members.size)
         - @spare_normal(start.at, at)
@@ -725,6 +730,16 @@ pub spec fn Roster.spare_of(self, loads: [Size], to_start: Int, end: Int) -> Int
 }
 
 pub spec fn Roster.normal_of(self, at: Int) -> Int { @members.get(at)?.normal else 0 }
+
+// Whether a member has a pause left, and a peak doesn't fit as things are, but would have room and
+// fit at once with all who may be paused for that member off.
+pub spec fn Roster.is_pause_due(self, to_start: Int, peak: Int, room: Room, loads: [Size]) -> Bool {
+  first = @members.get(to_start) else return false
+  first.pauses < 3
+    and peak > min(room.now, room.eventual)
+    and peak <= room.eventual + @spare_for(to_start)
+    and peak <= room.now + @spare_of(loads, to_start, @members.size)
+}
 
 // Whether a pause frees enough load at once and enough normal load, and wouldn't if any one stayed
 // on whose prerequisites do.

@@ -141,10 +141,16 @@ fn street_without_ward() -> Roster {
   roster
 }
 
-fn Roster.pause_for_ward(self, short_now: Int, short_eventually: Int) -> List<Int> {
+// The ward is short by these amounts with its present peak, which is 100.
+fn Roster.pause_for_ward(
+  self,
+  short_now: Int,
+  short_eventually: Int,
+  later_peak: Size = 100,
+) -> List<Int> {
   room = Room { now: 100 - short_now, eventual: 100 - short_eventually }
   loads = @members.map(member => Size(member.normal + 10))
-  @choose_pause(Start { at: 0, peak: 100 }, room, loads).map(at => Int(at))
+  @choose_pause(Start { at: 0, peak: 100 }, later_peak, room, loads).map(at => Int(at))
 }
 
 test "the earliest stay on, while the one that's given way would still have room" {
@@ -159,8 +165,21 @@ test "a pause has to free enough at once, and counts on the surges for that" {
   expect street_without_ward().pause_for_ward(short_now, 1) == paused
 }
 
-test "nobody is paused for one that has room" {
-  expect street_without_ward().pause_for_ward(20, 0).is_empty()
+test "nobody is paused for one that has room, even if it's about to outgrow it" {
+  expect street_without_ward().pause_for_ward(20, 0, each(100, 110)).is_empty()
+}
+
+test "a pause goes by the later peak, whether that's higher or lower" {
+  (short_now, later_peak, paused): (Int, Size, List<Int>) = each(
+    (1, 115, [4]),
+    (1, 116, [4, 3]),
+    (1, 129, [4, 3, 2, 1]),
+    (1, 130, []),
+    (1, 99, []),
+    (2, 99, [4]),
+  )
+
+  expect street_without_ward().pause_for_ward(short_now, 1, later_peak) == paused
 }
 
 test "the paused wait, and the rest keep their waves" {

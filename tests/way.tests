@@ -1,6 +1,6 @@
 // An important consumer comes late to a simulated plant, and others are paused to make way for it.
 
-import coldload { Advice, Consumer, Load, Pause, Reason, Recovery, Settings, State, Surge }
+import coldload { Advice, Consumer, Load, Pause, Reason, Recovery, Settings, Surge, Wave }
 import ../demo/plant { Plant, Truth }
 
 const certain = Surge {
@@ -26,20 +26,21 @@ const c = minor("c", 300)
 // The plant's time is that of the next report.
 type Trial { plant: Plant, recovery: Recovery }
 
-// Everyone draws just what the guess says. The first report is at 10h, and `late` are held until
-// just before the one at `retried`.
+// Everyone draws just what the guess says. The first report is at `first`, and `late` are held
+// until just before the one at `retried`.
 fn trial_of(
   consumers: [Consumer],
   limit: Load,
   late: List<Text> = ["x"],
   retried: Duration = 11h,
+  first: Duration = 10h,
 ) -> Trial {
   var plant = Plant(0.0, 0.0)
   for consumer in consumers {
     plant.add(consumer, Truth { normal: F64(consumer.normal), extra: 1.0, fade: 1m, buildup: 30m })
   }
 
-  plant.advance(10h)
+  plant.advance(first)
   guesses: Map<Text, Surge> = Map.of_pairs([("heater", certain)])
   var trial = Trial { plant, recovery: Recovery(consumers, Settings { limit, guesses }) }
   for name in late { _ = trial.recovery.hold(name) }
@@ -273,9 +274,8 @@ test "the estimate knows that a consumer will have lost its blame by the time th
   expect estimate.left_out.is_empty() and estimate.finish > now + 90m
 }
 
-// This pins down an open question in NOTES.md, and the way round it that README.md gives.
-test "a peak that's still growing can use up the pauses, unless it's listed as long off" {
-  (already_off, count, state): (Duration, Int, State) = each((0s, 3, :waiting), (100h, 1, :running))
+test "one pause is enough for a large consumer, whether or not its peak is still growing" {
+  (already_off, drawn) = each((0s, 163_000), (100h, 200_000))
   large = Consumer { ..x, normal: 100_000, already_off }
   lamps = List.filled_by(200, i => Consumer { ..minor("{i}", 100), kind: "lamp" })
   guesses: Map<Text, Surge> =
@@ -290,9 +290,49 @@ test "a peak that's still growing can use up the pauses, unless it's listed as l
   var paused = 0
   for step in 1..=6 {
     total = lamps.count(lamp => recovery.state(lamp.name) != :waiting) * 100
-      + if recovery.state("x") == :waiting { 0 } else { 200_000 }
+      + if recovery.state("x") == :waiting { 0 } else { drawn }
     if recovery.report(30m + step * 10s, total) is :pause(_) { paused += 1 }
   }
 
-  expect paused == count and recovery.state("x") == state
+  expect paused == 1 and recovery.state("x") == :running
+}
+
+// At 30m, x needs 169,534. It needs 169,758 ten seconds later, and 169,981 after twenty.
+fn growing_trial(others: [Consumer], limit: Load, most: Load? = none) -> Trial {
+  large = Consumer { ..x, normal: 100_000, most }
+  trial_of([large] + others, limit, retried: 30m, first: 10m)
+}
+
+test "a pause allows for how much its consumer's peak will grow" {
+  var trial = growing_trial(List.filled_by(1500, i => minor("h{i + 1}", 100)), 270_000)
+  expect not trial.recovery.estimate().left_out.has("x")
+  expect trial.step() == pauses(List.filled_by(500, i => "h{1500 - i}"))
+  expect trial.step() is :start(wave) and wave.names == ["x"] and (wave.peak - 269_758).abs() <= 3
+}
+
+test "a pause is enough even if the next report is a settling time late" {
+  var trial = growing_trial([a, b, c], 169_981 + 500)
+  expect trial.step(next_in: 20s) == pauses(["c", "b"])
+  expect trial.step() == :start(Wave { names: ["x"], peak: 169_981 + 500 })
+}
+
+test "a later peak is no more than the most" {
+  var trial = growing_trial([a, b, c], 169_600 + 900, most: 169_600)
+  expect trial.step() == pauses(["c"])
+  expect started(trial.step()) == ["x"]
+}
+
+test "nobody is paused in vain for a consumer that's about to outgrow all the room" {
+  var trial = growing_trial([a, b, c], 169_980)
+  for _ in 0..2 {
+    expect trial.step() == :wait and trial.recovery.why("x") == :in_line
+    expect trial.recovery.estimate().left_out == ["x"]
+  }
+
+  expect trial.step() == :stuck and trial.recovery.why("x") == :short_by(1)
+}
+
+test "a consumer that has room now starts, though its later peak would have none" {
+  var trial = growing_trial([a, b, c], 169_534 + 1200)
+  expect started(trial.step()) == ["x"]
 }
