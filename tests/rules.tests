@@ -11,6 +11,7 @@ data Row {
   needs: List<u8>,
   minutes_off: u8,
   pausable: Bool,
+  most_above_normal: u8? = none,
 }
 
 type Step =
@@ -57,6 +58,7 @@ fn consumers_of(rows: [Row]) -> List<Consumer> {
       rows[at].needs.first_items(2).map(pick => "{Int(pick) % at}")
     },
     already_off: Int(rows[at].minutes_off) * 1m,
+    most: rows[at].most_above_normal.map(above => Int(rows[at].normal) + above),
     pausable: rows[at].pausable,
   })
 }
@@ -366,6 +368,7 @@ data Extreme {
   already_off: Duration,
   priority: Int,
   pausable: Bool,
+  most: Load?,
 }
 
 test "the rules hold for any loads, times and guesses" (
@@ -383,6 +386,7 @@ test "the rules hold for any loads, times and guesses" (
     normal: rows[at].normal,
     needs: if at > 0 and rows[at].needs_previous { ["{at - 1}"] } else { [] },
     already_off: rows[at].already_off.abs(),
+    most: rows[at].most.map(most => max(most, rows[at].normal)),
     priority: rows[at].priority,
     pausable: rows[at].pausable,
   })

@@ -6,9 +6,19 @@ import coldload { Advice, Consumer, Load, Pause, Reason, Recovery, Settings, Sur
 type Small = Int where 0 <= it <= 9
 type Few = Int where 1 <= it <= 3
 
-// A pick is one of the earlier rows, as a prerequisite. A lamp has no surge to speak of. A heater's
-// is as large as its normal load, and doesn't fade within a test.
-data Row { size: Small, priority: Small, picks: List<Small>, is_heater: Bool, is_fixed: Bool }
+// A lamp has no surge to speak of. A heater's is as large as its normal load, and doesn't fade
+// within a test. A motor's grows to that size over some minutes off, and fades before any report.
+type Kind = lamp | heater | motor
+
+// A pick is one of the earlier rows, as a prerequisite. A `most` is some sixties above normal.
+data Row {
+  size: Small,
+  priority: Small,
+  picks: List<Small>,
+  kind: Kind,
+  is_fixed: Bool,
+  sixties: Small?,
+}
 
 type Step =
   | report
@@ -32,11 +42,18 @@ const lamp = Surge {
 }
 
 const heater = Surge { ..lamp, extra: 1.0, fade: 100_000_000h }
+const motor = Surge { ..lamp, extra: 1.0, fade: 1us, buildup: 2m }
+
+table guess_for(kind: Kind) -> Surge {
+  :lamp   => lamp
+  :heater => heater
+  :motor  => motor
+}
 
 fn consumers_of(rows: [Row]) -> List<Consumer> {
   List.filled_by(rows.size, at => Consumer {
     name: "{at}",
-    kind: if rows[at].is_heater { "heater" } else { "lamp" },
+    kind: rows[at].kind.name,
     normal: 101 + 50 * rows[at].size,
     priority: rows[at].priority,
     needs: if at == 0 {
@@ -45,6 +62,7 @@ fn consumers_of(rows: [Row]) -> List<Consumer> {
       rows[at].picks.first_items(2).filter(pick => pick < at).map(pick => "{pick}")
     },
     pausable: not rows[at].is_fixed,
+    most: rows[at].sixties.map(sixties => 101 + 50 * rows[at].size + 60 * sixties),
   })
 }
 
@@ -52,9 +70,11 @@ type Model {
   // These are in start order.
   listed: List<Consumer>,
   limit: Load,
-  now: Duration = 1h,
+  now: Duration = 0s,
   // When each consumer that's on was started.
   on: Map<Text, Duration> = Map(),
+  // When each consumer last stopped after some time on, other than by its own hold.
+  ran_until: Map<Text, Duration> = Map(),
   held: Set<Text> = Set(),
   blames: Map<Text, Int> = Map(),
   pauses: Map<Text, Int> = Map(),
@@ -98,9 +118,17 @@ fn Model.may_pause(self, consumer: Consumer, x: Consumer) -> Bool {
 
 fn Model.all_to_pause(self, x: Consumer) -> List<Consumer> { @listed.filter(c => @may_pause(c, x)) }
 
-fn Model.peak(self, x: Consumer) -> Int {
-  surge = if x.kind == "heater" { (x.normal * 11).ceil_div(10) } else { 1 }
-  (x.normal + surge) << max((@blames.get(x.name) else 0) - 1, 0)
+fn Model.peak(self, x: Consumer, ahead: Duration) -> Int {
+  time_off = @now + ahead - (@ran_until.get(x.name) else 0s)
+  grown = 1.0 - (-time_off.float_seconds() / 120.0).exp()
+  surge = match x.kind {
+    "heater" => (x.normal * 11).ceil_div(10)
+    "motor" => (F64(x.normal) * grown * 1.1).ceil().to_int() else panic("it's finite")
+    else => 1
+  }
+
+  peak = if x.most is some(most) and most < x.normal + surge { most } else { x.normal + surge }
+  peak << max((@blames.get(x.name) else 0) - 1, 0)
 }
 
 fn Model.left_on(self, off: [Consumer]) -> List<Consumer> {
@@ -109,12 +137,12 @@ fn Model.left_on(self, off: [Consumer]) -> List<Consumer> {
 
 fn Model.total(self, off: [Consumer] = []) -> Int { unlisted + @left_on(off).sum(draw) }
 
-fn Model.has_room(self, x: Consumer, off: [Consumer], rise: Int = 0) -> Bool {
-  unlisted + @left_on(off).sum(c => c.normal) + @peak(x) <= @limit + rise - reserve
+fn Model.has_room(self, x: Consumer, off: [Consumer], rise: Int = 0, ahead: Duration = 0s) -> Bool {
+  unlisted + @left_on(off).sum(c => c.normal) + @peak(x, ahead) <= @limit + rise - reserve
 }
 
-fn Model.fits(self, x: Consumer, off: [Consumer]) -> Bool {
-  @has_room(x, off) and @total(off) + @peak(x) <= @limit - reserve
+fn Model.fits(self, x: Consumer, off: [Consumer], ahead: Duration = 0s) -> Bool {
+  @has_room(x, off, ahead: ahead) and @total(off) + @peak(x, ahead) <= @limit - reserve
 }
 
 // Whether it has room or is owed way.
@@ -145,12 +173,14 @@ fn Model.check_advice(self, advice: Advice) {
     expect advice is :start(wave)
       and wave.names[0] == x.name
       and wave.names.all(name => allowed.has(name))
-  } else if @has_room(x, []) or not @fits(x, off) {
+  } else if @has_room(x, []) or not @fits(x, off, ahead: 20s) {
     expect advice == :wait
   } else {
     for consumer in @all_to_pause(x) {
       others = off.filter(c => c != consumer)
-      if not off.any(c => consumer.needs.has(c.name)) and @fits(x, others) { off = others }
+      if not off.any(c => consumer.needs.has(c.name)) and @fits(x, others, ahead: 20s) {
+        off = others
+      }
     }
 
     expect advice == :pause(Pause { names: off.reversed().map(c => c.name), to_start: x.name })
@@ -174,7 +204,17 @@ fn Model.clear(edit self, name: Str) {
   @pauses[name] = 0
 }
 
-fn Model.stop(edit self, names: [Text]) { @on.retain((name, _) => not names.has(name)) }
+fn Model.stop(edit self, names: [Text]) {
+  for name in names {
+    if @on.swap_remove(name) is some(since) and since < @now { @ran_until[name] = @now }
+  }
+}
+
+fn Model.undo(edit self, names: [Text]) {
+  for name in names.filter(name => @suspect == @on[name]) { @blames.increment(name) }
+  @stop(names)
+  @suspect = none
+}
 
 fn Model.report(edit self, edit recovery: Recovery) -> Advice {
   @now += 10s
@@ -186,18 +226,22 @@ fn Model.report(edit self, edit recovery: Recovery) -> Advice {
       for name in wave.names { @on[name] = @now }
       @suspect = @now
 
-      // A second reading shows the wave, so that the meter never looks frozen.
-      expect recovery.report(@now, @total()) == :wait
+      // A second reading shows the wave, so that the meter never looks frozen. It's over the limit
+      // only if a heater's `most` is less than it draws.
+      second = recovery.report(@now, @total())
+      if @total() <= @limit {
+        expect second == :wait
+      } else {
+        expect @listed.any(c => wave.names.has(c.name) and c.most is some(most) and most < draw(c))
+        expect second == :undo(wave.names.reversed())
+        @undo(wave.names)
+      }
     }
     :pause(pause) => {
       @stop(pause.names)
       @pauses.increment(pause.to_start)
     }
-    :undo(names) => {
-      for name in names.filter(name => @suspect == @on[name]) { @blames.increment(name) }
-      @stop(names)
-      @suspect = none
-    }
+    :undo(names) => @undo(names)
     :wait | :stuck | :finished | :overloaded | :meter_fault => {}
   }
 
@@ -216,7 +260,8 @@ fn Model.play(edit self, edit recovery: Recovery, step: Step) {
     :report => _ = @report(edit recovery)
     :hold(pick) => {
       name = @listed[pick % @listed.size].name
-      @stop(recovery.hold(name) + [name])
+      @stop(recovery.hold(name))
+      _ = @on.swap_remove(name)
       @held.add(name)
     }
     :retry(pick) => {
@@ -251,8 +296,7 @@ fn crowded(rows: [Row], late: Few, hundreds: Small) -> (Model, Recovery) {
     place(edit model.listed, consumer, consumers)
   }
 
-  guesses: Map<Text, Surge> =
-    Map.of(consumers, c => (c.kind, if c.kind == "lamp" { lamp } else { heater }))
+  guesses: Map<Text, Surge> = Map.of(rows, row => (row.kind.name, guess_for(row.kind)))
   var recovery = Recovery(consumers, Settings { limit: model.limit, reserve, guesses })
   for name in model.listed.first_items(late).map(c => c.name) {
     _ = recovery.hold(name)
@@ -275,17 +319,26 @@ test "pauses and reasons are just what the model says" (
   for step in steps.first_items(30) { model.play(edit recovery, step) }
 }
 
-test "the estimate is what then happens, if nothing surges" (
+test "the estimate is what then happens, if no surge lasts" (
   rows: [Row; 7],
   late: Few,
   hundreds: Small,
   steps: List<Step>,
 ) {
-  var (model, recovery) = crowded(rows.map(row => Row { ..row, is_heater: false }), late, hundreds)
+  brief = rows.map(row => Row { ..row, kind: if row.kind is :heater { :lamp } else { row.kind } })
+  var (model, recovery) = crowded(brief, late, hundreds)
   for step in steps.first_items(6) { model.play(edit recovery, step) }
   var advice = model.squeeze(edit recovery, hundreds)
   estimate = recovery.estimate()
-  while advice is :start(_) | :pause(_) { advice = model.report(edit recovery) }
+  var finish = model.now
+  while advice is :start(_) | :pause(_) | :wait {
+    if advice is not :wait { finish = model.now + 10s }
+
+    // It waits only for a peak to outgrow the room.
+    expect model.now <= finish + 2m
+    advice = model.report(edit recovery)
+  }
+
   expect estimate.left_out == model.listed.map(c => c.name).filter(name => not model.on.has(name))
-  expect estimate.finish == model.now
+  expect estimate.finish == finish
 }
