@@ -123,3 +123,47 @@ test "a consumer that overloads at each start is given up on, whatever its most 
   recovery.retry("hospital")
   expect recovery.report(time, 0) == starts(["hospital"], 1800)
 }
+
+test "whatever is guessed, all start if the limit holds the normal loads and any one most" (
+  loads: List<(u16, u16)>,
+  guess: Surge,
+  already_off: Duration,
+) {
+  consumers = List.filled_by(min(loads.size, 8), at => {
+    (normal, above) = loads[at]
+    Consumer { ..heater("{at}", normal, Int(normal) + above), already_off: already_off.abs() }
+  }) + [heater("last", 0, 0)]
+
+  // Each surge is gone by the next report, so only the room decides.
+  largest = loads.first_items(8).map(load => Int(load.1)).max() else 0
+  brief = Surge { ..guess, fade: 1us, fade_doubt: 1.0 }
+  var recovery = guessed(consumers, consumers.sum(c => c.normal) + largest, brief)
+  expect recovery.estimate().left_out.is_empty()
+  for hour in 1..=consumers.size + 1 {
+    on = consumers.sum(c => if recovery.state(c.name) == :waiting { 0 } else { c.normal })
+    expect recovery.report(hour * 1h, on) is :start(_) | :finished
+  }
+
+  expect consumers.all(c => recovery.state(c.name) == :running)
+}
+
+test "a most changes nothing that's learned" {
+  var capped = unknown([hospital], 8000)
+  var plain = unknown([Consumer { ..hospital, most: none }], 8000)
+  for i, total in [0, 1500, 1490, 2500, 1470] {
+    _ = capped.report(10h + i * 10s, total)
+    _ = plain.report(10h + i * 10s, total)
+    expect capped.state("hospital") != :waiting and capped.learned() == plain.learned()
+  }
+}
+
+test "a most changes neither the fading surge nor what an undo is expected to free" {
+  var recovery =
+    guessed([heater("a", 1000, 1000), Consumer { ..heater("b", 1000, 1000), needs: ["a"] }], 7000)
+  expect recovery.report(10h, 0) == starts(["a"], 1000)
+
+  // By the guess, 846 of a's surge is left, and b then draws 2,000.
+  expect recovery.report(10h + 10s, 1000) == starts(["b"], 2846)
+  (total, names): (Load, List<Text>) = each((9000, ["b"]), (9001, ["b", "a"]))
+  expect recovery.report(10h + 10s, total) == :undo(names)
+}
