@@ -757,7 +757,7 @@ spec fn Recovery.begins_with(self, consumer: Consumer) -> Bool {
   member = @roster.members.get(at) else return false
   member.state is :waiting
     and member.normal == consumer.normal
-    and member.most == consumer.most
+    and @roster.mosts[at] == consumer.most
     and member.pausable == consumer.pausable
     and @roster.has_rank_from(at, consumer.priority)
     and @since(at) == -consumer.already_off

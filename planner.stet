@@ -31,7 +31,7 @@ pub type Way = pause(List<Size>, Size) | wait | stuck
 pub fn room_for(roster: Roster, forecast: Forecast, at: Size, now: Duration) -> Size {
   spec blames = roster.members[at].times_blamed
   spec uncapped = forecast.peak(at, roster.members[at].normal, now)
-  spec peak = min(uncapped, roster.members[at].most else uncapped)
+  spec peak = min(uncapped, roster.mosts[at] else uncapped)
 
   claim result >= peak and result >= roster.members[at].normal
   claim if blames <= 1 { result == peak }
@@ -44,7 +44,7 @@ pub fn room_for(roster: Roster, forecast: Forecast, at: Size, now: Duration) -> 
 
   member = roster.members[at]
   var room = forecast.peak(at, member.normal, now)
-  if member.most is some(most) { room = min(room, most) }
+  if roster.mosts[at] is some(most) { room = min(room, most) }
   for blamed in 1..member.times_blamed {
     invariant if blamed == 1 {
       room == peak

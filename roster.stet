@@ -21,7 +21,6 @@ pub fn State.is_on(self) -> Bool { self is :starting(_) | :running(_) }
 
 pub data Member {
   normal: Load,
-  most: Load? = none,
   needs: List<Size>,
   // The most important priority among its own and those of all that need it, directly or not.
   rank: Int = 1,
@@ -34,6 +33,8 @@ pub data Member {
 
 pub type Roster {
   pub readonly members: List<Member>,
+  // The most that each member can draw. A larger Member would slow every step of an estimate.
+  pub readonly mosts: List<Load?>,
   pub readonly wave_count: Size = 0,
   // The wave that an overload would be blamed on. It's 0 if none has started since the last undo,
   // or if the latest has been forgiven.
@@ -62,7 +63,9 @@ pub type Roster {
     }
   }
 
-  claim every member in @members { member.most is not some(most) or most >= member.normal }
+  claim @mosts.size == @members.size
+  claim every at, member in @members { @mosts[at] is not some(most) or most >= member.normal }
+
   claim @suspect == 0 or @suspect == @wave_count
   claim every method except [release, undo, forgive] { @suspect == old @suspect }
 
@@ -89,7 +92,7 @@ pub fn Roster.new(consumers: [Consumer]) -> Roster {
         and member.times_blamed == 0
         and member.pauses == 0
         and member.normal == consumers[at].normal
-        and member.most == consumers[at].most
+        and result.mosts[at] == consumers[at].most
         and member.pausable == consumers[at].pausable
         and member.needs.size == consumers[at].needs.size
         and every i, need in member.needs { consumers[need].name == consumers[at].needs[i] }
@@ -115,14 +118,15 @@ pub fn Roster.new(consumers: [Consumer]) -> Roster {
       needs.push(need)
     }
 
-    Consumer { normal, most, priority, pausable, .. } = consumer
-    if most is some(amount) and amount < normal { panic("the list has been checked") }
-    members.push(Member { normal, most, needs, rank: priority, pausable })
+    if consumer.most is some(most) and most < consumer.normal { panic("the list has been checked") }
+    rank = consumer.priority
+    members.push(Member { normal: consumer.normal, needs, rank, pausable: consumer.pausable })
   }
 
   pass_on_ranks(edit members)
   if not members.map(member => member.rank).is_sorted() { panic("the list is in start order") }
-  Roster { has_pausable: members.any(member => member.pausable), members }
+  mosts = consumers.map(consumer => consumer.most)
+  Roster { has_pausable: members.any(member => member.pausable), members, mosts }
 }
 
 // Gives each prerequisite the rank of the most important member that needs it, if that's higher.
@@ -790,13 +794,14 @@ spec fn Roster.load_in(self, at: Int, wave: Int, loads: [Size]) -> Int {
 spec fn Roster.wave_of(self, at: Int) -> Int { @members.get(at)?.state.wave() else 0 }
 
 pub spec fn Roster.has_same_listing(self, before: Roster) -> Bool {
-  @members.size == before.members.size and every at, member in before.members {
-    @members[at].normal == member.normal
-      and @members[at].most == member.most
-      and @members[at].needs == member.needs
-      and @members[at].rank == member.rank
-      and @members[at].pausable == member.pausable
-  }
+  @members.size == before.members.size
+    and @mosts == before.mosts
+    and every at, member in before.members {
+      @members[at].normal == member.normal
+        and @members[at].needs == member.needs
+        and @members[at].rank == member.rank
+        and @members[at].pausable == member.pausable
+    }
 }
 
 // Whether a member's rank is its own priority or a dependent's rank, and no less important than its

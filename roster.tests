@@ -2,7 +2,8 @@
 fn roster_of(rows: [(Load, List<Size>)]) -> Roster {
   require every at, row in rows { row.1.all(need => need < at) }
 
-  Roster { members: rows.map(((normal, needs)) => Member { normal, needs }) }
+  members = rows.map(((normal, needs)) => Member { normal, needs })
+  Roster { members, mosts: List.filled(rows.size, none) }
 }
 
 // Releases the next wave, where each peak is twice the normal load, and returns who's in it.
