@@ -178,6 +178,10 @@ pub fn Recovery.new(consumers: [Consumer], take settings: Settings) -> Recovery 
     }
   }
 
+  claim if succeeds {
+    every consumer in consumers { consumer.most is not some(most) or most >= consumer.normal }
+  }
+
   ordered = listing.in_start_order(consumers)
   var kinds = Map<Text, Size>(), profiles = List<Profile>()
   for at, consumer in ordered {
@@ -655,6 +659,14 @@ fn Recovery.release_wave(edit self, total: Load) -> Advice {
       if @roster.is_ready(at) {
         room_for(@roster, @learner.forecast, at, @now) > eventual + @roster.spare_for(at)
       }
+    }
+  }
+
+  // Whatever is believed about the surges, it isn't stuck while there's room for someone's `most`,
+  // unless that one has been blamed twice.
+  claim every at, member in old @roster.members {
+    if (old @roster).is_ready(at) and member.times_blamed <= 1 and @roster.mosts[at] is some(most) {
+      most > eventual or result is not :stuck
     }
   }
 

@@ -39,6 +39,9 @@ pub fn room_for(roster: Roster, forecast: Forecast, at: Size, now: Duration) -> 
     min(result, max_load + 1) == min(max(2 * peak, 1) << (blames - 2), max_load + 1)
   }
 
+  // Only blame can ask for more than a consumer could ever draw.
+  claim if blames <= 1 and roster.mosts[at] is some(most) { result <= most }
+
   // So no limit has room for a consumer forever.
   claim if blames >= 52 { result > max_load }
 
