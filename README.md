@@ -14,7 +14,7 @@ import local/coldload { Consumer, Recovery, Settings }
 
 fn main() {
   consumers = [
-    Consumer { name: "pump", kind: "motor", normal: 200, priority: 2 },
+    Consumer { name: "pump", kind: "motor", normal: 200, priority: 2, most: 500 },
     Consumer { name: "ward", kind: "heater", normal: 300, needs: ["pump"] },
     Consumer { name: "shop", kind: "heater", normal: 100, priority: 3, pausable: true },
   ]
@@ -44,7 +44,7 @@ you want overloads handled. demo/main.stet is a whole recovery of a simulated to
 
 | Call | What it does |
 |-|-|
-| `Recovery(consumers, settings)` | Begins with everyone waiting. It refuses a repeated name, an unknown prerequisite, a cycle, or a guess for a kind that nobody has. |
+| `Recovery(consumers, settings)` | Begins with everyone waiting. It refuses a repeated name, an unknown prerequisite, a cycle, or a guess for a kind that nobody has. After those, it refuses the first consumer listed with a `most` below its normal load. |
 | `report(time, total)` | Learns from a reading, and advises. It refuses a time that's earlier than the last. |
 | `estimate()` | When the last consumer should be running, and who is expected to be off then. That includes anyone on who would be paused and not return. It's rough until each kind has been seen. |
 | `undo_order()` | The waves that are on, in the order that an overload would undo them. |
@@ -75,7 +75,8 @@ So if nobody is held and the readings are sound, everyone comes back when the li
 reserve, the unlisted load, all the normal loads and the largest *predicted* surge of any one
 consumer. That's usually more than the plant really needs, so **a plant that could have finished may
 end `:stuck`,** with a few left off:
-- A predicted surge is the high end of what's believed, plus a tenth. A good guess narrows that.
+- A predicted surge is the high end of what's believed, plus a tenth. A good guess narrows that,
+  and a [`most`](#a-most-or-a-guess) caps it.
 - From the second overload that it's blamed for, a consumer needs twice the room each time, even if
   the fault was another's. `retry` clears that. So does being on without a break for `settle` plus
   an hour, and it then takes no blame until it starts again, though it's undone in the same order.
@@ -86,6 +87,22 @@ end `:stuck`,** with a few left off:
   held counts as time off. After `retry`, one that really ran gets more room than it needs. The
   dependents that the hold stopped keep the credit for their time on, as undone consumers do.
 
+## A `most` or a guess
+A consumer's `most` is the most that it can ever draw. Its predicted peak is then no higher, however
+large or doubtful its kind's surge is. That counts in a wave and its `peak`, in who has room or is
+owed way, in a pause, in `why` and in the estimate.
+- **Give a `most` when you know a hard limit for one consumer,** as from its rating. A hospital of
+  1,000 with no guess needs room for 7,600, but with `most: 1800` it needs 1,800. It says nothing
+  about others of its kind.
+- **Give a [guess](#how-it-learns) when you know roughly how a whole kind surges,** as from an
+  earlier outage. It covers every consumer of the kind, and the readings correct it unless it's
+  certain. You can give both, and the smaller peak counts.
+
+A `most` is never revised, so **one that's too low can overload the supply.** Blame still doubles
+the room, even beyond the `most`, so such a consumer isn't tried forever. The learning, the fading
+surges and what an undo or a pause is expected to free all ignore `most`. So if a guess is far too
+high, others may still wait for a surge that isn't there.
+
 ## Making way
 List a consumer as `pausable` if it may be stopped for a more important one. A consumer's *rank* is
 the most important priority among its own and those of all that need it, directly or not. It *may be
@@ -94,17 +111,19 @@ that needs it may be paused for X too.
 
 A waiting X is *owed way* if its predicted peak is too large for it to have room, but wouldn't be
 with all of those off. It then holds back those who are later in the start order. Once it's first in
-line, its prerequisites are running and a pause would let it fit at once, the advice is
-`:pause(Pause { names, to_start })`. Stop `names` in that order, and go on reporting.
+line, its prerequisites are running and a pause would let its *later peak* fit at once, the advice
+is `:pause(Pause { names, to_start })`. Stop `names` in that order, and go on reporting.
+- The later peak is its peak as it will be two settling times on, since a peak grows with time off
+  and the next report may be a little late. Who has room or is owed way goes by the present peak,
+  and so does `why`.
 - The earliest in the start order get the first chance to stay on.
 - **Don't start `to_start` yet.** A later report does that, after the settling time. An overload in
   that time doesn't count on the paused load leaving.
 - The paused go back to waiting, with the credit for their time on and no new blame. **They return
   only if they have room,** and the estimate says who won't.
 - After three pauses for X, it's no longer owed way. That count is cleared just as blame is.
-- A pause frees only what X needs at that moment. So **a consumer whose peak is still growing with
-  its time off can use up its pauses without starting,** if it's far larger than those paused. To
-  prevent that, list it with an `already_off` of many times its `buildup`.
+- **Report again within two settling times of a pause.** After that, a peak that's still growing may
+  need another.
 
 ## When the meter fails
 A reading is *faulty* if either of these holds:
@@ -131,10 +150,11 @@ A consumer is taken to draw
 
 and `extra`, `buildup` and `fade` are fitted for each kind, each with a doubt. Waves are planned for
 the high end of that doubt, so they grow as it narrows. A kind with no guess is given room for up to
-7.6 times its normal load. If that's too little, or if it keeps one large consumer from ever being
-tried, give a guess such as `Surge { extra: 0.5, extra_doubt: 1.5 }`. The package only sees what you
-report, so **a surge that's over between two readings is learned as no surge,** and can overload the
-supply unseen. For such a kind, give a guess with doubts of 1, which is never revised.
+7.6 times its normal load. If that's too little, give a guess. If it keeps a large consumer from
+ever being tried, give its `most`, or a guess such as `Surge { extra: 0.5, extra_doubt: 1.5 }`. The
+package only sees what you report, so **a surge that's over between two readings is learned as no
+surge,** and can overload the supply unseen. For such a kind, give a guess with doubts of 1, which
+is never revised.
 
 A wait has no time limit, so **a confident guess at `fade` that's far too long can hold consumers
 back for hours.** The estimate shows that.
@@ -178,15 +198,19 @@ These hold for any readings and settings, and whatever has been learned.
   order, and nor is one that's owed way and has its prerequisites running. The recovery is `:stuck`
   only if there's nobody of either sort, and `:finished` only if nobody is waiting. On a sound,
   settled reading, it waits only if someone with room doesn't fit yet, or someone who's owed way
-  wouldn't yet with any pause. That the start order follows the priorities, and that each wait ends,
-  are only tested.
+  has a later peak that needs no pause or wouldn't fit with any. That the start order follows the
+  priorities, and that each wait ends, are only tested.
+- **Doubt about a surge never asks for more room than a `most`.** Until its second blame, a
+  consumer's predicted peak is the smaller of its own `most` and what its kind's surge gives. So
+  the recovery isn't `:stuck` while such a consumer is waiting, with its prerequisites running and
+  room for its `most`. No list with a `most` below the normal load is accepted.
 - **Only those who [may be paused](#making-way) are,** so each is pausable and of a less important
   rank than the one that it makes way for. That one has no room, its prerequisites are running, and
   nobody ahead of it could start or be waited for. The paused are named in reverse start order, and
   everyone else keeps their wave.
-- **A pause is predicted to give that one room and let it fit at once,** and names nobody who could
-  stay on with its prerequisites. Which of several such sets is chosen is only tested, and so is
-  that the consumer then starts.
+- **A pause is predicted to give that one room and let it fit at once, with its later peak,** and
+  names nobody who could stay on with its prerequisites. Which of several such sets is chosen is
+  only tested, and so is that the consumer then starts.
 - **There are at most three pauses for a consumer,** until it's retried or has been on for `settle`
   plus an hour. A pause changes nobody's blame, and is never counted as load that's leaving.
 - **`why` gives the first reason that applies,** and its amount is just what the predicted peak
@@ -208,7 +232,9 @@ These hold for any readings and settings, and whatever has been learned.
   real supply.
 - That a whole recovery brings back everyone who has room. That's tested under the tightest limit
   that "Who comes back" allows, with known surges, and with unknown ones that leave some off.
-- That a valid list is accepted and a bad one refused, and that `undo_order()` is right.
+- That a valid list is accepted and a bad one refused with the right reason.
+- That `undo_order()` is right.
+- That a `most` changes nothing in the learning or the fading surges.
 - That a wave takes at most half of the headroom, and that room is kept for a consumer whose
   prerequisite is starting.
 - That one who's owed way holds others back while its prerequisites come up. The pauses, the reasons
