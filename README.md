@@ -169,16 +169,20 @@ the pauses, and took 50 s with 1,000 consumers owed way. In a recovery that paus
 the slowest report took about 0.25 s. A call of `why` took 1 ms.
 
 ## What's proved
-These hold for any readings and settings, and whatever has been learned.
+These hold for any readings and settings, and whatever has been learned. But room, peaks and surges
+here are the *predicted* ones, and **it isn't proved that a consumer ever starts.** One bad reading
+can spoil the predictions, and leave a recovery `:stuck` or at `:wait` for good, with plenty of real
+room. [REVIEWS.md](REVIEWS.md) has such cases.
 - **A wave fits.** Its predicted peak is within the limit, less the reserve. That peak covers the
   room predicted for each new consumer, which is at least its normal load. It counts that on top of
   the reading, and also on top of the estimated unlisted load, the running consumers' normal loads
   and their predicted fading surges.
 - **Nobody is started or paused on a [faulty reading](#when-the-meter-fails),** and one changes
-  nothing that's been learned. The advice is `:meter_fault` for just the faulty readings that are
-  settled, are within the limit, and leave someone waiting. Keeping track of which waves came after
-  the reading last changed is only tested, and so is the learning from a faulty reading that causes
-  an undo.
+  nothing that's been learned. A broken meter's readings aren't all faulty: while nothing is on,
+  even 0 is trusted. The advice is `:meter_fault` just when a faulty reading is within the limit,
+  the settling time is over, and someone is waiting. Keeping track of which waves came after the
+  reading last changed is only tested, and so is that a faulty reading teaches nothing when it
+  causes an undo.
 - **The forecast knows who is on,** and since when, through every start, pause, undo, hold and new
   fit. A consumer's first time off includes its `already_off`. The sizes of the surges that it works
   out from that are only tested, and so is the room after a hold.
@@ -196,25 +200,27 @@ These hold for any readings and settings, and whatever has been learned.
   excess. The amount of that load is only tested. No other reading undoes anything.
 - **A consumer with [room](#who-comes-back) isn't passed over** for one that's later in the start
   order, and nor is one that's owed way and has its prerequisites running. The recovery is `:stuck`
-  only if there's nobody of either sort, and `:finished` only if nobody is waiting. On a sound,
-  settled reading, it waits only if someone with room doesn't fit yet, or someone who's owed way
-  has a later peak that needs no pause or wouldn't fit with any. That the start order follows the
-  priorities, and that each wait ends, are only tested.
+  only if there's nobody of either sort, and `:finished` only if nobody is waiting. That the start
+  order follows the priorities is only tested.
+- **A wait has a reason.** After the settling time, a sound reading gets `:wait` in only two cases.
+  Someone has room, but doesn't fit yet. Or someone is owed way, but its later peak needs no pause,
+  or wouldn't fit after any.
 - **Doubt about a surge never asks for more room than a `most`.** Until its second blame, a
   consumer's predicted peak is the smaller of its own `most` and what its kind's surge gives. So
   the recovery isn't `:stuck` while such a consumer is waiting, with its prerequisites running and
-  room for its `most`. No list with a `most` below the normal load is accepted.
+  room for its `most`. It can still wait for hours, for others' predicted surges to fade, since
+  those ignore `most`. No list with a `most` below the normal load is accepted.
 - **Only those who [may be paused](#making-way) are,** so each is pausable and of a less important
-  rank than the one that it makes way for. That one has no room, its prerequisites are running, and
-  nobody ahead of it could start or be waited for. The paused are named in reverse start order, and
-  everyone else keeps their wave.
-- **A pause is predicted to give that one room and let it fit at once, with its later peak,** and
-  names nobody who could stay on with its prerequisites. Which of several such sets is chosen is
-  only tested, and so is that the consumer then starts.
+  rank than the one that it makes way for. That one is owed way, and its prerequisites are running.
+  Nobody ahead of it has room, or is owed way with its prerequisites running. The paused are named
+  in reverse start order, and everyone else keeps their wave.
+- **A pause is predicted to free enough** for its consumer to have room and fit at once, with its
+  later peak. It names nobody who could stay on with its prerequisites. Which of several such sets
+  is chosen is only tested, and so is that the consumer then starts.
 - **There are at most three pauses for a consumer,** until it's retried or has been on for `settle`
   plus an hour. A pause changes nobody's blame, and is never counted as load that's leaving.
-- **`why` gives the first reason that applies,** and its amount is just what the predicted peak
-  lacks with all who may be paused off, or with nobody off after three pauses.
+- **`why` gives the first reason that applies.** The amount in `:short_by` is exactly the room that
+  the consumer lacks. Until it has had three pauses, all who may be paused for it count as off.
 - **Blame builds up, and wears off.** The first undo after a wave is blamed on that wave, and a
   consumer's room doubles from its second blame on, until no limit holds it. Whoever has been on for
   `settle` plus an hour has no blame, old or new, and only that and `retry` forgive. That this ends
@@ -228,8 +234,9 @@ These hold for any readings and settings, and whatever has been learned.
   readings are learned from, and that the forecast has each consumer's kind and size. A prediction
   can be wrong, so an overload is still possible. The learning and the estimate are tested against a
   simulated plant that shares no code with them, with noise, slow and failed starts, bad guesses,
-  wild readings, dead and frozen meters, and unlisted load that comes and goes. They haven't met a
-  real supply.
+  wild readings, dead and frozen meters, and unlisted load that comes and goes. The tests miss a
+  false rise in the reading at a kind's first wave, which can stall a recovery. The package hasn't
+  met a real supply.
 - That a whole recovery brings back everyone who has room. That's tested under the tightest limit
   that "Who comes back" allows, with known surges, and with unknown ones that leave some off.
 - That a valid list is accepted and a bad one refused with the right reason.
