@@ -3,9 +3,10 @@
 ## 2027-01-09, at 7871706
 I read all of the code, and drove the package from callers of my own with demo/plant.stet.
 - 1,200 random honest plants, with prerequisites, mosts, pauses and a late `retry`. None panicked or
-  hung, and one had an overload, which was undone. With certain guesses and an exact meter, the
-  estimate named just those who ended up off. `learned()` was always accepted as the next guesses.
-- One wild reading at each of the first reports, bursts of unlisted load, and dead and frozen meters.
+  hung. Only one went more than 2% over the limit, and that was undone. With certain guesses and an
+  exact meter, the estimate named just those who ended up off. `learned()` was always accepted as
+  the next guesses.
+- A wild reading at each of the first reports, bursts of unlisted load, and dead and frozen meters.
 - Consumers with no surge, and ones that draw from 40% to 150% of what's listed.
 - 2,000 consumers of 20, 200 and 2,000 kinds. The slowest report took 0.25 s.
 
@@ -62,9 +63,9 @@ Each of these follows from a rule or a gap that README.md or NOTES.md names, but
   3,000, with nothing else on.
 - **Is a warning enough for a surge that's over between readings?** 27 motors of 1,000, with a true
   `extra` of 5 and `fade` of 1s, took the real total to 49,000 under a limit of 30,000, unnoticed.
-- **Is a minute too long to hold a failed start?** With 2,000 of unlisted load and a limit of 18,000,
-  a kind's first consumer, of 1,000, drew nothing. One of 5,000, with a true `extra` of 3, was
-  started 60 seconds after it, and took the total to 22,000. It was then undone.
+- **Is "within about a minute" soon enough to hold a failed start?** With 2,000 of unlisted load and
+  a limit of 18,000, a kind's first consumer, of 1,000, drew nothing. One of 5,000, with a true
+  `extra` of 3, was started 60 seconds after it, and took the total to 22,000. It was then undone.
 - **Should an overload that takes over an hour to come repeat forever?** One that came 61 minutes
   after each start was undone and tried again 23 times in a day.
 
