@@ -1,0 +1,65 @@
+// Runs a recovery against a simulated plant, and keeps track of what the plant really draws.
+
+import coldload { Advice, Consumer, Load, Recovery, Settings }
+import ../demo/plant { Plant, Truth }
+
+pub const heater = Truth { normal: 1000.0, extra: 1.0, fade: 5m, buildup: 30m }
+
+// Lists consumers of one kind that are all alike, and numbers them from 0.
+pub fn add_kind(edit plant: Plant, kind: Str, count: Size, truth: Truth, priority: Int = 1) {
+  normal = truth.normal.to_int() else panic("it's finite")
+  for i in 0..count {
+    plant.add(Consumer { name: "{kind} {i}", kind, normal, priority }, truth)
+  }
+}
+
+pub fn heaters(
+  count: Size,
+  truth: Truth = heater,
+  other_load: F64 = 2000.0,
+  noise: F64 = 0.0,
+  seed: Int = 1,
+) -> Plant {
+  var plant = Plant(other_load, noise, seed)
+  add_kind(edit plant, "heater", count, truth)
+  plant
+}
+
+pub data Trial {
+  plant: Plant,
+  recovery: Recovery,
+  // The time between reports.
+  period: Duration = 10s,
+  advice: Advice = :wait,
+  undos: Size = 0,
+  // The most that the plant has really drawn. It's highest just after a wave.
+  highest: F64 = 0.0,
+}
+
+pub fn trial_of(take plant: Plant, settings: Settings, outage: Duration = 6h) -> Trial {
+  plant.advance(outage)
+  Trial { recovery: Recovery(plant.listed, settings), plant }
+}
+
+// Reports the meter's reading or a false one, follows the advice, and waits for the next report.
+pub fn Trial.report(edit self, false_total: Load? = none) {
+  @advice = @recovery.report(@plant.now, false_total else @plant.read_meter())
+  @plant.follow(@advice)
+  if @advice is :undo(_) { @undos += 1 }
+  @highest = max(@highest, @plant.true_total())
+  @plant.advance(@period)
+}
+
+pub fn Trial.run_until(edit self, end: Duration) {
+  while @plant.now < end { @report() }
+}
+
+// Reports until everyone who isn't held is running, and returns whether that's by the deadline.
+pub fn Trial.finishes_by(edit self, deadline: Duration) -> Bool {
+  while @plant.now <= deadline {
+    @report()
+    if @advice == :finished { return true }
+  }
+
+  false
+}
