@@ -1,6 +1,6 @@
 // Recoveries after a short outage, where nothing was guessed about how fast a surge builds up.
 
-import coldload { Settings }
+import coldload { Settings, Surge }
 import ../demo/plant { Plant, Truth }
 import ./trial { add_kind, heaters, trial_of }
 
@@ -28,4 +28,39 @@ test "a lone heater with room for a long outage's surge is started by the first 
   var trial = trial_of(heaters(1, other_load: 0.0), Settings { limit: 7700 }, each(10s, 1m, 10h))
   trial.report()
   expect trial.advice is :start(_)
+}
+
+type Tenths = Int where 1 <= it <= 60
+
+// README.md allows for an `extra` of up to 6 that builds up in 30 seconds or more.
+test "a first start has room for any surge that's allowed for, and no more than its full size" (
+  seconds_off: u16,
+  extra: Tenths,
+  seconds_slower: u16,
+  is_extra_guessed: Bool,
+) {
+  buildup = 30s + Int(seconds_slower) * 1s
+  truth = Truth { normal: 1000.0, extra: F64(extra) / 10.0, fade: 5m, buildup }
+  guess = if is_extra_guessed { Surge { extra: truth.extra, extra_doubt: 1.0 } } else { Surge {} }
+  settings = Settings { limit: 7601, guesses: Map.of_pairs([("heater", guess)]) }
+  var trial = trial_of(heaters(1, truth, other_load: 0.0), settings, Int(seconds_off) * 1s)
+  trial.report()
+  expect trial.advice is :start(wave) and trial.highest <= F64(wave.peak)
+}
+
+// A long outage says nothing about the buildup, so what it taught mustn't rule out a fast one.
+test "no buildup causes an overload after any outage, even if a long one was learned from" {
+  set_time_limit(120s)
+  truth = Truth { ..client, extra: each(2.0, 5.0), buildup: each(30s, 3m, 5h) }
+  var settings = Settings { limit: 60_000 }
+  if each(false, true) {
+    var long = trial_of(clients(truth), settings)
+    expect long.finishes_by(7h)
+    settings.guesses = long.recovery.learned()
+  }
+
+  outage = each(5s, 45s, 4m, 1h)
+  var trial = trial_of(clients(truth), settings, outage)
+  expect trial.finishes_by(outage + 30m)
+  expect trial.highest <= 60_000.0
 }
