@@ -53,6 +53,8 @@
   are expected to free, are as at the report.
 - A predicted surge gets a tenth extra. Unlisted load counts as the highest that it's been over
   its last three settled readings, plus three times the meter's noise.
+- With no guess, a kind has an `extra` of 2, a `fade` of 5 minutes and a `buildup` of 20 minutes,
+  with doubts of 3, 10 and 120. A short outage never asks for more room than a long one.
 - Overload undoes as many whole waves as are expected to free the excess. Load that was undone
   within the settling time counts as still leaving, so more is undone only if that can't be enough.
 - An overload within the settling time of a pause doesn't count on the paused load leaving.

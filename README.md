@@ -150,10 +150,14 @@ A consumer is taken to draw
 
 and `extra`, `buildup` and `fade` are fitted for each kind, each with a doubt. Waves are planned for
 the high end of that doubt, so they grow as it narrows. A kind with no guess is given room for up to
-7.6 times its normal load. If that's too little, give a guess. If it keeps a large consumer from
-ever being tried, give its `most`, or a guess such as `Surge { extra: 0.5, extra_doubt: 1.5 }`. The
-package only sees what you report, so **a surge that's over between two readings is learned as no
-surge,** and can overload the supply unseen. For such a kind, give a guess with doubts of 1, which
+7.6 times its normal load, and for **a `buildup` as fast as 30 seconds,** so it needs all of that
+room after half a minute off. If that's too little, give a guess. If it keeps a large consumer from
+ever being tried, give its `most`, or a guess such as `Surge { extra: 0.5, extra_doubt: 1.5 }`. What
+a guess leaves out is as for a kind with none, so give a `buildup_doubt` with your `buildup`, or it's
+taken to be known only within a factor of 120.
+
+The package only sees what you report, so **a surge that's over between two readings is learned as
+no surge,** and can overload the supply unseen. For such a kind, give a guess with doubts of 1, which
 is never revised.
 
 A wait has no time limit, so **a confident guess at `fade` that's far too long can hold consumers

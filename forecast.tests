@@ -2,7 +2,7 @@ import ./matrix { dot }
 import ./model { Profile }
 import ./surge { Surge, curve_of, scales_of }
 
-const certain = Surge { extra_doubt: 1.0, fade_doubt: 1.0, buildup_doubt: 1.0 }
+const certain = Surge { buildup: 1h, extra_doubt: 1.0, fade_doubt: 1.0, buildup_doubt: 1.0 }
 
 fn forecast_for(guess: Surge, normal: Load = 1001) -> Forecast {
   model = Model([Profile { kind: 0, normal, already_off: 0s }], [curve_of(guess)])

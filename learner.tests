@@ -98,7 +98,7 @@ test "a guess comes back as it went in, if nothing has been seen" (correlation: 
   guess = Surge { correlation: F64(correlation) / 128.0 }
   belief = Learner([Profile { kind: 0, normal: 1000, already_off: 0s }], [guess]).belief(0)
   expect (belief.correlation - guess.correlation).abs() < 1e-9
-  expect belief.extra_doubt.is_near(3.0, 1e-9) and belief.buildup_doubt.is_near(10.0, 1e-9)
+  expect belief.extra_doubt.is_near(3.0, 1e-9) and belief.buildup_doubt.is_near(120.0, 1e-9)
 }
 
 // Reads a surge of 3,000 that fades in a minute, every ten seconds for twenty minutes. From

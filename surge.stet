@@ -18,12 +18,14 @@ pub data Surge {
   // The time on in which a surge loses 63% of its size.
   fade: Period = 5m,
   // The time off in which a surge reaches 63% of its full size.
-  buildup: Period = 1h,
+  buildup: Period = 20m,
   // With a doubt of 3, the truth is very likely (95%) between a third of the value and three times
   // it. With a doubt of 1, the value is certain, and is never revised.
   extra_doubt: Doubt = 3.0,
   fade_doubt: Doubt = 10.0,
-  buildup_doubt: Doubt = 10.0,
+  // This reaches down to 10 seconds, so that there's room for a buildup of 30 even if `extra` is at
+  // the top of its doubt too.
+  buildup_doubt: Doubt = 120.0,
   // How far the errors in `extra` and `buildup` go together. A short outage can't tell a small
   // surge from a large one that builds up slowly, so this is near 1 after one. Leave it out of your
   // own guess, and keep it in one that was learned.
