@@ -1,10 +1,7 @@
 # Notes
 
 ## Open questions about the spec
-- **Should `most` also limit the room that blame asks for?** It doesn't. From its second blame on, a
-  consumer needs twice its capped peak each time, so it can be left off though there's room for its
-  `most`. Otherwise one whose `most` is listed too low would overload the supply and be tried again
-  forever, against rule 6. The cost is that one blamed for another's overloads needs a `retry`.
+None.
 
 ## Rules that must always hold
 1. A wave is released only if its predicted peak fits under the limit, on top of what's measured
