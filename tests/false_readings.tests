@@ -2,7 +2,7 @@
 
 import coldload { Load, Settings }
 import ../demo/plant { Truth }
-import ./trial { Trial, add_kind, heater, heaters, trial_of }
+import ./trial { Trial, add_kind, drawn_trial, heater, heaters, trial_of }
 
 test "everyone comes back after a wild reading has undone the first wave" {
   (period, delay, wild): (Duration, Duration, Load) =
@@ -42,4 +42,22 @@ test "a surge that really is too large overloads twice in a day, and is then lef
   trial.run_until(30h)
   expect trial.undos == 2
   expect trial.advice == :stuck and trial.recovery.undo_order().is_empty()
+}
+
+test "wherever one reading over the limit comes, it's undone at once, and everyone comes back" {
+  set_time_limit(120s)
+  var trial = drawn_trial(each(0..30))
+  for _ in 0..each(1, 2, 3, 6) { trial.report() }
+  trial.report(each(trial.limit + 1, trial.limit * 50))
+  expect trial.advice is :undo(_)
+  expect trial.finishes_by(trial.plant.now + 1h)
+}
+
+test "however far a surge is beyond the limit, it gets a second try and no third" {
+  (normal, count) = each((1000.0, 1), (1000.0, 20), (100.0, 50))
+  truth = Truth { ..heater, normal, extra: each(4e4, 1e6) / normal, fade: each(1m, 1h) }
+  var trial = trial_of(heaters(count, truth), Settings { limit: 30_000 })
+  trial.period = each(2s, 10s)
+  trial.run_until(6h + 5m)
+  expect trial.undos == 2 and trial.advice == :stuck
 }

@@ -1,6 +1,7 @@
 // Runs a recovery against a simulated plant, and keeps track of what the plant really draws.
 
 import coldload { Advice, Consumer, Load, Recovery, Settings }
+import random
 import ../demo/plant { Plant, Truth }
 
 pub const heater = Truth { normal: 1000.0, extra: 1.0, fade: 5m, buildup: 30m }
@@ -28,6 +29,7 @@ pub fn heaters(
 pub data Trial {
   plant: Plant,
   recovery: Recovery,
+  limit: Load,
   // The time between reports.
   period: Duration = 10s,
   advice: Advice = :wait,
@@ -38,8 +40,33 @@ pub data Trial {
 
 pub fn trial_of(take plant: Plant, settings: Settings, outage: Duration = 6h) -> Trial {
   plant.advance(outage)
-  Trial { recovery: Recovery(plant.listed, settings), plant }
+  Trial { recovery: Recovery(plant.listed, settings), limit: settings.limit, plant }
 }
+
+// Draws a plant of up to three kinds that nothing is known about. Some have no surge to speak of.
+// The room is ample, since beyond all the normal loads it holds 12 times the largest.
+pub fn drawn_trial(seed: Int) -> Trial {
+  var rng = random.new(seed)
+  other_load = one_of(edit rng, [0, 2000, 20_000])
+  var plant = Plant(F64(other_load), one_of(edit rng, [0.0, 10.0]), seed)
+  for kind in 0..=rng.below(3) {
+    truth = Truth {
+      normal: one_of(edit rng, [100.0, 1000.0, 3000.0]),
+      extra: one_of(edit rng, [0.001, 0.5, 1.0, 2.0, 4.0]),
+      fade: one_of(edit rng, [30s, 2m, 5m]),
+      buildup: one_of(edit rng, [30s, 30m, 2h]),
+    }
+
+    add_kind(edit plant, "{kind}", one_of(edit rng, [1, 4, 12]), truth, priority: rng.below(3))
+  }
+
+  normals = plant.listed.map(consumer => consumer.normal)
+  limit = other_load + normals.sum() + 12 * (normals.max() else panic("there's a kind"))
+  trial = trial_of(plant, Settings { limit }, one_of(edit rng, [1m, 1h, 6h]))
+  Trial { ..trial, period: one_of(edit rng, [2s, 5s, 10s]) }
+}
+
+fn one_of<T: Plain>(edit rng: random.Rng, choices: [T]) -> T { choices[rng.below(choices.size)] }
 
 // Reports the meter's reading or a false one, follows the advice, and waits for the next report.
 pub fn Trial.report(edit self, false_total: Load? = none) {
