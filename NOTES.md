@@ -26,6 +26,7 @@ None.
 11. Without `retry`, the pauses for a consumer that never starts come to an end.
 12. Doubt about a surge never keeps a consumer off if there's room for its `most`. Before any
     doubling for blame, its predicted peak is no more than that.
+13. The reading that undoes a kind's first wave can't by itself keep that kind off.
 
 ## Other rules that a user would notice
 - Within a priority, the largest normal load goes first. A prerequisite that would come too late
@@ -66,6 +67,10 @@ None.
 - A reading that repeats the one before may be a freeze, even if it isn't faulty. It's learned from
   only until the reading moves, though it still counts as one of the three for unlisted load.
 - A reading taken while a wave is starting is learned from only if it's higher than was expected.
+- A kind is *kept off* if some of it is ready, and none of those has room. A reading is forgotten if
+  that gives room to such a kind, which would also have room by its guess alone. It's the second
+  try of every kind that started before that reading, and there's no third.
+- One reading is considered for that at each settled report, so `:stuck` may come first.
 - A start that shows less than half of its normal load may have failed, and its first reading
   teaches little.
 - A spell that ended in a hold counts as time off only for the room at a later start. The learning,

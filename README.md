@@ -160,6 +160,11 @@ The package only sees what you report, so **a surge that's over between two read
 no surge,** and can overload the supply unseen. For such a kind, give a guess with doubts of 1, which
 is never revised.
 
+One reading can't tell a wild meter from a huge surge. So if a single reading is all that keeps off
+a kind that would have room by its guess, it's forgotten, and the kind gets a second try. That's done
+once for each kind, so **a surge that really is that large may overload the supply twice.** One of
+several hundred times the normal load isn't believed at first, and takes more tries.
+
 A wait has no time limit, so **a confident guess at `fade` that's far too long can hold consumers
 back for hours.** The estimate shows that.
 

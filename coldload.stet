@@ -11,7 +11,8 @@ import ./listing
 import ./meter { Meter }
 import ./model { Profile }
 import ./planner {
-  Outlook, agree, expected_loads, is_past_probation, plan_wave, plan_way, room_for, shortfall,
+  Outlook, agree, expected_loads, is_past_probation, kinds_kept_off, plan_wave, plan_way, room_for,
+  shortfall,
 }
 import ./rehearsal { rehearse }
 import ./roster { Room, Roster }
@@ -561,6 +562,8 @@ fn Recovery.observe(edit self, total: Load, is_sound: Bool) {
   if not @is_settling() {
     @learner.record(@now, total, is_starting: false)
     @learner.refit()
+    outlook = @outlook(total)
+    @learner.give_second_try(forecast => kinds_kept_off(@roster, forecast, outlook))
     @note_other_load(@learner.other_load)
   } else if not @is_stopping {
     @learner.record(@now, total, is_starting: true)

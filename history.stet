@@ -30,6 +30,35 @@ pub fn History.add_reading(edit self, time: Duration, total: F64) {
   @readings.push(Reading { time, total, switch_count: @switches.size })
 }
 
+// The positions of the readings that a start rose to or a stop fell from, since a surge's size may
+// rest on one of those alone. Those that stand highest above their neighbors come first.
+pub fn History.high_points(self) -> List<Size> {
+  var points = List<(Size, F64)>()
+  for at, reading in @readings {
+    neighbors = [at - 1, at + 1].filter_map(near => @readings.get(near))
+    if neighbors.any(
+      near => near.switch_count != reading.switch_count and near.total < reading.total
+    ) {
+      highest = neighbors.map(near => near.total).max() else panic("there's one")
+      points.push((at, reading.total - highest))
+    }
+  }
+
+  points.sorted_by(((_, height)) => -height).map(((at, _)) => at)
+}
+
+// Removes a reading that isn't the latest. If that leaves equal readings on both sides of a wave
+// and its undo, the earlier ones go too, or the meter would seem to have missed those.
+pub fn History.forget(edit self, at: Size) {
+  after = @readings[at + 1].total
+  differs_at = @readings[..at].find_last_where(reading => reading.total != after) else -1
+  @readings.remove_range(differs_at + 1, at + 1)
+}
+
+pub fn History.kinds_started_before(self, at: Size) -> Set<Size> {
+  Set.of(@switches[..@readings[at].switch_count].map(switch => @profiles[switch.at].kind))
+}
+
 // Whether the latest reading is the first to move after several that were all the same. One or two
 // repeats are often just chance.
 pub fn History.has_thawed(self) -> Bool {

@@ -1,13 +1,15 @@
 // Each row is a total, and whether the one consumer is switched just before it's read.
-fn spans_of(rows: [(F64, Bool)]) -> List<Span> {
+fn history_of(rows: [(F64, Bool)]) -> History {
   var history = History([Profile { kind: 0, normal: 1, already_off: 0s }])
   for i, (total, is_switched) in rows {
     if is_switched { history.add_switch(0, i * 1s) }
     history.add_reading(i * 1s, total)
   }
 
-  history.spans()
+  history
 }
+
+fn spans_of(rows: [(F64, Bool)]) -> List<Span> { history_of(rows).spans() }
 
 fn drift(from: Size, to: Size) -> Span { Span { from, to, is_step: false } }
 
@@ -25,4 +27,23 @@ test "a start after steady readings is measured from the last of them" {
 
 test "a start isn't trusted to show alone if the meter missed the one before" {
   expect spans_of([(2.0, false), (2.0, true), (9.0, true)]) == [drift(1, 2)]
+}
+
+test "forgetting the reading that undid a wave leaves the next start trusted" {
+  var history = history_of([(2.0, false), (2.0, false), (99.0, true), (2.0, true), (9.0, true)])
+  history.forget(2)
+  expect history.spans() == [step(0, 1)]
+}
+
+test "the high points that stand out most come first" {
+  rows: List<(F64, Bool)> = [
+    (2.0, false),
+    (9.0, true),
+    (8.0, false),
+    (50.0, false),
+    (2.0, true),
+    (7.0, true),
+    (9.0, true),
+  ]
+  expect history_of(rows).high_points() == [3, 6, 1, 5]
 }

@@ -26,6 +26,9 @@ pub type Learner {
   noise: F64 = 0.0,
   // The highest reading of the wave that's starting, until the next fit keeps it or drops it.
   peak: Reading? = none,
+  had_second_try: Set<Size> = Set(),
+  // How many readings have been reconsidered for the kinds that are now kept off.
+  reconsidered: Size = 0,
   pub readonly forecast: Forecast,
   // The most that unlisted load and noise are likely to add to the total.
   pub readonly other_load: Predicted = 0,
@@ -130,6 +133,46 @@ fn Learner.fit_readings(edit self) -> Vector {
   @offsets = found.offsets
   @forecast = found.forecast
   found.expected
+}
+
+// One reading can't tell a wild meter from a huge surge. So it's forgotten if it's all that keeps
+// off a kind that would have room by its guess, and the next start shows which it was. A kind gets
+// that only once, or else a surge that's real would be tried forever.
+pub fn Learner.give_second_try(edit self, kinds_kept_off: fn(Forecast) -> Set<Size>) {
+  var owed = kinds_kept_off(@forecast).difference(@had_second_try)
+  if not owed.is_empty() { owed = owed.difference(kinds_kept_off(@guessed_forecast())) }
+  points = if owed.is_empty() { List<Size>() } else { @history.high_points() }
+
+  // The latest reading can't be spared, so it's judged once there's another.
+  latest = @history.readings.size - 1
+  if points.is_empty() or points[0] == latest {
+    @reconsidered = 0
+    return
+  }
+
+  // Each reading takes a fit, so they take turns, one at a report.
+  earlier = points.filter(at => at != latest)
+  at = earlier[@reconsidered % earlier.size]
+  @reconsidered += 1
+
+  var without = copy self
+  without.history.forget(at)
+  without.offsets = List.filled(@offsets.size, 0.0)
+  without.refit()
+
+  started = @history.kinds_started_before(at)
+  if owed.difference(kinds_kept_off(without.forecast)).has_any(started) {
+    self = without
+    @had_second_try.add_all(started)
+    @reconsidered = 0
+  }
+}
+
+// The forecast as it would be if nothing had been learned.
+fn Learner.guessed_forecast(self) -> Forecast {
+  var unread = copy @history
+  unread.readings.clear()
+  fit(unread, @guesses, List.filled(@offsets.size, 0.0), 1.0).forecast
 }
 
 pub fn Learner.belief(self, kind: Size) -> Surge {

@@ -29,7 +29,7 @@ test "a wave that was still rising is learned from its settled reading" {
   expect learner.totals() == [200.0, 4000.0]
 }
 
-test "the highest reading of a wave that was undone is kept for good" {
+test "the highest reading of a wave that was undone outlasts the next reading" {
   var learner = just_started()
   learner.record(1s, 5000, true)
   learner.refit()

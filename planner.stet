@@ -90,6 +90,20 @@ pub fn shortfall(roster: Roster, forecast: Forecast, outlook: Outlook, at: Size)
     - roster.spare_loads()[at]
 }
 
+// The kinds that have a consumer that's ready, and no such one that has room.
+pub fn kinds_kept_off(roster: Roster, forecast: Forecast, outlook: Outlook) -> Set<Size> {
+  eventual = headroom(roster, forecast, outlook).eventual
+  var ready = Set<Size>(), with_room = Set<Size>()
+  for at in 0..roster.members.size {
+    kind = forecast.model.kind_of(at)
+    if not roster.is_ready(at) or with_room.has(kind) { continue }
+    ready.add(kind)
+    if room_for(roster, forecast, at, outlook.now) <= eventual { with_room.add(kind) }
+  }
+
+  ready.difference(with_room)
+}
+
 // Whether the forecast has just those consumers on that the roster has. If it didn't, some surge
 // would be left out of what's fading. Only claims use this.
 pub spec fn agree(roster: Roster, statuses: [Status]) -> Bool {

@@ -53,11 +53,21 @@ test "wherever one reading over the limit comes, it's undone at once, and everyo
   expect trial.finishes_by(trial.plant.now + 1h)
 }
 
-test "however far a surge is beyond the limit, it gets a second try and no third" {
-  (normal, count) = each((1000.0, 1), (1000.0, 20), (100.0, 50))
-  truth = Truth { ..heater, normal, extra: each(4e4, 1e6) / normal, fade: each(1m, 1h) }
-  var trial = trial_of(heaters(count, truth), Settings { limit: 30_000 })
-  trial.period = each(2s, 10s)
+// Returns how many undos there were before it was left off.
+fn tries_of(count: Size, truth: Truth, period: Duration) -> Size {
+  var trial = Trial { ..trial_of(heaters(count, truth), Settings { limit: 30_000 }), period }
   trial.run_until(6h + 5m)
-  expect trial.undos == 2 and trial.advice == :stuck
+  expect trial.advice == :stuck
+  trial.undos
+}
+
+test "a surge that's far beyond the limit gets a second try and no third" {
+  (normal, count) = each((1000.0, 1), (1000.0, 20), (300.0, 50))
+  truth = Truth { ..heater, normal, extra: each(4e4, 6e4) / normal, fade: each(1m, 1h) }
+  expect tries_of(count, truth, each(2s, 10s)) == 2
+}
+
+test "a surge that's too large to be believed is left off by blame" {
+  truth = Truth { ..heater, extra: 1000.0, fade: each(1m, 1h) }
+  expect tries_of(1, truth, each(2s, 10s)) == 3
 }
