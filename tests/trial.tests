@@ -1,6 +1,6 @@
 // Runs a recovery against a simulated plant, and keeps track of what the plant really draws.
 
-import coldload { Advice, Consumer, Load, Recovery, Settings }
+import coldload { Advice, Consumer, Load, Recovery, Settings, Wave }
 import random
 import ../demo/plant { Plant, Truth }
 
@@ -32,6 +32,8 @@ pub data Trial {
   limit: Load,
   // The time between reports.
   period: Duration = 10s,
+  // The consumers that stay off when they're started.
+  failed: Set<Text> = Set(),
   advice: Advice = :wait,
   undos: Size = 0,
   // The most that the plant has really drawn. It's highest just after a wave.
@@ -71,7 +73,12 @@ fn one_of<T: Plain>(edit rng: random.Rng, choices: [T]) -> T { choices[rng.below
 // Reports the meter's reading or a false one, follows the advice, and waits for the next report.
 pub fn Trial.report(edit self, false_total: Load? = none) {
   @advice = @recovery.report(@plant.now, false_total else @plant.read_meter())
-  @plant.follow(@advice)
+  @plant.follow(match @advice {
+    :start(wave) => :start(Wave { ..wave, names: wave.names.filter(name => not @failed.has(name)) })
+    :undo(names) => :undo(names.filter(name => not @failed.has(name)))
+    else => @advice
+  })
+
   if @advice is :undo(_) { @undos += 1 }
   @highest = max(@highest, @plant.true_total())
   @plant.advance(@period)
