@@ -2,7 +2,7 @@
 
 import coldload { Settings }
 import ../demo/plant { Plant, Truth }
-import ./trial { Trial, add_kind, heater, trial_of }
+import ./trial { Trial, add_kind, drawn_trial, heater, trial_of }
 
 const motor = Truth { normal: 5000.0, extra: 3.0, fade: 2m, buildup: 30m }
 
@@ -32,4 +32,27 @@ test "everyone comes back if a failed motor is held just as the heaters begin" {
   trial.recovery.retry("motor 3")
   expect trial.finishes_by(7h + 5m) and trial.plant.is_on("motor 3")
   expect trial.highest <= 95_000.0
+}
+
+test "whichever motor has failed and whenever it's held, the heaters come back" {
+  set_time_limit(120s)
+  motors = Truth { ..motor, extra: each(2.0, 3.0, 5.0), fade: each(30s, 2m) }
+  failed = each(1..5)
+  var trial = motors_and_heaters(failed, motors, heater_load: each(100.0, 500.0))
+  run_to_first_heater(edit trial, each(0, 1))
+  _ = trial.recovery.hold("motor {failed}")
+  expect trial.finishes_by(6h + 30m)
+}
+
+test "whoever is held, and whether it had failed or was running, the others come back" {
+  set_time_limit(120s)
+  seed = each(0..30)
+  var trial = drawn_trial(seed)
+  name = trial.plant.listed[seed % trial.plant.listed.size].name
+  if each(false, true) { trial.failed.add(name) }
+  while trial.recovery.state(name) == :waiting { trial.report() }
+  trial.run_until(trial.plant.now + each(0s, 10s, 40s))
+  _ = trial.recovery.hold(name)
+  if trial.plant.is_on(name) { trial.plant.follow(:undo([name])) }
+  expect trial.finishes_by(trial.plant.now + 1h)
 }
