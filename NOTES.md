@@ -27,6 +27,7 @@ None.
 12. Doubt about a surge never keeps a consumer off if there's room for its `most`. Before any
     doubling for blame, its predicted peak is no more than that.
 13. The reading that undoes a kind's first wave can't by itself keep that kind off.
+14. One hold never stalls for good a recovery that has ample room.
 
 ## Other rules that a user would notice
 - Within a priority, the largest normal load goes first. A prerequisite that would come too late
@@ -75,6 +76,7 @@ None.
   teaches little.
 - A spell that ended in a hold counts as time off only for the room at a later start. The learning,
   the fading surges and what an undo is expected to free all suppose that the consumer ran.
+- A change in the total across a hold teaches little, even of a wave that started just before it.
 - A hold doesn't take back what its spell taught.
 - Holding a consumer that's already off changes none of its earlier spells.
 - Holding a consumer that was on delays the next wave by the settling time, counted from the latest

@@ -67,7 +67,7 @@ pub fn History.has_thawed(self) -> Bool {
 }
 
 // A change in the total, between the readings at two positions. It's a step if consumers were
-// switched between those two, and the meter hadn't missed an earlier switch.
+// switched between those two, and the change can be trusted to show what they draw.
 pub data Span { from: Size, to: Size, is_step: Bool }
 
 // The changes to learn from. A frozen meter repeats itself, which looks like exact evidence that
@@ -85,7 +85,11 @@ pub fn History.spans(self) -> List<Span> {
     } else {
       // A switch that the meter missed may have failed, or may only be showing now.
       has_missed = @readings[counted].switch_count != before.switch_count
-      spans.push(Span { from: to - 1, to, is_step: not has_missed })
+
+      // One that was held may never have drawn the load that it's taken to have dropped.
+      has_hold =
+        @switches[before.switch_count..@readings[to].switch_count].any(switch => switch.is_held)
+      spans.push(Span { from: to - 1, to, is_step: not (has_missed or has_hold) })
     }
 
     counted = to

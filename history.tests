@@ -47,3 +47,11 @@ test "the high points that stand out most come first" {
   ]
   expect history_of(rows).high_points() == [3, 6, 1, 5]
 }
+
+test "a start isn't trusted to show alone if there was a hold before its reading" {
+  var history = history_of([(2.0, false)])
+  history.add_switch(0, 1s)
+  history.add_switch(0, 1s, is_held: true)
+  history.add_reading(2s, 9.0)
+  expect history.spans() == [drift(0, 1)]
+}
