@@ -71,3 +71,23 @@ test "a surge that's too large to be believed is left off by blame" {
   truth = Truth { ..heater, extra: 1000.0, fade: each(1m, 1h) }
   expect tries_of(1, truth, each(2s, 10s)) == 3
 }
+
+test "everyone comes back if the meter is dead for the first minute" {
+  plant = heaters(5, other_load: 5000.0, noise: 10.0, seed: each(1..=5))
+  var trial = trial_of(plant, Settings { limit: 13_000 })
+  for _ in 0..6 { trial.report(0) }
+  expect trial.finishes_by(6h + 30m)
+  expect trial.highest <= 13_000.0
+}
+
+test "everyone comes back after a burst of unlisted load just after the first wave" {
+  var trial = trial_of(heaters(20, noise: 10.0, seed: each(1..=5)), Settings { limit: 30_000 })
+  for other_load in [2000.0, 12_000.0] {
+    trial.plant.other_load = other_load
+    trial.report()
+  }
+
+  trial.plant.other_load = 2000.0
+  expect trial.finishes_by(6h + 30m)
+  expect trial.highest <= 30_000.0
+}
