@@ -91,3 +91,28 @@ test "everyone comes back after a burst of unlisted load just after the first wa
   expect trial.finishes_by(6h + 30m)
   expect trial.highest <= 30_000.0
 }
+
+test "wherever one false reading within the limit comes, high or low, everyone comes back" {
+  set_time_limit(120s)
+  var trial = drawn_trial(each(0..30))
+  for _ in 0..each(0, 1, 2, 5) { trial.report() }
+  trial.report(trial.limit * each(0, 1, 2, 3) / 3)
+  expect trial.finishes_by(trial.plant.now + 1h)
+}
+
+test "whenever unlisted load rises for good, it isn't waited for as if it were a surge" {
+  set_time_limit(120s)
+  var trial = drawn_trial(each(0..30))
+  for _ in 0..each(1, 2, 5) { trial.report() }
+  trial.plant.other_load += F64(trial.limit) / 4.0
+  trial.recovery.set_limit(trial.limit + trial.limit / 4)
+  expect trial.finishes_by(trial.plant.now + 1h)
+}
+
+test "a large surge that's real isn't distrusted" {
+  truth = Truth { ..heater, extra: each(8.0, 20.0), fade: each(30s, 5m, 1h) }
+  var trial = trial_of(heaters(5, truth, noise: each(0.0, 10.0)), Settings { limit: 30_000 })
+  trial.run_until(6h + 20m)
+  expect trial.highest <= 30_000.0
+  expect trial.recovery.learned()["heater"].extra > 0.8 * truth.extra
+}
