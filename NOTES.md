@@ -27,7 +27,7 @@ None.
 12. Doubt about a surge never keeps a consumer off if there's room for its `most`. Before any
     doubling for blame, its predicted peak is no more than that.
 13. The reading that undoes a kind's first wave can't by itself keep that kind off.
-14. One hold never stalls for good a recovery that has ample room.
+14. One false reading, or one hold, never stalls for good a recovery that has ample room.
 
 ## Other rules that a user would notice
 - Within a priority, the largest normal load goes first. A prerequisite that would come too late
@@ -68,6 +68,8 @@ None.
 - A reading that repeats the one before may be a freeze, even if it isn't faulty. It's learned from
   only until the reading moves, though it still counts as one of the three for unlisted load.
 - A reading taken while a wave is starting is learned from only if it's higher than was expected.
+- A change at a start or a stop is believed, however large, until the other readings contradict it.
+  It's then taken for a jump in unlisted load, and teaches little.
 - A kind is *kept off* if some of it is ready, and none of those has room. A reading is forgotten if
   that gives room to such a kind, which would also have room by its guess alone. It's the second
   try of every kind that started before that reading, and there's no third.

@@ -160,6 +160,10 @@ The package only sees what you report, so **a surge that's over between two read
 no surge,** and can overload the supply unseen. For such a kind, give a guess with doubts of 1, which
 is never revised.
 
+A false reading, or a jump in unlisted load, looks like a surge if it comes just as a wave starts.
+It's believed until the later readings contradict it, which can take ten minutes or so if they're
+noisy and nobody else can start meanwhile.
+
 One reading can't tell a wild meter from a huge surge. So if a single reading is all that keeps off
 a kind that would have room by its guess, it's forgotten, and the kind gets a second try. That's done
 once for each kind, so **a surge that really is that large may overload the supply twice.** One of

@@ -21,6 +21,9 @@ const jump_error = 0.5
 // How far unlisted load is taken to wander between readings, as a share of the meter's noise.
 const drift = 0.5
 
+// A reading is in question if the rest of the evidence is this many standard deviations from it.
+const max_strain = 3.0
+
 const max_steps = 12
 const max_halvings = 6
 const negligible_gain = 0.01
@@ -28,7 +31,21 @@ const negligible_gain = 0.01
 // `offsets` has three entries for each kind, which are the errors that its Scales turn into
 // departures from its guess. `expected` has the listed consumers' load at each reading. Of two fits
 // to one history, the one with the lower `misfit` is the likelier.
-pub data Fit { offsets: Vector, forecast: Forecast, expected: Vector, misfit: F64 }
+pub data Fit {
+  offsets: Vector,
+  forecast: Forecast,
+  expected: Vector,
+  misfit: F64,
+  // The position of the reading that the fit has had to bend the most for, if any is in question.
+  strained_reading: Size?,
+}
+
+// The part of the misfit that only comes of surges being larger than was guessed.
+pub fn Fit.size_misfit(self) -> F64 {
+  var total = 0.0
+  for at in 0..@offsets.size by 3 { total += max(@offsets[at], 0.0).powi(2) }
+  total
+}
 
 type Problem {
   history: read History,
@@ -58,13 +75,16 @@ pub fn fit(history: History, guesses: [Surge], start: [F64], noise: F64) -> Fit 
   judged = Problem(history, guesses, best.candidate.offsets, noise)
   best = judged.descend(best.candidate.offsets)
 
-  Candidate { offsets, replay, cost, .. } = take best.candidate
+  strained_reading = judged.strained_reading(best)
+  Minimum { candidate, linear } = take best
+  Candidate { offsets, replay, cost, .. } = take candidate
   Fit {
     offsets,
-    forecast: Forecast { model: replay.model, spreads: best.spreads },
+    forecast: Forecast { model: replay.model, spreads: linear.spreads },
     expected: replay.expected,
-    // The second term is the price of putting misses down to jumps.
-    misfit: cost + judged.whitener.log_determinant(),
+    // The second term is the price of putting misses down to jumps, or to doubt about the guesses.
+    misfit: cost + linear.whitener.log_determinant(),
+    strained_reading,
   }
 }
 
@@ -98,7 +118,7 @@ fn curves_at(guesses: [Surge], scales: [Scales], offsets: [F64]) -> List<Curve> 
   })
 }
 
-type Minimum { candidate: Candidate, spreads: List<Spread> }
+type Minimum { candidate: Candidate, linear: Linear }
 
 fn Problem.descend(self, take start: Vector) -> Minimum {
   claim result.candidate.replay.model.statuses() == @history.statuses()
@@ -113,7 +133,7 @@ fn Problem.descend(self, take start: Vector) -> Minimum {
     if gain < negligible_gain { break }
   }
 
-  Minimum { candidate: best, spreads: linear.spreads }
+  Minimum { candidate: best, linear }
 }
 
 // A search can't leave a time that's far too short, since the backlog is then full, or the surge is
@@ -168,7 +188,48 @@ fn Problem.candidate(self, take offsets: Vector) -> Candidate {
 }
 
 // The best offsets and their spreads, if the model were linear around some candidate.
-type Linear { target: Vector, spreads: List<Spread> }
+type Linear {
+  target: Vector,
+  spreads: List<Spread>,
+  // This covers both the errors and the guesses' doubts.
+  whitener: Whitener,
+  // What the guesses leave unexplained, whitened.
+  evidence: Vector,
+}
+
+// How many standard deviations the evidence gives to one more cause, with this whitened effect.
+fn Linear.strain(self, white: [F64]) -> F64 {
+  length = dot(white, white).sqrt()
+  if length > 0.0 { dot(white, @evidence).abs() / length } else { 0.0 }
+}
+
+// Looks at the higher reading of each start and stop. That reading alone may be wild, or it may be
+// where unlisted load jumped or the meter came to life.
+fn Problem.strained_reading(self, found: Minimum) -> Size? {
+  measured = changes(@spans, @history.readings.map(reading => reading.total))
+  switched = changes(@spans, found.candidate.replay.normal_loads)
+  var worst = max_strain, strained: Size? = none
+  for i, span in @spans {
+    // A change that the fit mostly ignores does no harm, and may yet turn out to be a huge surge.
+    if switched[i] == 0.0 or found.candidate.misses[i] / measured[i] > 0.5 { continue }
+
+    at = if switched[i] > 0.0 { span.to } else { span.from }
+    spike = changes(@spans, one_at(at, @history.readings.size))
+    for effect in [spike, one_at(i, @spans.size)] {
+      strain = found.linear.strain(found.linear.whitener.apply(effect))
+      if strain > worst {
+        worst = strain
+        strained = at
+      }
+    }
+  }
+
+  strained
+}
+
+fn one_at(at: Size, size: Size) -> Vector {
+  List.filled_by(size, i => if i == at { 1.0 } else { 0.0 })
+}
 
 fn Problem.linearize(self, around: Candidate) -> Linear {
   var covariance = copy @errors, unexplained = copy around.misses, effects = List<Vector>()
@@ -192,7 +253,7 @@ fn Problem.linearize(self, around: Candidate) -> Linear {
   white = effects.map(effect => whitener.apply(effect))
   spreads =
     List.filled_by(@scales.size, kind => spread_left(@scales[kind], white[kind * 3..kind * 3 + 3]))
-  Linear { target: white.map(effect => dot(effect, evidence)), spreads }
+  Linear { target: white.map(effect => dot(effect, evidence)), spreads, whitener, evidence }
 }
 
 // A guess's doubt, less what the readings explain. `white` has each offset's whitened effect.

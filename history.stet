@@ -7,8 +7,14 @@ import ./surge { Curve }
 type Switch { at: Size, time: Duration, is_held: Bool }
 
 // A measured total, taken after the first `switch_count` switches. If it isn't settled, it was
-// taken while a wave was starting.
-pub data Reading { time: Duration, total: F64, switch_count: Size, is_settled: Bool = true }
+// taken while a wave was starting. It's distrusted once the other readings have contradicted it.
+pub data Reading {
+  time: Duration,
+  total: F64,
+  switch_count: Size,
+  is_settled: Bool = true,
+  is_distrusted: Bool = false,
+}
 
 pub type History { profiles: List<Profile>, switches: List<Switch>, pub readings: List<Reading> }
 
@@ -89,7 +95,8 @@ pub fn History.spans(self) -> List<Span> {
       // One that was held may never have drawn the load that it's taken to have dropped.
       has_hold =
         @switches[before.switch_count..@readings[to].switch_count].any(switch => switch.is_held)
-      spans.push(Span { from: to - 1, to, is_step: not (has_missed or has_hold) })
+      is_distrusted = before.is_distrusted or @readings[to].is_distrusted
+      spans.push(Span { from: to - 1, to, is_step: not (has_missed or has_hold or is_distrusted) })
     }
 
     counted = to

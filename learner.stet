@@ -18,6 +18,9 @@ const recent_readings = 16
 // move far.
 const least_noise = 0.002
 
+// A reading is distrusted only if that lowers the misfit by this much.
+const distrust_price = 6.0
+
 pub type Learner {
   guesses: List<Surge>,
   history: History,
@@ -128,6 +131,19 @@ fn Learner.fit_readings(edit self) -> Vector {
   if @history.has_thawed() {
     fresh = fit(@history, @guesses, List.filled(@offsets.size, 0.0), noise)
     if fresh.misfit < found.misfit { found = fresh }
+  }
+
+  // A false step is explained by a large surge that never fades, and no search leaves that either.
+  // But a surge's size is no reason to distrust it, so only the rest of the misfit is compared.
+  if found.strained_reading is some(at) {
+    was_distrusted = replace(edit @history.readings[at].is_distrusted, true)
+    rival = fit(@history, @guesses, List.filled(@offsets.size, 0.0), noise)
+    price = distrust_price + max(found.size_misfit() - rival.size_misfit(), 0.0)
+    if rival.misfit + price < found.misfit {
+      found = rival
+    } else {
+      @history.readings[at].is_distrusted = was_distrusted
+    }
   }
 
   @offsets = found.offsets
