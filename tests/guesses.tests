@@ -37,3 +37,47 @@ test "a certain guess isn't revised, however often it overloads" {
   guess = guess_of(heater, 1.0)
   expect outage_with(cold, guess).learned() == guess
 }
+
+// The surge of a consumer of 1 that has been off for six hours.
+fn surge_by(belief: Surge) -> F64 {
+  belief.extra * (1.0 - (-21_600.0 / belief.buildup.float_seconds()).exp())
+}
+
+test "a guess that isn't certain is corrected, whichever way it's wrong and however narrow it is" {
+  set_time_limit(120s)
+  truth = Truth { ..heater, extra: 2.0 }
+  wrong = each(
+    Truth { ..truth, extra: 1e-9 },
+    Truth { ..truth, extra: 0.5 },
+    Truth { ..truth, extra: 1.4 },
+    Truth { ..truth, extra: 3.0 },
+    Truth { ..truth, extra: 15.0 },
+    Truth { ..truth, fade: 1ms },
+    Truth { ..truth, fade: 1m },
+    Truth { ..truth, fade: 100h },
+    Truth { ..truth, buildup: 100h },
+  )
+
+  trial = outage_with(truth, guess_of(wrong, each(1.000_001, 1.06, 1.5)))
+  expect trial.undos <= 2 and trial.advice == :finished
+  expect 1.8 < surge_by(trial.learned()) < 2.2 and 270s < trial.learned().fade < 330s
+}
+
+test "what's certain in a guess is kept when the rest is corrected" {
+  guess = Surge { ..guess_of(heater, 1.06), fade_doubt: 1.0, buildup_doubt: 1.0 }
+  learned = outage_with(cold, guess).learned()
+  expect learned.extra >= 2.5
+  expect learned == Surge { ..guess, extra: learned.extra, extra_doubt: learned.extra_doubt }
+}
+
+test "a guess that's right is kept, even through a false reading" {
+  guess = guess_of(heater, 1.06)
+  settings = Settings { limit: 30_000, guesses: Map.of_pairs([("heater", guess)]) }
+  var trial = trial_of(heaters(20, noise: 10.0), settings)
+  trial.report()
+  trial.report(each(none, 28_000, 65_535))
+  trial.run_until(7h)
+
+  // A long outage can't show the buildup, so only the guess knows it.
+  expect trial.advice == :finished and trial.learned().buildup_doubt < 1.1
+}
