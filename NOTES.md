@@ -14,8 +14,8 @@ None.
    limit, less the reserve, beside the normal loads that are on and the lowest unlisted load within
    the patience. That peak has the margins below, for doubt and for blame, so a consumer that would
    really fit may have no room. But see rule 12.
-6. A bad guess is corrected by the readings, and so is what a frozen meter taught. A consumer that
-   overloads within an hour of each start isn't tried forever.
+6. The readings correct any guess that isn't certain, even one that was learned, and also what a
+   frozen meter taught. A consumer that overloads within an hour of each start isn't tried forever.
 7. Nobody is started or paused on a faulty reading. README.md says which readings those are.
 8. A held consumer's room is as if it had stayed off, by what's now believed.
 9. Nobody is paused unless it's pausable, and of a less important rank than the one that it makes
@@ -68,6 +68,8 @@ None.
 - A reading that repeats the one before may be a freeze, even if it isn't faulty. It's learned from
   only until the reading moves, though it still counts as one of the three for unlisted load.
 - A reading taken while a wave is starting is learned from only if it's higher than was expected.
+- A guess that the readings contradict is dropped for its whole kind, apart from what was certain in
+  it. It comes back if a false reading turns out to have been the cause.
 - A change at a start or a stop is believed, however large, until the other readings contradict it.
   It's then taken for a jump in unlisted load, and teaches little.
 - A kind is *kept off* if some of it is ready, and none of those has room. A reading is forgotten if

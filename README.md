@@ -160,6 +160,11 @@ The package only sees what you report, so **a surge that's over between two read
 no surge,** and can overload the supply unseen. For such a kind, give a guess with doubts of 1, which
 is never revised.
 
+**A guess that the readings contradict is dropped,** however narrow its doubts are, and the kind is
+then learned as if it had none. Only the parts with a doubt of exactly 1 are kept. So what a mild
+outage taught can serve for a cold one, though it may take an overload or two to correct. A guess
+that's too high for any of its kind to start gets no readings, and stays.
+
 A false reading, or a jump in unlisted load, looks like a surge if it comes just as a wave starts.
 It's believed until the later readings contradict it, which can take ten minutes or so if they're
 noisy and nobody else can start meanwhile.
@@ -169,7 +174,7 @@ a kind that would have room by its guess, it's forgotten, and the kind gets a se
 once for each kind, so **a surge that really is that large may overload the supply twice.** One of
 several hundred times the normal load isn't believed at first, and takes more tries.
 
-A wait has no time limit, so **a confident guess at `fade` that's far too long can hold consumers
+A wait has no time limit, so **a certain guess at `fade` that's far too long can hold consumers
 back for hours.** The estimate shows that.
 
 **If a consumer fails to start, hold it within about a minute.** While it counts as on, the readings

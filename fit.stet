@@ -7,7 +7,7 @@
 import ./forecast { Forecast }
 import ./history { History, Replay, Span }
 import ./matrix { Covariance, Vector, Whitener, dot }
-import ./surge { Curve, Scales, Spread, Surge, curve_of, scales_of }
+import ./surge { Curve, Scales, Spread, Surge, certain_part_of, curve_of, scales_of }
 
 // A change in the total is trusted to within this share of its size. That allows for differences
 // among consumers.
@@ -21,8 +21,12 @@ const jump_error = 0.5
 // How far unlisted load is taken to wander between readings, as a share of the meter's noise.
 const drift = 0.5
 
-// A reading is in question if the rest of the evidence is this many standard deviations from it.
+// A reading or a guess is in question if the other evidence is this many standard deviations from
+// it.
 const max_strain = 3.0
+
+// Guesses are dropped only if that lowers the misfit by this much.
+const drop_price = 2.0
 
 const max_steps = 12
 const max_halvings = 6
@@ -32,12 +36,16 @@ const negligible_gain = 0.01
 // departures from its guess. `expected` has the listed consumers' load at each reading. Of two fits
 // to one history, the one with the lower `misfit` is the likelier.
 pub data Fit {
+  // The guesses that it was given, less any that it dropped.
+  guesses: List<Surge>,
   offsets: Vector,
   forecast: Forecast,
   expected: Vector,
   misfit: F64,
   // The position of the reading that the fit has had to bend the most for, if any is in question.
   strained_reading: Size?,
+  // Whether each kind's guess is in question.
+  are_strained: List<Bool>,
 }
 
 // The part of the misfit that only comes of surges being larger than was guessed.
@@ -60,8 +68,28 @@ type Problem {
 // `misses` has the part of each change that the offsets don't explain.
 type Candidate { offsets: Vector, replay: Replay, misses: Vector, cost: F64 }
 
-// Searches from `start`. `noise` is the standard deviation of one reading, and has to be positive.
+// Searches from `start`, and drops any guesses that the readings contradict. `noise` is the
+// standard deviation of one reading, and has to be positive.
 pub fn fit(history: History, guesses: [Surge], start: [F64], noise: F64) -> Fit {
+  claim result.forecast.model.statuses() == history.statuses()
+
+  found = search(history, guesses, start, noise)
+
+  // A narrow guess outweighs any number of readings, so one that they contradict has to go.
+  var kept = copy guesses, offsets = copy found.offsets
+  for kind, guess in guesses {
+    if found.are_strained[kind] and certain_part_of(guess) != guess {
+      kept[kind] = certain_part_of(guess)
+      for i in 0..3 { offsets[kind * 3 + i] = 0.0 }
+    }
+  }
+
+  if kept == guesses { return found }
+  rival = search(history, kept, offsets, noise)
+  if rival.misfit + drop_price < found.misfit { rival } else { found }
+}
+
+fn search(history: History, guesses: [Surge], start: [F64], noise: F64) -> Fit {
   claim result.forecast.model.statuses() == history.statuses()
 
   problem = Problem(history, guesses, start, noise)
@@ -76,15 +104,18 @@ pub fn fit(history: History, guesses: [Surge], start: [F64], noise: F64) -> Fit 
   best = judged.descend(best.candidate.offsets)
 
   strained_reading = judged.strained_reading(best)
+  are_strained = List.filled_by(guesses.size, kind => best.is_strained(kind))
   Minimum { candidate, linear } = take best
   Candidate { offsets, replay, cost, .. } = take candidate
   Fit {
+    guesses,
     offsets,
     forecast: Forecast { model: replay.model, spreads: linear.spreads },
     expected: replay.expected,
     // The second term is the price of putting misses down to jumps, or to doubt about the guesses.
     misfit: cost + linear.whitener.log_determinant(),
     strained_reading,
+    are_strained,
   }
 }
 
@@ -193,14 +224,26 @@ type Linear {
   spreads: List<Spread>,
   // This covers both the errors and the guesses' doubts.
   whitener: Whitener,
-  // What the guesses leave unexplained, whitened.
+  // What the guesses leave unexplained, and the effect of each offset, both whitened.
   evidence: Vector,
+  effects: List<Vector>,
 }
 
 // How many standard deviations the evidence gives to one more cause, with this whitened effect.
 fn Linear.strain(self, white: [F64]) -> F64 {
   length = dot(white, white).sqrt()
   if length > 0.0 { dot(white, @evidence).abs() / length } else { 0.0 }
+}
+
+// A surge that's guessed to be over long before any reading has no effect to measure a strain by,
+// so that guess is always in question.
+fn Minimum.is_strained(self, kind: Size) -> Bool {
+  effects = @linear.effects[kind * 3..kind * 3 + 3]
+  if effects.all(white => dot(white, white) == 0.0) {
+    return @candidate.replay.model.has_backlog_on(kind)
+  }
+
+  effects.any(white => @linear.strain(white) > max_strain)
 }
 
 // Looks at the higher reading of each start and stop. That reading alone may be wild, or it may be
@@ -253,7 +296,13 @@ fn Problem.linearize(self, around: Candidate) -> Linear {
   white = effects.map(effect => whitener.apply(effect))
   spreads =
     List.filled_by(@scales.size, kind => spread_left(@scales[kind], white[kind * 3..kind * 3 + 3]))
-  Linear { target: white.map(effect => dot(effect, evidence)), spreads, whitener, evidence }
+  Linear {
+    target: white.map(effect => dot(effect, evidence)),
+    spreads,
+    whitener,
+    evidence,
+    effects: white,
+  }
 }
 
 // A guess's doubt, less what the readings explain. `white` has each offset's whitened effect.

@@ -22,7 +22,10 @@ const least_noise = 0.002
 const distrust_price = 6.0
 
 pub type Learner {
+  // The guesses as they were given, and without those that the readings have contradicted. A new
+  // search begins with all of them, since it may have been a false reading that did that.
   guesses: List<Surge>,
+  kept_guesses: List<Surge>,
   history: History,
   offsets: Vector,
   // The standard deviation of a reading.
@@ -47,7 +50,13 @@ pub fn Learner.new(take profiles: List<Profile>, take guesses: List<Surge>) -> L
 
   history = History(profiles)
   first = fit(history, guesses, List.filled(guesses.size * 3, 0.0), 1.0)
-  Learner { guesses, history, offsets: first.offsets, forecast: first.forecast }
+  Learner {
+    guesses,
+    kept_guesses: first.guesses,
+    history,
+    offsets: first.offsets,
+    forecast: first.forecast,
+  }
 }
 
 // Turns a consumer on if it's off, and off if it's on. One that goes off because it `is_held` may
@@ -124,7 +133,7 @@ fn Learner.fit_readings(edit self) -> Vector {
 
   // Readings are whole numbers, so they're never better than half a unit.
   noise = max(@noise, max(median * least_noise, 0.5))
-  var found = fit(@history, @guesses, @offsets, noise)
+  var found = fit(@history, @kept_guesses, @offsets, noise)
 
   // A search may never find its way back from where a frozen meter has led it. But the meter may
   // only have been steady, so a new search from the guesses has to do better.
@@ -146,6 +155,7 @@ fn Learner.fit_readings(edit self) -> Vector {
     }
   }
 
+  @kept_guesses = found.guesses
   @offsets = found.offsets
   @forecast = found.forecast
   found.expected
@@ -173,6 +183,7 @@ pub fn Learner.give_second_try(edit self, kinds_kept_off: fn(Forecast) -> Set<Si
 
   var without = copy self
   without.history.forget(at)
+  without.kept_guesses = @guesses
   without.offsets = List.filled(@offsets.size, 0.0)
   without.refit()
 

@@ -116,6 +116,9 @@ pub fn Model.fading_of(self, kind: Size, now: Duration) -> ExtraLoad {
   @pooled(kind, now).extra_load(@curves[kind])
 }
 
+// Whether those of a kind that are on had any backlog when one of the kind was last switched.
+pub fn Model.has_backlog_on(self, kind: Size) -> Bool { @pools[kind].backlog != Backlog.empty() }
+
 // What's left of all the surges.
 pub fn Model.fading(self, now: Duration) -> F64 {
   var total = 0.0

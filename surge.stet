@@ -32,6 +32,21 @@ pub data Surge {
   correlation: Correlation = 0.0,
 }
 
+// What's left of a guess that has turned out wrong. Whatever wasn't certain is as if unguessed.
+pub fn certain_part_of(guess: Surge) -> Surge {
+  var part = Surge {}
+  if guess.extra_doubt == 1.0 {
+    part = Surge { ..part, extra: guess.extra, extra_doubt: 1.0 }
+  }
+
+  if guess.fade_doubt == 1.0 { part = Surge { ..part, fade: guess.fade, fade_doubt: 1.0 } }
+  if guess.buildup_doubt == 1.0 {
+    part = Surge { ..part, buildup: guess.buildup, buildup_doubt: 1.0 }
+  }
+
+  part
+}
+
 // A number for each of a Surge's three parameters, in the order of its fields.
 pub type Triple = [F64; 3]
 
