@@ -116,3 +116,13 @@ test "a large surge that's real isn't distrusted" {
   expect trial.highest <= 30_000.0
   expect trial.recovery.learned()["heater"].extra > 0.8 * truth.extra
 }
+
+// These came from a search of 4,000 drawn plants. A kind with no surge is hard to fit, and has no
+// fading that could contradict the reading.
+test "everyone comes back after a high reading beside a kind with no surge" {
+  (seed, reports, thirds) = each((63, 5, 2), (394, 2, 3), (154, 3, 3), (825, 2, 2))
+  var trial = drawn_trial(seed)
+  for _ in 0..reports { trial.report() }
+  trial.report(trial.limit * thirds / 3)
+  expect trial.finishes_by(trial.plant.now + 1h)
+}
