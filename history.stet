@@ -62,7 +62,18 @@ pub fn History.forget(edit self, at: Size) {
 }
 
 pub fn History.kinds_started_before(self, at: Size) -> Set<Size> {
-  Set.of(@switches[..@readings[at].switch_count].map(switch => @profiles[switch.at].kind))
+  @kinds_of(@switches[..@readings[at].switch_count])
+}
+
+// The kinds that were switched between the readings on each side of this one.
+pub fn History.kinds_switched_around(self, at: Size) -> Set<Size> {
+  before = @readings.get(at - 1) else @readings[at]
+  after = @readings.get(at + 1) else @readings[at]
+  @kinds_of(@switches[before.switch_count..after.switch_count])
+}
+
+fn History.kinds_of(self, switches: [Switch]) -> Set<Size> {
+  Set.of(switches.map(switch => @profiles[switch.at].kind))
 }
 
 // Whether the latest reading is the first to move after several that were all the same. One or two

@@ -22,8 +22,7 @@ const least_noise = 0.002
 const distrust_price = 6.0
 
 pub type Learner {
-  // The guesses as they were given, and without those that the readings have contradicted. A new
-  // search begins with all of them, since it may have been a false reading that did that.
+  // The guesses as they were given, and without those that the readings have contradicted.
   guesses: List<Surge>,
   kept_guesses: List<Surge>,
   history: History,
@@ -146,7 +145,8 @@ fn Learner.fit_readings(edit self) -> Vector {
   // But a surge's size is no reason to distrust it, so only the rest of the misfit is compared.
   if found.strained_reading is some(at) {
     was_distrusted = replace(edit @history.readings[at].is_distrusted, true)
-    rival = fit(@history, @guesses, List.filled(@offsets.size, 0.0), noise)
+    (guesses, offsets) = @restart_around(at, found.guesses, found.offsets)
+    rival = fit(@history, guesses, offsets, noise)
     price = distrust_price + max(found.size_misfit() - rival.size_misfit(), 0.0)
     if rival.misfit + price < found.misfit {
       found = rival
@@ -159,6 +159,23 @@ fn Learner.fit_readings(edit self) -> Vector {
   @offsets = found.offsets
   @forecast = found.forecast
   found.expected
+}
+
+// Where to search from if a reading is false. The kinds that were switched next to it go back to
+// their guesses. The others stay as they are, since a new search might not find their best fit
+// again.
+fn Learner.restart_around(
+  self,
+  at: Size,
+  take guesses: List<Surge>,
+  take offsets: Vector,
+) -> (List<Surge>, Vector) {
+  for kind in @history.kinds_switched_around(at) {
+    guesses[kind] = @guesses[kind]
+    for i in 0..3 { offsets[kind * 3 + i] = 0.0 }
+  }
+
+  (guesses, offsets)
 }
 
 // One reading can't tell a wild meter from a huge surge. So it's forgotten if it's all that keeps
@@ -181,10 +198,9 @@ pub fn Learner.give_second_try(edit self, kinds_kept_off: fn(Forecast) -> Set<Si
   at = earlier[@reconsidered % earlier.size]
   @reconsidered += 1
 
-  var without = copy self
+  (kept_guesses, offsets) = @restart_around(at, @kept_guesses, @offsets)
+  var without = Learner { ..self, kept_guesses, offsets }
   without.history.forget(at)
-  without.kept_guesses = @guesses
-  without.offsets = List.filled(@offsets.size, 0.0)
   without.refit()
 
   started = @history.kinds_started_before(at)
