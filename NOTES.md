@@ -72,9 +72,9 @@ None.
   it. It comes back if a false reading turns out to have been the cause.
 - A change at a start or a stop is believed, however large, until the other readings contradict it.
   It's then taken for a jump in unlisted load, and teaches little.
-- A kind is *kept off* if some of it is ready, and none of those has room. A reading is forgotten if
-  that gives room to such a kind, which would also have room by its guess alone. It's the second
-  try of every kind that started before that reading, and there's no third.
+- A kind is *kept off* if some of it is ready, and none of those has room beside the surges that
+  will be left in an hour. A reading is forgotten if that frees such a kind, and the guesses alone
+  wouldn't keep it off. That uses up the second try of every kind that started before the reading.
 - One reading is considered for that at each settled report, so `:stuck` may come first.
 - A start that shows less than half of its normal load may have failed, and its first reading
   teaches little.

@@ -169,10 +169,11 @@ A false reading, or a jump in unlisted load, looks like a surge if it comes just
 It's believed until the later readings contradict it, which can take ten minutes or so if they're
 noisy and nobody else can start meanwhile.
 
-One reading can't tell a wild meter from a huge surge. So if a single reading is all that keeps off
-a kind that would have room by its guess, it's forgotten, and the kind gets a second try. That's done
-once for each kind, so **a surge that really is that large may overload the supply twice.** One of
-several hundred times the normal load isn't believed at first, and takes more tries.
+One reading can't tell a wild meter from a huge surge. So if a kind would have room by its guess,
+and a single reading is all that keeps it off or waiting for over an hour, that reading is forgotten
+and the kind gets a second try. That's done once for each kind, so **a surge that really is that
+large may overload the supply twice.** One of several hundred times the normal load isn't believed
+at first, and takes more tries.
 
 A wait has no time limit, so **a certain guess at `fade` that's far too long can hold consumers
 back for hours.** The estimate shows that.

@@ -202,13 +202,11 @@ pub fn Learner.give_second_try(edit self, kinds_kept_off: fn(Forecast) -> Set<Si
   var without = Learner { ..self, kept_guesses, offsets }
   without.history.forget(at)
   without.refit()
+  if kinds_kept_off(without.forecast).has_all(owed) { return }
 
-  started = @history.kinds_started_before(at)
-  if owed.difference(kinds_kept_off(without.forecast)).has_any(started) {
-    self = without
-    @had_second_try.add_all(started)
-    @reconsidered = 0
-  }
+  without.had_second_try.add_all(@history.kinds_started_before(at))
+  without.reconsidered = 0
+  self = without
 }
 
 // The forecast as it would be if nothing had been learned.

@@ -8,6 +8,9 @@ import ./roster { Room, Roster, Start }
 // A consumer that stays on for this long after it has settled has its record cleared.
 const probation = 1h
 
+// A kind that would have to wait for longer than this counts as kept off.
+const long_wait = 1h
+
 // What's known at one moment, apart from the listed consumers.
 pub data Outlook {
   now: Duration,
@@ -90,15 +93,16 @@ pub fn shortfall(roster: Roster, forecast: Forecast, outlook: Outlook, at: Size)
     - roster.spare_loads()[at]
 }
 
-// The kinds that have a consumer that's ready, and no such one that has room.
+// The kinds that have a consumer that's ready, and no such one that has room beside the surges that
+// would outlast a long wait.
 pub fn kinds_kept_off(roster: Roster, forecast: Forecast, outlook: Outlook) -> Set<Size> {
-  eventual = headroom(roster, forecast, outlook).eventual
+  room = headroom(roster, forecast, outlook).eventual - forecast.fading(outlook.now + long_wait)
   var ready = Set<Size>(), with_room = Set<Size>()
   for at in 0..roster.members.size {
     kind = forecast.model.kind_of(at)
     if not roster.is_ready(at) or with_room.has(kind) { continue }
     ready.add(kind)
-    if room_for(roster, forecast, at, outlook.now) <= eventual { with_room.add(kind) }
+    if room_for(roster, forecast, at, outlook.now) <= room { with_room.add(kind) }
   }
 
   ready.difference(with_room)
