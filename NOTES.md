@@ -1,7 +1,10 @@
 # Notes
 
 ## Open questions about the spec
-None.
+- **Does "no more room than after a long outage" also bind what a short outage teaches?** It's taken
+  to be about one belief: less time off never asks for more than the full surge. But a surge that's
+  already large after a minute may have far to grow, so its doubt stays wide, and it can be given
+  some 12 times its normal load. Capping that at 7.6 would risk an overload from one that does grow.
 
 ## Rules that must always hold
 1. A wave is released only if its predicted peak fits under the limit, on top of what's measured
@@ -53,7 +56,8 @@ None.
 - A predicted surge gets a tenth extra. Unlisted load counts as the highest that it's been over
   its last three settled readings, plus three times the meter's noise.
 - With no guess, a kind has an `extra` of 2, a `fade` of 5 minutes and a `buildup` of 20 minutes,
-  with doubts of 3, 10 and 120. A short outage never asks for more room than a long one.
+  with doubts of 3, 10 and 120. However short the outage, no surge is given more room than its full
+  size, by what's then believed.
 - Overload undoes as many whole waves as are expected to free the excess. Load that was undone
   within the settling time counts as still leaving, so more is undone only if that can't be enough.
 - An overload within the settling time of a pause doesn't count on the paused load leaving.

@@ -76,7 +76,8 @@ reserve, the unlisted load, all the normal loads and the largest *predicted* sur
 consumer. That's usually more than the plant really needs, so **a plant that could have finished may
 end `:stuck`,** with a few left off:
 - A predicted surge is the high end of what's believed, plus a tenth. A good guess narrows that,
-  and a [`most`](#a-most-or-a-guess) caps it.
+  and a [`most`](#a-most-or-a-guess) caps it. A short outage can't show how far a surge will grow,
+  so one that's already large then may be given more room than a kind that's never been seen.
 - From the second overload that it's blamed for, a consumer needs twice the room each time, even if
   the fault was another's. `retry` clears that. So does being on without a break for `settle` plus
   an hour, and it then takes no blame until it starts again, though it's undone in the same order.
@@ -153,12 +154,12 @@ the high end of that doubt, so they grow as it narrows. A kind with no guess is 
 7.6 times its normal load, and for **a `buildup` as fast as 30 seconds,** so it needs all of that
 room after half a minute off. If that's too little, give a guess. If it keeps a large consumer from
 ever being tried, give its `most`, or a guess such as `Surge { extra: 0.5, extra_doubt: 1.5 }`. What
-a guess leaves out is as for a kind with none, so give a `buildup_doubt` with your `buildup`, or it's
-taken to be known only within a factor of 120.
+a guess leaves out is as for a kind with none, so give a `buildup_doubt` with your `buildup`, or
+it's taken to be known only within a factor of 120.
 
 The package only sees what you report, so **a surge that's over between two readings is learned as
-no surge,** and can overload the supply unseen. For such a kind, give a guess with doubts of 1, which
-is never revised.
+no surge,** and can overload the supply unseen. For such a kind, give a guess with doubts of 1,
+which is never revised.
 
 **A guess that the readings contradict is dropped,** however narrow its doubts are, and the kind is
 then learned as if it had none. Only the parts with a doubt of exactly 1 are kept. So what a mild
@@ -189,9 +190,8 @@ the slowest report took about 0.25 s. A call of `why` took 1 ms.
 
 ## What's proved
 These hold for any readings and settings, and whatever has been learned. But room, peaks and surges
-here are the *predicted* ones, and **it isn't proved that a consumer ever starts.** One bad reading
-can spoil the predictions, and leave a recovery `:stuck` or at `:wait` for good, with plenty of real
-room. [REVIEWS.md](REVIEWS.md) has such cases.
+here are the *predicted* ones, and **it isn't proved that a consumer ever starts.** That the
+predictions recover from a bad reading, a hold or a bad guess is only tested.
 - **A wave fits.** Its predicted peak is within the limit, less the reserve. That peak covers the
   room predicted for each new consumer, which is at least its normal load. It counts that on top of
   the reading, and also on top of the estimated unlisted load, the running consumers' normal loads
@@ -253,9 +253,12 @@ room. [REVIEWS.md](REVIEWS.md) has such cases.
   readings are learned from, and that the forecast has each consumer's kind and size. A prediction
   can be wrong, so an overload is still possible. The learning and the estimate are tested against a
   simulated plant that shares no code with them, with noise, slow and failed starts, bad guesses,
-  wild readings, dead and frozen meters, and unlisted load that comes and goes. The tests miss a
-  false rise in the reading at a kind's first wave, which can stall a recovery. The package hasn't
+  wild readings, dead and frozen meters, and unlisted load that comes and goes. The package hasn't
   met a real supply.
+- That one false reading, one hold or one lasting rise in unlisted load doesn't stall a recovery
+  that has ample room. The drawn plants have 12 times their largest consumer to spare.
+- That a kind gets a second try, that a guess is corrected unless it's certain, and that a first
+  start has room for a `buildup` of 30 seconds.
 - That a whole recovery brings back everyone who has room. That's tested under the tightest limit
   that "Who comes back" allows, with known surges, and with unknown ones that leave some off.
 - That a valid list is accepted and a bad one refused with the right reason.

@@ -1,4 +1,6 @@
 # Reviews
+Bugs 1 to 4 below have since been fixed, and so has the overload after a short outage. Blame may
+still go beyond a `most`, and the owner wants no change for the other questions.
 
 ## 2027-01-09, at 7871706
 I read all of the code, and drove the package from callers of my own with demo/plant.stet.

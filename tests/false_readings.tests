@@ -1,4 +1,5 @@
-// Recoveries with plenty of room, in which a reading is false.
+// Recoveries with plenty of room in which a reading is false, and ones in which it only looks
+// false.
 
 import coldload { Load, Settings }
 import ../demo/plant { Truth }
