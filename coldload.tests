@@ -1,27 +1,15 @@
-// A kind whose surge is known for certain. Its peak is three times its normal load.
-const known = Surge {
-  extra: 2.0,
-  fade: 10m,
-  buildup: 1s,
-  extra_doubt: 1.0,
-  fade_doubt: 1.0,
-  buildup_doubt: 1.0,
-}
+import ./tests/samples { certain, guess_for, heater, started, starts }
 
-// A heater draws 303 at first, and is given room for 324.
-fn heater(name: Str, needs: List<Text> = [], normal: Load = 101) -> Consumer {
-  Consumer { name, kind: "heater", normal, needs }
-}
+// With this guess, a heater of 101 draws 303 at first, and is given room for 324.
+const known = certain(extra: 2.0, fade: 10m, buildup: 1s)
 
 fn recovery_with(consumers: [Consumer], settings: Settings) -> Recovery {
-  Recovery(consumers, Settings { ..settings, guesses: Map.of_pairs([("heater", known)]) })
+  Recovery(consumers, Settings { ..settings, guesses: guess_for("heater", known) })
 }
 
 fn recovery_of(consumers: [Consumer], limit: Load, reserve: Load = 0) -> Recovery {
   recovery_with(consumers, Settings { limit, reserve })
 }
-
-fn starts(names: List<Text>, peak: Load) -> Advice { :start(Wave { names, peak }) }
 
 test "an empty list is finished at once" {
   var recovery = Recovery([], Settings { limit: 0 })
@@ -36,7 +24,7 @@ test "a guess for a kind that nobody has is refused" {
 }
 
 test "a consumer starts once its prerequisite has settled" {
-  var recovery = recovery_of([heater("boiler", ["pump"]), heater("pump")], 10_000)
+  var recovery = recovery_of([heater("boiler", needs: ["pump"]), heater("pump")], 10_000)
   expect recovery.report(1h, 50) == starts(["pump"], 374)
   expect recovery.report(1h + 9s, 350) == :wait
   expect recovery.state("pump") == :starting and recovery.state("boiler") == :waiting
@@ -46,7 +34,7 @@ test "a consumer starts once its prerequisite has settled" {
 }
 
 test "a prerequisite has to settle even at the end of a Duration's range" {
-  var recovery = recovery_of([heater("boiler", ["pump"]), heater("pump")], 10_000)
+  var recovery = recovery_of([heater("boiler", needs: ["pump"]), heater("pump")], 10_000)
   end = Duration.from_seconds(Int.max_value())
   expect recovery.report(end - 1s, 0) == starts(["pump"], 324)
   expect recovery.report(end, 303) == :wait
@@ -54,7 +42,7 @@ test "a prerequisite has to settle even at the end of a Duration's range" {
 
 test "a start, an undo and a hold each keep the next wave back for the user's settling time" {
   settle = each(2s, 1m)
-  consumers = [heater("pump"), heater("boiler", ["pump"]), heater("fan")]
+  consumers = [heater("pump"), heater("boiler", needs: ["pump"]), heater("fan")]
   var recovery = recovery_with(consumers, Settings { limit: 10_000, settle }), time = 1h
   expect recovery.report(time, 0) is :start(first) and first.names == ["pump", "fan"]
   match each("start", "undo", "hold") {
@@ -91,7 +79,7 @@ test "the reserve is kept free" {
 }
 
 test "a passing rise in other load doesn't cost a consumer its turn, but a lasting one does" {
-  var recovery = recovery_of([heater("a"), heater("b", ["a"]), heater("small", normal: 1)], 620)
+  var recovery = recovery_of([heater("a"), heater("b", needs: ["a"]), heater("small", 1)], 620)
   expect recovery.report(1h, 0) == starts(["a"], 324)
   expect recovery.report(1h + 10s, 300) == :wait
 
@@ -125,8 +113,10 @@ test "a report from the past is refused" {
 
 // The waves are [a], [b, c] and [d], and their surges have faded, which leaves a total of 404.
 fn three_waves() -> Recovery {
-  var recovery =
-    recovery_of([heater("a"), heater("b", ["a"]), heater("c", ["a"]), heater("d", ["b"])], 2000)
+  var recovery = recovery_of(
+    [heater("a"), heater("b", needs: ["a"]), heater("c", needs: ["a"]), heater("d", needs: ["b"])],
+    2000,
+  )
   for hour, total in [0, 101, 303, 404] { _ = recovery.report((hour + 1) * 10h, total) }
   recovery
 }
@@ -146,7 +136,7 @@ test "overload undoes the most recent waves, and no more than it has to" {
 }
 
 test "what an undo is expected to free includes the surge" {
-  var recovery = recovery_of([heater("a"), heater("b", ["a"])], 2000)
+  var recovery = recovery_of([heater("a"), heater("b", needs: ["a"])], 2000)
   _ = recovery.report(1h, 0)
   _ = recovery.report(10h, 101)
 
@@ -221,7 +211,7 @@ test "a consumer that overloads the supply every time is given up on" {
   // The first asks for 324, 324 and 648. The second asks for 0, 0, and then 1, 2, 4 and so on
   // to 512.
   (normal, expected_tries) = each((101, 3), (0, 12))
-  var recovery = recovery_of([heater("faulty", normal: normal)], 1000), time = 1h, tries = 0
+  var recovery = recovery_of([heater("faulty", normal)], 1000), time = 1h, tries = 0
   while recovery.report(time, 0) is :start(_) and tries < 100 {
     expect recovery.report(time + 1s, 5000) == :undo(["faulty"])
     for _ in 0..2 {
@@ -239,8 +229,8 @@ test "a consumer that overloads the supply every time is given up on" {
 }
 
 test "a small surge makes room for more, and a large one for fewer" {
-  heaters = List.filled_by(100, i => heater("{i}", normal: 100))
-  var recovery = Recovery(heaters, Settings { limit: 20_000 })
+  consumers = List.filled_by(100, i => heater("{i}", 100))
+  var recovery = Recovery(consumers, Settings { limit: 20_000 })
   :start(first) = recovery.report(100h, 0) else panic("nothing started")
   expect first.names.size == 13
 
@@ -253,7 +243,8 @@ test "a small surge makes room for more, and a large one for fewer" {
 }
 
 test "the estimate allows for prerequisites and for fading, and changes nothing" {
-  var chain = recovery_of([heater("a"), heater("b", ["a"]), heater("c", ["b"])], 10_000)
+  var chain =
+    recovery_of([heater("a"), heater("b", needs: ["a"]), heater("c", needs: ["b"])], 10_000)
   _ = chain.report(1h, 0)
   expect chain.estimate() == Estimate { finish: 1h + 30s, left_out: [] }
   expect chain.state("a") == :starting and chain.state("b") == :waiting
@@ -276,35 +267,34 @@ test "the estimate keeps the reserve and the unlisted load free" {
 }
 
 test "the estimate passes over a consumer that only the unlisted load blocks" {
-  var recovery = recovery_of([heater("a"), heater("b"), heater("small", normal: 1)], 500)
+  var recovery = recovery_of([heater("a"), heater("b"), heater("small", 1)], 500)
   _ = recovery.report(1h, 100)
   expect recovery.estimate().left_out == ["b"]
 }
 
 test "the estimate allows the user's settling time for each wave" {
-  chain = [heater("a"), heater("b", ["a"]), heater("c", ["b"])]
+  chain = [heater("a"), heater("b", needs: ["a"]), heater("c", needs: ["b"])]
   var recovery = recovery_with(chain, Settings { limit: 10_000, settle: 1m })
   _ = recovery.report(1h, 0)
   expect recovery.estimate().finish == 1h + 3m
 }
 
 test "the estimate names those who won't fit" {
-  var recovery =
-    recovery_of([heater("a"), heater("huge", normal: 400), heater("b", ["huge"])], 1000)
+  var recovery = recovery_of([heater("a"), heater("huge", 400), heater("b", needs: ["huge"])], 1000)
   _ = recovery.report(1h, 0)
   expect recovery.estimate() == Estimate { finish: 1h + 10s, left_out: ["huge", "b"] }
 }
 
 test "the estimate ends even if a surge never does" {
   endless = Surge { ..known, fade: 300_000_000h }
-  settings = Settings { limit: 430, guesses: Map.of_pairs([("heater", endless)]) }
+  settings = Settings { limit: 430, guesses: guess_for("heater", endless) }
   var recovery = Recovery([heater("a"), heater("b")], settings)
   _ = recovery.report(1h, 0)
   expect recovery.estimate().left_out == ["b"]
 }
 
 test "nothing starts on a prerequisite that failed, until it's tried again" {
-  var recovery = recovery_of([heater("pump"), heater("boiler", ["pump"])], 1000)
+  var recovery = recovery_of([heater("pump"), heater("boiler", needs: ["pump"])], 1000)
   _ = recovery.report(1h, 0)
   _ = recovery.report(1h + 1s, 60)
   expect recovery.hold("pump").is_empty() and recovery.state("pump") == :held
@@ -341,7 +331,7 @@ test "only the wave that came just before an overload is blamed for it" {
   var recovery = three_waves()
   _ = recovery.hold("d")
   recovery.retry("d")
-  expect recovery.report(49h, 303).started() == ["d"]
+  expect started(recovery.report(49h, 303)) == ["d"]
 
   // If d has lasted, it's still undone first, and its blame doesn't pass to an older wave.
   (time, blames) = each((50h, 1), (50h + 10s, 0))
@@ -351,7 +341,8 @@ test "only the wave that came just before an overload is blamed for it" {
 }
 
 test "those that a hold stopped are allowed their surges when they start again" {
-  var recovery = recovery_of([heater("a"), heater("b", ["a"]), heater("c", ["b"])], 10_000)
+  var recovery =
+    recovery_of([heater("a"), heater("b", needs: ["a"]), heater("c", needs: ["b"])], 10_000)
   _ = recovery.report(1h, 0)
   _ = recovery.report(10h, 101)
   expect recovery.hold("a") == ["b"]
@@ -366,7 +357,7 @@ test "those that a hold stopped are allowed their surges when they start again" 
 test "a consumer that had already been off is given room for a larger surge" {
   // The surge is 202 * (1 - e^(-hours off)), and it gets a tenth extra.
   (already_off, peak) = each((0s, 101 + 141), (1h, 101 + 193), (100h, 101 + 223))
-  guesses: Map<Text, Surge> = Map.of_pairs([("heater", Surge { ..known, buildup: 1h })])
+  guesses = guess_for("heater", Surge { ..known, buildup: 1h })
   var recovery =
     Recovery([Consumer { ..heater("a"), already_off }], Settings { limit: 999, guesses })
   expect recovery.report(1h, 0) == starts(["a"], peak)
@@ -374,7 +365,7 @@ test "a consumer that had already been off is given room for a larger surge" {
 
 // One consumer of 1,000 has just started, and its kind is unknown.
 fn unknown_starting() -> Recovery {
-  var recovery = Recovery([heater("a", normal: 1000)], Settings { limit: 10_000 })
+  var recovery = Recovery([heater("a", 1000)], Settings { limit: 10_000 })
   _ = recovery.report(100h, 0)
   recovery
 }
@@ -406,7 +397,7 @@ test "a start that failed teaches nothing, while it rises or while it falls away
 }
 
 test "load that's falling away after a hold isn't taken for unlisted load" {
-  var recovery = recovery_of([heater("a"), heater("b", ["a"])], 1000)
+  var recovery = recovery_of([heater("a"), heater("b", needs: ["a"])], 1000)
   _ = recovery.report(1h, 0)
   _ = recovery.hold("a")
   recovery.retry("a")
@@ -415,7 +406,7 @@ test "load that's falling away after a hold isn't taken for unlisted load" {
 }
 
 test "unlisted load counts for three settled readings, whatever is read between them" {
-  chain = [heater("a"), heater("b", ["a"]), heater("c", ["b"])]
+  chain = [heater("a"), heater("b", needs: ["a"]), heater("c", needs: ["b"])]
   var recovery = recovery_of(chain, 10_000)
   expect recovery.report(1h, 5000) == starts(["a"], 5324)
   expect recovery.report(1h + 10s, 300) == starts(["b"], 5624)
@@ -428,33 +419,29 @@ test "unlisted load counts for three settled readings, whatever is read between 
 const brief = Surge { ..known, fade: 1m, buildup: 30m }
 
 fn brief_recovery(consumers: [Consumer], limit: Load) -> Recovery {
-  Recovery(consumers, Settings { limit, guesses: Map.of_pairs([("heater", brief)]) })
+  Recovery(consumers, Settings { limit, guesses: guess_for("heater", brief) })
 }
 
 // `normal` is the normal load of the first two.
 fn chain_of_three(normal: Load = 1000) -> Recovery {
-  chain = [heater("a", [], normal), heater("b", ["a"], normal), heater("c", ["b"], 1000)]
+  chain = [heater("a", normal), heater("b", normal, needs: ["a"]), heater("c", 1000, needs: ["b"])]
   brief_recovery(chain, 20_000)
-}
-
-fn Advice.started(self) -> List<Text> {
-  if self is :start(wave) { wave.names } else { [] }
 }
 
 test "a reading below half of the normal load that's on is a meter fault" {
   var recovery = chain_of_three()
-  expect recovery.report(10h, 0).started() == ["a"]
+  expect started(recovery.report(10h, 0)) == ["a"]
   expect recovery.report(10h + 5s, 0) == :wait
   expect recovery.report(10h + 10s, 0) == :meter_fault and recovery.state("a") == :running
   expect recovery.report(10h + 20s, 499) == :meter_fault
   expect recovery.estimate() == Estimate { finish: 10h + 40s, left_out: [] }
-  expect recovery.report(10h + 30s, 500).started() == ["b"]
+  expect started(recovery.report(10h + 30s, 500)) == ["b"]
 }
 
 test "a reading that hasn't changed for two waves is a meter fault, but can be an overload" {
   var recovery = chain_of_three()
-  expect recovery.report(10h, 5000).started() == ["a"]
-  expect recovery.report(10h + 10s, 5000).started() == ["b"]
+  expect started(recovery.report(10h, 5000)) == ["a"]
+  expect started(recovery.report(10h + 10s, 5000)) == ["b"]
   expect recovery.report(10h + 20s, 5000) == :meter_fault
 
   var lowered = copy recovery
@@ -462,21 +449,21 @@ test "a reading that hasn't changed for two waves is a meter fault, but can be a
   expect lowered.report(10h + 30s, 5000) == :undo(["b"])
 
   expect recovery.report(10h + 30s, 5000) == :meter_fault
-  expect recovery.report(10h + 40s, 9000).started() == ["c"]
+  expect started(recovery.report(10h + 40s, 9000)) == ["c"]
   expect recovery.report(10h + 50s, 0) == :finished
 }
 
 test "a wave with no normal load isn't expected to move the meter" {
   var recovery = chain_of_three(normal: 0)
   for i, name in ["a", "b", "c"] {
-    expect recovery.report(10h + i * 10s, 5000).started() == [name]
+    expect started(recovery.report(10h + i * 10s, 5000)) == [name]
   }
 }
 
 test "holding a consumer that failed ends the meter fault that it looked like" {
-  consumers = [heater("a", [], 1000), Consumer { ..heater("b", [], 1000), priority: 2 }]
+  consumers = [heater("a", 1000), heater("b", 1000, priority: 2)]
   var recovery = brief_recovery(consumers, 4000)
-  expect recovery.report(10h, 0).started() == ["a"]
+  expect started(recovery.report(10h, 0)) == ["a"]
   expect recovery.report(10h + 10s, 0) == :meter_fault
   _ = recovery.hold("a")
   expect recovery.report(10h + 20s, 0) == starts(["b"], 3200)
@@ -486,7 +473,7 @@ test "a consumer that failed to start is given its full room after a retry" {
   // The second peak is what a first start at that time would get.
   (start, held, again, peaks): (Duration, Duration, Duration, [Load; 2]) =
     each((10h, 10h + 10m, 10h + 10m + 10s, [3200, 3200]), (30m, 40m, 1h, [2391, 2903]))
-  var recovery = brief_recovery([heater("a", [], 1000)], 5000)
+  var recovery = brief_recovery([heater("a", 1000)], 5000)
   expect recovery.report(start, 0) == starts(["a"], peaks[0])
   expect recovery.report(held, 0) == :finished
   _ = recovery.hold("a")
@@ -504,7 +491,7 @@ fn Recovery.room(self, name: Str) -> Size {
 test "a held consumer needs the room of one that stayed off, whatever is learned" (
   spells: List<List<(u8, u16)>>,
 ) {
-  twins = [heater("tried", [], 1000), heater("stayed off", [], 1000)]
+  twins = [heater("tried", 1000), heater("stayed off", 1000)]
   var recovery = Recovery(twins, Settings { limit: listing.max_load }), time = 20m
   _ = recovery.hold("stayed off")
   for readings in spells.first_items(4) {
@@ -525,7 +512,7 @@ data Spell { minutes_off: u8, seconds_on: u8, ending: Ending }
 test "a spell on counts as time off just if the consumer's own hold ended it" (
   spells: List<Spell>,
 ) {
-  var recovery = brief_recovery([heater("pump", [], 0), heater("a", ["pump"], 1000)], 1_000_000)
+  var recovery = brief_recovery([heater("pump", 0), heater("a", 1000, needs: ["pump"])], 1_000_000)
 
   // `cold` is the share of its full surge that a has.
   var cold = 0.0, time = 0s, stopped_at = 0s
@@ -555,7 +542,7 @@ test "a spell on counts as time off just if the consumer's own hold ended it" (
 }
 
 test "the estimate gives a consumer that was held its full room" {
-  var recovery = brief_recovery([heater("a", [], 1000)], 5000)
+  var recovery = brief_recovery([heater("a", 1000)], 5000)
   _ = recovery.report(10h, 0)
   _ = recovery.report(10h + 10m, 0)
   _ = recovery.hold("a")
@@ -567,15 +554,15 @@ test "the estimate gives a consumer that was held its full room" {
 
 test "why names the first listed prerequisite that isn't running" {
   consumers = [
-    heater("boiler", ["valve", "pump"]),
-    heater("pump", [], 200),
-    heater("valve", ["pump"]),
+    heater("boiler", needs: ["valve", "pump"]),
+    heater("pump", 200),
+    heater("valve", needs: ["pump"]),
   ]
   var recovery = recovery_of(consumers, 10_000)
   expect recovery.why("boiler") == :needs("valve") and recovery.why("pump") == :in_line
-  expect recovery.report(1h, 0).started() == ["pump"]
+  expect started(recovery.report(1h, 0)) == ["pump"]
   expect recovery.why("valve") == :needs("pump")
-  expect recovery.report(1h + 10s, 600).started() == ["valve"]
+  expect started(recovery.report(1h + 10s, 600)) == ["valve"]
   expect recovery.why("boiler") == :needs("valve")
 }
 
@@ -584,7 +571,7 @@ test "why gives none unless the consumer is listed and waiting" {
   _ = recovery.hold("d")
   _ = recovery.hold("c")
   recovery.retry("c")
-  expect recovery.report(50h, 202).started() == ["c"]
+  expect started(recovery.report(50h, 202)) == ["c"]
   expect recovery.why(each("a", "c", "d", "z")) is none
 }
 

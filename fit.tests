@@ -1,7 +1,7 @@
 import ./model { Profile }
 
-const heater = Curve { extra: 3.5, fade: 900.0, buildup: 7200.0 }
-const cache = Curve { extra: 0.8, fade: 120.0, buildup: 1200.0 }
+const heater_curve = Curve { extra: 3.5, fade: 900.0, buildup: 7200.0 }
+const cache_curve = Curve { extra: 0.8, fade: 120.0, buildup: 1200.0 }
 
 // Starts a consumer of 1,000 every half hour, taking the kinds in turn, and reads the total every
 // five minutes. The totals come from the formula, and not from the model.
@@ -39,37 +39,39 @@ fn is_close(found: Curve, truth: Curve) -> Bool {
 }
 
 test "a kind's size, fade and buildup are found from the totals" {
-  forecast = fitted(history_of([heater], 12, _ => 5000.0), [Surge {}])
-  expect is_close(forecast.model.curves[0], heater)
+  forecast = fitted(history_of([heater_curve], 12, _ => 5000.0), [Surge {}])
+  expect is_close(forecast.model.curves[0], heater_curve)
   expect forecast.spreads[0][0][0].sqrt() < 0.1
 }
 
 test "two kinds are told apart" {
-  curves = fitted(history_of([cache, heater], 16, _ => 0.0), [Surge {}, Surge {}]).model.curves
-  expect is_close(curves[0], cache) and is_close(curves[1], heater)
+  curves =
+    fitted(history_of([cache_curve, heater_curve], 16, _ => 0.0), [Surge {}, Surge {}]).model.curves
+  expect is_close(curves[0], cache_curve) and is_close(curves[1], heater_curve)
 }
 
 test "a jump in unlisted load isn't taken for a surge" {
-  history = history_of([heater], 12, time => if 102m < time < 232m { 9000.0 } else { 0.0 })
-  expect is_close(fitted(history, [Surge {}]).model.curves[0], heater)
+  history = history_of([heater_curve], 12, time => if 102m < time < 232m { 9000.0 } else { 0.0 })
+  expect is_close(fitted(history, [Surge {}]).model.curves[0], heater_curve)
 }
 
 test "a kind that hasn't started keeps its guess and its doubt" {
-  forecast = fitted(history_of([heater], 3, _ => 0.0), [Surge {}, Surge {}])
+  forecast = fitted(history_of([heater_curve], 3, _ => 0.0), [Surge {}, Surge {}])
   expect forecast.model.curves[1] == curve_of(Surge {})
   expect (forecast.spreads[1][0][0].sqrt() * 2.0).exp().is_near(3.0, 1e-9)
 }
 
 test "what's certain isn't revised" {
-  forecast = fitted(history_of([heater], 12, _ => 0.0), [Surge { fade: 14m, fade_doubt: 1.0 }])
+  forecast =
+    fitted(history_of([heater_curve], 12, _ => 0.0), [Surge { fade: 14m, fade_doubt: 1.0 }])
   expect forecast.model.curves[0].fade == 840.0
 }
 
 test "a guess that hides the growth or the fading is still corrected" {
   guess = each(Surge { buildup: 1m }, Surge { fade: 500ms, fade_doubt: 100.0 })
-  var history = history_of([heater], 12, _ => 0.0)
+  var history = history_of([heater_curve], 12, _ => 0.0)
 
   // This ends it at the first reading after the last wave.
   history.readings.truncate(history.readings.size - 4)
-  expect is_close(fitted(history, [guess]).model.curves[0], heater)
+  expect is_close(fitted(history, [guess]).model.curves[0], heater_curve)
 }

@@ -1,8 +1,9 @@
 import ./matrix { dot }
 import ./model { Profile }
 import ./surge { Surge, curve_of, scales_of }
+import ./tests/samples { certain }
 
-const certain = Surge { buildup: 1h, extra_doubt: 1.0, fade_doubt: 1.0, buildup_doubt: 1.0 }
+const known = certain(extra: 2.0, fade: 5m, buildup: 1h)
 
 fn forecast_for(guess: Surge, normal: Load = 1001) -> Forecast {
   model = Model([Profile { kind: 0, normal, already_off: 0s }], [curve_of(guess)])
@@ -16,18 +17,18 @@ fn forecast_for(guess: Surge, normal: Load = 1001) -> Forecast {
 }
 
 test "a known surge gets a tenth more room than it's expected to need" {
-  forecast = forecast_for(certain)
+  forecast = forecast_for(known)
   expect forecast.peak(0, 1001, 0s) == 1001
   expect forecast.peak(0, 1001, 100h) == 1001 + 2203
 }
 
 test "a doubtful surge gets as much room as its doubt allows" {
-  expect forecast_for(Surge { ..certain, extra_doubt: 3.0 }).peak(0, 1001, 100h) == 1001 + 6607
+  expect forecast_for(Surge { ..known, extra_doubt: 3.0 }).peak(0, 1001, 100h) == 1001 + 6607
 }
 
 test "doubt about the buildup matters after a short outage, but not beyond the full surge" {
-  doubtful = forecast_for(Surge { ..certain, buildup_doubt: 4.0 })
-  expect forecast_for(certain).peak(0, 1001, 1m) == 1001 + 37
+  doubtful = forecast_for(Surge { ..known, buildup_doubt: 4.0 })
+  expect forecast_for(known).peak(0, 1001, 1m) == 1001 + 37
   expect doubtful.peak(0, 1001, 1m) == 1001 + 144
   expect doubtful.peak(0, 1001, 1h) == 1001 + 2203
 }

@@ -1,4 +1,4 @@
-const heater = Curve { extra: 2.0, fade: 600.0, buildup: 3600.0 }
+const heater_curve = Curve { extra: 2.0, fade: 600.0, buildup: 3600.0 }
 
 fn two_heaters(curve: Curve) -> Model {
   new = Profile { kind: 0, normal: 1000, already_off: 0s }
@@ -6,7 +6,7 @@ fn two_heaters(curve: Curve) -> Model {
 }
 
 test "a surge grows with the time spent off, up to its full size" {
-  model = two_heaters(heater)
+  model = two_heaters(heater_curve)
   expect model.surge_of(0, 0s).amount == 0.0
   expect model.surge_of(0, 1h).amount.round() == 1264.0
   expect model.surge_of(1, 1h).amount.round() == 1729.0
@@ -14,7 +14,7 @@ test "a surge grows with the time spent off, up to its full size" {
 }
 
 test "surges add up, and fade" {
-  var model = two_heaters(heater)
+  var model = two_heaters(heater_curve)
   model.switch(0, 1000h)
   model.switch(1, 1000h + 10m)
   expect model.normal_load == 2000.0
@@ -23,7 +23,7 @@ test "surges add up, and fade" {
 }
 
 test "a consumer that's stopped keeps the backlog that it hadn't worked off" {
-  var model = two_heaters(heater)
+  var model = two_heaters(heater_curve)
   model.switch(0, 1000h)
   model.switch(0, 1000h + 10m)
   expect model.normal_load == 0.0 and model.fading(1000h + 10m).round() == 0.0
@@ -45,12 +45,12 @@ fn fading_after(steps: [(u8, Bool)], curve: Curve) -> ExtraLoad {
 test "the slopes match the effect of a small change to each parameter" (steps: List<(u8, Bool)>) {
   nudge = 1e-6.exp()
   nudged = [
-    Curve { ..heater, extra: heater.extra * nudge },
-    Curve { ..heater, fade: heater.fade * nudge },
-    Curve { ..heater, buildup: heater.buildup * nudge },
+    Curve { ..heater_curve, extra: heater_curve.extra * nudge },
+    Curve { ..heater_curve, fade: heater_curve.fade * nudge },
+    Curve { ..heater_curve, buildup: heater_curve.buildup * nudge },
   ]
 
-  base = fading_after(steps, heater)
+  base = fading_after(steps, heater_curve)
   for i, curve in nudged {
     slope = (fading_after(steps, curve).amount - base.amount) / 1e-6
     expect (slope - base.slopes[i]).abs() < 0.01
@@ -59,7 +59,7 @@ test "the slopes match the effect of a small change to each parameter" (steps: L
 
 test "the totals are those of the consumers that are on" (steps: List<(u8, u8)>) {
   profiles = List.filled_by(4, at => Profile { kind: at % 2, normal: 100 << at, already_off: 1m })
-  var model = Model(profiles, [heater, Curve { extra: 5.0, fade: 40.0, buildup: 30.0 }])
+  var model = Model(profiles, [heater_curve, Curve { extra: 5.0, fade: 40.0, buildup: 30.0 }])
   var is_on = List.filled(4, false), now = 10m
   for (pick, seconds) in steps {
     model.switch(pick % 4, now)

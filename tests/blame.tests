@@ -1,25 +1,17 @@
 // Checks when an overload is held against a consumer, by whether it comes back and with what room.
 
-import coldload { Consumer, Load, Recovery, Settings, Surge }
+import coldload { Consumer, Load, Recovery, Settings }
 import ../demo/plant { Plant, Truth }
-
-const certain = Surge {
-  extra: 2.0,
-  fade: 1m,
-  buildup: 30m,
-  extra_doubt: 1.0,
-  fade_doubt: 1.0,
-  buildup_doubt: 1.0,
-}
+import ./samples { certain, guess_for, heater }
 
 // A heater draws just what its guess says, but one reading is 6,000 at `delay` after each start.
 // Returns how many such bursts it's back from within a minute, up to five.
 fn bursts_survived(delay: Duration) -> Size {
   var plant = Plant(0.0, 0.0)
   truth = Truth { normal: 1000.0, extra: 2.0, fade: 1m, buildup: 30m }
-  plant.add(Consumer { name: "a", kind: "heater", normal: 1000 }, truth)
+  plant.add(heater("a", 1000), truth)
   plant.advance(10h)
-  guesses: Map<Text, Surge> = Map.of_pairs([("heater", certain)])
+  guesses = guess_for("heater", certain(truth.extra, truth.fade, truth.buildup))
   var recovery = Recovery(plant.listed, Settings { limit: 4000, guesses })
   plant.follow(recovery.report(plant.now, plant.read_meter()))
   for survived in 0..5 {
@@ -57,7 +49,7 @@ test "the third burst that comes within an hour of a start leaves the consumer o
 
 // These have no surge to speak of, so one with no blame is given room for 101.
 fn lamps(consumers: [Consumer], settings: Settings) -> Recovery {
-  guesses: Map<Text, Surge> = Map.of_pairs([("lamp", Surge { ..certain, extra: 1e-9 })])
+  guesses = guess_for("lamp", certain(extra: 1e-9, fade: 1m, buildup: 30m))
   Recovery(consumers, Settings { ..settings, guesses })
 }
 

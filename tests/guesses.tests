@@ -2,11 +2,12 @@
 
 import coldload { Doubt, Settings, Surge }
 import ../demo/plant { Truth }
+import ./samples { guess_for }
 import ./trial { Trial, heater, heaters, trial_of }
 
 // Twenty heaters, reported on for an hour.
 fn outage_with(truth: Truth, guess: Surge) -> Trial {
-  settings = Settings { limit: 30_000, guesses: Map.of_pairs([("heater", guess)]) }
+  settings = Settings { limit: 30_000, guesses: guess_for("heater", guess) }
   var trial = trial_of(heaters(20, truth), settings)
   trial.run_until(7h)
   trial
@@ -72,7 +73,7 @@ test "what's certain in a guess is kept when the rest is corrected" {
 
 test "a guess that's right is kept, even through a false reading" {
   guess = guess_of(heater, 1.06)
-  settings = Settings { limit: 30_000, guesses: Map.of_pairs([("heater", guess)]) }
+  settings = Settings { limit: 30_000, guesses: guess_for("heater", guess) }
   var trial = trial_of(heaters(20, noise: 10.0), settings)
   trial.report()
   trial.report(each(none, 28_000, 65_535))

@@ -1,36 +1,26 @@
 // Consumers that are listed with the most that they can draw.
 
-import coldload { Advice, Consumer, Load, Recovery, Settings, Surge, Wave }
+import coldload { Consumer, Load, Recovery, Settings, Surge }
 import ../demo/plant { Plant, Truth }
+import ./samples { certain, guess_for, heater, is_start, starts }
 
-const certain = Surge {
-  extra: 1.0,
-  fade: 1m,
-  buildup: 30m,
-  extra_doubt: 1.0,
-  fade_doubt: 1.0,
-  buildup_doubt: 1.0,
-}
-
-fn heater(name: Str, normal: Load, most: Load?) -> Consumer {
-  Consumer { name, kind: "heater", normal, most }
-}
+const known = certain(extra: 1.0, fade: 1m, buildup: 30m)
 
 fn unknown(consumers: [Consumer], limit: Load) -> Recovery {
   Recovery(consumers, Settings { limit })
 }
 
-fn guessed(consumers: [Consumer], limit: Load, guess: Surge = certain) -> Recovery {
-  Recovery(consumers, Settings { limit, guesses: Map.of_pairs([("heater", guess)]) })
+fn guessed(consumers: [Consumer], limit: Load, guess: Surge = known) -> Recovery {
+  Recovery(consumers, Settings { limit, guesses: guess_for("heater", guess) })
 }
 
 test "the first consumer listed with a most below its normal load is refused" {
-  consumers = [Consumer { ..heater("a", 100, 99), priority: 3 }, heater("b", 500, 0)]
+  consumers = [heater("a", 100, priority: 3, most: 99), heater("b", 500, most: 0)]
   expect unknown(consumers, 7000) fails :most_below_normal("a")
 }
 
 test "every other refusal comes before that of a most" {
-  (a, b) = (Consumer { ..heater("a", 100, 99), priority: 3 }, heater("b", 500, 0))
+  (a, b) = (heater("a", 100, priority: 3, most: 99), heater("b", 500, most: 0))
   expect unknown([a, Consumer { ..b, needs: ["z"] }], 7000) fails :unknown_prerequisite("b", "z")
   expect unknown([a, Consumer { ..b, needs: ["b"] }], 7000) fails :cycle(["b"])
   expect unknown([a, b, b], 7000) fails :listed_twice("b")
@@ -39,20 +29,13 @@ test "every other refusal comes before that of a most" {
 
 test "a most may equal the normal load" {
   normal = each(0, 100)
-  expect unknown([heater("a", normal, normal)], 7000).state("a") == :waiting
+  expect unknown([heater("a", normal, most: normal)], 7000).state("a") == :waiting
 }
 
 const hospital = Consumer { name: "hospital", kind: "hospital", normal: 1000, most: 1800 }
 
-fn heaters(count: Size, most: Load?) -> List<Consumer> {
-  List.filled_by(count, i => heater("h{i + 1}", 100, most))
-}
-
-fn starts(names: List<Text>, peak: Load) -> Advice { :start(Wave { names, peak }) }
-
-// A surge is rounded up, so a peak may be a little more than the exact one.
-fn is_start(advice: Advice, names: List<Text>, peak: Load) -> Bool {
-  advice is :start(wave) and wave.names == names and (wave.peak - peak).abs() <= 3
+fn small_heaters(count: Size, most: Load?) -> List<Consumer> {
+  List.filled_by(count, i => heater("h{i + 1}", 100, most: most))
 }
 
 test "a consumer of an unknown kind starts if there's room for its most" {
@@ -72,14 +55,14 @@ test "without room for its most, or without a most, it stays off" {
 test "the peak is the smaller of the most and the prediction" {
   (most, time, peak): (Load, Duration, Load) =
     each((5000, 10h, 2100), (1500, 10h, 1500), (1000, 10h, 1000), (1500, 5m, 1169))
-  var recovery = guessed([heater("x", 1000, most)], 7000)
+  var recovery = guessed([heater("x", 1000, most: most)], 7000)
   expect is_start(recovery.report(time, 0), ["x"], peak)
 }
 
 test "a most makes room in a wave, and says nothing about others of its kind" {
   (first, others, count, peak): (Load?, Load?, Size, Load) =
     each((300, 300, 6, 1800), (300, none, 3, 1820), (none, none, 2, 1520))
-  var consumers = heaters(10, others)
+  var consumers = small_heaters(10, others)
   consumers[0].most = first
   var recovery = unknown(consumers, 4000)
   expect is_start(recovery.report(10h, 0), consumers[..count].map(c => c.name), peak)
@@ -89,7 +72,7 @@ test "a hospital with a most comes back first, in a plant that nothing is known 
   var plant = Plant(0.0, 0.0)
   truth = Truth { normal: 1000.0, extra: 0.5, fade: 10m, buildup: 30m }
   plant.add(hospital, truth)
-  for consumer in heaters(40, none) {
+  for consumer in small_heaters(40, none) {
     plant.add(Consumer { ..consumer, priority: 3 }, Truth { ..truth, normal: 100.0, extra: 2.0 })
   }
 
@@ -131,8 +114,8 @@ test "whatever is guessed, all start if the limit holds the normal loads and any
 ) {
   consumers = List.filled_by(min(loads.size, 8), at => {
     (normal, above) = loads[at]
-    Consumer { ..heater("{at}", normal, Int(normal) + above), already_off: already_off.abs() }
-  }) + [heater("last", 0, 0)]
+    Consumer { ..heater("{at}", normal, most: Int(normal) + above), already_off: already_off.abs() }
+  }) + [heater("last", 0, most: 0)]
 
   // Each surge is gone by the next report, so only the room decides.
   largest = loads.first_items(8).map(load => Int(load.1)).max() else 0
@@ -159,7 +142,7 @@ test "a most changes nothing that's learned" {
 
 test "a most changes neither the fading surge nor what an undo is expected to free" {
   var recovery =
-    guessed([heater("a", 1000, 1000), Consumer { ..heater("b", 1000, 1000), needs: ["a"] }], 7000)
+    guessed([heater("a", 1000, most: 1000), heater("b", 1000, needs: ["a"], most: 1000)], 7000)
   expect recovery.report(10h, 0) == starts(["a"], 1000)
 
   // By the guess, 846 of a's surge is left, and b then draws 2,000.

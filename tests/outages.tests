@@ -3,6 +3,7 @@
 import coldload { Advice, Consumer, Load, Recovery, Settings, Surge }
 import random
 import ../demo/plant { Plant, Truth }
+import ./samples { certain, guess_for }
 
 const heater = Truth { normal: 1000.0, extra: 3.0, fade: 8m, buildup: 90m, ramp: 4s }
 const client = Truth { normal: 300.0, extra: 5.0, fade: 40s, buildup: 30s }
@@ -83,7 +84,7 @@ test "what was learned is near the truth, and lets the next recovery begin with 
 test "a guess that's far too low causes one overload at most, and is then corrected" {
   var plant = town(12h)
   low = Surge { extra: 0.2, extra_doubt: 2.0 }
-  var guesses: Map<Text, Surge> = Map.of_pairs([("heater", low)])
+  var guesses = guess_for("heater", low)
   if each(false, true) { guesses["client"] = low }
   var recovery = Recovery(plant.listed, Settings { limit: 60_000, guesses })
 
@@ -302,16 +303,9 @@ test "a consumer that's held and tried again doesn't mislead the waves after it"
 
   // The first heater has twenty minutes on its own, in which it really runs, or else is dead. A
   // dead one needs a certain guess, or it teaches that its kind has little surge. See NOTES.md.
-  certain = Surge {
-    extra: 3.0,
-    buildup: 30m,
-    extra_doubt: 1.0,
-    buildup_doubt: 1.0,
-    fade_doubt: 1.0,
-  }
-
-  (has_run, guess) = each((true, Surge {}), (true, certain), (false, certain))
-  guesses: Map<Text, Surge> = Map.of_pairs([("heater", guess)])
+  known = certain(truth.extra, truth.fade, truth.buildup)
+  (has_run, guess) = each((true, Surge {}), (true, known), (false, known))
+  guesses = guess_for("heater", guess)
   var recovery = Recovery(plant.listed, Settings { limit: 20_000, guesses })
   for i in 1..12 { _ = recovery.hold("{i}") }
   while plant.now < 6h + 20m {

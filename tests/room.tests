@@ -4,11 +4,10 @@
 import coldload { Advice, Consumer, Load, Recovery, Settings, Surge }
 import random
 import ../demo/plant { Plant, Truth }
+import ./samples { certain, guess_for, heater }
 
 // A kind whose surge is known for certain, and is at its full size after any outage here.
-fn known(extra: F64, fade: Duration = 1m) -> Surge {
-  Surge { extra, fade, buildup: 1s, extra_doubt: 1.0, fade_doubt: 1.0, buildup_doubt: 1.0 }
-}
+fn known(extra: F64, fade: Duration = 1m) -> Surge { certain(extra, fade, buildup: 1s) }
 
 // The room that a surge gets, with its tenth extra.
 fn surge_room(normal: Load, extra: F64) -> Int {
@@ -32,20 +31,16 @@ fn left_off(consumers: [Consumer], settings: Settings, other_load: Load) -> List
   panic("there were more waves than consumers")
 }
 
-fn heaters(limit: Load, reserve: Load = 0) -> Settings {
-  Settings { limit, reserve, guesses: Map.of_pairs([("heater", known(2.0))]) }
-}
-
-fn heater(name: Str, normal: Load, priority: Int = 1, needs: List<Text> = []) -> Consumer {
-  Consumer { name, kind: "heater", normal, priority, needs }
+fn settings_of(limit: Load, reserve: Load = 0) -> Settings {
+  Settings { limit, reserve, guesses: guess_for("heater", known(2.0)) }
 }
 
 test "the last consumer comes back with just enough room, and not with one unit less" {
   (other_load, reserve) = (each(0, 70), each(0, 500))
   consumers = ["a", "b", "c"].map(name => heater(name, 101))
   needed = other_load + reserve + 3 * 101 + 223
-  expect left_off(consumers, heaters(needed, reserve), other_load).is_empty()
-  expect left_off(consumers, heaters(needed - 1, reserve), other_load) == ["c"]
+  expect left_off(consumers, settings_of(needed, reserve), other_load).is_empty()
+  expect left_off(consumers, settings_of(needed - 1, reserve), other_load) == ["c"]
 }
 
 // A pick is one of the earlier rows, as a prerequisite.
@@ -70,12 +65,12 @@ test "everyone comes back if the limit holds all the normal loads and any one su
 
   largest = consumers.map(c => surge_room(c.normal, 2.0)).max() else panic("there's one")
   limit = Int(other_load) + reserve + consumers.sum(c => c.normal) + largest
-  expect left_off(consumers, heaters(limit, reserve), other_load).is_empty()
+  expect left_off(consumers, settings_of(limit, reserve), other_load).is_empty()
 }
 
 test "no room is kept for a less important consumer, though another order would have fitted all" {
-  expect left_off([heater("small", 101, 2), heater("large", 201)], heaters(644), 0).is_empty()
-  expect left_off([heater("small", 101), heater("large", 201, 2)], heaters(644), 0) == ["large"]
+  expect left_off([heater("small", 101, 2), heater("large", 201)], settings_of(644), 0).is_empty()
+  expect left_off([heater("small", 101), heater("large", 201, 2)], settings_of(644), 0) == ["large"]
 }
 
 test "a kind that nothing is known about needs room for 7.6 times its normal load" {

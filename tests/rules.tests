@@ -2,6 +2,7 @@
 // who's been told to start and stop.
 
 import coldload { Advice, Consumer, Load, Period, Recovery, Settings, State, Surge }
+import ./samples { guess_for }
 
 // A pick is a position in the list, modulo its size.
 data Row {
@@ -67,7 +68,7 @@ fn Ledger.recovery(self) -> Recovery {
   Recovery(@listed, Settings { limit: @limit, reserve: @reserve, settle: @settle })
 }
 
-fn Ledger.started(self, name: Str) -> Duration? {
+fn Ledger.started_at(self, name: Str) -> Duration? {
   @waves.flat_map(wave => copy wave).first_where(start => start.name == name)?.time
 }
 
@@ -85,7 +86,7 @@ fn Ledger.rank(self, name: Str) -> Int {
 }
 
 fn Ledger.normal_load(self) -> Int {
-  @listed.sum(consumer => if @started(consumer.name) is none { 0 } else { consumer.normal })
+  @listed.sum(consumer => if @started_at(consumer.name) is none { 0 } else { consumer.normal })
 }
 
 // Whether the latest reading is faulty.
@@ -114,7 +115,7 @@ fn Ledger.report(edit self, edit recovery: Recovery, total: Load) {
   if @is_faulty() { expect recovery.learned() == learned }
   is_settling = @changed_at is some(changed) and @now - changed < @settle
   if not is_settling { @last_settled = @now } else if total <= @limit { expect advice == :wait }
-  is_anyone_waiting = @listed.any(c => @started(c.name) is none and not @held.has(c.name))
+  is_anyone_waiting = @listed.any(c => @started_at(c.name) is none and not @held.has(c.name))
   expect (advice == :meter_fault)
     == (@is_faulty() and not is_settling and total <= @limit and is_anyone_waiting)
   if advice is :start(_) | :pause(_) | :undo(_) { @changed_at = @now }
@@ -125,8 +126,10 @@ fn Ledger.report(edit self, edit recovery: Recovery, total: Load) {
       var added = 0
       for name in wave.names {
         consumer = @consumer(name)
-        expect @started(name) is none and not @held.has(name)
-        expect consumer.needs.all(need => @started(need) is some(time) and @now - time >= @settle)
+        expect @started_at(name) is none and not @held.has(name)
+        expect consumer.needs.all(
+          need => @started_at(need) is some(time) and @now - time >= @settle
+        )
         added += consumer.normal
         @pauses[name] = 0
       }
@@ -148,8 +151,8 @@ fn Ledger.report(edit self, edit recovery: Recovery, total: Load) {
       expect recovery.state(pause.to_start) == :waiting
       for name in pause.names {
         expect @consumer(name).pausable and @rank(name) > @rank(pause.to_start)
-        expect @started(name) is some(time) and @now - time >= @settle
-        expect @listed.all(c => not c.needs.has(name) or @started(c.name) is none)
+        expect @started_at(name) is some(time) and @now - time >= @settle
+        expect @listed.all(c => not c.needs.has(name) or @started_at(c.name) is none)
         @stop(name)
       }
 
@@ -165,7 +168,7 @@ fn Ledger.report(edit self, edit recovery: Recovery, total: Load) {
 }
 
 fn Ledger.hold(edit self, edit recovery: Recovery, name: Str) {
-  if @started(name) is not none { @changed_at = @reported_at }
+  if @started_at(name) is not none { @changed_at = @reported_at }
   for dependent in recovery.hold(name) { @stop(dependent) }
   @stop(name)
   @held.add(name)
@@ -180,7 +183,7 @@ fn Ledger.retry(edit self, edit recovery: Recovery, name: Str) {
 fn Ledger.check(self, recovery: Recovery) {
   for consumer in @listed {
     state = recovery.state(consumer.name)
-    if @started(consumer.name) is some(time) {
+    if @started_at(consumer.name) is some(time) {
       expect state == if @last_settled - time >= @settle { State.running } else { State.starting }
       expect consumer.needs.all(need => recovery.state(need) == :running)
     } else {
@@ -220,7 +223,7 @@ fn Ledger.play(edit self, edit recovery: Recovery, steps: [Step]) {
 
   estimate = recovery.estimate()
   expect @held.all(name => estimate.left_out.has(name))
-  expect estimate.left_out.all(name => @started(name) is none or @consumer(name).pausable)
+  expect estimate.left_out.all(name => @started_at(name) is none or @consumer(name).pausable)
   expect recovery.learned().all((_, surge) => surge.extra.is_finite())
 }
 
@@ -285,7 +288,7 @@ test "a meter that sticks is noticed through any waves, undos and holds" (
     needs: if at < 2 { [] } else { ["{at - 2}"] },
   })
 
-  guesses: Map<Text, Surge> = Map.of_pairs([("lamp", Surge { extra: 1e-9, extra_doubt: 1.0 })])
+  guesses = guess_for("lamp", Surge { extra: 1e-9, extra_doubt: 1.0 })
   var ledger = Ledger { listed, limit: 50_000 }, total: Load = 500
   var recovery = Recovery(listed, Settings { limit: 50_000, guesses })
   for step in steps {
@@ -323,8 +326,8 @@ test "a less important consumer never starts first, if each could fit" (rows: Li
     ledger.report(edit recovery, ledger.normal_load())
     ledger.now += ledger.settle
     (on, off) = (
-      listed.filter(consumer => ledger.started(consumer.name) is not none),
-      listed.filter(consumer => ledger.started(consumer.name) is none),
+      listed.filter(consumer => ledger.started_at(consumer.name) is not none),
+      listed.filter(consumer => ledger.started_at(consumer.name) is none),
     )
 
     expect on.all(first => off.all(later => first.priority <= later.priority))
@@ -345,7 +348,7 @@ test "an overload waits for just the load that was undone within the settling ti
     needs: if at < 2 { [] } else { ["{at - 2}"] },
   })
 
-  guesses: Map<Text, Surge> = Map.of_pairs([("lamp", Surge { extra: 1e-9, extra_doubt: 1.0 })])
+  guesses = guess_for("lamp", Surge { extra: 1e-9, extra_doubt: 1.0 })
   var recovery = Recovery(listed, Settings { limit: 3000, guesses }), now = 1h
   for wave in 0..12 { expect recovery.report(wave * 1m, wave * 200) is :start(_) }
 
@@ -392,8 +395,7 @@ test "the rules hold for any loads, times and guesses" (
   })
 
   var ledger = Ledger { listed, limit, settle }
-  var recovery =
-    Recovery(listed, Settings { limit, settle, guesses: Map.of_pairs([("heater", guess)]) })
+  var recovery = Recovery(listed, Settings { limit, settle, guesses: guess_for("heater", guess) })
   for (pause, total) in reports {
     ledger.now += pause.abs()
     ledger.report(edit recovery, total else ledger.normal_load())

@@ -2,6 +2,7 @@
 
 import coldload { Settings, Surge }
 import ../demo/plant { Plant, Truth }
+import ./samples { guess_for }
 import ./trial { add_kind, heaters, trial_of }
 
 const client = Truth { normal: 300.0, extra: 5.0, fade: 40s, buildup: 30s }
@@ -42,7 +43,7 @@ test "a first start has room for any surge that's allowed for, and no more than 
   buildup = 30s + Int(seconds_slower) * 1s
   truth = Truth { normal: 1000.0, extra: F64(extra) / 10.0, fade: 5m, buildup }
   guess = if is_extra_guessed { Surge { extra: truth.extra, extra_doubt: 1.0 } } else { Surge {} }
-  settings = Settings { limit: 7601, guesses: Map.of_pairs([("heater", guess)]) }
+  settings = Settings { limit: 7601, guesses: guess_for("heater", guess) }
   var trial = trial_of(heaters(1, truth, other_load: 0.0), settings, Int(seconds_off) * 1s)
   trial.report()
   expect trial.advice is :start(wave) and trial.highest <= F64(wave.peak)

@@ -1,22 +1,16 @@
 // An important consumer comes late to a simulated plant, and others are paused to make way for it.
 
-import coldload { Advice, Consumer, Load, Pause, Reason, Recovery, Settings, Surge, Wave }
+import coldload { Advice, Consumer, Load, Pause, Reason, Recovery, Settings, Surge }
 import ../demo/plant { Plant, Truth }
+import ./samples { certain, guess_for, heater, is_start, started, starts }
 
-const certain = Surge {
-  extra: 1.0,
-  fade: 1m,
-  buildup: 30m,
-  extra_doubt: 1.0,
-  fade_doubt: 1.0,
-  buildup_doubt: 1.0,
-}
+const known = certain(extra: 1.0, fade: 1m, buildup: 30m)
 
 // Its peak is 2,100.
-const x = Consumer { name: "x", kind: "heater", normal: 1000 }
+const x = heater("x", 1000)
 
 fn minor(name: Str, normal: Load) -> Consumer {
-  Consumer { name, kind: "heater", normal, priority: 3, pausable: true }
+  Consumer { ..heater(name, normal, priority: 3), pausable: true }
 }
 
 const a = minor("a", 500)
@@ -41,7 +35,7 @@ fn trial_of(
   }
 
   plant.advance(first)
-  guesses: Map<Text, Surge> = Map.of_pairs([("heater", certain)])
+  guesses = guess_for("heater", known)
   var trial = Trial { plant, recovery: Recovery(consumers, Settings { limit, guesses }) }
   for name in late { _ = trial.recovery.hold(name) }
   _ = trial.run_until(retried)
@@ -70,10 +64,6 @@ fn Trial.is_all_running(self) -> Bool {
 
 fn pauses(names: List<Text>) -> Advice { :pause(Pause { names, to_start: "x" }) }
 
-fn started(advice: Advice) -> List<Text> {
-  if advice is :start(wave) { wave.names } else { [] }
-}
-
 // A surge is rounded up, so an amount may be a little more than the exact one.
 fn is_short_by(reason: Reason?, amount: Int) -> Bool {
   reason is some(:short_by(found)) and (found - amount).abs() <= 3
@@ -85,7 +75,7 @@ test "just enough is paused for a late consumer, and comes back behind it" {
   expect trial.recovery.why("x") == :in_line and trial.recovery.estimate().left_out.is_empty()
   expect trial.step() == pauses(["b"])
   expect trial.recovery.state("b") == :waiting and trial.recovery.undo_order() == [["c"], ["a"]]
-  expect trial.step() is :start(wave) and wave.names == ["x"] and (wave.peak - 2900).abs() <= 3
+  expect is_start(trial.step(), ["x"], 2900)
   expect trial.step() == :wait
   expect started(trial.step()) == ["b"]
   expect trial.step() == :finished
@@ -96,12 +86,12 @@ test "just enough is paused for a late consumer, and comes back behind it" {
 test "less is paused for a consumer with a most" {
   var trial = trial_of([Consumer { ..x, most: 1900 }, a, b, c], 2950)
   expect trial.step() == pauses(["c"])
-  expect trial.step() is :start(wave) and wave.names == ["x"] and (wave.peak - 2800).abs() <= 3
+  expect is_start(trial.step(), ["x"], 2800)
 }
 
 test "nobody is paused for a consumer that has room for its most" {
   var trial = trial_of([Consumer { ..x, most: 1700 }, a, b, c], 2950)
-  expect trial.step() is :start(wave) and wave.names == ["x"] and (wave.peak - 2900).abs() <= 3
+  expect is_start(trial.step(), ["x"], 2900)
   expect ["a", "b", "c"].all(name => trial.recovery.state(name) == :running)
 }
 
@@ -168,7 +158,7 @@ test "load that's falling away after a pause isn't taken for unlisted load" {
   var trial = trial_of([x, a, b, c], 2950)
   expect trial.step(next_in: 5s) == pauses(["b"])
   expect trial.step(1200, next_in: 5s) == :wait
-  expect trial.step() is :start(wave) and wave.names == ["x"] and (wave.peak - 2900).abs() <= 3
+  expect is_start(trial.step(), ["x"], 2900)
 }
 
 test "a pause waits until it would let the consumer fit at once" {
@@ -220,8 +210,7 @@ test "a hospital that's repaired an hour late gets its room back from heaters th
   }
 
   plant.advance(6h)
-  guesses: Map<Text, Surge> =
-    Map.of_pairs([("hospital", Surge { ..certain, extra: 0.5, fade: 10m })])
+  guesses = guess_for("hospital", Surge { ..known, extra: 0.5, fade: 10m })
   var recovery = Recovery(plant.listed, Settings { limit: 5400, guesses }), paused = 0
   _ = recovery.hold("hospital")
   while plant.now <= 7h + 30m {
@@ -253,7 +242,7 @@ test "the estimate knows that a consumer will have lost its blame by the time th
   // The slow one's surge holds the pause back for nearly two hours.
   slow = Consumer { name: "slow", kind: "slow", normal: 1000, priority: 2 }
   guesses: Map<Text, Surge> =
-    Map.of_pairs([("heater", certain), ("slow", Surge { ..certain, fade: 1h })])
+    Map.of_pairs([("heater", known), ("slow", Surge { ..known, fade: 1h })])
   var recovery = Recovery([x, slow, a], Settings { limit: 100_000, guesses }), now = 10h
   for name in ["x", "slow"] { _ = recovery.hold(name) }
   for _ in 0..6 {
@@ -279,7 +268,7 @@ test "one pause is enough for a large consumer, whether or not its peak is still
   large = Consumer { ..x, normal: 100_000, already_off }
   lamps = List.filled_by(200, i => Consumer { ..minor("{i}", 100), kind: "lamp" })
   guesses: Map<Text, Surge> =
-    Map.of_pairs([("heater", certain), ("lamp", Surge { ..certain, extra: 1e-9 })])
+    Map.of_pairs([("heater", known), ("lamp", Surge { ..known, extra: 1e-9 })])
   var recovery = Recovery([large] + lamps, Settings { limit: 1_000_000, guesses })
   _ = recovery.hold("x")
   expect started(recovery.report(30m, 0)).size == 200
@@ -307,13 +296,13 @@ test "a pause allows for how much its consumer's peak will grow" {
   var trial = growing_trial(List.filled_by(1500, i => minor("h{i + 1}", 100)), 270_000)
   expect not trial.recovery.estimate().left_out.has("x")
   expect trial.step() == pauses(List.filled_by(500, i => "h{1500 - i}"))
-  expect trial.step() is :start(wave) and wave.names == ["x"] and (wave.peak - 269_758).abs() <= 3
+  expect is_start(trial.step(), ["x"], 269_758)
 }
 
 test "a pause is enough even if the next report is a settling time late" {
   var trial = growing_trial([a, b, c], 169_981 + 500)
   expect trial.step(next_in: 20s) == pauses(["c", "b"])
-  expect trial.step() == :start(Wave { names: ["x"], peak: 169_981 + 500 })
+  expect trial.step() == starts(["x"], 169_981 + 500)
 }
 
 test "a later peak is no more than the most" {

@@ -1,7 +1,9 @@
 // Compares each pause, each reason and the estimate with a slow model of the rules for making way.
-// The model is written from the ticket's words, and shares no code with the package.
+// The model follows the rules as README.md and NOTES.md give them, and shares no code with the
+// package.
 
 import coldload { Advice, Consumer, Load, Pause, Reason, Recovery, Settings, Surge }
+import ./samples { certain }
 
 type Small = Int where 0 <= it <= 9
 type Few = Int where 1 <= it <= 3
@@ -33,21 +35,10 @@ type Step =
 const unlisted = 70
 const reserve = 30
 
-const lamp = Surge {
-  extra: 1e-9,
-  buildup: 1us,
-  extra_doubt: 1.0,
-  fade_doubt: 1.0,
-  buildup_doubt: 1.0,
-}
-
-const heater = Surge { ..lamp, extra: 1.0, fade: 100_000_000h }
-const motor = Surge { ..lamp, extra: 1.0, fade: 1us, buildup: 2m }
-
-table guess_for(kind: Kind) -> Surge {
-  :lamp   => lamp
-  :heater => heater
-  :motor  => motor
+table guess_of(kind: Kind) -> Surge {
+  :lamp   => certain(extra: 1e-9, fade: 5m, buildup: 1us)
+  :heater => certain(extra: 1.0, fade: 100_000_000h, buildup: 1us)
+  :motor  => certain(extra: 1.0, fade: 1us, buildup: 2m)
 }
 
 fn consumers_of(rows: [Row]) -> List<Consumer> {
@@ -296,7 +287,7 @@ fn crowded(rows: [Row], late: Few, hundreds: Small) -> (Model, Recovery) {
     place(edit model.listed, consumer, consumers)
   }
 
-  guesses: Map<Text, Surge> = Map.of(rows, row => (row.kind.name, guess_for(row.kind)))
+  guesses: Map<Text, Surge> = Map.of(rows, row => (row.kind.name, guess_of(row.kind)))
   var recovery = Recovery(consumers, Settings { limit: model.limit, reserve, guesses })
   for name in model.listed.first_items(late).map(c => c.name) {
     _ = recovery.hold(name)
