@@ -2,13 +2,14 @@
 
 import coldload { Doubt, Settings, Surge }
 import ../demo/plant { Truth }
+import ./plants { heater_plant, heater_truth }
 import ./samples { guess_for }
-import ./trial { Trial, heater, heaters, trial_of }
+import ./trial { Trial }
 
 // Twenty heaters, reported on for an hour.
 fn outage_with(truth: Truth, guess: Surge) -> Trial {
   settings = Settings { limit: 30_000, guesses: guess_for("heater", guess) }
-  var trial = trial_of(heaters(20, truth), settings)
+  var trial = Trial(heater_plant(20, truth), settings)
   trial.run_until(7h)
   trial
 }
@@ -20,22 +21,22 @@ fn guess_of(truth: Truth, doubt: Doubt) -> Surge {
   Surge { extra, fade, buildup, extra_doubt: doubt, fade_doubt: doubt, buildup_doubt: doubt }
 }
 
-const cold = Truth { ..heater, extra: 3.0 }
+const cold = Truth { ..heater_truth, extra: 3.0 }
 
 test "a guess from a mild outage is corrected in a cold one, and the next has no overload" {
   guess = match each(1.0, 0.5, none) {
-    some(extra) => outage_with(Truth { ..heater, extra }, Surge {}).learned()
-    none => guess_of(heater, 1.06)
+    some(extra) => outage_with(Truth { ..heater_truth, extra }, Surge {}).learned()
+    none => guess_of(heater_truth, 1.06)
   }
 
   second = outage_with(cold, guess)
-  expect second.undos <= 2 and second.advice == :finished
+  expect second.undos() <= 2 and second.advice.last() == :finished
   expect second.learned().extra >= 2.5
-  expect outage_with(cold, second.learned()).undos == 0
+  expect outage_with(cold, second.learned()).undos() == 0
 }
 
 test "a certain guess isn't revised, however often it overloads" {
-  guess = guess_of(heater, 1.0)
+  guess = guess_of(heater_truth, 1.0)
   expect outage_with(cold, guess).learned() == guess
 }
 
@@ -46,7 +47,7 @@ fn surge_by(belief: Surge) -> F64 {
 
 test "a guess that isn't certain is corrected, whichever way it's wrong and however narrow it is" {
   set_time_limit(120s)
-  truth = Truth { ..heater, extra: 2.0 }
+  truth = Truth { ..heater_truth, extra: 2.0 }
   wrong = each(
     Truth { ..truth, extra: 1e-9 },
     Truth { ..truth, extra: 0.5 },
@@ -60,25 +61,25 @@ test "a guess that isn't certain is corrected, whichever way it's wrong and howe
   )
 
   trial = outage_with(truth, guess_of(wrong, each(1.000_001, 1.06, 1.5)))
-  expect trial.undos <= 2 and trial.advice == :finished
+  expect trial.undos() <= 2 and trial.advice.last() == :finished
   expect 1.8 < surge_by(trial.learned()) < 2.2 and 270s < trial.learned().fade < 330s
 }
 
 test "what's certain in a guess is kept when the rest is corrected" {
-  guess = Surge { ..guess_of(heater, 1.06), fade_doubt: 1.0, buildup_doubt: 1.0 }
+  guess = Surge { ..guess_of(heater_truth, 1.06), fade_doubt: 1.0, buildup_doubt: 1.0 }
   learned = outage_with(cold, guess).learned()
   expect learned.extra >= 2.5
   expect learned == Surge { ..guess, extra: learned.extra, extra_doubt: learned.extra_doubt }
 }
 
 test "a guess that's right is kept, even through a false reading" {
-  guess = guess_of(heater, 1.06)
+  guess = guess_of(heater_truth, 1.06)
   settings = Settings { limit: 30_000, guesses: guess_for("heater", guess) }
-  var trial = trial_of(heaters(20, noise: 10.0), settings)
-  trial.report()
-  trial.report(each(none, 28_000, 65_535))
+  var trial = Trial(heater_plant(20, noise: 10.0), settings)
+  _ = trial.report()
+  _ = trial.report(each(none, 28_000, 65_535))
   trial.run_until(7h)
 
   // A long outage can't show the buildup, so only the guess knows it.
-  expect trial.advice == :finished and trial.learned().buildup_doubt < 1.1
+  expect trial.advice.last() == :finished and trial.learned().buildup_doubt < 1.1
 }

@@ -2,7 +2,8 @@
 
 import coldload { Settings }
 import ../demo/plant { Plant, Truth }
-import ./trial { Trial, add_kind, drawn_trial, heater, trial_of }
+import ./plants { add_kind, drawn_trial, heater_truth }
+import ./trial { Trial }
 
 const motor = Truth { normal: 5000.0, extra: 3.0, fade: 2m, buildup: 30m }
 
@@ -10,14 +11,14 @@ const motor = Truth { normal: 5000.0, extra: 3.0, fade: 2m, buildup: 30m }
 fn motors_and_heaters(failed: Size, motors: Truth = motor, heater_load: F64 = 500.0) -> Trial {
   var plant = Plant(5000.0, 0.0)
   add_kind(edit plant, "motor", 5, motors)
-  add_kind(edit plant, "heater", 10, Truth { ..heater, normal: heater_load }, priority: 2)
-  Trial { ..trial_of(plant, Settings { limit: 95_000 }), failed: Set.of(["motor {failed}"]) }
+  add_kind(edit plant, "heater", 10, Truth { ..heater_truth, normal: heater_load }, priority: 2)
+  Trial { ..Trial(plant, Settings { limit: 95_000 }), failed: Set.of(["motor {failed}"]) }
 }
 
 // Reports until `later` reports after the one that starts the first heater.
 fn run_to_first_heater(edit trial: Trial, later: Int) {
   var ahead = copy trial
-  while not ahead.plant.is_on("heater 0") { ahead.report() }
+  while not ahead.plant.is_on("heater 0") { _ = ahead.report() }
   trial.run_until(ahead.plant.now + later * trial.period)
 }
 
@@ -50,7 +51,7 @@ test "whoever is held, and whether it had failed or was running, the others come
   var trial = drawn_trial(seed)
   name = trial.plant.listed[seed % trial.plant.listed.size].name
   if each(false, true) { trial.failed.add(name) }
-  while trial.recovery.state(name) == :waiting { trial.report() }
+  while trial.recovery.state(name) == :waiting { _ = trial.report() }
   trial.run_until(trial.plant.now + each(0s, 10s, 40s))
   _ = trial.recovery.hold(name)
   if trial.plant.is_on(name) { trial.plant.follow(:undo([name])) }

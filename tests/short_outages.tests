@@ -2,8 +2,9 @@
 
 import coldload { Settings, Surge }
 import ../demo/plant { Plant, Truth }
+import ./plants { add_kind, heater_plant }
 import ./samples { guess_for }
-import ./trial { add_kind, heaters, trial_of }
+import ./trial { Trial }
 
 const client = Truth { normal: 300.0, extra: 5.0, fade: 40s, buildup: 30s }
 
@@ -15,20 +16,19 @@ fn clients(truth: Truth = client) -> Plant {
 
 test "reconnecting clients come back without an overload, however short the outage was" {
   outage = each(1m, 10s, 30s, 2m, 3m, 6h)
-  var trial = trial_of(clients(), Settings { limit: 60_000 }, outage)
+  var trial = Trial(clients(), Settings { limit: 60_000 }, outage)
   expect trial.finishes_by(outage + 10m)
   expect trial.highest <= 60_000.0
 }
 
 test "heaters are soon back after a minute off" {
-  var trial = trial_of(heaters(20), Settings { limit: 30_000 }, 1m)
+  var trial = Trial(heater_plant(20), Settings { limit: 30_000 }, 1m)
   expect trial.finishes_by(6m) and trial.highest <= 30_000.0
 }
 
 test "a lone heater with room for a long outage's surge is started by the first report" {
-  var trial = trial_of(heaters(1, other_load: 0.0), Settings { limit: 7700 }, each(10s, 1m, 10h))
-  trial.report()
-  expect trial.advice is :start(_)
+  var trial = Trial(heater_plant(1, other_load: 0.0), Settings { limit: 7700 }, each(10s, 1m, 10h))
+  expect trial.report() is :start(_)
 }
 
 type Tenths = Int where 1 <= it <= 60
@@ -44,9 +44,8 @@ test "a first start has room for any surge that's allowed for, and no more than 
   truth = Truth { normal: 1000.0, extra: F64(extra) / 10.0, fade: 5m, buildup }
   guess = if is_extra_guessed { Surge { extra: truth.extra, extra_doubt: 1.0 } } else { Surge {} }
   settings = Settings { limit: 7601, guesses: guess_for("heater", guess) }
-  var trial = trial_of(heaters(1, truth, other_load: 0.0), settings, Int(seconds_off) * 1s)
-  trial.report()
-  expect trial.advice is :start(wave) and trial.highest <= F64(wave.peak)
+  var trial = Trial(heater_plant(1, truth, other_load: 0.0), settings, Int(seconds_off) * 1s)
+  expect trial.report() is :start(wave) and trial.highest <= F64(wave.peak)
 }
 
 // A long outage says nothing about the buildup, so what it taught mustn't rule out a fast one.
@@ -55,13 +54,13 @@ test "no buildup causes an overload after any outage, even if a long one was lea
   truth = Truth { ..client, extra: each(2.0, 5.0), buildup: each(30s, 3m, 5h) }
   var settings = Settings { limit: 60_000 }
   if each(false, true) {
-    var long = trial_of(clients(truth), settings)
+    var long = Trial(clients(truth), settings)
     expect long.finishes_by(7h)
     settings.guesses = long.recovery.learned()
   }
 
   outage = each(5s, 45s, 4m, 1h)
-  var trial = trial_of(clients(truth), settings, outage)
+  var trial = Trial(clients(truth), settings, outage)
   expect trial.finishes_by(outage + 30m)
   expect trial.highest <= 60_000.0
 }

@@ -1,99 +1,65 @@
-// Runs a recovery against a simulated plant, and keeps track of what the plant really draws.
+// Runs a recovery against a simulated plant, and keeps track of what the plant really draws. Every
+// test that has a plant runs it this way.
 
-import coldload { Advice, Consumer, Load, Recovery, Settings, Wave }
-import random
-import ../demo/plant { Plant, Truth }
-
-pub const heater = Truth { normal: 1000.0, extra: 1.0, fade: 5m, buildup: 30m }
-
-// Lists consumers of one kind that are all alike, and numbers them from 0.
-pub fn add_kind(edit plant: Plant, kind: Str, count: Size, truth: Truth, priority: Int = 1) {
-  normal = truth.normal.to_int() else panic("it's finite")
-  for i in 0..count {
-    plant.add(Consumer { name: "{kind} {i}", kind, normal, priority }, truth)
-  }
-}
-
-pub fn heaters(
-  count: Size,
-  truth: Truth = heater,
-  other_load: F64 = 2000.0,
-  noise: F64 = 0.0,
-  seed: Int = 1,
-) -> Plant {
-  var plant = Plant(other_load, noise, seed)
-  add_kind(edit plant, "heater", count, truth)
-  plant
-}
+import coldload { Advice, Load, Recovery, Settings, Wave }
+import ../demo/plant { Plant }
 
 pub data Trial {
+  // Its time is that of the next report.
   plant: Plant,
   recovery: Recovery,
+  // The limit that the recovery began with.
   limit: Load,
   // The time between reports.
-  period: Duration = 10s,
+  period: Duration,
   // The consumers that stay off when they're started.
   failed: Set<Text> = Set(),
-  advice: Advice = :wait,
-  undos: Size = 0,
-  // The most that the plant has really drawn. It's highest just after a wave.
+  // The latest total that was reported, and the advice for every report so far.
+  reading: Load = 0,
+  advice: List<Advice> = [],
+  // The most that the plant has really drawn.
   highest: F64 = 0.0,
 }
 
-pub fn trial_of(take plant: Plant, settings: Settings, outage: Duration = 6h) -> Trial {
+// The first report comes at the end of the outage.
+pub fn Trial.new(
+  take plant: Plant,
+  settings: Settings,
+  outage: Duration = 6h,
+  period: Duration = 10s,
+) -> Trial {
   plant.advance(outage)
-  Trial { recovery: Recovery(plant.listed, settings), limit: settings.limit, plant }
+  Trial { recovery: Recovery(plant.listed, settings), limit: settings.limit, plant, period }
 }
-
-// Draws a plant of up to three kinds that nothing is known about. Some have no surge to speak of.
-// The room is ample, since beyond all the normal loads it holds 12 times the largest.
-pub fn drawn_trial(seed: Int) -> Trial {
-  var rng = random.new(seed)
-  other_load = one_of(edit rng, [0, 2000, 20_000])
-  var plant = Plant(F64(other_load), one_of(edit rng, [0.0, 10.0]), seed)
-  for kind in 0..=rng.below(3) {
-    truth = Truth {
-      normal: one_of(edit rng, [100.0, 1000.0, 3000.0]),
-      extra: one_of(edit rng, [0.001, 0.5, 1.0, 2.0, 4.0]),
-      fade: one_of(edit rng, [30s, 2m, 5m]),
-      buildup: one_of(edit rng, [30s, 30m, 2h]),
-    }
-
-    add_kind(edit plant, "{kind}", one_of(edit rng, [1, 4, 12]), truth, priority: rng.below(3))
-  }
-
-  normals = plant.listed.map(consumer => consumer.normal)
-  limit = other_load + normals.sum() + 12 * (normals.max() else panic("there's a kind"))
-  trial = trial_of(plant, Settings { limit }, one_of(edit rng, [1m, 1h, 6h]))
-  Trial { ..trial, period: one_of(edit rng, [2s, 5s, 10s]) }
-}
-
-fn one_of<T: Plain>(edit rng: random.Rng, choices: [T]) -> T { choices[rng.below(choices.size)] }
 
 // Reports the meter's reading or a false one, follows the advice, and waits for the next report.
-pub fn Trial.report(edit self, false_total: Load? = none) {
-  @advice = @recovery.report(@plant.now, false_total else @plant.read_meter())
-  @plant.follow(match @advice {
+pub fn Trial.report(edit self, false_total: Load? = none) -> Advice {
+  @reading = false_total else @plant.read_meter()
+  advice = @recovery.report(@plant.now, @reading)
+  @advice.push(advice)
+  @plant.follow(match advice {
     :start(wave) => :start(Wave { ..wave, names: wave.names.filter(name => not @failed.has(name)) })
     :undo(names) => :undo(names.filter(name => not @failed.has(name)))
-    else => @advice
+    else => advice
   })
 
-  if @advice is :undo(_) { @undos += 1 }
   @highest = max(@highest, @plant.true_total())
   @plant.advance(@period)
+  advice
 }
 
-pub fn Trial.run_until(edit self, end: Duration) {
-  while @plant.now < end { @report() }
+// Makes every report that's due before `end`. A `false_total` is what the meter shows for them all.
+pub fn Trial.run_until(edit self, end: Duration, false_total: Load? = none) {
+  while @plant.now < end { _ = @report(false_total) }
 }
 
-// Reports until everyone who isn't held is running, and returns whether that's by the deadline.
+// Reports until everyone who isn't held is running, and returns whether that beat the deadline.
 pub fn Trial.finishes_by(edit self, deadline: Duration) -> Bool {
-  while @plant.now <= deadline {
-    @report()
-    if @advice == :finished { return true }
+  while @plant.now < deadline {
+    if @report() == :finished { return true }
   }
 
   false
 }
+
+pub fn Trial.undos(self) -> Size { @advice.count(advice => advice is :undo(_)) }
