@@ -3,6 +3,7 @@
 import coldload { Consumer, Load, Recovery, Settings }
 import ../demo/plant { Plant, Truth }
 import ./samples { certain, guess_for, heater }
+import ./trial { Trial }
 
 // A heater draws just what its guess says, but one reading is 6,000 at `delay` after each start.
 // Returns how many such bursts it's back from within a minute, up to five.
@@ -10,26 +11,22 @@ fn bursts_survived(delay: Duration) -> Size {
   var plant = Plant(0.0, 0.0)
   truth = Truth { normal: 1000.0, extra: 2.0, fade: 1m, buildup: 30m }
   plant.add(heater("a", 1000), truth)
-  plant.advance(10h)
   guesses = guess_for("heater", certain(truth.extra, truth.fade, truth.buildup))
-  var recovery = Recovery(plant.listed, Settings { limit: 4000, guesses })
-  plant.follow(recovery.report(plant.now, plant.read_meter()))
+  var trial = Trial(plant, Settings { limit: 4000, guesses }, 10h)
+  _ = trial.report()
   for survived in 0..5 {
     // The reports are ten seconds apart, except in the quiet middle of the wait.
-    started = plant.now
-    while plant.now + 10s < started + delay {
-      plant.advance(if started + 2m <= plant.now < started + delay - 32m { 30m } else { 10s })
-      expect recovery.report(plant.now, plant.read_meter()) == :finished
+    started = trial.reported_at
+    while trial.plant.now < started + delay {
+      is_quiet = started + 2m <= trial.plant.now < started + delay - 32m
+      trial.period = if is_quiet { 30m } else { 10s }
+      expect trial.report() == :finished
     }
 
-    plant.advance(10s)
-    expect recovery.report(plant.now, 6000) == :undo(["a"])
-    plant.follow(:undo(["a"]))
-    while not plant.is_on("a") {
-      plant.advance(10s)
-      advice = recovery.report(plant.now, plant.read_meter())
-      plant.follow(advice)
-      if plant.now > started + delay + 1m {
+    expect trial.report(6000) == :undo(["a"])
+    while not trial.plant.is_on("a") {
+      advice = trial.report()
+      if trial.reported_at > started + delay + 1m {
         expect advice == :stuck
         return survived
       }

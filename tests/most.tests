@@ -3,6 +3,7 @@
 import coldload { Consumer, Load, Recovery, Settings, Surge }
 import ../demo/plant { Plant, Truth }
 import ./samples { certain, guess_for, heater, is_start, starts }
+import ./trial { Trial }
 
 const known = certain(extra: 1.0, fade: 1m, buildup: 30m)
 
@@ -76,17 +77,10 @@ test "a hospital with a most comes back first, in a plant that nothing is known 
     plant.add(Consumer { ..consumer, priority: 3 }, Truth { ..truth, normal: 100.0, extra: 2.0 })
   }
 
-  plant.advance(6h)
-  var recovery = unknown(plant.listed, 7000)
-  while plant.now <= 6h + 30m {
-    advice = recovery.report(plant.now, plant.read_meter())
-    if plant.now == 6h { expect is_start(advice, ["hospital", "h1", "h2"], 3320) }
-    plant.follow(advice)
-    expect plant.true_total() <= 7000.0
-    plant.advance(10s)
-  }
-
-  expect plant.listed.all(consumer => recovery.state(consumer.name) == :running)
+  var trial = Trial(plant, Settings { limit: 7000 })
+  expect is_start(trial.report(), ["hospital", "h1", "h2"], 3320)
+  trial.run_until(6h + 30m + 10s)
+  expect trial.is_all_running() and trial.highest <= 7000.0
 }
 
 test "a consumer that overloads at each start is given up on, whatever its most says" {

@@ -1,10 +1,11 @@
 // Checks that everyone comes back where the room is tight, and that whoever is left off had none.
-// NOTES.md says what room means. The sums here are worked out from that, and not by the package.
+// README.md says what room means. The sums here are worked out from that, and not by the package.
 
 import coldload { Advice, Consumer, Load, Recovery, Settings, Surge }
 import random
 import ../demo/plant { Plant, Truth }
 import ./samples { certain, guess_for, heater }
+import ./trial { Trial }
 
 // A kind whose surge is known for certain, and is at its full size after any outage here.
 fn known(extra: F64, fade: Duration = 1m) -> Surge { certain(extra, fade, buildup: 1s) }
@@ -104,7 +105,6 @@ fn town_of(seed: Int) -> Town {
     )
   }
 
-  plant.advance(2h)
   Town { plant, surges }
 }
 
@@ -119,44 +119,42 @@ fn cautious_surge(consumer: Consumer, beliefs: Map<Text, Surge>) -> Int {
   surge_room(consumer.normal, belief.extra * belief.extra_doubt)
 }
 
-// Reports for an hour at most, even after `:stuck`. Returns the last advice.
-fn Town.run(edit self, edit recovery: Recovery) -> Advice {
-  ends = @plant.now + 1h
-  loop {
-    advice = recovery.report(@plant.now, @plant.read_meter())
-    expect advice is not :undo(_) | :overloaded
-    @plant.follow(advice)
-    if advice is :finished or @plant.now >= ends { return advice }
-    @plant.advance(20s)
-  }
+fn Town.trial(self, settings: Settings) -> Trial { Trial(@plant, settings, 2h, period: 20s) }
+
+// Reports for an hour at most, even after `:stuck`, and expects no overload. Returns the last
+// advice.
+fn ending_of(edit trial: Trial) -> Advice? {
+  _ = trial.finishes_by(trial.plant.now + 1h + trial.period)
+  expect trial.advice.all(advice => advice is not :undo(_) | :overloaded)
+  trial.advice.last()
 }
 
 test "a noisy town whose surges are known comes back under the tightest limit" (seed: u32) {
-  var town = town_of(seed)
+  town = town_of(seed)
   limit = town.limit_for(town.surges)
-  var recovery = Recovery(town.plant.listed, Settings { limit, guesses: town.surges })
-  expect town.run(edit recovery) == :finished
+  var trial = town.trial(Settings { limit, guesses: town.surges })
+  expect ending_of(edit trial) == :finished
 }
 
 // Runs a town whose surges aren't known, under the limit that would do if they were. Returns how
 // many it left off, after checking that those had no room, and that they come back once they have.
 fn count_left_off(seed: Int) -> Size {
-  var town = town_of(seed)
+  town = town_of(seed)
   limit = town.limit_for(town.surges)
-  var recovery = Recovery(town.plant.listed, Settings { limit })
-  ending = town.run(edit recovery)
-  off = town.plant.listed.filter(c => not town.plant.is_on(c.name))
+  var trial = town.trial(Settings { limit })
+  ending = ending_of(edit trial)
+  off = town.plant.listed.filter(c => not trial.plant.is_on(c.name))
   expect ending == if off.is_empty() { Advice.finished } else { Advice.stuck }
 
-  beliefs = recovery.learned()
+  beliefs = trial.recovery.learned()
   running = town.plant.listed.sum(c => c.normal) - off.sum(c => c.normal)
-  for consumer in off.filter(c => c.needs.all(need => town.plant.is_on(need))) {
+  for consumer in off.filter(c => c.needs.all(need => trial.plant.is_on(need))) {
     room = consumer.normal + cautious_surge(consumer, beliefs)
     expect unlisted + noise_allowance + running + room > limit
   }
 
-  recovery.set_limit(max(limit, town.limit_for(beliefs)))
-  expect town.run(edit recovery) == :finished
+  trial.recovery.set_limit(max(limit, town.limit_for(beliefs)))
+  expect ending_of(edit trial) == :finished
   off.size
 }
 

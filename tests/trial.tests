@@ -14,7 +14,8 @@ pub data Trial {
   period: Duration,
   // The consumers that stay off when they're started.
   failed: Set<Text> = Set(),
-  // The latest total that was reported, and the advice for every report so far.
+  // The time and the total of the latest report, and the advice for every report so far.
+  reported_at: Duration = 0s,
   reading: Load = 0,
   advice: List<Advice> = [],
   // The most that the plant has really drawn.
@@ -34,6 +35,7 @@ pub fn Trial.new(
 
 // Reports the meter's reading or a false one, follows the advice, and waits for the next report.
 pub fn Trial.report(edit self, false_total: Load? = none) -> Advice {
+  @reported_at = @plant.now
   @reading = false_total else @plant.read_meter()
   advice = @recovery.report(@plant.now, @reading)
   @advice.push(advice)
@@ -53,6 +55,13 @@ pub fn Trial.run_until(edit self, end: Duration, false_total: Load? = none) {
   while @plant.now < end { _ = @report(false_total) }
 }
 
+// The same with true readings, but returns the advice for those reports.
+pub fn Trial.advice_until(edit self, end: Duration) -> List<Advice> {
+  earlier = @advice.size
+  @run_until(end)
+  copy @advice[earlier..]
+}
+
 // Reports until everyone who isn't held is running, and returns whether that beat the deadline.
 pub fn Trial.finishes_by(edit self, deadline: Duration) -> Bool {
   while @plant.now < deadline {
@@ -63,3 +72,7 @@ pub fn Trial.finishes_by(edit self, deadline: Duration) -> Bool {
 }
 
 pub fn Trial.undos(self) -> Size { @advice.count(advice => advice is :undo(_)) }
+
+pub fn Trial.is_all_running(self) -> Bool {
+  @plant.listed.all(consumer => @recovery.state(consumer.name) == :running)
+}

@@ -3,6 +3,7 @@
 import coldload { Advice, Consumer, Load, Pause, Reason, Recovery, Settings, Surge }
 import ../demo/plant { Plant, Truth }
 import ./samples { certain, guess_for, heater, is_start, started, starts }
+import ./trial { Trial }
 
 const known = certain(extra: 1.0, fade: 1m, buildup: 30m)
 
@@ -17,12 +18,9 @@ const a = minor("a", 500)
 const b = minor("b", 400)
 const c = minor("c", 300)
 
-// The plant's time is that of the next report.
-type Trial { plant: Plant, recovery: Recovery }
-
 // Everyone draws just what the guess says. The first report is at `first`, and `late` are held
 // until just before the one at `retried`.
-fn trial_of(
+fn late_trial(
   consumers: [Consumer],
   limit: Load,
   late: List<Text> = ["x"],
@@ -34,32 +32,11 @@ fn trial_of(
     plant.add(consumer, Truth { normal: F64(consumer.normal), extra: 1.0, fade: 1m, buildup: 30m })
   }
 
-  plant.advance(first)
-  guesses = guess_for("heater", known)
-  var trial = Trial { plant, recovery: Recovery(consumers, Settings { limit, guesses }) }
+  var trial = Trial(plant, Settings { limit, guesses: guess_for("heater", known) }, first)
   for name in late { _ = trial.recovery.hold(name) }
-  _ = trial.run_until(retried)
+  trial.run_until(retried)
   for name in late { trial.recovery.retry(name) }
   trial
-}
-
-// Reports the true total unless it's given another, and follows the advice.
-fn Trial.step(edit self, total: Load? = none, next_in: Duration = 10s) -> Advice {
-  advice = @recovery.report(@plant.now, total else @plant.read_meter())
-  @plant.follow(advice)
-  @plant.advance(next_in)
-  advice
-}
-
-// Returns the advice of each report before `end`.
-fn Trial.run_until(edit self, end: Duration) -> List<Advice> {
-  var advice = List<Advice>()
-  while @plant.now < end { advice.push(@step()) }
-  advice
-}
-
-fn Trial.is_all_running(self) -> Bool {
-  @plant.listed.all(consumer => @recovery.state(consumer.name) == :running)
 }
 
 fn pauses(names: List<Text>) -> Advice { :pause(Pause { names, to_start: "x" }) }
@@ -70,35 +47,35 @@ fn is_short_by(reason: Reason?, amount: Int) -> Bool {
 }
 
 test "just enough is paused for a late consumer, and comes back behind it" {
-  var trial = trial_of([x, a, b, c], 2950)
+  var trial = late_trial([x, a, b, c], 2950)
   expect trial.recovery.undo_order() == [["c"], ["b"], ["a"]]
   expect trial.recovery.why("x") == :in_line and trial.recovery.estimate().left_out.is_empty()
-  expect trial.step() == pauses(["b"])
+  expect trial.report() == pauses(["b"])
   expect trial.recovery.state("b") == :waiting and trial.recovery.undo_order() == [["c"], ["a"]]
-  expect is_start(trial.step(), ["x"], 2900)
-  expect trial.step() == :wait
-  expect started(trial.step()) == ["b"]
-  expect trial.step() == :finished
+  expect is_start(trial.report(), ["x"], 2900)
+  expect trial.report() == :wait
+  expect started(trial.report()) == ["b"]
+  expect trial.report() == :finished
   expect trial.recovery.undo_order() == [["b"], ["x"], ["c"], ["a"]]
   expect trial.recovery.why("x") is none
 }
 
 test "less is paused for a consumer with a most" {
-  var trial = trial_of([Consumer { ..x, most: 1900 }, a, b, c], 2950)
-  expect trial.step() == pauses(["c"])
-  expect is_start(trial.step(), ["x"], 2800)
+  var trial = late_trial([Consumer { ..x, most: 1900 }, a, b, c], 2950)
+  expect trial.report() == pauses(["c"])
+  expect is_start(trial.report(), ["x"], 2800)
 }
 
 test "nobody is paused for a consumer that has room for its most" {
-  var trial = trial_of([Consumer { ..x, most: 1700 }, a, b, c], 2950)
-  expect is_start(trial.step(), ["x"], 2900)
+  var trial = late_trial([Consumer { ..x, most: 1700 }, a, b, c], 2950)
+  expect is_start(trial.report(), ["x"], 2900)
   expect ["a", "b", "c"].all(name => trial.recovery.state(name) == :running)
 }
 
 test "with nobody pausable, a consumer is short by just what its most lacks" {
   others = [a, b, c].map(consumer => Consumer { ..consumer, pausable: false })
-  var trial = trial_of([Consumer { ..x, most: 1900 }] + others, 2950)
-  expect trial.step() == :stuck and is_short_by(trial.recovery.why("x"), 150)
+  var trial = late_trial([Consumer { ..x, most: 1900 }] + others, 2950)
+  expect trial.report() == :stuck and is_short_by(trial.recovery.why("x"), 150)
 }
 
 test "nobody is paused unless it's pausable and less important" {
@@ -107,8 +84,8 @@ test "nobody is paused unless it's pausable and less important" {
     [Consumer { ..x, priority: 3 }, a, b, c],
   )
 
-  var trial = trial_of(consumers, 2950)
-  expect trial.step() == :stuck and is_short_by(trial.recovery.why("x"), 350)
+  var trial = late_trial(consumers, 2950)
+  expect trial.report() == :stuck and is_short_by(trial.recovery.why("x"), 350)
 }
 
 test "a prerequisite is paused only after all that need it, and takes their rank" {
@@ -119,86 +96,88 @@ test "a prerequisite is paused only after all that need it, and takes their rank
     (2950, Consumer { ..dependent, priority: 1 }, ["a"]),
   )
 
-  var trial = trial_of([x, a, b, last], limit)
-  expect trial.step() == pauses(paused)
+  var trial = late_trial([x, a, b, last], limit)
+  expect trial.report() == pauses(paused)
   if paused.has("c") { expect trial.recovery.why("c") == :needs("b") }
-  expect started(trial.step()) == ["x"]
-  _ = trial.run_until(11h + 2m)
+  expect started(trial.report()) == ["x"]
+  trial.run_until(11h + 2m)
   expect trial.is_all_running()
 }
 
 test "a higher limit makes a pause worthwhile, though not everyone returns" {
-  var trial = trial_of([x, a, b, c], 2000)
-  expect trial.step() == :stuck and is_short_by(trial.recovery.why("x"), 100)
+  var trial = late_trial([x, a, b, c], 2000)
+  expect trial.report() == :stuck and is_short_by(trial.recovery.why("x"), 100)
   trial.recovery.set_limit(2150)
   expect trial.recovery.why("x") == :in_line
   expect trial.recovery.estimate().left_out == ["c"] and trial.recovery.state("c") == :running
-  expect trial.step() == pauses(["c", "b", "a"])
-  expect started(trial.step()) == ["x"]
-  advice = trial.run_until(11h + 3m + 10s)
+  expect trial.report() == pauses(["c", "b", "a"])
+  expect started(trial.report()) == ["x"]
+  advice = trial.advice_until(11h + 3m + 10s)
   expect advice.flat_map(started) == ["a", "b"] and advice.last() == :stuck
   expect trial.recovery.state("c") == :waiting
 }
 
 test "a pause needs a sound reading within the limit" {
-  var faulty = trial_of([x, a, b, c], 2950), overloaded = copy faulty
-  expect faulty.step(0) == :meter_fault
-  expect faulty.step() == pauses(["b"])
-  expect overloaded.step(3000) == :undo(["c"])
+  var faulty = late_trial([x, a, b, c], 2950), overloaded = copy faulty
+  expect faulty.report(0) == :meter_fault
+  expect faulty.report() == pauses(["b"])
+  expect overloaded.report(3000) == :undo(["c"])
 }
 
 test "a pause has its settling time, in which an overload doesn't count on it" {
-  var trial = trial_of([x, a, b, c], 2950)
-  expect trial.step(next_in: 5s) == pauses(["b"])
+  var trial = late_trial([x, a, b, c], 2950)
+  trial.period = 5s
+  expect trial.report() == pauses(["b"])
   (total, advice): (Load, Advice) = each((1200, :wait), (3000, :undo(["c"])))
-  expect trial.step(total) == advice
+  expect trial.report(total) == advice
 }
 
 test "load that's falling away after a pause isn't taken for unlisted load" {
-  var trial = trial_of([x, a, b, c], 2950)
-  expect trial.step(next_in: 5s) == pauses(["b"])
-  expect trial.step(1200, next_in: 5s) == :wait
-  expect is_start(trial.step(), ["x"], 2900)
+  var trial = late_trial([x, a, b, c], 2950)
+  trial.period = 5s
+  expect trial.report() == pauses(["b"])
+  expect trial.report(1200) == :wait
+  expect is_start(trial.report(), ["x"], 2900)
 }
 
 test "a pause waits until it would let the consumer fit at once" {
-  var trial = trial_of([x, Consumer { ..a, pausable: false }, b, c], 2705, retried: 10h + 30s)
-  expect trial.run_until(10h + 1m + 40s) == List.filled(7, Advice.wait)
+  var trial = late_trial([x, Consumer { ..a, pausable: false }, b, c], 2705, retried: 10h + 30s)
+  expect trial.advice_until(10h + 1m + 40s) == List.filled(7, Advice.wait)
   expect trial.recovery.state("b") == :running and trial.recovery.state("c") == :running
-  expect trial.step() == pauses(["c", "b"])
-  expect started(trial.step()) == ["x"]
+  expect trial.report() == pauses(["c", "b"])
+  expect started(trial.report()) == ["x"]
 }
 
 test "one that's owed way holds others back while its prerequisite comes up" {
   consumers = [Consumer { ..x, needs: ["p"] }, a, b, c, minor("p", 100), minor("d", 50)]
-  var trial = trial_of(consumers, 3150, late: ["p", "d"])
+  var trial = late_trial(consumers, 3150, late: ["p", "d"])
   expect trial.recovery.why("x") == :needs("p")
-  expect started(trial.step()) == ["p"]
-  expect trial.step() == pauses(["b"])
-  expect started(trial.step()) == ["x"]
-  expect trial.run_until(11h + 3m).flat_map(started) == ["b", "d"]
+  expect started(trial.report()) == ["p"]
+  expect trial.report() == pauses(["b"])
+  expect started(trial.report()) == ["x"]
+  expect trial.advice_until(11h + 3m).flat_map(started) == ["b", "d"]
 }
 
 test "one whose prerequisite is held is passed over" {
   consumers = [Consumer { ..x, needs: ["p"] }, a, b, c, minor("p", 100)]
-  var trial = trial_of(consumers, 3150, late: ["p"])
+  var trial = late_trial(consumers, 3150, late: ["p"])
   _ = trial.recovery.hold("p")
-  expect trial.step() == :stuck and trial.recovery.why("x") == :needs("p")
+  expect trial.report() == :stuck and trial.recovery.why("x") == :needs("p")
 }
 
 test "a consumer that never starts gets three pauses, and more after a retry" {
-  var trial = trial_of([x] + List.filled_by(10, i => minor("h{i + 1}", 100)), 3050)
+  var trial = late_trial([x] + List.filled_by(10, i => minor("h{i + 1}", 100)), 3050)
   for i, name in ["h10", "h9", "h8"] {
-    expect trial.step() == pauses([name])
+    expect trial.report() == pauses([name])
     trial.recovery.set_limit(2950 - 100 * i)
   }
 
-  expect started(trial.step()) == ["h8", "h9", "h10"]
-  expect trial.step() == :stuck and is_short_by(trial.recovery.why("x"), 350)
-  expect trial.run_until(11h + 5m).all(advice => advice == :stuck)
+  expect started(trial.report()) == ["h8", "h9", "h10"]
+  expect trial.report() == :stuck and is_short_by(trial.recovery.why("x"), 350)
+  expect trial.advice_until(11h + 5m).all(advice => advice == :stuck)
   trial.recovery.retry("x")
-  expect trial.step() == pauses(["h10", "h9", "h8", "h7"])
-  expect started(trial.step()) == ["x"]
+  expect trial.report() == pauses(["h10", "h9", "h8", "h7"])
+  expect started(trial.report()) == ["x"]
 }
 
 test "a hospital that's repaired an hour late gets its room back from heaters that were unknown" {
@@ -209,31 +188,26 @@ test "a hospital that's repaired an hour late gets its room back from heaters th
     plant.add(minor("{i}", 100), Truth { ..truth, normal: 100.0, extra: 2.0 })
   }
 
-  plant.advance(6h)
-  guesses = guess_for("hospital", Surge { ..known, extra: 0.5, fade: 10m })
-  var recovery = Recovery(plant.listed, Settings { limit: 5400, guesses }), paused = 0
-  _ = recovery.hold("hospital")
-  while plant.now <= 7h + 30m {
-    if plant.now == 7h { recovery.retry("hospital") }
-    advice = recovery.report(plant.now, plant.read_meter())
-    plant.follow(advice)
-    if advice is :pause(pause) { paused += pause.names.size }
-    expect plant.true_total() <= 5400.0
-    if plant.now == 7h + 1m { expect recovery.state("hospital") == :running }
-    plant.advance(10s)
-  }
-
+  guesses = guess_for("hospital", certain(truth.extra, truth.fade, truth.buildup))
+  var trial = Trial(plant, Settings { limit: 5400, guesses })
+  _ = trial.recovery.hold("hospital")
+  trial.run_until(7h)
+  trial.recovery.retry("hospital")
+  trial.run_until(7h + 1m + 10s)
+  expect trial.recovery.state("hospital") == :running
+  trial.run_until(7h + 30m + 10s)
+  paused = trial.advice.sum(advice => if advice is :pause(pause) { pause.names.size } else { 0 })
   expect 1 <= paused <= 4
-  expect plant.listed.all(consumer => recovery.state(consumer.name) == :running)
+  expect trial.is_all_running() and trial.highest <= 5400.0
 }
 
 test "the estimate allows the settling time for a pause, and the time for the paused to return" {
-  var trial = trial_of([x, a, b, c], 2950)
+  var trial = late_trial([x, a, b, c], 2950)
 
   // It plays from the latest report, which was ten seconds ago.
   expect trial.recovery.estimate().finish == 11h + 30s
   for _ in 0..4 {
-    _ = trial.step()
+    _ = trial.report()
     expect trial.recovery.estimate().finish == 11h + 40s
   }
 }
@@ -289,39 +263,40 @@ test "one pause is enough for a large consumer, whether or not its peak is still
 // At 30m, x needs 169,534. It needs 169,758 ten seconds later, and 169,981 after twenty.
 fn growing_trial(others: [Consumer], limit: Load, most: Load? = none) -> Trial {
   large = Consumer { ..x, normal: 100_000, most }
-  trial_of([large] + others, limit, retried: 30m, first: 10m)
+  late_trial([large] + others, limit, retried: 30m, first: 10m)
 }
 
 test "a pause allows for how much its consumer's peak will grow" {
   var trial = growing_trial(List.filled_by(1500, i => minor("h{i + 1}", 100)), 270_000)
   expect not trial.recovery.estimate().left_out.has("x")
-  expect trial.step() == pauses(List.filled_by(500, i => "h{1500 - i}"))
-  expect is_start(trial.step(), ["x"], 269_758)
+  expect trial.report() == pauses(List.filled_by(500, i => "h{1500 - i}"))
+  expect is_start(trial.report(), ["x"], 269_758)
 }
 
 test "a pause is enough even if the next report is a settling time late" {
   var trial = growing_trial([a, b, c], 169_981 + 500)
-  expect trial.step(next_in: 20s) == pauses(["c", "b"])
-  expect trial.step() == starts(["x"], 169_981 + 500)
+  trial.period = 20s
+  expect trial.report() == pauses(["c", "b"])
+  expect trial.report() == starts(["x"], 169_981 + 500)
 }
 
 test "a later peak is no more than the most" {
   var trial = growing_trial([a, b, c], 169_600 + 900, most: 169_600)
-  expect trial.step() == pauses(["c"])
-  expect started(trial.step()) == ["x"]
+  expect trial.report() == pauses(["c"])
+  expect started(trial.report()) == ["x"]
 }
 
 test "nobody is paused in vain for a consumer that's about to outgrow all the room" {
   var trial = growing_trial([a, b, c], 169_980)
   for _ in 0..2 {
-    expect trial.step() == :wait and trial.recovery.why("x") == :in_line
+    expect trial.report() == :wait and trial.recovery.why("x") == :in_line
     expect trial.recovery.estimate().left_out == ["x"]
   }
 
-  expect trial.step() == :stuck and trial.recovery.why("x") == :short_by(1)
+  expect trial.report() == :stuck and trial.recovery.why("x") == :short_by(1)
 }
 
 test "a consumer that has room now starts, though its later peak would have none" {
   var trial = growing_trial([a, b, c], 169_534 + 1200)
-  expect started(trial.step()) == ["x"]
+  expect started(trial.report()) == ["x"]
 }
