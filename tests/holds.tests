@@ -41,7 +41,7 @@ test "whichever motor has failed and whenever it's held, the heaters come back" 
   failed = each(1..5)
   var trial = motors_and_heaters(failed, motors, heater_load: each(100.0, 500.0))
   run_to_first_heater(edit trial, each(0, 1))
-  _ = trial.recovery.hold("motor {failed}")
+  trial.hold("motor {failed}")
   expect trial.finishes_by(6h + 30m)
 }
 
@@ -53,7 +53,6 @@ test "whoever is held, and whether it had failed or was running, the others come
   if each(false, true) { trial.failed.add(name) }
   while trial.recovery.state(name) == :waiting { _ = trial.report() }
   trial.run_until(trial.plant.now + each(0s, 10s, 40s))
-  _ = trial.recovery.hold(name)
-  if trial.plant.is_on(name) { trial.plant.follow(:undo([name])) }
+  trial.hold(name)
   expect trial.finishes_by(trial.plant.now + 1h)
 }

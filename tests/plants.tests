@@ -6,6 +6,7 @@ import ../demo/plant { Plant, Truth }
 import ./trial { Trial }
 
 pub const heater_truth = Truth { normal: 1000.0, extra: 1.0, fade: 5m, buildup: 30m }
+pub const client_truth = Truth { normal: 300.0, extra: 5.0, fade: 40s, buildup: 30s }
 
 // Lists consumers of one kind that are all alike, and numbers them from 0.
 pub fn add_kind(edit plant: Plant, kind: Str, count: Size, truth: Truth, priority: Int = 1) {

@@ -2,13 +2,11 @@
 
 import coldload { Settings, Surge }
 import ../demo/plant { Plant, Truth }
-import ./plants { add_kind, heater_plant }
+import ./plants { add_kind, client_truth, heater_plant }
 import ./samples { guess_for }
 import ./trial { Trial }
 
-const client = Truth { normal: 300.0, extra: 5.0, fade: 40s, buildup: 30s }
-
-fn clients(truth: Truth = client) -> Plant {
+fn client_plant(truth: Truth = client_truth) -> Plant {
   var plant = Plant(2000.0, 0.0)
   add_kind(edit plant, "client", 100, truth)
   plant
@@ -16,7 +14,7 @@ fn clients(truth: Truth = client) -> Plant {
 
 test "reconnecting clients come back without an overload, however short the outage was" {
   outage = each(1m, 10s, 30s, 2m, 3m, 6h)
-  var trial = Trial(clients(), Settings { limit: 60_000 }, outage)
+  var trial = Trial(client_plant(), Settings { limit: 60_000 }, outage)
   expect trial.finishes_by(outage + 10m)
   expect trial.highest <= 60_000.0
 }
@@ -51,16 +49,16 @@ test "a first start has room for any surge that's allowed for, and no more than 
 // A long outage says nothing about the buildup, so what it taught mustn't rule out a fast one.
 test "no buildup causes an overload after any outage, even if a long one was learned from" {
   set_time_limit(120s)
-  truth = Truth { ..client, extra: each(2.0, 5.0), buildup: each(30s, 3m, 5h) }
+  truth = Truth { ..client_truth, extra: each(2.0, 5.0), buildup: each(30s, 3m, 5h) }
   var settings = Settings { limit: 60_000 }
   if each(false, true) {
-    var long = Trial(clients(truth), settings)
+    var long = Trial(client_plant(truth), settings)
     expect long.finishes_by(7h)
     settings.guesses = long.recovery.learned()
   }
 
   outage = each(5s, 45s, 4m, 1h)
-  var trial = Trial(clients(truth), settings, outage)
+  var trial = Trial(client_plant(truth), settings, outage)
   expect trial.finishes_by(outage + 30m)
   expect trial.highest <= 60_000.0
 }

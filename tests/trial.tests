@@ -18,8 +18,10 @@ pub data Trial {
   reported_at: Duration = 0s,
   reading: Load = 0,
   advice: List<Advice> = [],
-  // The most that the plant has really drawn.
+  // The most that the plant has really drawn. That's just after a wave, unless consumers start
+  // slowly, and then the plant has to be watched every second.
   highest: F64 = 0.0,
+  is_watched_closely: Bool = false,
 }
 
 // The first report comes at the end of the outage.
@@ -45,9 +47,17 @@ pub fn Trial.report(edit self, false_total: Load? = none) -> Advice {
     else => advice
   })
 
-  @highest = max(@highest, @plant.true_total())
-  @plant.advance(@period)
+  @wait()
   advice
+}
+
+fn Trial.wait(edit self) {
+  @highest = max(@highest, @plant.true_total())
+  if not @is_watched_closely { return @plant.advance(@period) }
+  for _ in 0..@period.seconds() {
+    @plant.advance(1s)
+    @highest = max(@highest, @plant.true_total())
+  }
 }
 
 // Makes every report that's due before `end`. A `false_total` is what the meter shows for them all.
@@ -65,10 +75,22 @@ pub fn Trial.advice_until(edit self, end: Duration) -> List<Advice> {
 // Reports until everyone who isn't held is running, and returns whether that beat the deadline.
 pub fn Trial.finishes_by(edit self, deadline: Duration) -> Bool {
   while @plant.now < deadline {
-    if @report() == :finished { return true }
+    if @report() != :finished { continue }
+    for consumer in @plant.listed {
+      name = consumer.name
+      expect @plant.is_on(name) or @failed.has(name) or @recovery.state(name) == :held
+    }
+
+    return true
   }
 
   false
+}
+
+// Holds a consumer, and switches it off in the plant, along with any that need it.
+pub fn Trial.hold(edit self, name: Str) {
+  stopped = @recovery.hold(name) + [copy name]
+  @plant.follow(:undo(stopped.filter(other => @plant.is_on(other))))
 }
 
 pub fn Trial.undos(self) -> Size { @advice.count(advice => advice is :undo(_)) }

@@ -33,7 +33,7 @@ fn late_trial(
   }
 
   var trial = Trial(plant, Settings { limit, guesses: guess_for("heater", known) }, first)
-  for name in late { _ = trial.recovery.hold(name) }
+  for name in late { trial.hold(name) }
   trial.run_until(retried)
   for name in late { trial.recovery.retry(name) }
   trial
@@ -161,7 +161,7 @@ test "one that's owed way holds others back while its prerequisite comes up" {
 test "one whose prerequisite is held is passed over" {
   consumers = [Consumer { ..x, needs: ["p"] }, a, b, c, minor("p", 100)]
   var trial = late_trial(consumers, 3150, late: ["p"])
-  _ = trial.recovery.hold("p")
+  trial.hold("p")
   expect trial.report() == :stuck and trial.recovery.why("x") == :needs("p")
 }
 
@@ -190,7 +190,7 @@ test "a hospital that's repaired an hour late gets its room back from heaters th
 
   guesses = guess_for("hospital", certain(truth.extra, truth.fade, truth.buildup))
   var trial = Trial(plant, Settings { limit: 5400, guesses })
-  _ = trial.recovery.hold("hospital")
+  trial.hold("hospital")
   trial.run_until(7h)
   trial.recovery.retry("hospital")
   trial.run_until(7h + 1m + 10s)
