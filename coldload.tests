@@ -1,7 +1,14 @@
+// Short recoveries with readings that are given by hand, in sections by subject. The tests in
+// tests/ run whole recoveries against a simulated plant, or compare the package with a plain model.
+
 import ./tests/samples { certain, guess_for, heater, started, starts }
 
 // With this guess, a heater of 101 draws 303 at first, and is given room for 324.
 const known = certain(extra: 2.0, fade: 10m, buildup: 1s)
+
+// A kind that's known for certain, and whose surge is brief. After a long outage, a consumer of
+// 1,000 is given room for 3,200.
+const brief = Surge { ..known, fade: 1m, buildup: 30m }
 
 fn recovery_with(consumers: [Consumer], settings: Settings) -> Recovery {
   Recovery(consumers, Settings { ..settings, guesses: guess_for("heater", known) })
@@ -10,6 +17,35 @@ fn recovery_with(consumers: [Consumer], settings: Settings) -> Recovery {
 fn recovery_of(consumers: [Consumer], limit: Load, reserve: Load = 0) -> Recovery {
   recovery_with(consumers, Settings { limit, reserve })
 }
+
+fn brief_recovery(consumers: [Consumer], limit: Load) -> Recovery {
+  Recovery(consumers, Settings { limit, guesses: guess_for("heater", brief) })
+}
+
+// The waves are [a], [b, c] and [d], and their surges have faded, which leaves a total of 404.
+fn three_waves() -> Recovery {
+  var recovery = recovery_of(
+    [heater("a"), heater("b", needs: ["a"]), heater("c", needs: ["a"]), heater("d", needs: ["b"])],
+    2000,
+  )
+  for hour, total in [0, 101, 303, 404] { _ = recovery.report((hour + 1) * 10h, total) }
+  recovery
+}
+
+// `normal` is the normal load of the first two.
+fn chain_of_three(normal: Load = 1000) -> Recovery {
+  chain = [heater("a", normal), heater("b", normal, needs: ["a"]), heater("c", 1000, needs: ["b"])]
+  brief_recovery(chain, 20_000)
+}
+
+// One consumer of 1,000 has just started, and its kind is unknown.
+fn unknown_starting() -> Recovery {
+  var recovery = Recovery([heater("a", 1000)], Settings { limit: 10_000 })
+  _ = recovery.report(100h, 0)
+  recovery
+}
+
+// ---- The list, the times and the limit ----
 
 test "an empty list is finished at once" {
   var recovery = Recovery([], Settings { limit: 0 })
@@ -22,6 +58,25 @@ test "a guess for a kind that nobody has is refused" {
     "heater"
   )
 }
+
+test "a report from the past is refused" {
+  var recovery = recovery_of([heater("a")], 500)
+  expect recovery.report(-1s, 0) fails OutOfOrder { .. }
+  _ = recovery.report(1h, 0)
+  expect recovery.report(59m, 0) fails OutOfOrder { time: 59m, latest: 1h }
+  expect recovery.report(1h, 0) == :wait
+}
+
+test "a new limit applies from the next report" {
+  var recovery = recovery_of([heater("a")], 300)
+  expect recovery.report(1h, 0) == :stuck
+  recovery.set_limit(324)
+  expect recovery.report(1h, 0) == starts(["a"], 324)
+  recovery.set_limit(200)
+  expect recovery.report(2h, 201) == :undo(["a"])
+}
+
+// ---- Waves and settling ----
 
 test "a consumer starts once its prerequisite has settled" {
   var recovery = recovery_of([heater("boiler", needs: ["pump"]), heater("pump")], 10_000)
@@ -78,6 +133,17 @@ test "the reserve is kept free" {
   expect recovery.report(1h, 0) == :stuck
 }
 
+test "a consumer that had already been off is given room for a larger surge" {
+  // The surge is 202 * (1 - e^(-hours off)), and it gets a tenth extra.
+  (already_off, peak) = each((0s, 101 + 141), (1h, 101 + 193), (100h, 101 + 223))
+  guesses = guess_for("heater", Surge { ..known, buildup: 1h })
+  var recovery =
+    Recovery([Consumer { ..heater("a"), already_off }], Settings { limit: 999, guesses })
+  expect recovery.report(1h, 0) == starts(["a"], peak)
+}
+
+// ---- Unlisted load ----
+
 test "a passing rise in other load doesn't cost a consumer its turn, but a lasting one does" {
   var recovery = recovery_of([heater("a"), heater("b", needs: ["a"]), heater("small", 1)], 620)
   expect recovery.report(1h, 0) == starts(["a"], 324)
@@ -103,23 +169,16 @@ test "a rise in other load is waited out for just as long as the user's patience
   expect recovery.report(1h + patience + 1us, 100) == :stuck
 }
 
-test "a report from the past is refused" {
-  var recovery = recovery_of([heater("a")], 500)
-  expect recovery.report(-1s, 0) fails OutOfOrder { .. }
-  _ = recovery.report(1h, 0)
-  expect recovery.report(59m, 0) fails OutOfOrder { time: 59m, latest: 1h }
-  expect recovery.report(1h, 0) == :wait
+test "unlisted load counts for three settled readings, whatever is read between them" {
+  chain = [heater("a"), heater("b", needs: ["a"]), heater("c", needs: ["b"])]
+  var recovery = recovery_of(chain, 10_000)
+  expect recovery.report(1h, 5000) == starts(["a"], 5324)
+  expect recovery.report(1h + 10s, 300) == starts(["b"], 5624)
+  expect recovery.report(1h + 11s, 620) == :wait
+  expect recovery.report(1h + 20s, 596) is :start(wave) and wave.peak >= 5000 + 596 + 324
 }
 
-// The waves are [a], [b, c] and [d], and their surges have faded, which leaves a total of 404.
-fn three_waves() -> Recovery {
-  var recovery = recovery_of(
-    [heater("a"), heater("b", needs: ["a"]), heater("c", needs: ["a"]), heater("d", needs: ["b"])],
-    2000,
-  )
-  for hour, total in [0, 101, 303, 404] { _ = recovery.report((hour + 1) * 10h, total) }
-  recovery
-}
+// ---- Overloads ----
 
 test "overload undoes the most recent waves, and no more than it has to" {
   var recovery = three_waves()
@@ -177,21 +236,6 @@ test "an undo is given time to show, unless it can't be enough" {
   expect recovery.report(50h + time, total) == :undo(["c", "b"])
 }
 
-test "a hold doesn't forget the load that an undo is still taking off" {
-  var recovery = three_waves()
-  expect recovery.report(50h, 2050) == :undo(["d"])
-  _ = recovery.hold("c")
-  expect recovery.report(50h + 5s, 2050) == :wait
-}
-
-test "a hold doesn't give an earlier undo more time to show" {
-  var recovery = three_waves()
-  expect recovery.report(50h, 2050) == :undo(["d"])
-  expect recovery.report(50h + 9s, 2050) == :wait
-  _ = recovery.hold("c")
-  expect recovery.report(50h + 10s, 2050) == :undo(["b"])
-}
-
 test "a second undo doesn't give the first more time to show" {
   var recovery = three_waves()
   expect recovery.report(50h, 2050) == :undo(["d"])
@@ -205,6 +249,21 @@ test "a second undo doesn't give the first more time to show" {
 test "an overload with nothing to undo is reported" {
   var recovery = recovery_of([heater("a")], 1000)
   expect recovery.report(1h, 1001) == :overloaded
+}
+
+// ---- Blame ----
+
+test "only the wave that came just before an overload is blamed for it" {
+  var recovery = three_waves()
+  _ = recovery.hold("d")
+  recovery.retry("d")
+  expect started(recovery.report(49h, 303)) == ["d"]
+
+  // If d has lasted, it's still undone first, and its blame doesn't pass to an older wave.
+  (time, blames) = each((50h, 1), (50h + 10s, 0))
+  expect recovery.report(time, 2104) == :undo(["d", "c", "b"])
+  expect recovery.report(51h, 2001) == :undo(["a"])
+  expect recovery.roster.members.map(member => member.times_blamed) == [0, 0, 0, blames]
 }
 
 test "a consumer that overloads the supply every time is given up on" {
@@ -228,6 +287,8 @@ test "a consumer that overloads the supply every time is given up on" {
   expect recovery.report(time, 0) is :start(_)
 }
 
+// ---- Learning ----
+
 test "a small surge makes room for more, and a large one for fewer" {
   consumers = List.filled_by(100, i => heater("{i}", 100))
   var recovery = Recovery(consumers, Settings { limit: 20_000 })
@@ -240,142 +301,6 @@ test "a small surge makes room for more, and a large one for fewer" {
   learned = recovery.learned().get("heater") else panic("it's listed")
   expect learned.extra / learned.extra_doubt < extra < learned.extra * learned.extra_doubt
   expect learned.extra_doubt < 2.0
-}
-
-test "the estimate allows for prerequisites and for fading, and changes nothing" {
-  var chain =
-    recovery_of([heater("a"), heater("b", needs: ["a"]), heater("c", needs: ["b"])], 10_000)
-  _ = chain.report(1h, 0)
-  expect chain.estimate() == Estimate { finish: 1h + 30s, left_out: [] }
-  expect chain.state("a") == :starting and chain.state("b") == :waiting
-
-  // The second fits once the first's surge is down to 75, which takes 591 seconds.
-  var tight = recovery_of([heater("a"), heater("b")], 500)
-  _ = tight.report(1h, 0)
-  expect 601s <= tight.estimate().finish - 1h <= 640s
-}
-
-test "the estimate keeps the reserve and the unlisted load free" {
-  (reserve, other_load) = each((100, 0), (0, 100))
-  var tight = recovery_of([heater("a"), heater("b")], 600, reserve)
-  _ = tight.report(1h, other_load)
-  expect 601s <= tight.estimate().finish - 1h <= 640s
-
-  // Beside the first's normal load, the second needs 425.
-  tight.set_limit(524)
-  expect tight.estimate().left_out == ["b"]
-}
-
-test "the estimate passes over a consumer that only the unlisted load blocks" {
-  var recovery = recovery_of([heater("a"), heater("b"), heater("small", 1)], 500)
-  _ = recovery.report(1h, 100)
-  expect recovery.estimate().left_out == ["b"]
-}
-
-test "the estimate allows the user's settling time for each wave" {
-  chain = [heater("a"), heater("b", needs: ["a"]), heater("c", needs: ["b"])]
-  var recovery = recovery_with(chain, Settings { limit: 10_000, settle: 1m })
-  _ = recovery.report(1h, 0)
-  expect recovery.estimate().finish == 1h + 3m
-}
-
-test "the estimate names those who won't fit" {
-  var recovery = recovery_of([heater("a"), heater("huge", 400), heater("b", needs: ["huge"])], 1000)
-  _ = recovery.report(1h, 0)
-  expect recovery.estimate() == Estimate { finish: 1h + 10s, left_out: ["huge", "b"] }
-}
-
-test "the estimate ends even if a surge never does" {
-  endless = Surge { ..known, fade: 300_000_000h }
-  settings = Settings { limit: 430, guesses: guess_for("heater", endless) }
-  var recovery = Recovery([heater("a"), heater("b")], settings)
-  _ = recovery.report(1h, 0)
-  expect recovery.estimate().left_out == ["b"]
-}
-
-test "nothing starts on a prerequisite that failed, until it's tried again" {
-  var recovery = recovery_of([heater("pump"), heater("boiler", needs: ["pump"])], 1000)
-  _ = recovery.report(1h, 0)
-  _ = recovery.report(1h + 1s, 60)
-  expect recovery.hold("pump").is_empty() and recovery.state("pump") == :held
-  expect recovery.report(1h + 1m, 0) == :stuck
-  expect recovery.estimate().left_out == ["pump", "boiler"]
-  recovery.retry("pump")
-  expect recovery.report(1h + 2m, 0) == starts(["pump"], 324)
-}
-
-test "holding a running consumer stops those that depend on it" {
-  var recovery = three_waves()
-  expect recovery.hold("a") == ["d", "c", "b"]
-  expect recovery.hold("a").is_empty() and recovery.undo_order().is_empty()
-  expect recovery.hold("z") fails UnknownConsumer { name: "z" }
-  expect recovery.retry("z") fails UnknownConsumer { name: "z" }
-}
-
-test "the recovery finishes without a consumer that's held" {
-  var recovery = three_waves()
-  _ = recovery.hold("d")
-  expect recovery.report(50h, 303) == :finished
-}
-
-test "a new limit applies from the next report" {
-  var recovery = recovery_of([heater("a")], 300)
-  expect recovery.report(1h, 0) == :stuck
-  recovery.set_limit(324)
-  expect recovery.report(1h, 0) == starts(["a"], 324)
-  recovery.set_limit(200)
-  expect recovery.report(2h, 201) == :undo(["a"])
-}
-
-test "only the wave that came just before an overload is blamed for it" {
-  var recovery = three_waves()
-  _ = recovery.hold("d")
-  recovery.retry("d")
-  expect started(recovery.report(49h, 303)) == ["d"]
-
-  // If d has lasted, it's still undone first, and its blame doesn't pass to an older wave.
-  (time, blames) = each((50h, 1), (50h + 10s, 0))
-  expect recovery.report(time, 2104) == :undo(["d", "c", "b"])
-  expect recovery.report(51h, 2001) == :undo(["a"])
-  expect recovery.roster.members.map(member => member.times_blamed) == [0, 0, 0, blames]
-}
-
-test "those that a hold stopped are allowed their surges when they start again" {
-  var recovery =
-    recovery_of([heater("a"), heater("b", needs: ["a"]), heater("c", needs: ["b"])], 10_000)
-  _ = recovery.report(1h, 0)
-  _ = recovery.report(10h, 101)
-  expect recovery.hold("a") == ["b"]
-  recovery.retry("a")
-  expect recovery.report(20h, 0) == starts(["a"], 324)
-  expect recovery.report(30h, 101) == starts(["b"], 425)
-
-  // The meter shows nothing of b's surge, which is still 199.
-  expect recovery.report(30h + 10s, 202) == starts(["c"], 202 + 199 + 324)
-}
-
-test "a consumer that had already been off is given room for a larger surge" {
-  // The surge is 202 * (1 - e^(-hours off)), and it gets a tenth extra.
-  (already_off, peak) = each((0s, 101 + 141), (1h, 101 + 193), (100h, 101 + 223))
-  guesses = guess_for("heater", Surge { ..known, buildup: 1h })
-  var recovery =
-    Recovery([Consumer { ..heater("a"), already_off }], Settings { limit: 999, guesses })
-  expect recovery.report(1h, 0) == starts(["a"], peak)
-}
-
-// One consumer of 1,000 has just started, and its kind is unknown.
-fn unknown_starting() -> Recovery {
-  var recovery = Recovery([heater("a", 1000)], Settings { limit: 10_000 })
-  _ = recovery.report(100h, 0)
-  recovery
-}
-
-test "a reading teaches nothing if it's below half of the normal load that's on" {
-  var recovery = unknown_starting()
-  before = recovery.learned()
-  (total, is_sound): (Load, Bool) = each((0, false), (499, false), (500, true))
-  expect recovery.report(100h + 10s, total) == :finished
-  expect (recovery.learned() != before) == is_sound
 }
 
 test "a start that's still rising isn't taken for a small surge" {
@@ -396,37 +321,7 @@ test "a start that failed teaches nothing, while it rises or while it falls away
   expect failed.learned() == unwatched.learned()
 }
 
-test "load that's falling away after a hold isn't taken for unlisted load" {
-  var recovery = recovery_of([heater("a"), heater("b", needs: ["a"])], 1000)
-  _ = recovery.report(1h, 0)
-  _ = recovery.hold("a")
-  recovery.retry("a")
-  expect recovery.report(1h + 1s, 300) == :wait
-  expect recovery.report(1h + 10s, 0) == starts(["a"], 324)
-}
-
-test "unlisted load counts for three settled readings, whatever is read between them" {
-  chain = [heater("a"), heater("b", needs: ["a"]), heater("c", needs: ["b"])]
-  var recovery = recovery_of(chain, 10_000)
-  expect recovery.report(1h, 5000) == starts(["a"], 5324)
-  expect recovery.report(1h + 10s, 300) == starts(["b"], 5624)
-  expect recovery.report(1h + 11s, 620) == :wait
-  expect recovery.report(1h + 20s, 596) is :start(wave) and wave.peak >= 5000 + 596 + 324
-}
-
-// A kind that's known for certain, and whose surge is brief. After a long outage, a consumer of
-// 1,000 is given room for 3,200.
-const brief = Surge { ..known, fade: 1m, buildup: 30m }
-
-fn brief_recovery(consumers: [Consumer], limit: Load) -> Recovery {
-  Recovery(consumers, Settings { limit, guesses: guess_for("heater", brief) })
-}
-
-// `normal` is the normal load of the first two.
-fn chain_of_three(normal: Load = 1000) -> Recovery {
-  chain = [heater("a", normal), heater("b", normal, needs: ["a"]), heater("c", 1000, needs: ["b"])]
-  brief_recovery(chain, 20_000)
-}
+// ---- A faulty meter ----
 
 test "a reading below half of the normal load that's on is a meter fault" {
   var recovery = chain_of_three()
@@ -436,6 +331,14 @@ test "a reading below half of the normal load that's on is a meter fault" {
   expect recovery.report(10h + 20s, 499) == :meter_fault
   expect recovery.estimate() == Estimate { finish: 10h + 40s, left_out: [] }
   expect started(recovery.report(10h + 30s, 500)) == ["b"]
+}
+
+test "a reading teaches nothing if it's below half of the normal load that's on" {
+  var recovery = unknown_starting()
+  before = recovery.learned()
+  (total, is_sound): (Load, Bool) = each((0, false), (499, false), (500, true))
+  expect recovery.report(100h + 10s, total) == :finished
+  expect (recovery.learned() != before) == is_sound
 }
 
 test "a reading that hasn't changed for two waves is a meter fault, but can be an overload" {
@@ -467,6 +370,71 @@ test "holding a consumer that failed ends the meter fault that it looked like" {
   expect recovery.report(10h + 10s, 0) == :meter_fault
   _ = recovery.hold("a")
   expect recovery.report(10h + 20s, 0) == starts(["b"], 3200)
+}
+
+// ---- Holds ----
+
+test "nothing starts on a prerequisite that failed, until it's tried again" {
+  var recovery = recovery_of([heater("pump"), heater("boiler", needs: ["pump"])], 1000)
+  _ = recovery.report(1h, 0)
+  _ = recovery.report(1h + 1s, 60)
+  expect recovery.hold("pump").is_empty() and recovery.state("pump") == :held
+  expect recovery.report(1h + 1m, 0) == :stuck
+  expect recovery.estimate().left_out == ["pump", "boiler"]
+  recovery.retry("pump")
+  expect recovery.report(1h + 2m, 0) == starts(["pump"], 324)
+}
+
+test "holding a running consumer stops those that depend on it" {
+  var recovery = three_waves()
+  expect recovery.hold("a") == ["d", "c", "b"]
+  expect recovery.hold("a").is_empty() and recovery.undo_order().is_empty()
+  expect recovery.hold("z") fails UnknownConsumer { name: "z" }
+  expect recovery.retry("z") fails UnknownConsumer { name: "z" }
+}
+
+test "the recovery finishes without a consumer that's held" {
+  var recovery = three_waves()
+  _ = recovery.hold("d")
+  expect recovery.report(50h, 303) == :finished
+}
+
+test "a hold doesn't forget the load that an undo is still taking off" {
+  var recovery = three_waves()
+  expect recovery.report(50h, 2050) == :undo(["d"])
+  _ = recovery.hold("c")
+  expect recovery.report(50h + 5s, 2050) == :wait
+}
+
+test "a hold doesn't give an earlier undo more time to show" {
+  var recovery = three_waves()
+  expect recovery.report(50h, 2050) == :undo(["d"])
+  expect recovery.report(50h + 9s, 2050) == :wait
+  _ = recovery.hold("c")
+  expect recovery.report(50h + 10s, 2050) == :undo(["b"])
+}
+
+test "load that's falling away after a hold isn't taken for unlisted load" {
+  var recovery = recovery_of([heater("a"), heater("b", needs: ["a"])], 1000)
+  _ = recovery.report(1h, 0)
+  _ = recovery.hold("a")
+  recovery.retry("a")
+  expect recovery.report(1h + 1s, 300) == :wait
+  expect recovery.report(1h + 10s, 0) == starts(["a"], 324)
+}
+
+test "those that a hold stopped are allowed their surges when they start again" {
+  var recovery =
+    recovery_of([heater("a"), heater("b", needs: ["a"]), heater("c", needs: ["b"])], 10_000)
+  _ = recovery.report(1h, 0)
+  _ = recovery.report(10h, 101)
+  expect recovery.hold("a") == ["b"]
+  recovery.retry("a")
+  expect recovery.report(20h, 0) == starts(["a"], 324)
+  expect recovery.report(30h, 101) == starts(["b"], 425)
+
+  // The meter shows nothing of b's surge, which is still 199.
+  expect recovery.report(30h + 10s, 202) == starts(["c"], 202 + 199 + 324)
 }
 
 test "a consumer that failed to start is given its full room after a retry" {
@@ -541,6 +509,59 @@ test "a spell on counts as time off just if the consumer's own hold ended it" (
   }
 }
 
+// ---- The estimate ----
+
+test "the estimate allows for prerequisites and for fading, and changes nothing" {
+  var chain =
+    recovery_of([heater("a"), heater("b", needs: ["a"]), heater("c", needs: ["b"])], 10_000)
+  _ = chain.report(1h, 0)
+  expect chain.estimate() == Estimate { finish: 1h + 30s, left_out: [] }
+  expect chain.state("a") == :starting and chain.state("b") == :waiting
+
+  // The second fits once the first's surge is down to 75, which takes 591 seconds.
+  var tight = recovery_of([heater("a"), heater("b")], 500)
+  _ = tight.report(1h, 0)
+  expect 601s <= tight.estimate().finish - 1h <= 640s
+}
+
+test "the estimate keeps the reserve and the unlisted load free" {
+  (reserve, other_load) = each((100, 0), (0, 100))
+  var tight = recovery_of([heater("a"), heater("b")], 600, reserve)
+  _ = tight.report(1h, other_load)
+  expect 601s <= tight.estimate().finish - 1h <= 640s
+
+  // Beside the first's normal load, the second needs 425.
+  tight.set_limit(524)
+  expect tight.estimate().left_out == ["b"]
+}
+
+test "the estimate passes over a consumer that only the unlisted load blocks" {
+  var recovery = recovery_of([heater("a"), heater("b"), heater("small", 1)], 500)
+  _ = recovery.report(1h, 100)
+  expect recovery.estimate().left_out == ["b"]
+}
+
+test "the estimate allows the user's settling time for each wave" {
+  chain = [heater("a"), heater("b", needs: ["a"]), heater("c", needs: ["b"])]
+  var recovery = recovery_with(chain, Settings { limit: 10_000, settle: 1m })
+  _ = recovery.report(1h, 0)
+  expect recovery.estimate().finish == 1h + 3m
+}
+
+test "the estimate names those who won't fit" {
+  var recovery = recovery_of([heater("a"), heater("huge", 400), heater("b", needs: ["huge"])], 1000)
+  _ = recovery.report(1h, 0)
+  expect recovery.estimate() == Estimate { finish: 1h + 10s, left_out: ["huge", "b"] }
+}
+
+test "the estimate ends even if a surge never does" {
+  endless = Surge { ..known, fade: 300_000_000h }
+  settings = Settings { limit: 430, guesses: guess_for("heater", endless) }
+  var recovery = Recovery([heater("a"), heater("b")], settings)
+  _ = recovery.report(1h, 0)
+  expect recovery.estimate().left_out == ["b"]
+}
+
 test "the estimate gives a consumer that was held its full room" {
   var recovery = brief_recovery([heater("a", 1000)], 5000)
   _ = recovery.report(10h, 0)
@@ -551,6 +572,8 @@ test "the estimate gives a consumer that was held its full room" {
   recovery.set_limit(limit)
   expect recovery.estimate().left_out == left_out
 }
+
+// ---- Why a consumer is waiting ----
 
 test "why names the first listed prerequisite that isn't running" {
   consumers = [
