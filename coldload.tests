@@ -1,7 +1,7 @@
 // Short recoveries with readings that are given by hand, in sections by subject. The tests in
 // tests/ run whole recoveries against a simulated plant, or compare the package with a plain model.
 
-import ./tests/samples { certain, guess_for, heater, started, starts }
+import ./tests/samples { certain, guess_for, heater, mild, started, starts }
 
 // With this guess, a heater of 101 draws 303 at first, and is given room for 324.
 const known = certain(extra: 2.0, fade: 10m, buildup: 1s)
@@ -33,9 +33,9 @@ fn three_waves() -> Recovery {
 }
 
 // `normal` is the normal load of the first two.
-fn chain_of_three(normal: Load = 1000) -> Recovery {
+fn chain_of_three(normal: Load = 1000, guess: Surge = brief) -> Recovery {
   chain = [heater("a", normal), heater("b", normal, needs: ["a"]), heater("c", 1000, needs: ["b"])]
-  brief_recovery(chain, 20_000)
+  Recovery(chain, Settings { limit: 20_000, guesses: guess_for("heater", guess) })
 }
 
 // One consumer of 1,000 has just started, and its kind is unknown.
@@ -65,6 +65,31 @@ test "a report from the past is refused" {
   _ = recovery.report(1h, 0)
   expect recovery.report(59m, 0) fails OutOfOrder { time: 59m, latest: 1h }
   expect recovery.report(1h, 0) == :wait
+}
+
+// Returns none if the list is accepted.
+fn refusal_of(consumers: [Consumer], guesses: Map<Text, Surge> = Map()) -> Text? {
+  _ = Recovery(consumers, Settings { limit: 1000, guesses }) catch error { return "{error}" }
+  none
+}
+
+test "a list's refusal says what's wrong with it" {
+  expect refusal_of([heater("a"), heater("a")]) == "a is listed twice"
+  expect refusal_of([heater("a", needs: ["z"])]) == "a needs z, which isn't listed"
+  expect refusal_of([heater("a", needs: ["b"]), heater("b", needs: ["a"])])
+    == "these prerequisites form a cycle: a, b"
+  expect refusal_of([heater("a")], guess_for("lamp", known))
+    == "there's a guess for the kind lamp, which no consumer has"
+  expect refusal_of([heater("a", 100, most: 99)])
+    == "the most that a can draw is less than its normal load"
+}
+
+test "a call's refusal says what's wrong with it" {
+  var recovery = recovery_of([heater("a")], 500), errors = List<Text>()
+  _ = recovery.report(10h, 0)
+  _ = recovery.report(10h - 1s, 0) catch error { errors.push("{error}") }
+  _ = recovery.hold("z") catch error { errors.push("{error}") }
+  expect errors == ["the report for 35999s is earlier than 36000s", "z isn't listed"]
 }
 
 test "a new limit applies from the next report" {
@@ -356,6 +381,19 @@ test "a reading that hasn't changed for two waves is a meter fault, but can be a
   expect recovery.report(10h + 50s, 0) == :finished
 }
 
+test "a freeze is noticed in two waves that take the place of undone ones" {
+  var recovery = chain_of_three(guess: mild)
+  expect started(recovery.report(10h, 5000)) == ["a"]
+  expect started(recovery.report(10h + 10s, 7000)) == ["b"]
+  recovery.set_limit(4000)
+  expect recovery.report(10h + 20s, 9000) == :undo(["b", "a"])
+  recovery.set_limit(20_000)
+  expect started(recovery.report(10h + 30s, 9000)) == ["a"]
+  expect started(recovery.report(10h + 40s, 9000)) == ["b"]
+  expect recovery.report(10h + 50s, 9000) == :meter_fault
+  expect started(recovery.report(10h + 1m, 9001)) == ["c"]
+}
+
 test "a wave with no normal load isn't expected to move the meter" {
   var recovery = chain_of_three(normal: 0)
   for i, name in ["a", "b", "c"] {
@@ -552,6 +590,16 @@ test "the estimate names those who won't fit" {
   var recovery = recovery_of([heater("a"), heater("huge", 400), heater("b", needs: ["huge"])], 1000)
   _ = recovery.report(1h, 0)
   expect recovery.estimate() == Estimate { finish: 1h + 10s, left_out: ["huge", "b"] }
+}
+
+test "the estimate doesn't name whom a lower limit will undo, until the next report" {
+  var recovery = chain_of_three(guess: mild)
+  for hour in 0..3 { _ = recovery.report(10h + hour * 1h, hour * 1000) }
+  expect recovery.report(13h, 3000) == :finished
+  recovery.set_limit(2500)
+  expect recovery.estimate().left_out.is_empty()
+  expect recovery.report(13h + 10s, 3000) == :undo(["c"])
+  expect recovery.estimate().left_out == ["c"]
 }
 
 test "the estimate ends even if a surge never does" {

@@ -4,6 +4,7 @@
 import coldload { Load, Settings }
 import ../demo/plant { Truth }
 import ./plants { add_kind, drawn_trial, heater_plant, heater_truth }
+import ./samples { started }
 import ./trial { Trial }
 
 test "everyone comes back after a wild reading has undone the first wave" {
@@ -25,14 +26,29 @@ test "everyone comes back if that first wave had several consumers, and was stil
   expect trial.undos() == 1 and trial.highest <= 5000.0
 }
 
-test "everyone comes back after a wild reading has undone a second kind's first wave" {
+// Five heaters, and then five larger motors that surge as the heaters do.
+fn two_kinds() -> Trial {
   var plant = heater_plant(5)
   add_kind(edit plant, "motor", 5, Truth { ..heater_truth, normal: 3000.0 }, priority: 2)
-  var trial = Trial(plant, Settings { limit: 30_000 })
+  Trial(plant, Settings { limit: 30_000 })
+}
+
+test "everyone comes back after a wild reading has undone a second kind's first wave" {
+  var trial = two_kinds()
   while not trial.plant.is_on("motor 0") { _ = trial.report() }
   _ = trial.report(65_535)
   expect trial.finishes_by(7h)
   expect trial.undos() == 1 and trial.highest <= 30_000.0
+}
+
+// The earlier reading stands out more, so it's reconsidered first, and forgetting it frees nobody.
+test "a kind gets its second try even if an earlier reading was wilder" {
+  var trial = two_kinds()
+  trial.run_until(6h + 20s)
+  _ = trial.report(65_535)
+  while not trial.plant.is_on("motor 0") { _ = trial.report() }
+  _ = trial.report(31_000)
+  expect trial.finishes_by(6h + 30m) and trial.undos() == 2
 }
 
 test "a surge that really is too large overloads twice in a day, and is then left off" {
@@ -79,6 +95,16 @@ test "everyone comes back if the meter is dead for the first minute" {
   for _ in 0..6 { _ = trial.report(0) }
   expect trial.finishes_by(6h + 30m)
   expect trial.highest <= 13_000.0
+}
+
+test "a first reading that's falsely low is trusted, and everyone comes back after the overload" {
+  plant =
+    heater_plant(15, Truth { ..heater_truth, normal: 100.0, extra: 2.0 }, other_load: 20_000.0)
+  var trial = Trial(plant, Settings { limit: 23_000 })
+  everyone = trial.plant.listed.map(consumer => consumer.name)
+  expect started(trial.report(0)) == everyone
+  expect trial.report() == :undo(everyone.reversed())
+  expect trial.finishes_by(6h + 10m) and trial.undos() == 1
 }
 
 test "everyone comes back after a burst of unlisted load just after the first wave" {

@@ -72,6 +72,14 @@ test "what's certain in a guess is kept when the rest is corrected" {
   expect learned == Surge { ..guess, extra: learned.extra, extra_doubt: learned.extra_doubt }
 }
 
+test "a certain extra is kept when the times are corrected" {
+  guess = Surge { ..guess_of(heater_truth, 1.06), fade: 1m, extra_doubt: 1.0 }
+  trial = outage_with(heater_truth, guess)
+  expect trial.is_all_running() and trial.undos() == 0
+  learned = trial.learned()
+  expect 270s < learned.fade < 330s and learned.extra == 1.0 and learned.extra_doubt == 1.0
+}
+
 test "a guess that's right is kept, even through a false reading" {
   guess = guess_of(heater_truth, 1.06)
   settings = Settings { limit: 30_000, guesses: guess_for("heater", guess) }

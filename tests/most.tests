@@ -2,16 +2,14 @@
 
 import coldload { Consumer, Load, Recovery, Settings, Surge }
 import ../demo/plant { Plant, Truth }
-import ./samples { certain, guess_for, heater, is_start, starts }
+import ./samples { guess_for, heater, is_start, mild, starts }
 import ./trial { Trial }
-
-const known = certain(extra: 1.0, fade: 1m, buildup: 30m)
 
 fn unknown(consumers: [Consumer], limit: Load) -> Recovery {
   Recovery(consumers, Settings { limit })
 }
 
-fn guessed(consumers: [Consumer], limit: Load, guess: Surge = known) -> Recovery {
+fn guessed(consumers: [Consumer], limit: Load, guess: Surge = mild) -> Recovery {
   Recovery(consumers, Settings { limit, guesses: guess_for("heater", guess) })
 }
 

@@ -7,6 +7,9 @@ pub fn certain(extra: Multiple, fade: Period, buildup: Period) -> Surge {
   Surge { extra, fade, buildup, extra_doubt: 1.0, fade_doubt: 1.0, buildup_doubt: 1.0 }
 }
 
+// After a long outage, a consumer of 1,000 draws 2,000 at first, and is given room for 2,100.
+pub const mild = certain(extra: 1.0, fade: 1m, buildup: 30m)
+
 pub fn guess_for(kind: Str, guess: Surge) -> Map<Text, Surge> { Map.of_pairs([(kind, guess)]) }
 
 // With the default load, a surge's tenth extra isn't a whole number, so it's clear how it rounds.

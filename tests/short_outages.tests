@@ -1,14 +1,14 @@
 // Recoveries after a short outage, where nothing was guessed about how fast a surge builds up.
 
-import coldload { Settings, Surge }
+import coldload { Consumer, Load, Settings, Surge }
 import ../demo/plant { Plant, Truth }
 import ./plants { add_kind, client_truth, heater_plant }
 import ./samples { guess_for }
 import ./trial { Trial }
 
-fn client_plant(truth: Truth = client_truth) -> Plant {
+fn client_plant(truth: Truth = client_truth, count: Size = 100) -> Plant {
   var plant = Plant(2000.0, 0.0)
-  add_kind(edit plant, "client", 100, truth)
+  add_kind(edit plant, "client", count, truth)
   plant
 }
 
@@ -27,6 +27,29 @@ test "heaters are soon back after a minute off" {
 test "a lone heater with room for a long outage's surge is started by the first report" {
   var trial = Trial(heater_plant(1, other_load: 0.0), Settings { limit: 7700 }, each(10s, 1m, 10h))
   expect trial.report() is :start(_)
+}
+
+// Ten clients, and then one of ten times their size.
+fn with_large_client(outage: Duration, most: Load? = none) -> Trial {
+  var plant = client_plant(count: 10)
+  large = Consumer { name: "large", kind: "client", normal: 3000, priority: 2, most }
+  plant.add(large, Truth { ..client_truth, normal: 3000.0 })
+  Trial(plant, Settings { limit: 28_100 }, outage)
+}
+
+test "a large client comes back after a long outage, or after a short one if it has a most" {
+  (outage, most): (Duration, Load?) = each((6h, none), (1m, 18_000))
+  var trial = with_large_client(outage, most)
+  expect trial.finishes_by(outage + 5m) and trial.undos() == 0
+}
+
+test "what a short outage teaches isn't capped, so it can leave a large client off" {
+  var trial = with_large_client(1m)
+  trial.run_until(1h + 1m)
+  expect trial.report() == :stuck and trial.undos() == 0
+  expect trial.plant.listed.all(
+    client => trial.plant.is_on(client.name) == (client.name != "large")
+  )
 }
 
 type Tenths = Int where 1 <= it <= 60

@@ -2,10 +2,8 @@
 
 import coldload { Advice, Consumer, Load, Pause, Reason, Recovery, Settings, Surge }
 import ../demo/plant { Plant, Truth }
-import ./samples { certain, guess_for, heater, is_start, started, starts }
+import ./samples { certain, guess_for, heater, is_start, mild, started, starts }
 import ./trial { Trial }
-
-const known = certain(extra: 1.0, fade: 1m, buildup: 30m)
 
 // Its peak is 2,100.
 const x = heater("x", 1000)
@@ -32,7 +30,7 @@ fn late_trial(
     plant.add(consumer, Truth { normal: F64(consumer.normal), extra: 1.0, fade: 1m, buildup: 30m })
   }
 
-  var trial = Trial(plant, Settings { limit, guesses: guess_for("heater", known) }, first)
+  var trial = Trial(plant, Settings { limit, guesses: guess_for("heater", mild) }, first)
   for name in late { trial.hold(name) }
   trial.run_until(retried)
   for name in late { trial.recovery.retry(name) }
@@ -165,6 +163,22 @@ test "one whose prerequisite is held is passed over" {
   expect trial.report() == :stuck and trial.recovery.why("x") == :needs("p")
 }
 
+test "a held consumer still lends its rank to its prerequisite" {
+  consumers = [
+    heater("fountain", 1000, priority: 9),
+    heater("show", 100, needs: ["fountain"]),
+    Consumer { ..heater("ward", 1000, priority: 2), pausable: true },
+  ]
+
+  var recovery = Recovery(consumers, Settings { limit: 2500, guesses: guess_for("heater", mild) })
+  for name in ["fountain", "show"] { _ = recovery.hold(name) }
+  expect started(recovery.report(10h, 0)) == ["ward"]
+  expect recovery.report(11h, 1000) == :finished
+  recovery.retry("fountain")
+  expect recovery.report(11h + 10s, 1000) == :pause(Pause { names: ["ward"], to_start: "fountain" })
+  expect started(recovery.report(11h + 20s, 0)) == ["fountain"]
+}
+
 test "a consumer that never starts gets three pauses, and more after a retry" {
   var trial = late_trial([x] + List.filled_by(10, i => minor("h{i + 1}", 100)), 3050)
   for i, name in ["h10", "h9", "h8"] {
@@ -215,8 +229,7 @@ test "the estimate allows the settling time for a pause, and the time for the pa
 test "the estimate knows that a consumer will have lost its blame by the time that it's paused" {
   // The slow one's surge holds the pause back for nearly two hours.
   slow = Consumer { name: "slow", kind: "slow", normal: 1000, priority: 2 }
-  guesses: Map<Text, Surge> =
-    Map.of_pairs([("heater", known), ("slow", Surge { ..known, fade: 1h })])
+  guesses: Map<Text, Surge> = Map.of_pairs([("heater", mild), ("slow", Surge { ..mild, fade: 1h })])
   var recovery = Recovery([x, slow, a], Settings { limit: 100_000, guesses }), now = 10h
   for name in ["x", "slow"] { _ = recovery.hold(name) }
   for _ in 0..6 {
@@ -242,7 +255,7 @@ test "one pause is enough for a large consumer, whether or not its peak is still
   large = Consumer { ..x, normal: 100_000, already_off }
   lamps = List.filled_by(200, i => Consumer { ..minor("{i}", 100), kind: "lamp" })
   guesses: Map<Text, Surge> =
-    Map.of_pairs([("heater", known), ("lamp", Surge { ..known, extra: 1e-9 })])
+    Map.of_pairs([("heater", mild), ("lamp", Surge { ..mild, extra: 1e-9 })])
   var recovery = Recovery([large] + lamps, Settings { limit: 1_000_000, guesses })
   _ = recovery.hold("x")
   expect started(recovery.report(30m, 0)).size == 200
