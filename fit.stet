@@ -8,6 +8,7 @@ import ./forecast { Forecast }
 import ./history { History, Replay, Span }
 import ./matrix { Covariance, Vector, Whitener, dot }
 import ./surge { Curve, Scales, Spread, Surge, certain_part_of, curve_of, scales_of }
+import ./triple { Parameter, Triple, weighted_sum, zeros }
 
 // A change in the total is trusted to within this share of its size. That allows for differences
 // among consumers.
@@ -15,8 +16,16 @@ const relative_error = 0.1
 
 // A change that the curves don't explain may be a jump in unlisted load, or a start that failed. So
 // this share of the miss is added to its error, and the larger a miss is, the less it counts.
-// That's not done for a start or a stop that has shown at least half of its normal load.
 const jump_error = 0.5
+
+// That's not done for a start or a stop that has shown at least this share of its normal load.
+const shown_share = 0.5
+
+// A fit that leaves more than this share of a change unexplained is mostly ignoring it.
+const ignored_share = 0.5
+
+// Once this many times its `fade` or its `buildup` have passed, a surge is all but over or full.
+const saturation = 3.0
 
 // How far unlisted load is taken to wander between readings, as a share of the meter's noise.
 const drift = 0.5
@@ -32,13 +41,15 @@ const max_steps = 12
 const max_halvings = 6
 const negligible_gain = 0.01
 
-// `offsets` has three entries for each kind, which are the errors that its Scales turn into
-// departures from its guess. `expected` has the listed consumers' load at each reading. Of two fits
-// to one history, the one with the lower `misfit` is the likelier.
+// The errors that a kind's Scales turn into departures from its guess.
+pub type Offsets = Triple<F64>
+
+// `expected` has the listed consumers' load at each reading. Of two fits to one history, the one
+// with the lower `misfit` is the likelier.
 pub data Fit {
   // The guesses that it was given, less any that it dropped.
   guesses: List<Surge>,
-  offsets: Vector,
+  offsets: List<Offsets>,
   forecast: Forecast,
   expected: Vector,
   misfit: F64,
@@ -51,7 +62,7 @@ pub data Fit {
 // The part of the misfit that only comes of surges being larger than was guessed.
 pub fn Fit.size_misfit(self) -> F64 {
   var total = 0.0
-  for at in 0..@offsets.size by 3 { total += max(@offsets[at], 0.0).powi(2) }
+  for offset in @offsets { total += max(offset.extra, 0.0).powi(2) }
   total
 }
 
@@ -66,11 +77,11 @@ type Problem {
 }
 
 // `misses` has the part of each change that the offsets don't explain.
-type Candidate { offsets: Vector, replay: Replay, misses: Vector, cost: F64 }
+type Candidate { offsets: List<Offsets>, replay: Replay, misses: Vector, cost: F64 }
 
 // Searches from `start`, and drops any guesses that the readings contradict. `noise` is the
 // standard deviation of one reading, and has to be positive.
-pub fn fit(history: History, guesses: [Surge], start: [F64], noise: F64) -> Fit {
+pub fn fit(history: History, guesses: [Surge], start: [Offsets], noise: F64) -> Fit {
   claim result.forecast.model.statuses() == history.statuses()
 
   found = search(history, guesses, start, noise)
@@ -80,7 +91,7 @@ pub fn fit(history: History, guesses: [Surge], start: [F64], noise: F64) -> Fit 
   for kind, guess in guesses {
     if found.are_strained[kind] and certain_part_of(guess) != guess {
       kept[kind] = certain_part_of(guess)
-      for i in 0..3 { offsets[kind * 3 + i] = 0.0 }
+      offsets[kind] = zeros
     }
   }
 
@@ -89,7 +100,7 @@ pub fn fit(history: History, guesses: [Surge], start: [F64], noise: F64) -> Fit 
   if rival.misfit + drop_price < found.misfit { rival } else { found }
 }
 
-fn search(history: History, guesses: [Surge], start: [F64], noise: F64) -> Fit {
+fn search(history: History, guesses: [Surge], start: [Offsets], noise: F64) -> Fit {
   claim result.forecast.model.statuses() == history.statuses()
 
   problem = Problem(history, guesses, start, noise)
@@ -120,7 +131,9 @@ fn search(history: History, guesses: [Surge], start: [F64], noise: F64) -> Fit {
 }
 
 // The errors are judged by how well `offsets` explain the readings.
-fn Problem.new(history: History, guesses: [Surge], offsets: [F64], noise: F64) -> Problem {
+fn Problem.new(history: History, guesses: [Surge], offsets: [Offsets], noise: F64) -> Problem {
+  from history, guesses
+
   claim result.history.statuses() == history.statuses()
 
   scales = guesses.map(scales_of)
@@ -130,28 +143,35 @@ fn Problem.new(history: History, guesses: [Surge], offsets: [F64], noise: F64) -
 }
 
 // What some offsets add to the logarithm of each parameter.
-fn departures(scales: [Scales], offsets: [F64]) -> Vector {
-  List.filled_by(offsets.size, at => {
-    kind = at / 3
-    dot(scales[kind][at % 3], offsets[kind * 3..kind * 3 + 3])
-  })
+fn departures(scales: Scales, offsets: Offsets) -> Triple<F64> {
+  scales.map(row => weighted_sum(offsets, row))
 }
 
-fn curves_at(guesses: [Surge], scales: [Scales], offsets: [F64]) -> List<Curve> {
-  factors = departures(scales, offsets).map(departure => departure.exp())
+fn curves_at(guesses: [Surge], scales: [Scales], offsets: [Offsets]) -> List<Curve> {
   List.filled_by(guesses.size, kind => {
     guess = curve_of(guesses[kind])
+    factors = departures(scales[kind], offsets[kind]).map(departure => departure.exp())
     Curve {
-      extra: guess.extra * factors[kind * 3],
-      fade: guess.fade * factors[kind * 3 + 1],
-      buildup: guess.buildup * factors[kind * 3 + 2],
+      extra: guess.extra * factors.extra,
+      fade: guess.fade * factors.fade,
+      buildup: guess.buildup * factors.buildup,
     }
   })
 }
 
+// The price of departing from the guesses.
+fn sum_of_squares(offsets: [Offsets]) -> F64 {
+  var total = 0.0
+  for offset in offsets {
+    for parameter in Parameter.all { total += offset.of(parameter) * offset.of(parameter) }
+  }
+
+  total
+}
+
 type Minimum { candidate: Candidate, linear: Linear }
 
-fn Problem.descend(self, take start: Vector) -> Minimum {
+fn Problem.descend(self, take start: List<Offsets>) -> Minimum {
   claim result.candidate.replay.model.statuses() == @history.statuses()
 
   var best = @candidate(start)
@@ -170,7 +190,7 @@ fn Problem.descend(self, take start: Vector) -> Minimum {
 // A search can't leave a time that's far too short, since the backlog is then full, or the surge is
 // over, whatever small change it tries. So the first reading after each wave gets a second search,
 // with such times raised to where they matter. Returns none if there's nothing new to try.
-fn Problem.restart_from(self, found: Candidate) -> Vector? {
+fn Problem.restart_from(self, found: Candidate) -> List<Offsets>? {
   [.., before, after] = @history.readings else return none
   if after.switch_count == before.switch_count { return none }
 
@@ -178,13 +198,18 @@ fn Problem.restart_from(self, found: Candidate) -> Vector? {
   time_off = before.time.float_seconds()
   var offsets = copy found.offsets
   for kind, curve in found.replay.model.curves {
-    for (i, ratio) in [(1, time_on / curve.fade), (2, time_off / curve.buildup)] {
-      scale = @scales[kind][i][i]
-      if ratio > 3.0 and scale > 0.0 { offsets[kind * 3 + i] += ratio.ln() / scale }
-    }
+    scales = @scales[kind]
+    offsets[kind].fade += rise_for(time_on / curve.fade, scales.fade.fade)
+    offsets[kind].buildup += rise_for(time_off / curve.buildup, scales.buildup.buildup)
   }
 
   if offsets == found.offsets { none } else { offsets }
+}
+
+// What to add to a time's offset, to make it as long as the `periods` of it that have passed. It's
+// 0 if the time is certain, or isn't far too short.
+fn rise_for(periods: F64, scale: F64) -> F64 {
+  if periods > saturation and scale > 0.0 { periods.ln() / scale } else { 0.0 }
 }
 
 fn changes(spans: [Span], values: [F64]) -> Vector {
@@ -197,7 +222,7 @@ fn errors_of(history: History, spans: [Span], replay: Replay, noise: F64) -> Cov
   switched = changes(spans, replay.normal_loads)
   expected = changes(spans, replay.expected)
   variances = List.filled_by(measured.size, i => {
-    has_shown = spans[i].is_step and switched[i] != 0.0 and measured[i] / switched[i] >= 0.5
+    has_shown = spans[i].is_step and switched[i] != 0.0 and measured[i] / switched[i] >= shown_share
     jump = if has_shown { 0.0 } else { measured[i] - expected[i] }
     (relative_error * measured[i].hypot(switched[i])).powi(2)
       + (jump_error * jump).powi(2)
@@ -207,7 +232,7 @@ fn errors_of(history: History, spans: [Span], replay: Replay, noise: F64) -> Cov
   Covariance.banded(variances, -noise * noise)
 }
 
-fn Problem.candidate(self, take offsets: Vector) -> Candidate {
+fn Problem.candidate(self, take offsets: List<Offsets>) -> Candidate {
   claim result.replay.model.statuses() == @history.statuses()
 
   replay = @history.replay(curves_at(@guesses, @scales, offsets))
@@ -215,18 +240,18 @@ fn Problem.candidate(self, take offsets: Vector) -> Candidate {
   misses =
     changes(@spans, List.filled_by(readings.size, i => readings[i].total - replay.expected[i]))
   white = @whitener.apply(misses)
-  Candidate { cost: dot(white, white) + dot(offsets, offsets), offsets, replay, misses }
+  Candidate { cost: dot(white, white) + sum_of_squares(offsets), offsets, replay, misses }
 }
 
 // The best offsets and their spreads, if the model were linear around some candidate.
 type Linear {
-  target: Vector,
+  target: List<Offsets>,
   spreads: List<Spread>,
   // This covers both the errors and the guesses' doubts.
   whitener: Whitener,
   // What the guesses leave unexplained, and the effect of each offset, both whitened.
   evidence: Vector,
-  effects: List<Vector>,
+  effects: List<Triple<Vector>>,
 }
 
 // How many standard deviations the evidence gives to one more cause, with this whitened effect.
@@ -238,8 +263,8 @@ fn Linear.strain(self, white: [F64]) -> F64 {
 // A surge that's guessed to be over long before any reading has no effect to measure a strain by,
 // so that guess is always in question.
 fn Minimum.is_strained(self, kind: Size) -> Bool {
-  effects = @linear.effects[kind * 3..kind * 3 + 3]
-  if effects.all(white => dot(white, white) == 0.0) {
+  effects = @linear.effects[kind]
+  if not effects.any(white => dot(white, white) != 0.0) {
     return @candidate.replay.model.has_backlog_on(kind)
   }
 
@@ -254,7 +279,7 @@ fn Problem.strained_reading(self, found: Minimum) -> Size? {
   var worst = max_strain, strained: Size? = none
   for i, span in @spans {
     // A change that the fit mostly ignores does no harm, and may yet turn out to be a huge surge.
-    if switched[i] == 0.0 or found.candidate.misses[i] / measured[i] > 0.5 { continue }
+    if switched[i] == 0.0 or found.candidate.misses[i] / measured[i] > ignored_share { continue }
 
     at = if switched[i] > 0.0 { span.to } else { span.from }
     spike = changes(@spans, one_at(at, @history.readings.size))
@@ -275,63 +300,79 @@ fn one_at(at: Size, size: Size) -> Vector {
 }
 
 fn Problem.linearize(self, around: Candidate) -> Linear {
-  var covariance = copy @errors, unexplained = copy around.misses, effects = List<Vector>()
-  for kind, scales in @scales {
-    slopes = around.replay.slopes[kind * 3..kind * 3 + 3]
-    for j in 0..3 {
-      effect = changes(@spans, List.filled_by(slopes[0].size, row => {
-        slopes[0][row] * scales[0][j]
-          + slopes[1][row] * scales[1][j]
-          + slopes[2][row] * scales[2][j]
-      }))
-
+  effects = List.filled_by(@scales.size, kind => @effects_of(kind, around.replay))
+  var covariance = copy @errors, unexplained = copy around.misses
+  for kind, offsets in around.offsets {
+    for error in Parameter.all {
+      effect = effects[kind].of(error)
+      offset = offsets.of(error)
       covariance.add_cause(effect)
-      for row, amount in effect { unexplained[row] += amount * around.offsets[kind * 3 + j] }
-      effects.push(effect)
+      for row, amount in effect { unexplained[row] += amount * offset }
     }
   }
 
   whitener = covariance.whitener()
   evidence = whitener.apply(unexplained)
-  white = effects.map(effect => whitener.apply(effect))
-  spreads =
-    List.filled_by(@scales.size, kind => spread_left(@scales[kind], white[kind * 3..kind * 3 + 3]))
+  white = effects.map(of_kind => of_kind.map(effect => whitener.apply(effect)))
   Linear {
-    target: white.map(effect => dot(effect, evidence)),
-    spreads,
+    target: white.map(of_kind => of_kind.map(effect => dot(effect, evidence))),
+    spreads: List.filled_by(@scales.size, kind => spread_left(@scales[kind], white[kind])),
     whitener,
     evidence,
     effects: white,
   }
 }
 
+// How each of a kind's offsets moves the expected changes.
+fn Problem.effects_of(self, kind: Size, replay: Replay) -> Triple<Vector> {
+  slopes = replay.slopes[kind]
+  Triple.filled_by(error => {
+    weights = @scales[kind].map(row => row.of(error))
+    changes(@spans, List.filled_by(replay.expected.size, at => {
+      weighted_sum(slopes.map(slope => slope[at]), weights)
+    }))
+  })
+}
+
 // A guess's doubt, less what the readings explain. `white` has each offset's whitened effect.
-fn spread_left(scales: Scales, white: [Vector]) -> Spread {
-  var spread: Spread = [[0.0; 3]; 3]
-  for a in 0..3 {
-    for b in 0..3 {
-      left = (if a == b { 1.0 } else { 0.0 }) - dot(white[a], white[b])
-      for i in 0..3 {
-        for j in 0..3 { spread[i][j] += scales[i][a] * left * scales[j][b] }
+fn spread_left(scales: Scales, white: Triple<Vector>) -> Spread {
+  var spread: Spread = Triple.filled_by(_ => zeros)
+  for a in Parameter.all {
+    for b in Parameter.all {
+      left = (if a == b { 1.0 } else { 0.0 }) - dot(white.of(a), white.of(b))
+      for i in Parameter.all {
+        for j in Parameter.all {
+          spread.of(i).of(j) += scales.of(i).of(a) * left * scales.of(j).of(b)
+        }
       }
     }
   }
 
   // Rounding can leave a variance just below zero.
-  for i in 0..3 { spread[i][i] = max(spread[i][i], 0.0) }
+  for i in Parameter.all { spread.of(i).of(i) = max(spread.of(i).of(i), 0.0) }
   spread
 }
 
 // Moves toward the target, changing no parameter by more than a factor of e, and by less if that
 // overshoots. Returns none if it finds nothing better. A cost that isn't a number is never better.
-fn Problem.step(self, from: Candidate, target: [F64]) -> Candidate? {
+fn Problem.step(self, from: Candidate, target: [Offsets]) -> Candidate? {
   claim if result is some(found) { found.replay.model.statuses() == @history.statuses() }
 
-  moves = List.filled_by(target.size, i => target[i] - from.offsets[i])
+  moves = List.filled_by(target.size, kind => {
+    Triple.filled_by(error => target[kind].of(error) - from.offsets[kind].of(error))
+  })
+
   var share = 1.0
-  for departure in departures(@scales, moves) { share = min(share, 1.0 / departure.abs()) }
+  for kind, move in moves {
+    departure = departures(@scales[kind], move)
+    for parameter in Parameter.all { share = min(share, 1.0 / departure.of(parameter).abs()) }
+  }
+
   for _ in 0..max_halvings {
-    next = @candidate(List.filled_by(moves.size, i => from.offsets[i] + moves[i] * share))
+    next = @candidate(List.filled_by(moves.size, kind => {
+      Triple.filled_by(error => from.offsets[kind].of(error) + moves[kind].of(error) * share)
+    }))
+
     if next.cost < from.cost { return next }
     share /= 2.0
   }

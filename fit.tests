@@ -30,7 +30,7 @@ fn history_of(truths: [Curve], count: Size, other_load: fn(Duration) -> F64) -> 
 }
 
 fn fitted(history: History, guesses: [Surge]) -> Forecast {
-  fit(history, guesses, List.filled(guesses.size * 3, 0.0), 2.0).forecast
+  fit(history, guesses, List.filled(guesses.size, zeros), 2.0).forecast
 }
 
 fn is_close(found: Curve, truth: Curve) -> Bool {
@@ -41,7 +41,7 @@ fn is_close(found: Curve, truth: Curve) -> Bool {
 test "a kind's size, fade and buildup are found from the totals" {
   forecast = fitted(history_of([heater_curve], 12, _ => 5000.0), [Surge {}])
   expect is_close(forecast.model.curves[0], heater_curve)
-  expect forecast.spreads[0][0][0].sqrt() < 0.1
+  expect forecast.spreads[0].extra.extra.sqrt() < 0.1
 }
 
 test "two kinds are told apart" {
@@ -58,7 +58,7 @@ test "a jump in unlisted load isn't taken for a surge" {
 test "a kind that hasn't started keeps its guess and its doubt" {
   forecast = fitted(history_of([heater_curve], 3, _ => 0.0), [Surge {}, Surge {}])
   expect forecast.model.curves[1] == curve_of(Surge {})
-  expect (forecast.spreads[1][0][0].sqrt() * 2.0).exp().is_near(3.0, 1e-9)
+  expect (forecast.spreads[1].extra.extra.sqrt() * 2.0).exp().is_near(3.0, 1e-9)
 }
 
 test "what's certain isn't revised" {

@@ -4,6 +4,7 @@
 import ./listing { Load, max_load }
 import ./model { Model }
 import ./surge { Spread }
+import ./triple { Parameter }
 
 // Consumers of one kind differ, so even a surge that's well known gets this allowance.
 const variation = 1.1
@@ -30,13 +31,15 @@ pub fn Forecast.peak(self, at: Size, normal: Load, now: Duration) -> Size {
   kind = @model.kind_of(at)
   spread = @spreads[kind]
   var variance = 0.0
-  for i, row in spread {
-    for j, covariance in row { variance += surge.slopes[i] * covariance * surge.slopes[j] }
+  for a in Parameter.all {
+    for b in Parameter.all {
+      variance += surge.slopes.of(a) * spread.of(a).of(b) * surge.slopes.of(b)
+    }
   }
 
   // However little is known about the times, a surge can't be more than its full size.
   cautious = surge.amount * (2.0 * max(variance, 0.0).sqrt() / surge.amount).exp()
-  full = F64(normal) * @model.curves[kind].extra * (2.0 * spread[0][0].sqrt()).exp()
+  full = F64(normal) * @model.curves[kind].extra * (2.0 * spread.extra.extra.sqrt()).exp()
   normal + predicted((min(cautious, full) * variation).ceil())
 }
 

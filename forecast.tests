@@ -1,18 +1,14 @@
-import ./matrix { dot }
 import ./model { Profile }
 import ./surge { Surge, curve_of, scales_of }
 import ./tests/samples { certain }
+import ./triple { weighted_sum }
 
 const known = certain(extra: 2.0, fade: 5m, buildup: 1h)
 
 fn forecast_for(guess: Surge, normal: Load = 1001) -> Forecast {
   model = Model([Profile { kind: 0, normal, already_off: 0s }], [curve_of(guess)])
-  var spread: Spread = [[0.0; 3]; 3]
   scales = scales_of(guess)
-  for i in 0..3 {
-    for j in 0..3 { spread[i][j] = dot(scales[i], scales[j]) }
-  }
-
+  spread = scales.map(a => scales.map(b => weighted_sum(a, b)))
   Forecast { model, spreads: [spread] }
 }
 

@@ -3,6 +3,7 @@
 import ./matrix { Vector }
 import ./model { Model, Profile, Status, all_off, switched }
 import ./surge { Curve }
+import ./triple { Parameter, Triple }
 
 type Switch { at: Size, time: Duration, is_held: Bool }
 
@@ -123,14 +124,14 @@ pub data Replay {
   normal_loads: Vector,
   // The normal loads and the surges together.
   expected: Vector,
-  // The derivatives of `expected`, three for each kind.
-  slopes: List<Vector>,
+  // The derivatives of `expected`, for each kind.
+  slopes: List<Triple<Vector>>,
 }
 
 pub fn History.replay(self, take curves: List<Curve>) -> Replay {
   claim result.model.statuses() == @statuses()
 
-  var slopes = List.filled(curves.size * 3, List<F64>())
+  var slopes = List.filled(curves.size, Triple.filled_by(_ => List<F64>()))
   var model = Model(@profiles, curves), done = 0
   var normal_loads = List<F64>(), expected = List<F64>()
   for reading in @readings {
@@ -148,7 +149,9 @@ pub fn History.replay(self, take curves: List<Curve>) -> Replay {
     for kind in 0..model.curves.size {
       fading = model.fading_of(kind, reading.time)
       total += fading.amount
-      for i, slope in fading.slopes { slopes[kind * 3 + i].push(slope) }
+      for parameter in Parameter.all {
+        slopes[kind].of(parameter).push(fading.slopes.of(parameter))
+      }
     }
 
     normal_loads.push(model.normal_load)

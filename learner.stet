@@ -1,12 +1,13 @@
 // Chooses which readings to learn from, and keeps the forecast fitted to them.
 
-import ./fit { fit }
+import ./fit { Offsets, fit }
 import ./forecast { Forecast, Predicted, predicted }
 import ./history { History, Reading }
 import ./listing { Load, is_distinct }
 import ./matrix { Vector }
 import ./model { Profile, Status, all_off, has_switched, switched }
 import ./surge { Surge, belief_of }
+import ./triple { zeros }
 
 // Readings are thinned to this many, so that a report costs no more as the recovery goes on.
 const max_readings = 96
@@ -26,7 +27,7 @@ pub type Learner {
   guesses: List<Surge>,
   kept_guesses: List<Surge>,
   history: History,
-  offsets: Vector,
+  offsets: List<Offsets>,
   // The standard deviation of a reading.
   noise: F64 = 0.0,
   // The highest reading of the wave that's starting, until the next fit keeps it or drops it.
@@ -48,7 +49,7 @@ pub fn Learner.new(take profiles: List<Profile>, take guesses: List<Surge>) -> L
   claim result.statuses() == all_off(profiles)
 
   history = History(profiles)
-  first = fit(history, guesses, List.filled(guesses.size * 3, 0.0), 1.0)
+  first = fit(history, guesses, List.filled(guesses.size, zeros), 1.0)
   Learner {
     guesses,
     kept_guesses: first.guesses,
@@ -137,7 +138,7 @@ fn Learner.fit_readings(edit self) -> Vector {
   // A search may never find its way back from where a frozen meter has led it. But the meter may
   // only have been steady, so a new search from the guesses has to do better.
   if @history.has_thawed() {
-    fresh = fit(@history, @guesses, List.filled(@offsets.size, 0.0), noise)
+    fresh = fit(@history, @guesses, List.filled(@offsets.size, zeros), noise)
     if fresh.misfit < found.misfit { found = fresh }
   }
 
@@ -168,11 +169,11 @@ fn Learner.restart_around(
   self,
   at: Size,
   take guesses: List<Surge>,
-  take offsets: Vector,
-) -> (List<Surge>, Vector) {
+  take offsets: List<Offsets>,
+) -> (List<Surge>, List<Offsets>) {
   for kind in @history.kinds_switched_around(at) {
     guesses[kind] = @guesses[kind]
-    for i in 0..3 { offsets[kind * 3 + i] = 0.0 }
+    offsets[kind] = zeros
   }
 
   (guesses, offsets)
@@ -213,7 +214,7 @@ pub fn Learner.give_second_try(edit self, kinds_kept_off: fn(Forecast) -> Set<Si
 fn Learner.guessed_forecast(self) -> Forecast {
   var unread = copy @history
   unread.readings.clear()
-  fit(unread, @guesses, List.filled(@offsets.size, 0.0), 1.0).forecast
+  fit(unread, @guesses, List.filled(@offsets.size, zeros), 1.0).forecast
 }
 
 pub fn Learner.belief(self, kind: Size) -> Surge {

@@ -1,3 +1,5 @@
+import ./triple { Parameter, Triple }
+
 const heater_curve = Curve { extra: 2.0, fade: 600.0, buildup: 3600.0 }
 
 fn two_heaters(curve: Curve) -> Model {
@@ -44,16 +46,16 @@ fn fading_after(steps: [(u8, Bool)], curve: Curve) -> ExtraLoad {
 
 test "the slopes match the effect of a small change to each parameter" (steps: List<(u8, Bool)>) {
   nudge = 1e-6.exp()
-  nudged = [
-    Curve { ..heater_curve, extra: heater_curve.extra * nudge },
-    Curve { ..heater_curve, fade: heater_curve.fade * nudge },
-    Curve { ..heater_curve, buildup: heater_curve.buildup * nudge },
-  ]
+  nudged = Triple {
+    extra: Curve { ..heater_curve, extra: heater_curve.extra * nudge },
+    fade: Curve { ..heater_curve, fade: heater_curve.fade * nudge },
+    buildup: Curve { ..heater_curve, buildup: heater_curve.buildup * nudge },
+  }
 
   base = fading_after(steps, heater_curve)
-  for i, curve in nudged {
-    slope = (fading_after(steps, curve).amount - base.amount) / 1e-6
-    expect (slope - base.slopes[i]).abs() < 0.01
+  for parameter in Parameter.all {
+    slope = (fading_after(steps, nudged.of(parameter)).amount - base.amount) / 1e-6
+    expect (slope - base.slopes.of(parameter)).abs() < 0.01
   }
 }
 

@@ -1,6 +1,7 @@
 import ./listing { Consumer }
 import ./model { Model, Profile }
 import ./surge { Curve }
+import ./triple { Triple, zeros }
 
 // One of two heaters has just started. It draws 101 + 202, and the other needs 101 + 223.
 fn one_heater_on() -> (Roster, Forecast) {
@@ -9,7 +10,7 @@ fn one_heater_on() -> (Roster, Forecast) {
   var model = Model([profile, profile], [Curve { extra: 2.0, fade: 600.0, buildup: 60.0 }])
   roster.release([Start { at: 0, peak: 324 }])
   model.switch(0, 0s)
-  (roster, Forecast { model, spreads: [[[0.0; 3]; 3]] })
+  (roster, Forecast { model, spreads: [Triple.filled_by(_ => zeros)] })
 }
 
 const quiet = Outlook { now: 0s, ceiling: 627, measured: 303, other: 0, lowest_other: 0 }

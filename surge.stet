@@ -1,6 +1,8 @@
 // How a kind of consumer surges. While it's off, it builds up a backlog, such as heat lost or cache
 // entries expired. Once it's on, it draws extra load in proportion to the backlog that's left.
 
+import ./triple { Triple, zeros }
+
 // These limits keep the arithmetic well inside a float's range.
 pub const max_factor = 1e6
 pub type Multiple = F64 where 0.0 < it <= max_factor
@@ -47,11 +49,8 @@ pub fn certain_part_of(guess: Surge) -> Surge {
   part
 }
 
-// A number for each of a Surge's three parameters, in the order of its fields.
-pub type Triple = [F64; 3]
-
 // The covariances of the logarithms of a kind's three parameters.
-pub type Spread = [Triple; 3]
+pub type Spread = Triple<Triple<F64>>
 
 // A Surge in the form that's used for arithmetic, with its times in seconds.
 pub data Curve { extra: F64, fade: F64, buildup: F64 }
@@ -64,40 +63,45 @@ pub fn curve_of(surge: Surge) -> Curve {
   }
 }
 
-// The doubt as three independent errors, each with a standard deviation of 1. Row i has what each
-// of them adds to the logarithm of parameter i.
-pub type Scales = [Triple; 3]
+// The doubt as three independent errors, each with a standard deviation of 1, and each named for
+// the parameter that it belongs to. So `scales.buildup.extra` is what the error in `extra` adds to
+// the logarithm of `buildup`.
+pub type Scales = Triple<Triple<F64>>
 
 pub fn scales_of(surge: Surge) -> Scales {
   buildup = surge.buildup_doubt.ln() / 2.0
-  [
-    [surge.extra_doubt.ln() / 2.0, 0.0, 0.0],
-    [0.0, surge.fade_doubt.ln() / 2.0, 0.0],
-    [buildup * surge.correlation, 0.0, buildup * (1.0 - surge.correlation.powi(2)).sqrt()],
-  ]
+  Triple {
+    extra: Triple { ..zeros, extra: surge.extra_doubt.ln() / 2.0 },
+    fade: Triple { ..zeros, fade: surge.fade_doubt.ln() / 2.0 },
+    buildup: Triple {
+      extra: buildup * surge.correlation,
+      fade: 0.0,
+      buildup: buildup * (1.0 - surge.correlation.powi(2)).sqrt(),
+    },
+  }
 }
 
 // The inverse of `curve_of` and `scales_of`. A value outside a Surge's limits becomes the nearest
 // one inside them, so that the result can always serve as a guess.
 pub fn belief_of(curve: Curve, spread: Spread) -> Surge {
-  deviations = [0, 1, 2].map(i => spread[i][i].sqrt())
+  deviations = Triple.filled_by(parameter => spread.of(parameter).of(parameter).sqrt())
   doubts = deviations.map(deviation => (2.0 * deviation).exp().clamp(1.0, max_factor))
-  both = deviations[0] * deviations[2]
+  both = deviations.extra * deviations.buildup
   Surge {
     extra: curve.extra.clamp(F64.smallest_normal(), max_factor),
     fade: period_of(curve.fade),
     buildup: period_of(curve.buildup),
-    extra_doubt: doubts[0],
-    fade_doubt: doubts[1],
-    buildup_doubt: doubts[2],
-    correlation: if both > 0.0 { (spread[0][2] / both).clamp(-1.0, 1.0) } else { 0.0 },
+    extra_doubt: doubts.extra,
+    fade_doubt: doubts.fade,
+    buildup_doubt: doubts.buildup,
+    correlation: if both > 0.0 { (spread.extra.buildup / both).clamp(-1.0, 1.0) } else { 0.0 },
   }
 }
 
 fn period_of(seconds: F64) -> Period { (seconds * 1e6).round().to_int_clamped(1) * 1us }
 
 // An extra load, and its derivatives by the logarithms of the curve's parameters.
-pub data ExtraLoad { amount: F64, slopes: Triple }
+pub data ExtraLoad { amount: F64, slopes: Triple<F64> }
 
 // A backlog, measured by the normal load that it belongs to, so that one kind's backlogs add up.
 // It carries its derivatives by the logarithms of the two times.
@@ -134,5 +138,11 @@ pub fn Backlog.add(edit self, other: Backlog, times: F64) {
 
 pub fn Backlog.extra_load(self, curve: Curve) -> ExtraLoad {
   amount = @level * curve.extra
-  ExtraLoad { amount, slopes: [amount, @by_fade * curve.extra, @by_buildup * curve.extra] }
+  slopes = Triple {
+    extra: amount,
+    fade: @by_fade * curve.extra,
+    buildup: @by_buildup * curve.extra,
+  }
+
+  ExtraLoad { amount, slopes }
 }
