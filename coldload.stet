@@ -344,7 +344,7 @@ pub fn Recovery.report(edit self, time: Duration, total: Load) -> Advice fails O
   @meter = @meter.after(total, @roster)
   is_sound = not @meter.is_faulty(@roster)
   @observe(total, is_sound)
-  @roster.forgive(at => is_past_probation(@learner.forecast, at, time, @settings.settle))
+  @roster.forgive(at => is_past_probation(@learner.fit.forecast, at, time, @settings.settle))
 
   // This step keeps the proof that a wave stops starting short.
   prove every at, member in old @roster.members {
@@ -379,7 +379,7 @@ pub fn Recovery.estimate(self) -> Estimate {
   }
 
   from = Outlook { ..@outlook(0), now: max(@now, @changed_at + @settings.settle) }
-  ending = rehearse(@roster, @learner.forecast, from, @settings.settle)
+  ending = rehearse(@roster, @learner.fit.forecast, from, @settings.settle)
   var left_out = List<Text>()
   for at, member in ending.roster.members {
     invariant every i, name in @names {
@@ -430,7 +430,7 @@ pub fn Recovery.why(self, name: Str) -> Reason? {
   claim (result is none) == (@state(name) != :waiting)
   claim if result is some(reason) and @positions.get(name) is some(at) {
     needs = @roster.members[at].needs
-    short = shortfall(@roster, @learner.forecast, @outlook(0), at)
+    short = shortfall(@roster, @learner.fit.forecast, @outlook(0), at)
     match reason {
       :needs(missing) => any i, need in needs {
         @names[need] == missing
@@ -450,7 +450,7 @@ pub fn Recovery.why(self, name: Str) -> Reason? {
     return :needs(@names[need])
   }
 
-  amount = shortfall(@roster, @learner.forecast, @outlook(0), at)
+  amount = shortfall(@roster, @learner.fit.forecast, @outlook(0), at)
   if amount > 0 { :short_by(amount) } else { :in_line }
 }
 
@@ -619,12 +619,12 @@ fn Recovery.release_wave(edit self, total: Load) -> Advice {
 
   // The wave is the planner's, so its peak covers the predicted surges, both new and fading.
   claim if result is :start(wave) {
-    plan = plan_wave(old @roster, old @learner.forecast, (old self).outlook(total))
+    plan = plan_wave(old @roster, old @learner.fit.forecast, (old self).outlook(total))
     wave.peak == plan.peak and wave.names == plan.starts.map(start => @names[start.at])
   }
 
   claim if result is :start(wave) {
-    fading = (old @learner).forecast.fading(@now)
+    fading = (old @learner).fit.forecast.fading(@now)
     wave.peak >= (old @learner).other_load + @roster.normal_sum() + fading
   }
 
@@ -633,7 +633,7 @@ fn Recovery.release_wave(edit self, total: Load) -> Advice {
 
   // A pause is the planner's, so it frees just enough for the first who's in line.
   claim if result is :pause(pause) {
-    plan_way(old @roster, old @learner.forecast, (old self).outlook(total), @settings.settle)
+    plan_way(old @roster, old @learner.fit.forecast, (old self).outlook(total), @settings.settle)
         is :pause(paused, to_start)
       and pause.names == paused.map(at => @names[at])
       and pause.to_start == @names[to_start]
@@ -660,7 +660,7 @@ fn Recovery.release_wave(edit self, total: Load) -> Advice {
   claim if result is :stuck {
     every at in 0..@names.size {
       if @roster.is_ready(at) {
-        room_for(@roster, @learner.forecast, at, @now) > eventual + @roster.spare_for(at)
+        room_for(@roster, @learner.fit.forecast, at, @now) > eventual + @roster.spare_for(at)
       }
     }
   }
@@ -676,12 +676,13 @@ fn Recovery.release_wave(edit self, total: Load) -> Advice {
   // It waits only for someone who would have room then, and hasn't now, or who is owed way and
   // whose later peak needs no pause, or wouldn't fit whoever was paused.
   claim if result is :wait {
-    base = max(total, @learner.other_load + @roster.normal_sum() + @learner.forecast.fading(@now))
+    base =
+      max(total, @learner.other_load + @roster.normal_sum() + @learner.fit.forecast.fading(@now))
     at_once = @settings.limit - @settings.reserve - base
-    loads = expected_loads(@roster, @learner.forecast, @now)
+    loads = expected_loads(@roster, @learner.fit.forecast, @now)
     any at in 0..@names.size {
-      peak = room_for(@roster, @learner.forecast, at, @now)
-      later_peak = room_for(@roster, @learner.forecast, at, @now + 2 * @settings.settle)
+      peak = room_for(@roster, @learner.fit.forecast, at, @now)
+      later_peak = room_for(@roster, @learner.fit.forecast, at, @now + 2 * @settings.settle)
       @roster.is_ready(at)
         and (at_once < peak <= eventual
           or (eventual < peak <= eventual + @roster.spare_for(at)
@@ -692,7 +693,7 @@ fn Recovery.release_wave(edit self, total: Load) -> Advice {
   if not @roster.is_anyone_waiting() { return :finished }
 
   outlook = @outlook(total)
-  plan = plan_wave(@roster, @learner.forecast, outlook)
+  plan = plan_wave(@roster, @learner.fit.forecast, outlook)
   if plan.starts.is_empty() { return @make_way(outlook) }
 
   @roster.release(plan.starts)
@@ -704,7 +705,7 @@ fn Recovery.release_wave(edit self, total: Load) -> Advice {
 fn Recovery.make_way(edit self, outlook: Outlook) -> Advice {
   proved require @roster.is_settled()
 
-  match plan_way(@roster, @learner.forecast, outlook, @settings.settle) {
+  match plan_way(@roster, @learner.fit.forecast, outlook, @settings.settle) {
     :stuck => :stuck
     :wait => :wait
     :pause(paused, to_start) => {
@@ -731,7 +732,7 @@ fn Recovery.relieve(edit self, total: Load) -> Advice {
   spec needed = total - (old self).leaving() - (old @settings).limit
   claim (result is :wait) == (needed <= 0)
   claim if result is :undo(_) {
-    drawn = expected_loads(old @roster, old @learner.forecast, @now)
+    drawn = expected_loads(old @roster, old @learner.fit.forecast, @now)
     (@roster.wave_count == 0 or (old @roster).load_after(@roster.wave_count, drawn) >= needed)
       and (old @roster).load_after(@roster.wave_count + 1, drawn) < needed
   }
@@ -748,7 +749,7 @@ fn Recovery.relieve(edit self, total: Load) -> Advice {
   excess = staying - @settings.limit
   if excess <= 0 { return :wait }
 
-  loads = expected_loads(@roster, @learner.forecast, @now)
+  loads = expected_loads(@roster, @learner.fit.forecast, @now)
   kept = @roster.waves_to_keep(excess, loads)
   undone = @roster.newest_first(kept)
   if undone.is_empty() { return :overloaded }

@@ -490,7 +490,7 @@ test "a consumer that failed to start is given its full room after a retry" {
 // The room that a consumer would need at the latest report, apart from any blame.
 fn Recovery.room(self, name: Str) -> Size {
   at = @positions[name]
-  @learner.forecast.peak(at, @roster.members[at].normal, @now)
+  @learner.fit.forecast.peak(at, @roster.members[at].normal, @now)
 }
 
 // Each spell is some readings, and the seconds before each.

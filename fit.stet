@@ -44,14 +44,29 @@ const negligible_gain = 0.01
 // The errors that a kind's Scales turn into departures from its guess.
 pub type Offsets = Triple<F64>
 
-// `expected` has the listed consumers' load at each reading. Of two fits to one history, the one
-// with the lower `misfit` is the likelier.
-pub data Fit {
-  // The guesses that it was given, less any that it dropped.
-  guesses: List<Surge>,
-  offsets: List<Offsets>,
-  forecast: Forecast,
+// A guess for each kind, and how far the kind departs from it. A search changes only the offsets.
+pub data Theory { guesses: List<Surge>, offsets: List<Offsets> }
+
+// Takes each kind to be just as it's guessed.
+pub fn Theory.new(take guesses: List<Surge>) -> Theory {
+  Theory { offsets: List.filled(guesses.size, zeros), guesses }
+}
+
+// Forgets what's been found out about a kind, and takes it to be just as `guess` says.
+pub fn Theory.reset(edit self, kind: Size, guess: Surge) {
+  @guesses[kind] = guess
+  @offsets[kind] = zeros
+}
+
+// A theory, and the forecast that follows from it.
+pub data Fit { theory: Theory, forecast: Forecast }
+
+// A fit, and how it stands with the readings that it was found from.
+pub data Finding {
+  fit: Fit,
+  // The listed consumers' load at each reading.
   expected: Vector,
+  // Of two fits to one history, the one with the lower misfit is the likelier.
   misfit: F64,
   // The position of the reading that the fit has had to bend the most for, if any is in question.
   strained_reading: Size?,
@@ -60,9 +75,9 @@ pub data Fit {
 }
 
 // The part of the misfit that only comes of surges being larger than was guessed.
-pub fn Fit.size_misfit(self) -> F64 {
+pub fn Finding.size_misfit(self) -> F64 {
   var total = 0.0
-  for offset in @offsets { total += max(offset.extra, 0.0).powi(2) }
+  for offset in @fit.theory.offsets { total += max(offset.extra, 0.0).powi(2) }
   total
 }
 
@@ -81,30 +96,30 @@ type Candidate { offsets: List<Offsets>, replay: Replay, misses: Vector, cost: F
 
 // Searches from `start`, and drops any guesses that the readings contradict. `noise` is the
 // standard deviation of one reading, and has to be positive.
-pub fn fit(history: History, guesses: [Surge], start: [Offsets], noise: F64) -> Fit {
-  claim result.forecast.model.statuses() == history.statuses()
+pub fn fit(history: History, start: Theory, noise: F64) -> Finding {
+  claim result.fit.forecast.model.statuses() == history.statuses()
 
-  found = search(history, guesses, start, noise)
+  found = search(history, start, noise)
 
   // A narrow guess outweighs any number of readings, so one that they contradict has to go.
-  var kept = copy guesses, offsets = copy found.offsets
-  for kind, guess in guesses {
+  var theory = copy found.fit.theory
+  for kind, guess in start.guesses {
     if found.are_strained[kind] and certain_part_of(guess) != guess {
-      kept[kind] = certain_part_of(guess)
-      offsets[kind] = zeros
+      theory.reset(kind, certain_part_of(guess))
     }
   }
 
-  if kept == guesses { return found }
-  rival = search(history, kept, offsets, noise)
+  if theory.guesses == start.guesses { return found }
+  rival = search(history, theory, noise)
   if rival.misfit + drop_price < found.misfit { rival } else { found }
 }
 
-fn search(history: History, guesses: [Surge], start: [Offsets], noise: F64) -> Fit {
-  claim result.forecast.model.statuses() == history.statuses()
+fn search(history: History, start: Theory, noise: F64) -> Finding {
+  claim result.fit.forecast.model.statuses() == history.statuses()
 
-  problem = Problem(history, guesses, start, noise)
-  var best = problem.descend(copy start)
+  guesses = start.guesses
+  problem = Problem(history, guesses, start.offsets, noise)
+  var best = problem.descend(start.offsets)
   if problem.restart_from(best.candidate) is some(offsets) {
     other = problem.descend(offsets)
     if other.candidate.cost < best.candidate.cost { best = other }
@@ -118,10 +133,11 @@ fn search(history: History, guesses: [Surge], start: [Offsets], noise: F64) -> F
   are_strained = List.filled_by(guesses.size, kind => best.is_strained(kind))
   Minimum { candidate, linear } = take best
   Candidate { offsets, replay, cost, .. } = take candidate
-  Fit {
-    guesses,
-    offsets,
-    forecast: Forecast { model: replay.model, spreads: linear.spreads },
+  Finding {
+    fit: Fit {
+      theory: Theory { guesses, offsets },
+      forecast: Forecast { model: replay.model, spreads: linear.spreads },
+    },
     expected: replay.expected,
     // The second term is the price of putting misses down to jumps, or to doubt about the guesses.
     misfit: cost + linear.whitener.log_determinant(),

@@ -30,7 +30,7 @@ fn history_of(truths: [Curve], count: Size, other_load: fn(Duration) -> F64) -> 
 }
 
 fn fitted(history: History, guesses: [Surge]) -> Forecast {
-  fit(history, guesses, List.filled(guesses.size, zeros), 2.0).forecast
+  fit(history, Theory(guesses), 2.0).fit.forecast
 }
 
 fn is_close(found: Curve, truth: Curve) -> Bool {

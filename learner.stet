@@ -1,13 +1,12 @@
 // Chooses which readings to learn from, and keeps the forecast fitted to them.
 
-import ./fit { Offsets, fit }
+import ./fit { Fit, Theory, fit }
 import ./forecast { Forecast, Predicted, predicted }
 import ./history { History, Reading }
 import ./listing { Load, is_distinct }
 import ./matrix { Vector }
 import ./model { Profile, Status, all_off, has_switched, switched }
 import ./surge { Surge, belief_of }
-import ./triple { zeros }
 
 // Readings are thinned to this many, so that a report costs no more as the recovery goes on.
 const max_readings = 96
@@ -23,11 +22,11 @@ const least_noise = 0.002
 const distrust_price = 6.0
 
 pub type Learner {
-  // The guesses as they were given, and without those that the readings have contradicted.
+  // These are as they were given. The fit's own leave out any that the readings have contradicted.
   guesses: List<Surge>,
-  kept_guesses: List<Surge>,
   history: History,
-  offsets: List<Offsets>,
+  // The latest fit. Its forecast also follows the switches since then.
+  pub readonly fit: Fit,
   // The standard deviation of a reading.
   noise: F64 = 0.0,
   // The highest reading of the wave that's starting, until the next fit keeps it or drops it.
@@ -35,7 +34,6 @@ pub type Learner {
   had_second_try: Set<Size> = Set(),
   // How many readings have been reconsidered for the kinds that are now kept off.
   reconsidered: Size = 0,
-  pub readonly forecast: Forecast,
   // The most that unlisted load and noise are likely to add to the total.
   pub readonly other_load: Predicted = 0,
 }
@@ -43,20 +41,13 @@ pub type Learner {
   claim @statuses() == @history.statuses()
   claim every method except [switch, switch_all] { @statuses() == (old self).statuses() }
 
-pub spec fn Learner.statuses(self) -> [Status] { @forecast.model.statuses() }
+pub spec fn Learner.statuses(self) -> [Status] { @fit.forecast.model.statuses() }
 
 pub fn Learner.new(take profiles: List<Profile>, take guesses: List<Surge>) -> Learner {
   claim result.statuses() == all_off(profiles)
 
   history = History(profiles)
-  first = fit(history, guesses, List.filled(guesses.size, zeros), 1.0)
-  Learner {
-    guesses,
-    kept_guesses: first.guesses,
-    history,
-    offsets: first.offsets,
-    forecast: first.forecast,
-  }
+  Learner { fit: guessed_fit(history, guesses), guesses, history }
 }
 
 // Turns a consumer on if it's off, and off if it's on. One that goes off because it `is_held` may
@@ -65,7 +56,7 @@ pub fn Learner.switch(edit self, at: Size, time: Duration, is_held: Bool = false
   claim @statuses() == switched((old self).statuses(), at, time)
 
   @history.add_switch(at, time, is_held)
-  @forecast.model.switch(at, time, is_held)
+  @fit.forecast.model.switch(at, time, is_held)
 
   // A wave that's been cut into won't be seen in full.
   @peak = none
@@ -110,7 +101,8 @@ pub fn Learner.refit(edit self) {
   if @peak.take() is some(peak) {
     at = @history.readings.partition_point(reading => reading.switch_count < peak.switch_count)
     unlisted = @history.readings[at - 1].total - expected[at - 1]
-    if peak.total > unlisted + @forecast.model.normal_load + @forecast.model.fading(peak.time) {
+    if peak.total
+        > unlisted + @fit.forecast.model.normal_load + @fit.forecast.model.fading(peak.time) {
       @history.readings.insert(at, peak)
       expected = @fit_readings()
     }
@@ -133,12 +125,12 @@ fn Learner.fit_readings(edit self) -> Vector {
 
   // Readings are whole numbers, so they're never better than half a unit.
   noise = max(@noise, max(median * least_noise, 0.5))
-  var found = fit(@history, @kept_guesses, @offsets, noise)
+  var found = fit(@history, @fit.theory, noise)
 
   // A search may never find its way back from where a frozen meter has led it. But the meter may
   // only have been steady, so a new search from the guesses has to do better.
   if @history.has_thawed() {
-    fresh = fit(@history, @guesses, List.filled(@offsets.size, zeros), noise)
+    fresh = fit(@history, Theory(@guesses), noise)
     if fresh.misfit < found.misfit { found = fresh }
   }
 
@@ -146,8 +138,7 @@ fn Learner.fit_readings(edit self) -> Vector {
   // But a surge's size is no reason to distrust it, so only the rest of the misfit is compared.
   if found.strained_reading is some(at) {
     was_distrusted = replace(edit @history.readings[at].is_distrusted, true)
-    (guesses, offsets) = @restart_around(at, found.guesses, found.offsets)
-    rival = fit(@history, guesses, offsets, noise)
+    rival = fit(@history, @restart_around(at, found.fit.theory), noise)
     price = distrust_price + max(found.size_misfit() - rival.size_misfit(), 0.0)
     if rival.misfit + price < found.misfit {
       found = rival
@@ -156,35 +147,27 @@ fn Learner.fit_readings(edit self) -> Vector {
     }
   }
 
-  @kept_guesses = found.guesses
-  @offsets = found.offsets
-  @forecast = found.forecast
+  @fit = take found.fit
   found.expected
 }
 
 // Where to search from if a reading is false. The kinds that were switched next to it go back to
 // their guesses. The others stay as they are, since a new search might not find their best fit
 // again.
-fn Learner.restart_around(
-  self,
-  at: Size,
-  take guesses: List<Surge>,
-  take offsets: List<Offsets>,
-) -> (List<Surge>, List<Offsets>) {
-  for kind in @history.kinds_switched_around(at) {
-    guesses[kind] = @guesses[kind]
-    offsets[kind] = zeros
-  }
-
-  (guesses, offsets)
+fn Learner.restart_around(self, at: Size, take theory: Theory) -> Theory {
+  for kind in @history.kinds_switched_around(at) { theory.reset(kind, @guesses[kind]) }
+  theory
 }
 
 // One reading can't tell a wild meter from a huge surge. So it's forgotten if it's all that keeps
 // off a kind that would have room by its guess, and the next start shows which it was. A kind gets
 // that only once, or else a surge that's real would be tried forever.
 pub fn Learner.give_second_try(edit self, kinds_kept_off: fn(Forecast) -> Set<Size>) {
-  var owed = kinds_kept_off(@forecast).difference(@had_second_try)
-  if not owed.is_empty() { owed = owed.difference(kinds_kept_off(@guessed_forecast())) }
+  var owed = kinds_kept_off(@fit.forecast).difference(@had_second_try)
+  if not owed.is_empty() {
+    owed = owed.difference(kinds_kept_off(guessed_fit(@history, @guesses).forecast))
+  }
+
   points = if owed.is_empty() { List<Size>() } else { @history.high_points() }
 
   // The latest reading can't be spared, so it's judged once there's another.
@@ -199,26 +182,26 @@ pub fn Learner.give_second_try(edit self, kinds_kept_off: fn(Forecast) -> Set<Si
   at = earlier[@reconsidered % earlier.size]
   @reconsidered += 1
 
-  (kept_guesses, offsets) = @restart_around(at, @kept_guesses, @offsets)
-  var without = Learner { ..self, kept_guesses, offsets }
+  var without = copy self
+  without.fit.theory = @restart_around(at, @fit.theory)
   without.history.forget(at)
   without.refit()
-  if kinds_kept_off(without.forecast).has_all(owed) { return }
+  if kinds_kept_off(without.fit.forecast).has_all(owed) { return }
 
   without.had_second_try.add_all(@history.kinds_started_before(at))
   without.reconsidered = 0
   self = without
 }
 
-// The forecast as it would be if nothing had been learned.
-fn Learner.guessed_forecast(self) -> Forecast {
-  var unread = copy @history
+// The fit as it would be if nothing had been learned.
+fn guessed_fit(history: History, guesses: [Surge]) -> Fit {
+  var unread = copy history
   unread.readings.clear()
-  fit(unread, @guesses, List.filled(@offsets.size, zeros), 1.0).forecast
+  fit(unread, Theory(guesses), 1.0).fit
 }
 
 pub fn Learner.belief(self, kind: Size) -> Surge {
-  belief_of(@forecast.model.curves[kind], @forecast.spreads[kind])
+  belief_of(@fit.forecast.model.curves[kind], @fit.forecast.spreads[kind])
 }
 
 // For normal noise, the median change between two readings is 0.954 standard deviations. A median
