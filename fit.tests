@@ -72,6 +72,6 @@ test "a guess that hides the growth or the fading is still corrected" {
   var history = history_of([heater_curve], 12, _ => 0.0)
 
   // This ends it at the first reading after the last wave.
-  history.readings.truncate(history.readings.size - 4)
+  for _ in 0..4 { history.remove_reading(history.readings.size - 1) }
   expect is_close(fitted(history, [guess]).model.curves[0], heater_curve)
 }

@@ -17,7 +17,11 @@ pub data Reading {
   is_distrusted: Bool = false,
 }
 
-pub type History { profiles: List<Profile>, switches: List<Switch>, pub readings: List<Reading> }
+pub type History {
+  profiles: List<Profile>,
+  switches: List<Switch>,
+  pub readonly readings: List<Reading>,
+}
 
 pub fn History.new(take profiles: List<Profile>) -> History {
   claim result.statuses() == all_off(profiles)
@@ -35,6 +39,24 @@ pub fn History.add_switch(edit self, at: Size, time: Duration, is_held: Bool = f
 
 pub fn History.add_reading(edit self, time: Duration, total: F64) {
   @readings.push(Reading { time, total, switch_count: @switches.size })
+}
+
+// Adds a reading that was taken while a wave was starting, ahead of any since that wave.
+pub fn History.insert_reading(edit self, reading: Reading) {
+  @readings.insert(@readings_before(reading.switch_count), reading)
+}
+
+// How many readings were taken with fewer switches than this.
+pub fn History.readings_before(self, switch_count: Size) -> Size {
+  @readings.partition_point(reading => reading.switch_count < switch_count)
+}
+
+pub fn History.remove_reading(edit self, at: Size) { _ = @readings.remove(at) }
+
+pub fn History.without_readings(self) -> History { History { ..self, readings: [] } }
+
+pub fn History.set_distrusted(edit self, at: Size, is_distrusted: Bool) {
+  @readings[at].is_distrusted = is_distrusted
 }
 
 // The positions of the readings that a start rose to or a stop fell from, since a surge's size may

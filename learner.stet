@@ -18,6 +18,11 @@ const recent_readings = 16
 // move far.
 const least_noise = 0.002
 
+// Unlisted load counts as its highest over this many settled readings, so that one low reading
+// makes no room. This many standard deviations of the noise are added to that.
+const other_load_readings = 3
+const noise_margin = 3.0
+
 // A reading is distrusted only if that lowers the misfit by this much.
 const distrust_price = 6.0
 
@@ -30,7 +35,7 @@ pub type Learner {
   // The standard deviation of a reading.
   noise: F64 = 0.0,
   // The highest reading of the wave that's starting, until the next fit keeps it or drops it.
-  peak: Reading? = none,
+  starting_reading: Reading? = none,
   had_second_try: Set<Size> = Set(),
   // How many readings have been reconsidered for the kinds that are now kept off.
   reconsidered: Size = 0,
@@ -59,7 +64,7 @@ pub fn Learner.switch(edit self, at: Size, time: Duration, is_held: Bool = false
   @fit.forecast.model.switch(at, time, is_held)
 
   // A wave that's been cut into won't be seen in full.
-  @peak = none
+  @starting_reading = none
 }
 
 pub fn Learner.switch_all(edit self, positions: [Size], time: Duration) {
@@ -76,10 +81,10 @@ pub fn Learner.switch_all(edit self, positions: [Size], time: Duration) {
 // Keeps a sound reading for the next fit. While a wave is starting, its load may not have shown
 // yet, so only the highest reading is kept.
 pub fn Learner.record(edit self, time: Duration, total: Load, is_starting: Bool) {
-  is_highest = @peak is not some(peak) or F64(total) > peak.total
+  is_highest = @starting_reading is not some(highest) or F64(total) > highest.total
   if is_starting {
     if is_highest {
-      @peak = Reading {
+      @starting_reading = Reading {
         time,
         total: F64(total),
         switch_count: @history.switch_count(),
@@ -87,35 +92,41 @@ pub fn Learner.record(edit self, time: Duration, total: Load, is_starting: Bool)
       }
     }
   } else {
-    if is_highest { @peak = none }
+    if is_highest { @starting_reading = none }
     @history.add_reading(time, F64(total))
   }
 }
 
+// Learns from the readings that have been recorded.
 pub fn Learner.refit(edit self) {
   if @history.readings.is_empty() { return }
   var expected = @fit_readings()
-
-  // Even the highest reading may show only part of a wave, if older surges fell faster than the
-  // wave rose. So it can show that a surge is larger than was thought, but never that it's smaller.
-  if @peak.take() is some(peak) {
-    at = @history.readings.partition_point(reading => reading.switch_count < peak.switch_count)
-    unlisted = @history.readings[at - 1].total - expected[at - 1]
-    if peak.total
-        > unlisted + @fit.forecast.model.normal_load + @fit.forecast.model.fading(peak.time) {
-      @history.readings.insert(at, peak)
-      expected = @fit_readings()
-    }
+  if @starting_reading.take() is some(reading) and @is_above_forecast(reading, expected) {
+    @history.insert_reading(reading)
+    expected = @fit_readings()
   }
 
-  unexplained = List.filled_by(expected.size, i => @history.readings[i].total - expected[i])
-
-  // Going back three settled readings keeps one low reading from making room.
-  settled = List.filled_by(expected.size, i => i).filter(i => @history.readings[i].is_settled)
-  lately = unexplained[settled.last_items(3)[0]..].max() else panic("there's a reading")
-  @noise = noise_of(unexplained.last_items(recent_readings))
-  @other_load = predicted(max(lately, 0.0) + 3.0 * @noise)
+  @measure_other_load(expected)
   @thin(expected)
+}
+
+// Even the highest reading of a starting wave may show only part of it, if older surges fell faster
+// than the wave rose. So it can show that a surge is larger than was thought, but never smaller.
+fn Learner.is_above_forecast(self, reading: Reading, expected: [F64]) -> Bool {
+  before = @history.readings_before(reading.switch_count) - 1
+  unlisted = @history.readings[before].total - expected[before]
+  model = @fit.forecast.model
+  reading.total > unlisted + model.normal_load + model.fading(reading.time)
+}
+
+// Whatever the fit doesn't explain is unlisted load and noise.
+fn Learner.measure_other_load(edit self, expected: [F64]) {
+  unexplained = List.filled_by(expected.size, i => @history.readings[i].total - expected[i])
+  settled = List.filled_by(expected.size, i => i).filter(i => @history.readings[i].is_settled)
+  first = settled.last_items(other_load_readings)[0]
+  lately = unexplained[first..].max() else panic("there's a reading")
+  @noise = noise_of(unexplained.last_items(recent_readings))
+  @other_load = predicted(max(lately, 0.0) + noise_margin * @noise)
 }
 
 // Returns the listed consumers' load at each reading, by the new forecast.
@@ -137,13 +148,14 @@ fn Learner.fit_readings(edit self) -> Vector {
   // A false step is explained by a large surge that never fades, and no search leaves that either.
   // But a surge's size is no reason to distrust it, so only the rest of the misfit is compared.
   if found.strained_reading is some(at) {
-    was_distrusted = replace(edit @history.readings[at].is_distrusted, true)
+    was_distrusted = @history.readings[at].is_distrusted
+    @history.set_distrusted(at, true)
     rival = fit(@history, @restart_around(at, found.fit.theory), noise)
     price = distrust_price + max(found.size_misfit() - rival.size_misfit(), 0.0)
     if rival.misfit + price < found.misfit {
       found = rival
     } else {
-      @history.readings[at].is_distrusted = was_distrusted
+      @history.set_distrusted(at, was_distrusted)
     }
   }
 
@@ -195,9 +207,7 @@ pub fn Learner.give_second_try(edit self, kinds_kept_off: fn(Forecast) -> Set<Si
 
 // The fit as it would be if nothing had been learned.
 fn guessed_fit(history: History, guesses: [Surge]) -> Fit {
-  var unread = copy history
-  unread.readings.clear()
-  fit(unread, Theory(guesses), 1.0).fit
+  fit(history.without_readings(), Theory(guesses), 1.0).fit
 }
 
 pub fn Learner.belief(self, kind: Size) -> Surge {
@@ -224,6 +234,6 @@ fn Learner.thin(edit self, take expected: Vector) {
 
     flattest = 1 + (activity.find_min_by(amount => amount) else panic("there are old readings"))
     _ = expected.remove(flattest)
-    _ = @history.readings.remove(flattest)
+    @history.remove_reading(flattest)
   }
 }
