@@ -7,7 +7,7 @@
 import ./forecast { Forecast }
 import ./history { History, Replay, Span }
 import ./matrix { Covariance, Vector, Whitener, dot }
-import ./surge { Curve, Scales, Spread, Surge, certain_part_of, curve_of, scales_of }
+import ./surge { Curve, Scales, Spread, Surge, curve_of, scales_of }
 import ./triple { Parameter, Triple, weighted_sum, zeros }
 
 // A change in the total is trusted to within this share of its size. That allows for differences
@@ -33,9 +33,6 @@ const drift = 0.5
 // A reading or a guess is in question if the other evidence is this many standard deviations from
 // it.
 const max_strain = 3.0
-
-// Guesses are dropped only if that lowers the misfit by this much.
-const drop_price = 2.0
 
 const max_steps = 12
 const max_halvings = 6
@@ -94,27 +91,9 @@ type Problem {
 // `misses` has the part of each change that the offsets don't explain.
 type Candidate { offsets: List<Offsets>, replay: Replay, misses: Vector, cost: F64 }
 
-// Searches from `start`, and drops any guesses that the readings contradict. `noise` is the
-// standard deviation of one reading, and has to be positive.
-pub fn fit(history: History, start: Theory, noise: F64) -> Finding {
-  claim result.fit.forecast.model.statuses() == history.statuses()
-
-  found = search(history, start, noise)
-
-  // A narrow guess outweighs any number of readings, so one that they contradict has to go.
-  var theory = copy found.fit.theory
-  for kind, guess in start.guesses {
-    if found.are_strained[kind] and certain_part_of(guess) != guess {
-      theory.reset(kind, certain_part_of(guess))
-    }
-  }
-
-  if theory.guesses == start.guesses { return found }
-  rival = search(history, theory, noise)
-  if rival.misfit + drop_price < found.misfit { rival } else { found }
-}
-
-fn search(history: History, start: Theory, noise: F64) -> Finding {
+// Finds the best fit near `start`. `noise` is the standard deviation of one reading, and has to be
+// positive.
+pub fn search(history: History, start: Theory, noise: F64) -> Finding {
   claim result.fit.forecast.model.statuses() == history.statuses()
 
   guesses = start.guesses

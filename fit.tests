@@ -1,3 +1,4 @@
+import ./learner { search_dropping_guesses }
 import ./model { Profile }
 
 const heater_curve = Curve { extra: 3.5, fade: 900.0, buildup: 7200.0 }
@@ -29,8 +30,15 @@ fn history_of(truths: [Curve], count: Size, other_load: fn(Duration) -> F64) -> 
   history
 }
 
+// A search has to find the fit by itself, and the chance to drop a guess mustn't lose it.
 fn fitted(history: History, guesses: [Surge]) -> Forecast {
-  fit(history, Theory(guesses), 2.0).fit.forecast
+  found = if each(true, false) {
+    search(history, Theory(guesses), 2.0)
+  } else {
+    search_dropping_guesses(history, Theory(guesses), 2.0)
+  }
+
+  found.fit.forecast
 }
 
 fn is_close(found: Curve, truth: Curve) -> Bool {

@@ -1,12 +1,15 @@
-// Chooses which readings to learn from, and keeps the forecast fitted to them.
+// Chooses which readings to learn from, and keeps the forecast fitted to them. The ways out of a
+// fit that has gone wrong are in cures.stet.
 
-import ./fit { Fit, Theory, fit }
+part cures
+
+import ./fit { Finding, Fit, Theory, search }
 import ./forecast { Forecast, Predicted, predicted }
 import ./history { History, Reading }
 import ./listing { Load, is_distinct }
 import ./matrix { Vector }
 import ./model { Profile, Status, all_off, has_switched, switched }
-import ./surge { Surge, belief_of }
+import ./surge { Surge, belief_of, certain_part_of }
 
 // Readings are thinned to this many, so that a report costs no more as the recovery goes on.
 const max_readings = 96
@@ -23,9 +26,6 @@ const least_noise = 0.002
 const other_load_readings = 3
 const noise_margin = 3.0
 
-// A reading is distrusted only if that lowers the misfit by this much.
-const distrust_price = 6.0
-
 pub type Learner {
   // These are as they were given. The fit's own leave out any that the readings have contradicted.
   guesses: List<Surge>,
@@ -36,8 +36,9 @@ pub type Learner {
   noise: F64 = 0.0,
   // The highest reading of the wave that's starting, until the next fit keeps it or drops it.
   starting_reading: Reading? = none,
+  // The kinds that have had their second try, and how many readings have been reconsidered for
+  // those that are now owed one.
   had_second_try: Set<Size> = Set(),
-  // How many readings have been reconsidered for the kinds that are now kept off.
   reconsidered: Size = 0,
   // The most that unlisted load and noise are likely to add to the total.
   pub readonly other_load: Predicted = 0,
@@ -136,78 +137,14 @@ fn Learner.fit_readings(edit self) -> Vector {
 
   // Readings are whole numbers, so they're never better than half a unit.
   noise = max(@noise, max(median * least_noise, 0.5))
-  var found = fit(@history, @fit.theory, noise)
-
-  // A search may never find its way back from where a frozen meter has led it. But the meter may
-  // only have been steady, so a new search from the guesses has to do better.
-  if @history.has_thawed() {
-    fresh = fit(@history, Theory(@guesses), noise)
-    if fresh.misfit < found.misfit { found = fresh }
-  }
-
-  // A false step is explained by a large surge that never fades, and no search leaves that either.
-  // But a surge's size is no reason to distrust it, so only the rest of the misfit is compared.
-  if found.strained_reading is some(at) {
-    was_distrusted = @history.readings[at].is_distrusted
-    @history.set_distrusted(at, true)
-    rival = fit(@history, @restart_around(at, found.fit.theory), noise)
-    price = distrust_price + max(found.size_misfit() - rival.size_misfit(), 0.0)
-    if rival.misfit + price < found.misfit {
-      found = rival
-    } else {
-      @history.set_distrusted(at, was_distrusted)
-    }
-  }
-
+  found = @cured_search(noise)
   @fit = take found.fit
   found.expected
 }
 
-// Where to search from if a reading is false. The kinds that were switched next to it go back to
-// their guesses. The others stay as they are, since a new search might not find their best fit
-// again.
-fn Learner.restart_around(self, at: Size, take theory: Theory) -> Theory {
-  for kind in @history.kinds_switched_around(at) { theory.reset(kind, @guesses[kind]) }
-  theory
-}
-
-// One reading can't tell a wild meter from a huge surge. So it's forgotten if it's all that keeps
-// off a kind that would have room by its guess, and the next start shows which it was. A kind gets
-// that only once, or else a surge that's real would be tried forever.
-pub fn Learner.give_second_try(edit self, kinds_kept_off: fn(Forecast) -> Set<Size>) {
-  var owed = kinds_kept_off(@fit.forecast).difference(@had_second_try)
-  if not owed.is_empty() {
-    owed = owed.difference(kinds_kept_off(guessed_fit(@history, @guesses).forecast))
-  }
-
-  points = if owed.is_empty() { List<Size>() } else { @history.high_points() }
-
-  // The latest reading can't be spared, so it's judged once there's another.
-  latest = @history.readings.size - 1
-  if points.is_empty() or points[0] == latest {
-    @reconsidered = 0
-    return
-  }
-
-  // Each reading takes a fit, so they take turns, one at a report.
-  earlier = points.filter(at => at != latest)
-  at = earlier[@reconsidered % earlier.size]
-  @reconsidered += 1
-
-  var without = copy self
-  without.fit.theory = @restart_around(at, @fit.theory)
-  without.history.forget(at)
-  without.refit()
-  if kinds_kept_off(without.fit.forecast).has_all(owed) { return }
-
-  without.had_second_try.add_all(@history.kinds_started_before(at))
-  without.reconsidered = 0
-  self = without
-}
-
 // The fit as it would be if nothing had been learned.
 fn guessed_fit(history: History, guesses: [Surge]) -> Fit {
-  fit(history.without_readings(), Theory(guesses), 1.0).fit
+  search(history.without_readings(), Theory(guesses), 1.0).fit
 }
 
 pub fn Learner.belief(self, kind: Size) -> Surge {
