@@ -11,8 +11,8 @@ import ./listing
 import ./meter { Meter }
 import ./model { Profile }
 import ./planner {
-  Outlook, agree, expected_loads, is_past_probation, kinds_kept_off, plan_wave, plan_way, room_for,
-  shortfall,
+  Outlook, agree, expected_loads, is_past_probation, kinds_kept_off, no_reading, plan_wave,
+  plan_way, room_for, shortfall,
 }
 import ./rehearsal { rehearse }
 import ./roster { Room, Roster }
@@ -95,6 +95,31 @@ type OtherLoad { time: Duration, amount: Predicted }
 // The load that an undo was expected to free.
 type Undo { time: Duration, load: Size }
 
+// The wait for the latest start or stop to show in the total.
+type Settling {
+  // Times are compared by subtracting, since a sum could be clamped at the end of a Duration's
+  // range.
+  began: Duration,
+  // Whether anything has been stopped since the latest settled reading.
+  is_stopping: Bool = false,
+}
+
+// Follows up on the roster's stopping some consumers, and then one that's `held`. This can't be a
+// method of Recovery, whose claims don't hold until the learner agrees with the roster again.
+fn Settling.record_stop(
+  edit self,
+  edit learner: Learner,
+  stopped: [Size],
+  now: Duration,
+  held: Size? = none,
+) {
+  proved require listing.is_distinct(stopped)
+
+  learner.switch_all(stopped, now)
+  if held is some(at) { learner.switch(at, now, is_held: true) }
+  self = Settling { began: now, is_stopping: true }
+}
+
 pub type Recovery {
   settings: Settings,
   // These are in start order, as the roster's members are.
@@ -106,12 +131,9 @@ pub type Recovery {
   learner: Learner,
   meter: Meter = Meter {},
   now: Duration = 0s,
-  // When the latest start or stop was. Times are compared by subtracting, since a sum could be
-  // clamped at the end of a Duration's range.
-  changed_at: Duration,
-  // The undos since the latest settled reading, and whether anything has been stopped since it.
+  settling: Settling,
+  // The undos since the latest settled reading.
   undos: List<Undo> = [],
-  is_stopping: Bool = false,
   // The first of these is the lowest within the patience, and the last is the latest.
   other_loads: List<OtherLoad> = [],
 }
@@ -130,7 +152,7 @@ pub type Recovery {
 
   // Nobody counts as running until it's been on for the settling time.
   claim every at, member in @roster.members {
-    if member.state is :starting(_) { @since(at) <= @changed_at }
+    if member.state is :starting(_) { @since(at) <= @settling.began }
       and if member.state is :running(_) { @now - @since(at) >= @settings.settle }
   }
 
@@ -157,7 +179,7 @@ pub type Recovery {
     }
   }
 
-  claim @changed_at <= @now
+  claim @settling.began <= @now
   claim every i in 0..@other_loads.size {
     every j in 0..i { @other_loads[j].amount < @other_loads[i].amount }
   }
@@ -213,14 +235,14 @@ pub fn Recovery.new(consumers: [Consumer], take settings: Settings) -> Recovery 
     roster: Roster(ordered),
     kinds: kinds.keys(),
     learner: Learner(profiles, guesses),
-    changed_at: -settings.settle,
+    settling: Settling { began: -settings.settle },
   }
 }
 
 // Takes the total that was measured at `time`, and says what to do. From then on, the advice is
 // taken to have been followed.
 pub fn Recovery.report(edit self, time: Duration, total: Load) -> Advice fails OutOfOrder {
-  spec is_settled = time - old @changed_at >= (old @settings).settle
+  spec is_settled = time - old @settling.began >= (old @settings).settle
   spec is_faulty = (old @meter).after(total, old @roster).is_faulty(old @roster)
 
   claim fails == (time < old @now)
@@ -230,7 +252,8 @@ pub fn Recovery.report(edit self, time: Duration, total: Load) -> Advice fails O
 
   // A start, a pause or an undo keeps the next wave back for the settling time, and no longer.
   claim if succeeds {
-    @changed_at == if result is :start(_) | :pause(_) | :undo(_) { time } else { old @changed_at }
+    @settling.began
+      == if result is :start(_) | :pause(_) | :undo(_) { time } else { old @settling.began }
   }
 
   claim if succeeds and not is_settled { result is :wait | :undo(_) | :overloaded }
@@ -367,7 +390,7 @@ pub fn Recovery.estimate(self) -> Estimate {
     start.ceiling == @settings.limit - @settings.reserve and settle == @settings.settle
   }
 
-  claim result.finish >= @now and result.finish >= @changed_at + @settings.settle
+  claim result.finish >= @now and result.finish >= @settling.began + @settings.settle
 
   // Whoever is held is left out, and nobody who's on is, unless it can be paused for someone.
   claim every at, member in @roster.members {
@@ -378,7 +401,7 @@ pub fn Recovery.estimate(self) -> Estimate {
     }
   }
 
-  from = Outlook { ..@outlook(0), now: max(@now, @changed_at + @settings.settle) }
+  from = Outlook { ..@outlook(no_reading), now: max(@now, @settling.began + @settings.settle) }
   ending = rehearse(@roster, @learner.fit.forecast, from, @settings.settle)
   var left_out = List<Text>()
   for at, member in ending.roster.members {
@@ -430,7 +453,7 @@ pub fn Recovery.why(self, name: Str) -> Reason? {
   claim (result is none) == (@state(name) != :waiting)
   claim if result is some(reason) and @positions.get(name) is some(at) {
     needs = @roster.members[at].needs
-    short = shortfall(@roster, @learner.fit.forecast, @outlook(0), at)
+    short = shortfall(@roster, @learner.fit.forecast, @outlook(no_reading), at)
     match reason {
       :needs(missing) => any i, need in needs {
         @names[need] == missing
@@ -450,7 +473,7 @@ pub fn Recovery.why(self, name: Str) -> Reason? {
     return :needs(@names[need])
   }
 
-  amount = shortfall(@roster, @learner.fit.forecast, @outlook(0), at)
+  amount = shortfall(@roster, @learner.fit.forecast, @outlook(no_reading), at)
   if amount > 0 { :short_by(amount) } else { :in_line }
 }
 
@@ -488,19 +511,14 @@ pub fn Recovery.hold(edit self, name: Str) -> List<Text> fails UnknownConsumer {
   // No overload is put down to this load, since a consumer that failed may never have drawn it.
   claim @now == old @now and @undos == old @undos
   claim if succeeds and @positions.get(name) is some(at) {
-    @changed_at == if (old @roster).members[at].state.is_on() { @now } else { old @changed_at }
+    @settling.began
+      == if (old @roster).members[at].state.is_on() { @now } else { old @settling.began }
   }
 
   held = @positions.get(name) else fail UnknownConsumer { name }
   was_on = @roster.members[held].state.is_on()
   dependents = @roster.hold(held)
-  if was_on {
-    @learner.switch_all(dependents, @now)
-    @learner.switch(held, @now, is_held: true)
-    @is_stopping = true
-    @changed_at = @now
-  }
-
+  if was_on { @settling.record_stop(edit @learner, dependents, @now, held) }
   dependents.map(at => @names[at])
 }
 
@@ -523,7 +541,7 @@ pub fn Recovery.retry(edit self, name: Str) fails UnknownConsumer {
 }
 
 // Whether the latest start or stop may not have shown in the total yet.
-fn Recovery.is_settling(self) -> Bool { @now - @changed_at < @settings.settle }
+fn Recovery.is_settling(self) -> Bool { @now - @settling.began < @settings.settle }
 
 // The load that's been undone, and may not have left the total yet. Each undo has its own time.
 fn Recovery.leaving(self) -> Int {
@@ -535,8 +553,13 @@ fn Recovery.leaving(self) -> Int {
 
 fn Recovery.observe(edit self, total: Load, is_sound: Bool) {
   claim identical(@settings, old @settings) and @names == old @names
-  claim @changed_at == old @changed_at
-  claim if @is_settling() { @undos == old @undos } else { @undos.is_empty() and not @is_stopping }
+  claim @settling.began == old @settling.began
+  claim if @is_settling() {
+    @undos == old @undos
+  } else {
+    @undos.is_empty() and not @settling.is_stopping
+  }
+
   claim @now == old @now and @roster.normal_sum() == (old @roster).normal_sum()
   claim @roster.has_same_waves(old @roster)
   claim every at, member in old @roster.members { @roster.members[at].pauses == member.pauses }
@@ -546,7 +569,9 @@ fn Recovery.observe(edit self, total: Load, is_sound: Bool) {
 
   // A wave or an undo is chosen from a fit that's had this reading, unless it's faulty or load is
   // still leaving.
-  claim if is_sound and not @is_stopping and (not @is_settling() or total > @settings.limit) {
+  claim if is_sound
+      and not @settling.is_stopping
+      and (not @is_settling() or total > @settings.limit) {
     Learner.refit called
   }
 
@@ -555,7 +580,7 @@ fn Recovery.observe(edit self, total: Load, is_sound: Bool) {
   if not @is_settling() {
     @roster.settle()
     @undos.clear()
-    @is_stopping = false
+    @settling.is_stopping = false
   }
 
   if not is_sound { return }
@@ -565,7 +590,7 @@ fn Recovery.observe(edit self, total: Load, is_sound: Bool) {
     outlook = @outlook(total)
     @learner.give_second_try(forecast => kinds_kept_off(@roster, forecast, outlook))
     @note_other_load(@learner.other_load)
-  } else if not @is_stopping {
+  } else if not @settling.is_stopping {
     @learner.record(@now, total, is_starting: true)
 
     // How much to undo depends on what the wave is really drawing.
@@ -609,7 +634,7 @@ fn Recovery.release_wave(edit self, total: Load) -> Advice {
   claim identical(@settings, old @settings) and @names == old @names
   claim result is not :undo(_) | :overloaded | :meter_fault
   claim @now == old @now and @undos == old @undos
-  claim @changed_at == if result is :start(_) | :pause(_) { @now } else { old @changed_at }
+  claim @settling.began == if result is :start(_) | :pause(_) { @now } else { old @settling.began }
   claim @has_followed(old @roster, result)
   claim if result is :start(wave) {
     total + @roster.normal_sum() - (old @roster).normal_sum()
@@ -698,7 +723,7 @@ fn Recovery.release_wave(edit self, total: Load) -> Advice {
 
   @roster.release(plan.starts)
   @learner.switch_all(plan.starts.map(start => start.at), @now)
-  @changed_at = @now
+  @settling.began = @now
   :start(Wave { names: plan.starts.map(start => @names[start.at]), peak: plan.peak })
 }
 
@@ -711,9 +736,7 @@ fn Recovery.make_way(edit self, outlook: Outlook) -> Advice {
     :pause(paused, to_start) => {
       // This isn't added to the undos, so an overload doesn't count on the load leaving.
       @roster.pause(paused, to_start)
-      @learner.switch_all(paused, @now)
-      @is_stopping = true
-      @changed_at = @now
+      @settling.record_stop(edit @learner, paused, @now)
       :pause(Pause { names: paused.map(at => @names[at]), to_start: @names[to_start] })
     }
   }
@@ -726,7 +749,7 @@ fn Recovery.relieve(edit self, total: Load) -> Advice {
   claim every at, member in old @roster.members { @roster.members[at].pauses == member.pauses }
   claim @has_followed(old @roster, result)
   claim @now == old @now
-  claim @changed_at == if result is :undo(_) { @now } else { old @changed_at }
+  claim @settling.began == if result is :undo(_) { @now } else { old @settling.began }
 
   // It undoes the fewest waves that are expected to free the excess, or else all that it can.
   spec needed = total - (old self).leaving() - (old @settings).limit
@@ -755,13 +778,11 @@ fn Recovery.relieve(edit self, total: Load) -> Advice {
   if undone.is_empty() { return :overloaded }
 
   @roster.undo(kept)
-  @learner.switch_all(undone, @now)
+  @settling.record_stop(edit @learner, undone, @now)
 
   var freed = 0
   for at in undone { freed = min(freed + loads[at], staying) }
   @undos.push(Undo { time: @now, load: freed })
-  @is_stopping = true
-  @changed_at = @now
   :undo(undone.map(at => @names[at]))
 }
 

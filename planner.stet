@@ -11,6 +11,10 @@ const probation = 1h
 // A kind that would have to wait for longer than this counts as kept off.
 const long_wait = 1h
 
+// Stands for the measured total where there's none to go by, as in an estimate. A reading only
+// counts if it's above the prediction, so this leaves the prediction to decide.
+pub const no_reading = 0
+
 // What's known at one moment, apart from the listed consumers.
 pub data Outlook {
   now: Duration,

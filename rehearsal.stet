@@ -1,7 +1,7 @@
 // Estimates the finish by running the planner ahead, on copies of the roster and the forecast.
 
 import ./forecast { Forecast }
-import ./planner { Outlook, agree, is_past_probation, plan_wave, plan_way }
+import ./planner { Outlook, agree, is_past_probation, no_reading, plan_wave, plan_way }
 import ./roster { Roster }
 
 // `finish` is when the last wave or pause will have settled, and `roster` is as it ends up.
@@ -32,7 +32,7 @@ pub fn rehearse(
     invariant has_kept_on(roster, old roster)
 
     roster.settle()
-    outlook = Outlook { ..from, now, measured: 0, lowest_other: from.other }
+    outlook = Outlook { ..from, now, measured: no_reading, lowest_other: from.other }
     starts = plan_wave(roster, forecast, outlook).starts
     if not starts.is_empty() {
       roster.release(starts)
