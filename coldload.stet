@@ -7,7 +7,7 @@ pub module
 
 import ./forecast { Predicted }
 import ./learner { Learner }
-import ./listing
+import ./listing { Listing }
 import ./meter { Meter }
 import ./model { Profile }
 import ./planner {
@@ -205,35 +205,21 @@ pub fn Recovery.new(consumers: [Consumer], take settings: Settings) -> Recovery 
     every consumer in consumers { consumer.most is not some(most) or most >= consumer.normal }
   }
 
-  ordered = listing.in_start_order(consumers)
-  var kinds = Map<Text, Size>(), profiles = List<Profile>()
-  for at, consumer in ordered {
-    invariant profiles.size == at
-    invariant every i, profile in profiles { profile.already_off == ordered[i].already_off }
+  listed = Listing(consumers, settings.guesses.keys())
+  ordered = listed.consumers
+  profiles = List.filled_by(ordered.size, at => Profile {
+    kind: listed.kind_positions[at],
+    normal: ordered[at].normal,
+    already_off: ordered[at].already_off,
+  })
 
-    next_kind = kinds.size
-    kind = kinds.get_or_insert(consumer.kind, next_kind)
-    profiles.push(Profile { kind, normal: consumer.normal, already_off: consumer.already_off })
-  }
-
-  // A misspelled kind would otherwise get the default guess, which may be far too low.
-  for kind, _ in settings.guesses {
-    if not kinds.has(kind) { fail ListError.unused_guess(kind) }
-  }
-
-  for consumer in consumers {
-    if consumer.most is some(most) and most < consumer.normal {
-      fail ListError.most_below_normal(consumer.name)
-    }
-  }
-
-  guesses = kinds.map((kind, _) => settings.guesses.get(kind) else Surge {})
+  guesses = listed.kinds.map(kind => settings.guesses.get(kind) else Surge {})
   Recovery {
     settings,
     names: ordered.map(consumer => consumer.name),
     positions: listing.positions_by_name(ordered),
     roster: Roster(ordered),
-    kinds: kinds.keys(),
+    kinds: listed.kinds,
     learner: Learner(profiles, guesses),
     settling: Settling { began: -settings.settle },
   }

@@ -1,4 +1,5 @@
-// The consumers as the user lists them, and the order in which they get their turn.
+// The consumers as the user lists them, every reason to refuse a list, and the order in which they
+// get their turn.
 
 // Predictions are worked out in floats, which hold every whole number of this size exactly.
 pub const max_load = 1_000_000_000_000_000
@@ -44,6 +45,39 @@ ListError is Shown {
   }
 }
 
+// A list that's been accepted.
+pub data Listing {
+  // These are in start order.
+  consumers: List<Consumer>,
+  // Each kind's name, and each consumer's kind as a position among those.
+  kinds: List<Text>,
+  kind_positions: List<Size>,
+}
+
+// Refuses a repeated name first, then a bad prerequisite, then a guess for a kind that nobody has,
+// and then the first consumer listed with too low a `most`.
+pub fn Listing.new(consumers: [Consumer], guessed_kinds: [Text]) -> Listing fails ListError {
+  ordered = in_start_order(consumers)
+  var kinds = Map<Text, Size>(), kind_positions = List<Size>()
+  for consumer in ordered {
+    next_kind = kinds.size
+    kind_positions.push(kinds.get_or_insert(consumer.kind, next_kind))
+  }
+
+  // A misspelled kind would otherwise get the default guess, which may be far too low.
+  for kind in guessed_kinds {
+    if not kinds.has(kind) { fail ListError.unused_guess(kind) }
+  }
+
+  for consumer in consumers {
+    if consumer.most is some(most) and most < consumer.normal {
+      fail ListError.most_below_normal(consumer.name)
+    }
+  }
+
+  Listing { consumers: ordered, kinds: kinds.keys(), kind_positions }
+}
+
 // Maps each consumer's name to its position in the list.
 pub fn positions_by_name(consumers: [Consumer]) -> Map<Text, Size> {
   claim if succeeds {
@@ -64,7 +98,7 @@ type Visit { at: Size, needs_done: Size = 0 }
 
 // Sorts by priority, and moves each prerequisite ahead of the first consumer that needs it. Among
 // equals the largest goes first, since its surge is the hardest to fit in once the others are on.
-pub fn in_start_order(consumers: [Consumer]) -> List<Consumer> {
+fn in_start_order(consumers: [Consumer]) -> List<Consumer> {
   // Nobody is forgotten or made up.
   claim if succeeds {
     every consumer in consumers { result.has(consumer) }
