@@ -230,13 +230,17 @@ pub fn Recovery.new(consumers: [Consumer], take settings: Settings) -> Recovery 
 pub fn Recovery.report(edit self, time: Duration, total: Load) -> Advice fails OutOfOrder {
   spec is_settled = time - old @settling.began >= (old @settings).settle
   spec is_faulty = (old @meter).after(total, old @roster).is_faulty(old @roster)
+  spec is_within_limit = total <= (old @settings).limit
+  spec is_anyone_waiting = any member in old @roster.members { member.state is :waiting }
 
+  // The call. Only a report from the past is refused, and the states change as the advice says.
   claim fails == (time < old @now)
   claim if fails { identical(self, old self) }
   claim identical(@settings, old @settings) and @names == old @names
   claim if succeeds { @now == time }
+  claim if succeeds { @has_followed(old @roster, result) }
 
-  // A start, a pause or an undo keeps the next wave back for the settling time, and no longer.
+  // Settling. A start, a pause or an undo keeps the next wave back for that time, and no longer.
   claim if succeeds {
     @settling.began
       == if result is :start(_) | :pause(_) | :undo(_) { time } else { old @settling.began }
@@ -249,14 +253,8 @@ pub fn Recovery.report(edit self, time: Duration, total: Load) -> Advice fails O
     }
   }
 
-  // Whatever has been learned, a wave leaves room for its normal load on top of the reading.
-  claim if succeeds and result is :start(wave) {
-    total + @roster.normal_sum() - (old @roster).normal_sum()
-      <= wave.peak
-      <= @settings.limit - @settings.reserve
-  }
-
-  // A faulty reading starts and pauses nobody and teaches nothing, and no other is called a fault.
+  // The meter. A faulty reading starts and pauses nobody and teaches nothing, and no other is
+  // called a fault.
   claim if succeeds { @meter == (old @meter).after(total, old @roster) }
   claim if succeeds and is_faulty { result is not :start(_) | :pause(_) | :stuck }
   claim if succeeds and is_faulty and result is not :undo(_) {
@@ -264,81 +262,28 @@ pub fn Recovery.report(edit self, time: Duration, total: Load) -> Advice fails O
   }
 
   claim if succeeds {
-    (result is :meter_fault)
-      == (is_faulty
-        and is_settled
-        and total <= @settings.limit
-        and any member in old @roster.members { member.state is :waiting })
+    (result is :meter_fault) == (is_faulty and is_settled and is_within_limit and is_anyone_waiting)
   }
 
-  claim if succeeds and is_settled and total <= @settings.limit {
-    (result is :finished) == every member in old @roster.members { member.state is not :waiting }
+  // Waves. Each comes from `release_wave`, whose claims cover the surges and the room. Whatever has
+  // been learned, a wave leaves room for its normal load on top of the reading.
+  claim if succeeds and is_settled and is_within_limit {
+    (result is :finished) == not is_anyone_waiting
   }
 
-  // Every wave comes from `release_wave`, whose claims cover the surges and the room, and it gets
-  // every sound, settled reading that's within the limit.
-  claim if succeeds and not is_faulty and is_settled and total <= @settings.limit {
+  claim if succeeds and is_settled and is_within_limit and not is_faulty {
     Recovery.release_wave(total: total) returned result
   }
 
   claim if succeeds and result is :start(_) | :pause(_) { Recovery.release_wave returned result }
-  claim if succeeds { @has_followed(old @roster, result) }
-
-  claim if succeeds and result is :undo(_) { Recovery.relieve(total: total) returned result }
-
-  // The first undo after a wave is blamed on all of that wave that's on, and on nobody else. But
-  // whoever has been on for the settling time plus an hour has no blame, old or new.
-  spec has_suspect_lasted = any at, member in old @roster.members {
-    member.state.wave() == (old @roster).suspect and (old self).has_lasted(at, time)
+  claim if succeeds and result is :start(wave) {
+    total + @roster.normal_sum() - (old @roster).normal_sum()
+      <= wave.peak
+      <= @settings.limit - @settings.reserve
   }
 
-  claim if succeeds {
-    @roster.suspect == match result {
-      :start(_) => @roster.wave_count
-      :undo(_) => 0
-      else => if has_suspect_lasted { 0 } else { (old @roster).suspect }
-    }
-  }
-
-  claim if succeeds {
-    every at, member in old @roster.members {
-      is_blamed =
-        result is :undo(_) and member.state.is_on() and member.state.wave() == (old @roster).suspect
-      blames = member.times_blamed + if is_blamed { 1 } else { 0 }
-      @roster.members[at].times_blamed == if (old self).has_lasted(at, time) { 0 } else { blames }
-    }
-  }
-
-  // Nobody is paused unless it's pausable, and less important than the one that it makes way for.
-  claim if succeeds and result is :pause(pause) {
-    @positions.get(pause.to_start) is some(to_start) and every at, member in old @roster.members {
-      if pause.names.has(@names[at]) {
-        member.pausable and member.rank > @roster.members[to_start].rank
-      }
-    }
-  }
-
-  // Each pause counts towards the roster's limit of three, and only lasting clears the count.
-  claim if succeeds {
-    every at, member in old @roster.members {
-      pauses = member.pauses
-        + if result is :pause(pause) and pause.to_start == @names[at] { 1 } else { 0 }
-      @roster.members[at].pauses == if (old self).has_lasted(at, time) { 0 } else { pauses }
-    }
-  }
-
-  // Only an undo within the settling time can put off the next, so a wave that's still starting is
-  // undone at once.
-  claim if succeeds and result is :start(_) { @undos.is_empty() }
-  claim every undo in @undos {
-    (old @undos).has(undo) or (succeeds and result is :undo(_) and undo.time == time)
-  }
-
-  claim if succeeds and result is :wait and total > @settings.limit {
-    any undo in old @undos { time - undo.time < @settings.settle }
-  }
-
-  // An overload never starts anything, and nothing else undoes anything.
+  // Overloads. One never starts anything, and nothing else undoes anything. Only an undo within the
+  // settling time can put off the next, so a wave that's still starting is undone at once.
   claim if succeeds {
     if total > old @settings.limit {
       result is :undo(_) | :overloaded
@@ -347,6 +292,22 @@ pub fn Recovery.report(edit self, time: Duration, total: Load) -> Advice fails O
       result is not :undo(_) | :overloaded
     }
   }
+
+  claim if succeeds and result is :undo(_) { Recovery.relieve(total: total) returned result }
+  claim if succeeds and result is :wait and total > @settings.limit {
+    any undo in old @undos { time - undo.time < @settings.settle }
+  }
+
+  claim if succeeds and result is :start(_) { @undos.is_empty() }
+  claim every undo in @undos {
+    (old @undos).has(undo) or (succeeds and result is :undo(_) and undo.time == time)
+  }
+
+  // Blame and pauses. These terms are defined at the end of the file.
+  claim if succeeds { @has_moved_suspect(old self, time, result) }
+  claim if succeeds { @has_counted_blame(old self, time, result) }
+  claim if succeeds { @has_counted_pauses(old self, time, result) }
+  claim if succeeds and result is :pause(pause) { @has_paused_by_rank(old @roster, pause) }
 
   if time < @now { fail OutOfOrder { time, latest: @now } }
   @now = time
@@ -359,6 +320,9 @@ pub fn Recovery.report(edit self, time: Duration, total: Load) -> Advice fails O
   prove every at, member in old @roster.members {
     if is_settled and member.state is :starting(_) { @roster.members[at].state is :running(_) }
   }
+
+  // So does this one for the proofs about blame.
+  prove @has_moved_suspect(old self, time, :wait) and @has_counted_blame(old self, time, :wait)
 
   if total > @settings.limit { return @relieve(total) }
   if @is_settling() { return :wait }
@@ -808,4 +772,55 @@ spec fn Recovery.has_followed(self, before: Roster, advice: Advice) -> Bool {
       and every member in @roster.members { not member.state.is_on() }
     :wait | :stuck | :finished | :meter_fault => @roster.has_same_waves(before)
   }
+}
+
+// Whether an overload would now be blamed on the latest wave, unless there's been an undo since it,
+// or it has lasted.
+spec fn Recovery.has_moved_suspect(self, before: Recovery, time: Duration, advice: Advice) -> Bool {
+  has_suspect_lasted = any at, member in before.roster.members {
+    member.state.wave() == before.roster.suspect and before.has_lasted(at, time)
+  }
+
+  @roster.suspect == match advice {
+    :start(_) => @roster.wave_count
+    :undo(_) => 0
+    else => if has_suspect_lasted { 0 } else { before.roster.suspect }
+  }
+}
+
+// Whether an undo has been blamed on all of the suspect wave that was on, and on nobody else. But
+// whoever has lasted has no blame, old or new.
+spec fn Recovery.has_counted_blame(self, before: Recovery, time: Duration, advice: Advice) -> Bool {
+  @roster.members.size == before.roster.members.size and every at, member in before.roster.members {
+    is_blamed =
+      advice is :undo(_) and member.state.is_on() and member.state.wave() == before.roster.suspect
+    blames = member.times_blamed + if is_blamed { 1 } else { 0 }
+    @roster.members[at].times_blamed == if before.has_lasted(at, time) { 0 } else { blames }
+  }
+}
+
+// Whether a pause has counted towards the roster's limit of three, and only lasting has cleared a
+// count.
+spec fn Recovery.has_counted_pauses(
+  self,
+  before: Recovery,
+  time: Duration,
+  advice: Advice,
+) -> Bool {
+  @roster.members.size == before.roster.members.size and every at, member in before.roster.members {
+    pauses = member.pauses
+      + if advice is :pause(pause) and pause.to_start == @names[at] { 1 } else { 0 }
+    @roster.members[at].pauses == if before.has_lasted(at, time) { 0 } else { pauses }
+  }
+}
+
+// Whether everyone who's paused is pausable, and less important than the one that it makes way for.
+spec fn Recovery.has_paused_by_rank(self, before: Roster, pause: Pause) -> Bool {
+  @names.size == before.members.size
+    and @positions.get(pause.to_start) is some(to_start)
+    and every at, member in before.members {
+      if pause.names.has(@names[at]) {
+        member.pausable and member.rank > @roster.members[to_start].rank
+      }
+    }
 }

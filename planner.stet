@@ -124,8 +124,10 @@ pub fn plan_wave(roster: Roster, forecast: Forecast, outlook: Outlook) -> Plan {
   spec added = result.starts.sum(start => start.peak)
 
   claim result.starts.is_empty() or result.peak <= outlook.ceiling
-  claim result.peak >= outlook.measured + added
-  claim result.peak >= outlook.other + roster.normal_sum() + forecast.fading(outlook.now) + added
+  claim result.peak
+    == added
+      + max(outlook.measured, outlook.other + roster.normal_sum() + forecast.fading(outlook.now))
+
   claim every start in result.starts {
     start.at < roster.members.size and start.peak >= roster.members[start.at].normal
   }
@@ -150,9 +152,6 @@ pub fn plan_wave(roster: Roster, forecast: Forecast, outlook: Outlook) -> Plan {
     }
   }
 
-  claim result.peak
-    == added
-      + max(outlook.measured, outlook.other + roster.normal_sum() + forecast.fading(outlook.now))
   claim if result.starts.is_empty() and roster.is_settled() {
     every at in 0..roster.members.size {
       if roster.is_ready(at)
