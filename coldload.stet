@@ -679,6 +679,7 @@ fn Recovery.release_wave(edit self, total: Load) -> Advice {
 
 fn Recovery.make_way(edit self, outlook: Outlook) -> Advice {
   proved require @roster.is_settled()
+  claim @has_followed(old @roster, result)
 
   match plan_way(@roster, @learner.fit.forecast, outlook, @settings.settle) {
     :stuck => :stuck
